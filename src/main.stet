@@ -1,0 +1,47 @@
+import cli
+import io
+import system
+import ./design { Design }
+import ./parser
+import ./report
+
+// Works out which locks each routine needs, from what it reads and writes.
+data Options {
+  file: cli.FileOrDash,  // the description, or - for standard input
+}
+
+Options is cli.Cli { file as "FILE" }
+
+// Why the command can't go on, in words for the user.
+data Stop { exit_code: u8, message: Text }
+
+fn read_design(file: cli.FileOrDash) -> Design {
+  bytes = io.reader_or_stdin(file.path()).read_all() catch e {
+    fail Stop { exit_code: 2, message: "{e}" }
+  }
+
+  // Bytes that aren't UTF-8 do no harm in a comment, and the parser refuses them anywhere else.
+  parser.parse(bytes.utf8_lossy()) catch mistake {
+    fail Stop { exit_code: 1, message: "{file.text()}:{mistake.line}: {mistake.message}" }
+  }
+}
+
+fn print(text: Str) {
+  io.with_stdout(add => add(text)) catch e {
+    fail Stop { exit_code: 3, message: "the output is incomplete: {e}" }
+  }
+}
+
+fn run(options: Options) {
+  design = read_design(options.file)
+  print(report.summary(design))
+}
+
+fn main() -> u8 {
+  options = cli.read<Options>("locks") catch e { return cli.report(e) }
+  run(options) catch stop {
+    return io.report(stop.exit_code, "locks: {system.unquoted_line(stop.message)}")
+  }
+
+  0
+}
