@@ -1,6 +1,7 @@
 import cli
 import io
 import system
+import ./conflicts { Graph }
 import ./design { Design }
 import ./parser
 import ./report
@@ -34,7 +35,8 @@ fn print(text: Str) {
 
 fn run(options: Options) {
   design = read_design(options.file)
-  print(report.summary(design))
+  graph = Graph.new(design)
+  print(report.summary(design) + report.conflicts(design, graph))
 }
 
 fn main() -> u8 {

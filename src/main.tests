@@ -24,13 +24,23 @@ const crossing = """
     calls show every 20ms
   """
 
+const crossing_report = """
+  5 routines, 4 threads, 4 variables.
+
+  Conflicts: the routines that each one must not overlap
+    advance: sense, show
+    sense: advance, itself
+    show: advance
+
+  """
+
 fn with_tool(scene: fn()) {
   scenarios.run(main, autostart: false, files: [("crossing", crossing)], scene)
 }
 
 test "it reports on a file or on standard input" with scenarios {
   with_tool(() => {
-    expected = CommandResult { stdout: "5 routines, 4 threads, 4 variables.\n" }
+    expected = CommandResult { stdout: crossing_report }
     expect run_command("crossing") == expected
     expect run_command("-", input: crossing) == expected
   })

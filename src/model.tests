@@ -1,0 +1,53 @@
+// Designs for the tests, and a slow, plain model of the spec that calls none of the real code.
+import random
+import ./design { Caller, Design, Mode, Routine, Use, Variable }
+
+// Some of the routines aren't called, and some of the variables aren't written or aren't shared.
+pub fn random_design(seed: u64, routine_count: Size, variable_count: Size) -> Design {
+  var rng = random.new(seed)
+  thread_count = rng.between(1, 5)
+  routines = List.filled_by(routine_count, at => {
+    caller_count: Size = [0, 1, 1, 1, 1, 1, 2, 3][rng.below(8)]
+    callers = List.filled_by(caller_count, _ => {
+      Caller { thread: rng.below(thread_count), period: 1ms * rng.between(1, 50) }
+    })
+
+    Routine { name: "r{at}", takes: 1us * rng.between(1, 500), callers }
+  })
+
+  variables = List.filled_by(variable_count, at => {
+    var uses = List<Use>()
+    for routine in 0..routine_count {
+      if rng.below(routine_count) >= 3 { continue }
+      uses.push(Use { routine, mode: if rng.chance(0.4) { :write } else { :read } })
+    }
+
+    Variable { name: "v{at}", uses }
+  })
+
+  Design { threads: List.filled_by(thread_count, at => "t{at}"), routines, variables }
+}
+
+pub fn run_together(design: Design, a: Size, b: Size) -> Bool {
+  for x in design.routines[a].callers {
+    for y in design.routines[b].callers {
+      if x.thread != y.thread { return true }
+    }
+  }
+
+  false
+}
+
+fn mode_of(variable: Variable, routine: Size) -> Mode? {
+  variable.uses.first_where(use => use.routine == routine)?.mode
+}
+
+pub fn conflict_on(design: Design, variable: Variable, a: Size, b: Size) -> Bool {
+  a_mode = mode_of(variable, a) else return false
+  b_mode = mode_of(variable, b) else return false
+  run_together(design, a, b) and (a_mode == :write or b_mode == :write)
+}
+
+pub fn conflict(design: Design, a: Size, b: Size) -> Bool {
+  design.variables.any(variable => conflict_on(design, variable, a, b))
+}
