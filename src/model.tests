@@ -1,6 +1,7 @@
 // Designs for the tests, and a slow, plain model of the spec that calls none of the real code.
 import random
 import ./design { Caller, Design, Mode, Routine, Use, Variable }
+import ./plan { Plan }
 
 // Some of the routines aren't called, and some of the variables aren't written or aren't shared.
 pub fn random_design(seed: u64, routine_count: Size, variable_count: Size) -> Design {
@@ -50,4 +51,38 @@ pub fn conflict_on(design: Design, variable: Variable, a: Size, b: Size) -> Bool
 
 pub fn conflict(design: Design, a: Size, b: Size) -> Bool {
   design.variables.any(variable => conflict_on(design, variable, a, b))
+}
+
+pub fn is_shared(design: Design, variable: Variable) -> Bool {
+  var threads = Set<Size>(), is_written = false
+  for use in variable.uses {
+    for caller in design.routines[use.routine].callers {
+      threads.add(caller.thread)
+      if use.mode == :write { is_written = true }
+    }
+  }
+
+  is_written and threads.size > 1
+}
+
+pub fn kept_apart(plan: Plan, a: Size, b: Size) -> Bool {
+  plan.lists[a].holds.any(x => {
+    plan.lists[b].holds.any(y => x.lock == y.lock and (x.mode == :write or y.mode == :write))
+  })
+}
+
+// The spec's three rules.
+pub fn expect_sound(design: Design, plan: Plan) {
+  for a in 0..design.routines.size {
+    for b in 0..design.routines.size {
+      if conflict(design, a, b) { expect kept_apart(plan, a, b) }
+    }
+
+    locks = plan.lists[a].holds.map(hold => hold.lock)
+    expect locks.is_sorted() and Set.of(locks).size == locks.size
+  }
+
+  for at, variable in design.variables {
+    expect (plan.lock_of[at] is not none) == is_shared(design, variable)
+  }
 }
