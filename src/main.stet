@@ -4,6 +4,7 @@ import system
 import ./conflicts { Graph }
 import ./design { Design }
 import ./parser
+import ./planner
 import ./report
 
 // Works out which locks each routine needs, from what it reads and writes.
@@ -36,7 +37,8 @@ fn print(text: Str) {
 fn run(options: Options) {
   design = read_design(options.file)
   graph = Graph.new(design)
-  print(report.summary(design) + report.conflicts(design, graph))
+  plan = planner.make_plan(design, graph)
+  print(report.describe(design, graph, plan))
 }
 
 fn main() -> u8 {

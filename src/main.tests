@@ -26,11 +26,32 @@ const crossing = """
 
 const crossing_report = """
   5 routines, 4 threads, 4 variables.
+  The plan has 2 locks.
 
   Conflicts: the routines that each one must not overlap
     advance: sense, show
     sense: advance, itself
     show: advance
+
+  Locks, in the order that they are taken
+    L1 guards demand
+    L2 guards phase
+
+  Variables with no lock
+    timing: never written, since no thread calls a routine that writes it
+    history: only thread sequencer uses it
+
+  Routines, with the locks to take from left to right
+    advance: read L1, write L2
+      L1: it reads demand, which sense writes on another thread
+      L2: it writes phase, which show reads on another thread
+    log_phase: no locks
+      it reads phase with no lock, since only its own thread writes that
+    sense: write L1
+      L1: it writes demand, which advance reads on another thread
+    show: read L2
+      L2: it reads phase, which advance writes on another thread
+    self_test: NOT PLANNED, since no thread calls it
 
   """
 
@@ -43,6 +64,15 @@ test "it reports on a file or on standard input" with scenarios {
     expected = CommandResult { stdout: crossing_report }
     expect run_command("crossing") == expected
     expect run_command("-", input: crossing) == expected
+  })
+}
+
+test "it explains a constant, and a routine that conflicts only with itself" with scenarios {
+  with_tool(() => {
+    input = "routine a\nreads limit\nwrites x\nthread t u\ncalls a every 1s"
+    report = run_command("-", input: input).stdout
+    expect report.contains("\n  limit: never written\n")
+    expect report.contains("\n    L1: it writes x, and more than one thread calls it\n")
   })
 }
 

@@ -1,15 +1,35 @@
-// Writes what the command prints.
-import ./conflicts { Graph }
-import ./design { Design }
+// Writes a plan and the reasons for it.
+import ./conflicts { Graph, Need }
+import ./design { Design, Mode, Use, Variable }
+import ./plan { Plan }
 
-pub fn summary(design: Design) -> Text {
+// A variable that a routine uses, and why it locks it, if it does.
+data Access { variable: Size, need: Need? }
+
+pub fn describe(design: Design, graph: Graph, plan: Plan) -> Text {
+  summary(design, plan)
+    + section("Conflicts: the routines that each one must not overlap", conflicts(design, graph))
+    + section("Locks, in the order that they are taken", locks(design, plan))
+    + section("Variables with no lock", unlocked_variables(design, plan))
+    + section("Routines, with the locks to take from left to right", routines(design, graph, plan))
+}
+
+// A section with nothing to say is left out.
+fn section(title: Str, body: Str) -> Text {
+  if body.is_empty() { "" } else { "\n{title}\n{body}" }
+}
+
+fn lock_name(lock: Size) -> Text { "L{lock + 1}" }
+
+fn summary(design: Design, plan: Plan) -> Text {
   routines = design.routines.size.with_noun("routine", "routines")
   threads = design.threads.size.with_noun("thread", "threads")
   variables = design.variables.size.with_noun("variable", "variables")
-  "{routines}, {threads}, {variables}.\n"
+  locks = plan.lock_count().with_noun("lock", "locks")
+  "{routines}, {threads}, {variables}.\nThe plan has {locks}.\n"
 }
 
-pub fn conflicts(design: Design, graph: Graph) -> Text {
+fn conflicts(design: Design, graph: Graph) -> Text {
   var out = ""
   for at, routine in design.routines {
     if graph.conflicting[at].is_empty() { continue }
@@ -20,10 +40,92 @@ pub fn conflicts(design: Design, graph: Graph) -> Text {
     out.add("  {routine.name}: {others.join(", ")}\n")
   }
 
-  section("Conflicts: the routines that each one must not overlap", out)
+  out
 }
 
-// A section with nothing to say is left out.
-fn section(title: Str, body: Str) -> Text {
-  if body.is_empty() { "" } else { "\n{title}\n{body}" }
+fn locks(design: Design, plan: Plan) -> Text {
+  var guarded = List.filled(plan.lock_count(), List<Str>()), out = ""
+  for at, variable in design.variables {
+    if plan.lock_of[at] is some(lock) { guarded[lock].push(variable.name) }
+  }
+
+  for lock, names in guarded { out.add("  {lock_name(lock)} guards {names.join(", ")}\n") }
+  out
+}
+
+fn unlocked_variables(design: Design, plan: Plan) -> Text {
+  var out = ""
+  for at, variable in design.variables {
+    if plan.lock_of[at] is none {
+      out.add("  {variable.name}: {why_unlocked(design, variable)}\n")
+    }
+  }
+
+  out
+}
+
+fn why_unlocked(design: Design, variable: Variable) -> Text {
+  writers = variable.uses.filter(use => use.mode == :write)
+  if writers.is_empty() { return "never written" }
+
+  // All of its users run on one thread, so any writer's caller names that thread.
+  for writer in writers {
+    if design.routines[writer.routine].callers.first() is some(caller) {
+      return "only thread {design.threads[caller.thread]} uses it"
+    }
+  }
+
+  "never written, since no thread calls a routine that writes it"
+}
+
+// Returns each routine's accesses.
+fn accesses(design: Design, graph: Graph) -> List<List<Access>> {
+  var all = List.filled(design.routines.size, List<Access>())
+  for at, variable in design.variables {
+    needs = Map.of(graph.needs[at], need => (need.use.routine, need))
+    for use in variable.uses {
+      all[use.routine].push(Access { variable: at, need: needs.get(use.routine) })
+    }
+  }
+
+  all
+}
+
+fn routines(design: Design, graph: Graph, plan: Plan) -> Text {
+  var out = ""
+  for at, used in accesses(design, graph) {
+    routine = design.routines[at]
+    if routine.callers.is_empty() {
+      out.add("  {routine.name}: NOT PLANNED, since no thread calls it\n")
+      continue
+    }
+
+    holds = plan.lists[at].holds.map(hold => "{hold.mode.name} {lock_name(hold.lock)}")
+    out.add("  {routine.name}: {if holds.is_empty() { "no locks" } else { holds.join(", ") }}\n")
+    for access in used.sorted_by(
+      access => (access.need is none, plan.lock_of[access.variable] else 0)
+    ) {
+      lock = plan.lock_of[access.variable] else continue
+      name = design.variables[access.variable].name
+      if access.need is some(need) {
+        out.add(
+          "    {lock_name(lock)}: it {verb(need.use.mode)} {name}, {why_locked(design, need)}\n"
+        )
+      } else {
+        out.add("    it reads {name} with no lock, since only its own thread writes that\n")
+      }
+    }
+  }
+
+  out
+}
+
+fn why_locked(design: Design, need: Need) -> Text {
+  if need.rival.routine == need.use.routine { return "and more than one thread calls it" }
+  "which {design.routines[need.rival.routine].name} {verb(need.rival.mode)} on another thread"
+}
+
+table verb(mode: Mode) -> Str {
+  :read  => "reads"
+  :write => "writes"
 }
