@@ -1,6 +1,6 @@
 // Finds which routines get in each other's way, and on which variables.
 import bitset { BitSet }
-import ./design { Design, Routine, Use, Variable }
+import ./design { Design, Mode, Routine, Use, Variable }
 
 // A use of a variable that has to be locked, and one of the uses that it conflicts with.
 pub data Need { use: Use, rival: Use }
@@ -63,12 +63,13 @@ pub fn find_needs(routines: [Routine], variable: Variable) -> List<Need> {
 
 pub fn Members.of(needs: [Need]) -> Members {
   var members = Members {}
-  for need in needs {
-    members.users.add(need.use.routine)
-    if need.use.mode == :write { members.writers.add(need.use.routine) }
-  }
-
+  for need in needs { members.add(need.use.routine, need.use.mode) }
   members
+}
+
+pub fn Members.add(edit self, routine: Size, mode: Mode) {
+  @users.add(routine)
+  if mode == :write { @writers.add(routine) }
 }
 
 // Returns the members that can't overlap this routine, which has to be a member too.

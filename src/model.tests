@@ -86,3 +86,32 @@ pub fn expect_sound(design: Design, plan: Plan) {
     expect (plan.lock_of[at] is not none) == is_shared(design, variable)
   }
 }
+
+// Adds up how much the chosen pairs of routines would overlap, for each two calls on two threads.
+fn overlap_where(design: Design, is_chosen: fn(Size, Size) -> Bool) -> F64 {
+  var total = 0.0
+  for a, first in design.routines {
+    for b, second in design.routines {
+      if not is_chosen(a, b) { continue }
+      for x in first.callers {
+        for y in second.callers {
+          if x.thread >= y.thread { continue }
+          busy = first.takes.micros() * second.takes.micros()
+          total += F64(busy) / F64(x.period.micros() * y.period.micros())
+        }
+      }
+    }
+  }
+
+  total
+}
+
+// The part of the safe parallelism that a plan gives up, from 0 to 1.
+pub fn lost_share(design: Design, plan: Plan) -> F64 {
+  lost = overlap_where(design, (a, b) => kept_apart(plan, a, b) and not conflict(design, a, b))
+  if lost == 0.0 {
+    0.0
+  } else {
+    lost / overlap_where(design, (a, b) => not conflict(design, a, b))
+  }
+}
