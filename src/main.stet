@@ -3,6 +3,7 @@ import io
 import system
 import ./conflicts { Graph }
 import ./design { Design }
+import ./overlap { Overlaps }
 import ./parser
 import ./planner
 import ./report
@@ -37,7 +38,8 @@ fn print(text: Str) {
 fn run(options: Options) {
   design = read_design(options.file)
   graph = Graph.new(design)
-  plan = planner.make_plan(design, graph)
+  overlaps = Overlaps.new(design)
+  plan = planner.make_plan(design, graph, overlaps)
   print(report.describe(design, graph, plan))
 }
 

@@ -106,9 +106,13 @@ fn overlap_where(design: Design, is_chosen: fn(Size, Size) -> Bool) -> F64 {
   total
 }
 
+pub fn lost_overlap(design: Design, plan: Plan) -> F64 {
+  overlap_where(design, (a, b) => kept_apart(plan, a, b) and not conflict(design, a, b))
+}
+
 // The part of the safe parallelism that a plan gives up, from 0 to 1.
 pub fn lost_share(design: Design, plan: Plan) -> F64 {
-  lost = overlap_where(design, (a, b) => kept_apart(plan, a, b) and not conflict(design, a, b))
+  lost = lost_overlap(design, plan)
   if lost == 0.0 {
     0.0
   } else {

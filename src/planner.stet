@@ -1,15 +1,50 @@
 // Chooses which variables share a lock.
 import ./conflicts { Graph }
 import ./design { Design }
+import ./layout { Layout }
+import ./overlap { Overlaps }
 import ./plan { Plan }
 
-// Gives each variable that needs a lock one of its own.
-pub fn make_plan(design: Design, graph: Graph) -> Plan {
-  var choice = List<Size?>(), count: Size = 0
-  for needs in graph.needs {
-    choice.push(count)
-    if not needs.is_empty() { count += 1 }
+pub fn make_plan(design: Design, graph: Graph, overlaps: Overlaps) -> Plan {
+  var layout = Layout.new(design, graph, overlaps)
+  merge_free(edit layout)
+  Plan.new(design, numbered(design, layout))
+}
+
+// Makes every merge that loses no parallelism.
+fn merge_free(edit layout: Layout) {
+  loop {
+    count = layout.in_use.size
+    merge_each(edit layout, layout.in_use.keys(), max_cost: 0.0)
+    if layout.in_use.size == count { return }
+  }
+}
+
+// Merges each of these locks into its cheapest partner. One that has just grown is left for the
+// next round, so that a large lock isn't priced and moved over and over.
+fn merge_each(edit layout: Layout, locks: [Size], max_cost: F64) {
+  var grown = Set<Size>()
+  for lock in locks {
+    if grown.has(lock) { continue }
+    if layout.best_merge(lock) is some(offer) and offer.cost <= max_cost {
+      layout.merge(lock, offer.lock)
+      grown.add(offer.lock)
+    }
+  }
+}
+
+// Numbers the locks from the quietest to the busiest. Any order avoids deadlock, and with this one
+// a routine never holds a busy lock while it waits for a quieter one.
+fn numbered(design: Design, layout: Layout) -> List<Size?> {
+  loads = design.routines.map(routine => overlap.load(routine))
+  ranked = layout.in_use.map(lock => {
+    (layout.locks[lock].members.users.list().sum(user => loads[user]), lock)
+  })
+
+  var choice = List<Size?>.filled(design.variables.size, none)
+  for number, (_, lock) in ranked.sorted_by(entry => entry) {
+    for variable in layout.locks[lock].variables { choice[variable] = number }
   }
 
-  Plan.new(design, choice)
+  choice
 }

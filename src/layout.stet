@@ -1,0 +1,125 @@
+// A draft of which variables share a lock, which can quickly price a change to itself.
+import ./conflicts { Graph, Members }
+import ./design { Design }
+import ./overlap { Overlaps }
+
+// How many of a lock's variables a routine has to lock, and how many of those it writes.
+data Tally { uses: Size = 0, writes: Size = 0 }
+
+pub data Lock { variables: Set<Size> = Set(), members: Members = Members {} }
+
+// Locks keep their numbers, so one that has lost its variables stays here, empty.
+pub type Layout {
+  graph: read Graph,
+  overlaps: read Overlaps,
+  held: List<Map<Size, Tally>>,  // for each routine, by lock
+  pub readonly locks: List<Lock>,
+  pub readonly lock_of: List<Size?>,  // for each variable
+  pub readonly in_use: Set<Size> = Set(),
+}
+
+// For each routine, the overlap that it still has with a group's writers, and with its readers.
+pub type Prices { with_writers: List<F64>, with_readers: List<F64> }
+
+pub data Offer { lock: Size, cost: F64 }
+
+// Gives each variable that needs a lock one of its own, which loses no parallelism.
+pub fn Layout.new(design: Design, graph: Graph, overlaps: Overlaps) -> Layout {
+  var layout = Layout {
+    graph,
+    overlaps,
+    held: List.filled(design.routines.size, Map()),
+    locks: List.filled(design.variables.size, Lock {}),
+    lock_of: List.filled(design.variables.size, none),
+  }
+
+  for variable, needs in graph.needs {
+    if not needs.is_empty() { layout.place(variable, variable) }
+  }
+
+  layout
+}
+
+// Has a lock guard a variable that has none.
+pub fn Layout.place(edit self, variable: Size, lock: Size) {
+  require @lock_of[variable] is none
+
+  @lock_of[variable] = lock
+  @in_use.add(lock)
+  @locks[lock].variables.add(variable)
+  for need in @graph.needs[variable] {
+    @locks[lock].members.add(need.use.routine, need.use.mode)
+    edit tally = @held[need.use.routine].get_or_insert(lock, Tally {})
+    tally.uses += 1
+    if need.use.mode == :write { tally.writes += 1 }
+  }
+}
+
+// Takes a variable out of its lock.
+pub fn Layout.lift(edit self, variable: Size) {
+  lock = @lock_of[variable].take() else panic("only a variable that has a lock is lifted")
+  @locks[lock].variables.swap_remove(variable)
+  if @locks[lock].variables.is_empty() { @in_use.swap_remove(lock) }
+
+  for need in @graph.needs[variable] {
+    routine = need.use.routine
+    edit tally = @held[routine].get(lock) else panic("`place` counted this use")
+    tally.uses -= 1
+    if need.use.mode == :write { tally.writes -= 1 }
+    if tally.writes == 0 { @locks[lock].members.writers.remove(routine) }
+    if tally.uses == 0 {
+      @locks[lock].members.users.remove(routine)
+      @held[routine].swap_remove(lock)
+    }
+  }
+}
+
+pub fn Layout.merge(edit self, from: Size, into: Size) {
+  for variable in @locks[from].variables.keys() {
+    @lift(variable)
+    @place(variable, into)
+  }
+}
+
+// Works out, once, what it would cost for any routine to share a lock with this group. Each of the
+// group's writers must already be kept apart from its users, by a lock or because they conflict.
+pub fn Layout.prices(self, group: Members) -> Prices {
+  var with_writers = List.filled(@held.size, 0.0), with_readers = List.filled(@held.size, 0.0)
+  for routine in group.users.iter() {
+    // A pair that some lock already keeps apart has nothing more to lose.
+    var free = copy @graph.independent[routine]
+    for lock, _ in @held[routine] { free.remove_all(@locks[lock].members.rivals_of(routine)) }
+
+    edit prices = if group.writers.has(routine) { with_writers } else { with_readers }
+    row = @overlaps.rows[routine]
+    for other in free.iter() { prices[other] += row[other] }
+  }
+
+  Prices { with_writers, with_readers }
+}
+
+// The overlap that's lost if the priced group joins these members in one lock. No pair is counted
+// twice, since a pair that could be has a writer and a user on one side, and so is already apart.
+pub fn Prices.cost(self, members: Members) -> F64 {
+  var cost = 0.0
+  for user in members.users.iter() { cost += @with_writers[user] }
+  for writer in members.writers.iter() { cost += @with_readers[writer] }
+  cost
+}
+
+// Returns the lock that's cheapest for the priced group to join, other than its own.
+pub fn Layout.best_offer(self, prices: Prices, own: Size) -> Offer? {
+  var best: Offer? = none
+  for lock in @in_use {
+    if lock == own { continue }
+    cost = prices.cost(@locks[lock].members)
+    if cost == 0.0 { return Offer { lock, cost } }
+    if best is not some(found) or cost < found.cost { best = Offer { lock, cost } }
+  }
+
+  best
+}
+
+pub fn Layout.best_merge(self, lock: Size) -> Offer? {
+  @best_offer(@prices(@locks[lock].members), lock)
+}

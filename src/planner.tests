@@ -1,0 +1,32 @@
+import ./model
+import ./parser
+
+fn planned(design: Design) -> Plan { make_plan(design, Graph.new(design), Overlaps.new(design)) }
+
+test "variables that are always used together share a lock, and unrelated ones don't" {
+  design = parser.parse("""
+    routine a
+      writes x y
+    routine b
+      writes z
+    thread t u
+      calls a every 1ms
+      calls b every 1s
+    """)
+
+  expect planned(design).lock_of == [1, 1, 0]
+}
+
+test "with no budget, nothing is lost, and any further merge would lose something" (seed: u64) {
+  design = model.random_design(seed, 7, 8)
+  plan = planned(design)
+  model.expect_sound(design, plan)
+  expect model.lost_share(design, plan) == 0.0
+
+  for from in 0..plan.lock_count() {
+    for into in 0..from {
+      merged = plan.lock_of.map(lock => if lock == from { some(into) } else { lock })
+      expect model.lost_share(design, Plan.new(design, merged)) > 0.0
+    }
+  }
+}
