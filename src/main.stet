@@ -10,10 +10,11 @@ import ./report
 
 // Works out which locks each routine needs, from what it reads and writes.
 data Options {
-  file: cli.FileOrDash,  // the description, or - for standard input
+  file: cli.FileOrDash,     // the description, or - for standard input
+  budget: planner.Budget?,  // use at most N locks, even if that loses parallelism
 }
 
-Options is cli.Cli { file as "FILE" }
+Options is cli.Cli { file as "FILE", budget as "-b --budget N" }
 
 // Why the command can't go on, in words for the user.
 data Stop { exit_code: u8, message: Text }
@@ -39,8 +40,8 @@ fn run(options: Options) {
   design = read_design(options.file)
   graph = Graph.new(design)
   overlaps = Overlaps.new(design)
-  plan = planner.make_plan(design, graph, overlaps)
-  print(report.describe(design, graph, plan))
+  plan = planner.make_plan(design, graph, overlaps, options.budget)
+  print(report.describe(design, graph, plan, overlaps.losses(graph, plan)))
 }
 
 fn main() -> u8 {

@@ -26,7 +26,7 @@ const crossing = """
 
 const crossing_report = """
   5 routines, 4 threads, 4 variables.
-  The plan has 2 locks.
+  The plan has 2 locks, and loses no parallelism.
 
   Conflicts: the routines that each one must not overlap
     advance: sense, show
@@ -73,6 +73,17 @@ test "it explains a constant, and a routine that conflicts only with itself" wit
     report = run_command("-", input: input).stdout
     expect report.contains("\n  limit: never written\n")
     expect report.contains("\n    L1: it writes x, and more than one thread calls it\n")
+  })
+}
+
+// In millionths of the time, the safe overlaps are 50 for sense and show, 1 for log_phase and
+// sense, and 0.125 for log_phase and show. One lock loses the first, which is 50 of 51.125.
+test "it says what a budget costs" with scenarios {
+  with_tool(() => {
+    report = run_command("crossing --budget 1").stdout
+    expect report.contains("\nThe plan has 1 lock, and loses 97.80% of the safe parallelism.\n")
+    expect report.ends_with("don't conflict\n  sense and show share L1: 97.80%\n")
+    expect run_command("crossing --budget 0").exit_code == 2
   })
 }
 

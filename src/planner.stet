@@ -1,13 +1,26 @@
 // Chooses which variables share a lock.
+import parallel
 import ./conflicts { Graph }
 import ./design { Design }
 import ./layout { Layout }
 import ./overlap { Overlaps }
 import ./plan { Plan }
 
-pub fn make_plan(design: Design, graph: Graph, overlaps: Overlaps) -> Plan {
+// The most locks that a plan may have.
+pub type Budget = Int where it >= 1, "has to be at least 1"
+
+// A round makes one in this many of the merges that are still needed. So the last ones, which cost
+// the most, are chosen one at a time, and a large design takes few rounds.
+const round_divisor = 8
+
+pub fn make_plan(design: Design, graph: Graph, overlaps: Overlaps, budget: Budget?) -> Plan {
   var layout = Layout.new(design, graph, overlaps)
   merge_free(edit layout)
+  if budget is some(limit) {
+    merge_to_fit(edit layout, limit)
+    merge_free(edit layout)
+  }
+
   Plan.new(design, numbered(design, layout))
 }
 
@@ -17,6 +30,22 @@ fn merge_free(edit layout: Layout) {
     count = layout.in_use.size
     merge_each(edit layout, layout.in_use.keys(), max_cost: 0.0)
     if layout.in_use.size == count { return }
+  }
+}
+
+fn merge_to_fit(edit layout: Layout, budget: Budget) {
+  claim layout.in_use.size <= budget
+
+  while layout.in_use.size > budget {
+    ranked = parallel
+      .map(layout.in_use.keys(), lock => {
+        offer = layout.best_merge(lock) else panic("over budget, there are at least two locks")
+        (offer.cost, lock)
+      })
+      .sorted_by(entry => entry)
+
+    quota = (layout.in_use.size - budget).ceil_div(round_divisor)
+    merge_each(edit layout, ranked[..quota].map(((_, lock)) => lock), max_cost: F64.infinity())
   }
 }
 

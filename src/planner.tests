@@ -1,7 +1,9 @@
 import ./model
 import ./parser
 
-fn planned(design: Design) -> Plan { make_plan(design, Graph.new(design), Overlaps.new(design)) }
+fn planned(design: Design, budget: Budget? = none) -> Plan {
+  make_plan(design, Graph.new(design), Overlaps.new(design), budget)
+}
 
 test "variables that are always used together share a lock, and unrelated ones don't" {
   design = parser.parse("""
@@ -29,4 +31,31 @@ test "with no budget, nothing is lost, and any further merge would lose somethin
       expect model.lost_share(design, Plan.new(design, merged)) > 0.0
     }
   }
+}
+
+test "a budget is met, and costs nothing unless it forces a merge" (seed: u64, extra: u8) {
+  design = model.random_design(seed, 8, 12)
+  budget: Budget = 1 + Int(extra) % 6
+  plan = planned(design, budget)
+  model.expect_sound(design, plan)
+  expect plan.lock_count() <= budget
+  expect Set.of(plan.lock_of.filter_map(lock => lock)).size == plan.lock_count()
+  if planned(design).lock_count() <= budget { expect model.lost_share(design, plan) == 0.0 }
+}
+
+test "the routines that are called least give up their parallelism first" {
+  design = parser.parse("""
+    routine busy
+      writes x
+    routine rare
+      writes y
+    routine steady
+      writes z
+    thread t u
+      calls busy every 1ms
+      calls rare every 1s
+      calls steady every 10ms
+    """)
+
+  expect planned(design, 2).lock_of == [1, 0, 0]
 }

@@ -1,17 +1,24 @@
 // Writes a plan and the reasons for it.
 import ./conflicts { Graph, Need }
 import ./design { Design, Mode, Use, Variable }
+import ./overlap { Loss }
 import ./plan { Plan }
+
+const losses_shown = 10
 
 // A variable that a routine uses, and why it locks it, if it does.
 data Access { variable: Size, need: Need? }
 
-pub fn describe(design: Design, graph: Graph, plan: Plan) -> Text {
-  summary(design, plan)
+pub fn describe(design: Design, graph: Graph, plan: Plan, losses: [Loss]) -> Text {
+  summary(design, plan, losses)
     + section("Conflicts: the routines that each one must not overlap", conflicts(design, graph))
     + section("Locks, in the order that they are taken", locks(design, plan))
     + section("Variables with no lock", unlocked_variables(design, plan))
     + section("Routines, with the locks to take from left to right", routines(design, graph, plan))
+    + section(
+      "What the budget costs: pairs that wait though they don't conflict",
+      costs(design, losses),
+    )
 }
 
 // A section with nothing to say is left out.
@@ -21,12 +28,23 @@ fn section(title: Str, body: Str) -> Text {
 
 fn lock_name(lock: Size) -> Text { "L{lock + 1}" }
 
-fn summary(design: Design, plan: Plan) -> Text {
+fn summary(design: Design, plan: Plan, losses: [Loss]) -> Text {
   routines = design.routines.size.with_noun("routine", "routines")
   threads = design.threads.size.with_noun("thread", "threads")
   variables = design.variables.size.with_noun("variable", "variables")
   locks = plan.lock_count().with_noun("lock", "locks")
-  "{routines}, {threads}, {variables}.\nThe plan has {locks}.\n"
+  lost = if losses.is_empty() {
+    "no parallelism"
+  } else {
+    "{percent(losses.sum(loss => loss.share))} of the safe parallelism"
+  }
+
+  "{routines}, {threads}, {variables}.\nThe plan has {locks}, and loses {lost}.\n"
+}
+
+// A share that's above zero is never shown as zero.
+fn percent(share: F64) -> Text {
+  if share < 0.0001 { "under 0.01%" } else { "{(100.0 * share).to_fixed(2)}%" }
 }
 
 fn conflicts(design: Design, graph: Graph) -> Text {
@@ -128,4 +146,21 @@ fn why_locked(design: Design, need: Need) -> Text {
 table verb(mode: Mode) -> Str {
   :read  => "reads"
   :write => "writes"
+}
+
+fn costs(design: Design, losses: [Loss]) -> Text {
+  ranked = losses.sorted_by(loss => -loss.share)
+  var out = ""
+  for loss in ranked.first_items(losses_shown) {
+    pair = "{design.routines[loss.first].name} and {design.routines[loss.second].name}"
+    out.add("  {pair} share {lock_name(loss.lock)}: {percent(loss.share)}\n")
+  }
+
+  if ranked.size > losses_shown {
+    rest = ranked[losses_shown..]
+    pairs = rest.size.with_noun("more pair", "more pairs")
+    out.add("  {pairs}: {percent(rest.sum(loss => loss.share))}\n")
+  }
+
+  out
 }
