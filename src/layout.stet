@@ -6,13 +6,18 @@ import ./overlap { Overlaps }
 // How many of a lock's variables a routine has to lock, and how many of those it writes.
 data Tally { uses: Size = 0, writes: Size = 0 }
 
-pub data Lock { variables: Set<Size> = Set(), members: Members = Members {} }
+// `tallies` has the same routines as `members`, in a form that's quick to visit when they're few.
+pub type Lock {
+  pub readonly variables: Set<Size> = Set(),
+  pub readonly members: Members = Members {},
+  tallies: Map<Size, Tally> = Map(),
+}
 
 // Locks keep their numbers, so one that has lost its variables stays here, empty.
 pub type Layout {
   graph: read Graph,
   overlaps: read Overlaps,
-  held: List<Map<Size, Tally>>,  // for each routine, by lock
+  held: List<Set<Size>>,  // for each routine, its locks
   pub readonly locks: List<Lock>,
   pub readonly lock_of: List<Size?>,  // for each variable
   pub readonly in_use: Set<Size> = Set(),
@@ -28,7 +33,7 @@ pub fn Layout.new(design: Design, graph: Graph, overlaps: Overlaps) -> Layout {
   var layout = Layout {
     graph,
     overlaps,
-    held: List.filled(design.routines.size, Map()),
+    held: List.filled(design.routines.size, Set()),
     locks: List.filled(design.variables.size, Lock {}),
     lock_of: List.filled(design.variables.size, none),
   }
@@ -49,7 +54,8 @@ pub fn Layout.place(edit self, variable: Size, lock: Size) {
   @locks[lock].variables.add(variable)
   for need in @graph.needs[variable] {
     @locks[lock].members.add(need.use.routine, need.use.mode)
-    edit tally = @held[need.use.routine].get_or_insert(lock, Tally {})
+    @held[need.use.routine].add(lock)
+    edit tally = @locks[lock].tallies.get_or_insert(need.use.routine, Tally {})
     tally.uses += 1
     if need.use.mode == :write { tally.writes += 1 }
   }
@@ -63,12 +69,13 @@ pub fn Layout.lift(edit self, variable: Size) {
 
   for need in @graph.needs[variable] {
     routine = need.use.routine
-    edit tally = @held[routine].get(lock) else panic("`place` counted this use")
+    edit tally = @locks[lock].tallies.get(routine) else panic("`place` counted this use")
     tally.uses -= 1
     if need.use.mode == :write { tally.writes -= 1 }
     if tally.writes == 0 { @locks[lock].members.writers.remove(routine) }
     if tally.uses == 0 {
       @locks[lock].members.users.remove(routine)
+      @locks[lock].tallies.swap_remove(routine)
       @held[routine].swap_remove(lock)
     }
   }
@@ -88,38 +95,59 @@ pub fn Layout.prices(self, group: Members) -> Prices {
   for routine in group.users.iter() {
     // A pair that some lock already keeps apart has nothing more to lose.
     var free = copy @graph.independent[routine]
-    for lock, _ in @held[routine] { free.remove_all(@locks[lock].members.rivals_of(routine)) }
+    for lock in @held[routine] { free.remove_all(@locks[lock].members.rivals_of(routine)) }
 
     edit prices = if group.writers.has(routine) { with_writers } else { with_readers }
-    row = @overlaps.rows[routine]
-    for other in free.iter() { prices[other] += row[other] }
+    add_where(edit prices, @overlaps.rows[routine], free.key())
   }
 
   Prices { with_writers, with_readers }
 }
 
-// The overlap that's lost if the priced group joins these members in one lock. No pair is counted
-// twice, since a pair that could be has a writer and a user on one side, and so is already apart.
-pub fn Prices.cost(self, members: Members) -> F64 {
+// Adds the items of `row` whose bits are set. Planning spends most of its time here.
+simd fn add_where(edit totals: [F64], row: [F64], bits: [u64]) {
+  require totals.size == row.size
+
+  for at, word in bits {
+    if word == 0 { continue }
+    from = at * 64
+    to = min(from + 64, row.size)
+    edit sums = totals[from..to]
+    items = row[from..to]
+    for k in 0..items.size {
+      sums[k] += if (word >> k) & 1 == 1 { items[k] } else { 0.0 }
+    }
+  }
+}
+
+// The overlap that's lost if the priced group joins this lock, or none if that's `limit` or more.
+// No pair is counted twice, since a pair that could be has a writer and a user on one side, and so
+// is already apart.
+pub fn Prices.cost(self, lock: Lock, limit: F64 = F64.infinity()) -> F64? {
   var cost = 0.0
-  for user in members.users.iter() { cost += @with_writers[user] }
-  for writer in members.writers.iter() { cost += @with_readers[writer] }
+  for routine, tally in lock.tallies {
+    cost += @with_writers[routine]
+    if tally.writes > 0 { cost += @with_readers[routine] }
+    if cost >= limit { return none }
+  }
+
   cost
 }
 
-// Returns the lock that's cheapest for the priced group to join, other than its own.
-pub fn Layout.best_offer(self, prices: Prices, own: Size) -> Offer? {
+// Returns the lock that's cheapest for the priced group to join, other than its own, if any costs
+// less than `limit`.
+pub fn Layout.best_offer(self, prices: Prices, own: Size, limit: F64) -> Offer? {
   var best: Offer? = none
   for lock in @in_use {
     if lock == own { continue }
-    cost = prices.cost(@locks[lock].members)
-    if cost == 0.0 { return Offer { lock, cost } }
-    if best is not some(found) or cost < found.cost { best = Offer { lock, cost } }
+    cost = prices.cost(@locks[lock], best?.cost else limit) else continue
+    best = Offer { lock, cost }
+    if cost == 0.0 { break }
   }
 
   best
 }
 
-pub fn Layout.best_merge(self, lock: Size) -> Offer? {
-  @best_offer(@prices(@locks[lock].members), lock)
+pub fn Layout.best_merge(self, lock: Size, limit: F64) -> Offer? {
+  @best_offer(@prices(@locks[lock].members), lock, limit)
 }

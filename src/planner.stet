@@ -13,6 +13,10 @@ pub type Budget = Int where it >= 1, "has to be at least 1"
 // the most, are chosen one at a time, and a large design takes few rounds.
 const round_divisor = 8
 
+// Limits that a merge's cost has to be below. No float lies between zero and the first.
+const only_free = F64.from_bits(1)
+const any_cost = F64.infinity()
+
 pub fn make_plan(design: Design, graph: Graph, overlaps: Overlaps, budget: Budget?) -> Plan {
   var layout = Layout.new(design, graph, overlaps)
   merge_free(edit layout)
@@ -28,7 +32,7 @@ pub fn make_plan(design: Design, graph: Graph, overlaps: Overlaps, budget: Budge
 fn merge_free(edit layout: Layout) {
   loop {
     count = layout.in_use.size
-    merge_each(edit layout, layout.in_use.keys(), max_cost: 0.0)
+    merge_each(edit layout, layout.in_use.keys(), only_free)
     if layout.in_use.size == count { return }
   }
 }
@@ -39,23 +43,24 @@ fn merge_to_fit(edit layout: Layout, budget: Budget) {
   while layout.in_use.size > budget {
     ranked = parallel
       .map(layout.in_use.keys(), lock => {
-        offer = layout.best_merge(lock) else panic("over budget, there are at least two locks")
+        offer =
+          layout.best_merge(lock, any_cost) else panic("over budget, there are at least two locks")
         (offer.cost, lock)
       })
       .sorted_by(entry => entry)
 
     quota = (layout.in_use.size - budget).ceil_div(round_divisor)
-    merge_each(edit layout, ranked[..quota].map(((_, lock)) => lock), max_cost: F64.infinity())
+    merge_each(edit layout, ranked[..quota].map(((_, lock)) => lock), any_cost)
   }
 }
 
 // Merges each of these locks into its cheapest partner. One that has just grown is left for the
 // next round, so that a large lock isn't priced and moved over and over.
-fn merge_each(edit layout: Layout, locks: [Size], max_cost: F64) {
+fn merge_each(edit layout: Layout, locks: [Size], limit: F64) {
   var grown = Set<Size>()
   for lock in locks {
     if grown.has(lock) { continue }
-    if layout.best_merge(lock) is some(offer) and offer.cost <= max_cost {
+    if layout.best_merge(lock, limit) is some(offer) {
       layout.merge(lock, offer.lock)
       grown.add(offer.lock)
     }
