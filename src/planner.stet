@@ -13,6 +13,12 @@ pub type Budget = Int where it >= 1, "has to be at least 1"
 // the most, are chosen one at a time, and a large design takes few rounds.
 const round_divisor = 8
 
+// Later passes of moves gain very little, so the search stops after this many.
+const max_passes = 8
+
+// A move has to cost less than this part of staying, so that rounding can't pass for a gain.
+const max_cost_ratio = 0.999_999
+
 // Limits that a merge's cost has to be below. No float lies between zero and the first.
 const only_free = F64.from_bits(1)
 const any_cost = F64.infinity()
@@ -20,8 +26,13 @@ const any_cost = F64.infinity()
 pub fn make_plan(design: Design, graph: Graph, overlaps: Overlaps, budget: Budget?) -> Plan {
   var layout = Layout.new(design, graph, overlaps)
   merge_free(edit layout)
-  if budget is some(limit) {
+  if budget is some(limit) and layout.in_use.size > limit {
+    // Variables that merged for free move together first, since one of them often gains nothing by
+    // moving without the others.
+    groups = layout.in_use.map(lock => layout.locks[lock].variables.keys())
     merge_to_fit(edit layout, limit)
+    improve(edit layout, groups, limit)
+    improve(edit layout, groups.flatten().map(variable => List.filled(1, variable)), limit)
     merge_free(edit layout)
   }
 
@@ -65,6 +76,38 @@ fn merge_each(edit layout: Layout, locks: [Size], limit: F64) {
       grown.add(offer.lock)
     }
   }
+}
+
+// A merge that was cheap when it was made may look poor after later ones, so this tries each group
+// of variables in the other locks. A group has to be in one lock, and lose nothing by sharing it.
+fn improve(edit layout: Layout, groups: [List<Size>], budget: Budget) {
+  for _ in 0..max_passes {
+    var has_moved = false
+    for group in groups {
+      if move_if_cheaper(edit layout, group, budget) { has_moved = true }
+    }
+
+    if not has_moved { return }
+  }
+}
+
+fn move_if_cheaper(edit layout: Layout, group: [Size], budget: Budget) -> Bool {
+  home = layout.lock_of[group[0]] else panic("a group's variables need a lock")
+  if layout.locks[home].variables.size == group.size { return false }
+
+  for variable in group { layout.lift(variable) }
+  prices = layout.prices(layout.members_of(group))
+  staying = prices.cost(layout.locks[home], any_cost) else panic("a cost is finite")
+  target = if staying == 0.0 {
+    home
+  } else if layout.in_use.size < budget {
+    layout.empty_lock()
+  } else {
+    layout.best_offer(prices, home, staying * max_cost_ratio)?.lock else home
+  }
+
+  for variable in group { layout.place(variable, target) }
+  target != home
 }
 
 // Numbers the locks from the quietest to the busiest. Any order avoids deadlock, and with this one

@@ -59,3 +59,40 @@ test "the routines that are called least give up their parallelism first" {
 
   expect planned(design, 2).lock_of == [1, 0, 0]
 }
+
+// Tries every way to put the variables under two locks.
+fn least_loss(design: Design) -> F64 {
+  count = design.variables.size
+  losses = List.filled_by(1 << (count - 1), bits => {
+    model.lost_share(
+      design,
+      Plan.new(design, List.filled_by(count, at => some(Size((bits >> at) & 1)))),
+    )
+  })
+
+  losses.min() else panic("there's at least one way")
+}
+
+test "the search nearly always finds the best plan of a small design" {
+  var best_count = 0
+  for seed in 0..60 {
+    design = model.random_design(u64(seed), 14, 6)
+    if model.lost_share(design, planned(design, 2)) < least_loss(design) + 1e-9 { best_count += 1 }
+  }
+
+  // The search is a heuristic, and misses one of these.
+  expect best_count >= 59
+}
+
+test "no one variable would be better off in another lock" {
+  design = model.random_design(u64(each(0..10)), 16, 16)
+  plan = planned(design, 3)
+  lost = model.lost_share(design, plan)
+  for variable in 0..16 {
+    for lock in 0..plan.lock_count() {
+      var moved = copy plan.lock_of
+      moved[variable] = lock
+      expect model.lost_share(design, Plan.new(design, moved)) > lost - 1e-6
+    }
+  }
+}
