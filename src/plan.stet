@@ -40,6 +40,8 @@ pub spec fn is_used_only_by(design: Design, variable: Variable, thread: Int) -> 
   }
 }
 
+pub fn LockList.new() -> LockList { LockList {} }
+
 // Adds a lock in its place, or strengthens its mode if the list has it already.
 fn LockList.add(edit self, new: Hold) {
   claim covers(self, new.lock, new.mode)

@@ -1,0 +1,142 @@
+// Tries lock lists on real threads, one for each thread of the design, and measures the waiting.
+import cores
+import tasks
+import ./design { Design, Mode, Span }
+import ./plan { LockList }
+import ./rw_lock { Locks, RwLock }
+import ./schedule { Schedule }
+import ./watch { Watch, Watcher }
+
+pub const max_threads = 256  // The runtime can't start more.
+
+// A thread that has fallen behind gives up this long after the trial should have ended.
+const grace = 100ms
+
+// A sleep may run over by about this much, so the last of a routine's time is spent spinning.
+const sleep_error = 200us
+
+// `count` is of calls of a routine, or of requests for a lock. `blocked` is how many had to wait.
+pub data Waits { count: Int = 0, blocked: Int = 0, total: Duration = 0s, longest: Duration = 0s }
+
+pub data Outcome { routines: List<Waits>, locks: List<Waits>, collisions: Int = 0 }
+
+pub fn Waits.add(edit self, other: Waits) {
+  @count += other.count
+  @blocked += other.blocked
+  @total += other.total
+  @longest = max(@longest, other.longest)
+}
+
+fn Waits.record(edit self, wait: Duration?) {
+  time = wait else 0s
+  @add(Waits { count: 1, blocked: Int(wait is not none), total: time, longest: time })
+}
+
+locked port Meeting = MeetingPoint
+
+// Where the threads wait to start together, and later leave their results.
+port type MeetingPoint { absent: Size, start: MonotonicTime?, all_here: tasks.Notify, sum: Outcome }
+
+pub fn MeetingPoint.arrive(edit self) {
+  @absent -= 1
+  if @absent == 0 {
+    @start = Clock.monotonic()
+    @all_here.wake_all()
+  }
+}
+
+pub fn MeetingPoint.start_time(self) -> MonotonicTime? { @start }
+
+pub fn MeetingPoint.hand_in(edit self, outcome: Outcome) {
+  for at, waits in outcome.routines { @sum.routines[at].add(waits) }
+  for at, waits in outcome.locks { @sum.locks[at].add(waits) }
+  @sum.collisions += outcome.collisions
+}
+
+pub fn MeetingPoint.outcome(self) -> Outcome { @sum }
+
+// Stands for a routine's work. It sleeps for most of a long one, which leaves the processor to the
+// other threads, as if each had its own.
+pub fn keep_busy(time: Duration) {
+  end = Clock.monotonic() + time
+  if time > sleep_error { _ = Timer.sleep(time - sleep_error) }
+  while Clock.monotonic() < end {}
+}
+
+// `work` is `keep_busy`, except in tests, whose clock doesn't move while a thread spins.
+pub fn run(
+  design: Design,
+  lists: [LockList],
+  length: Span,
+  work: concurrent fn(Duration),
+) -> Outcome {
+  require design.threads.size <= max_threads, lists.size == design.routines.size
+
+  lock_count: Size =
+    lists.filter_map(list => list.holds.last().map(hold => hold.lock + 1)).max() else 0
+  blank = Outcome {
+    routines: List.filled(design.routines.size, Waits {}),
+    locks: List.filled(lock_count, Waits {}),
+  }
+
+  var touches = List.filled(design.routines.size, List<(Size, Mode)>())
+  for at, variable in design.variables {
+    for use in variable.uses { touches[use.routine].push((at, use.mode)) }
+  }
+
+  // A list of providers can't be empty.
+  var locks = List.filled_by(max(lock_count, 1), _ => RwLock.new())
+  var watchers = List.filled_by(max(design.variables.size, 1), _ => Watcher.new())
+  all_here = tasks.Notify.new()
+  with Locks = edit locks,
+      Watch = edit watchers,
+      Meeting = MeetingPoint { absent: design.threads.size, start: none, all_here, sum: blank } {
+    cores.each(design.threads.size, thread => {
+      var outcome = copy blank, calls = Schedule.new(design, thread, length)
+      start = start_together(all_here)
+      while calls.next() is some(call) {
+        elapsed = Clock.monotonic() - start
+        if elapsed > length + grace { break }
+        if elapsed < call.due { _ = Timer.sleep(call.due - elapsed) }
+
+        at = call.routine
+        outcome.make_call(at, lists[at], touches[at], () => work(design.routines[at].takes))
+      }
+
+      Meeting.hand_in(outcome)
+    })
+
+    Meeting.outcome()
+  }
+}
+
+fn start_together(all_here: tasks.Notify) -> MonotonicTime {
+  Meeting.arrive()
+  _ = all_here.wait_until(forever, () => Meeting.start_time() is not none)
+  Meeting.start_time() else panic("nothing cancels a thread that waits to start")
+}
+
+// Runs a routine as the controller would, and records what happened.
+fn Outcome.make_call(
+  edit self,
+  routine: Size,
+  list: LockList,
+  touches: [(Size, Mode)],
+  work: fn(),
+) {
+  var wait: Duration? = none
+  for hold in list.holds {
+    lock_wait = rw_lock.acquire(hold.lock, hold.mode)
+    @locks[hold.lock].record(lock_wait)
+    if lock_wait is some(time) { wait = (wait else 0s) + time }
+  }
+
+  for (variable, mode) in touches {
+    if Watch.enter(variable, mode) { @collisions += 1 }
+  }
+
+  work()
+  for (variable, mode) in touches { Watch.leave(variable, mode) }
+  for hold in reverse list.holds { Locks.release(hold.lock, hold.mode) }
+  @routines[routine].record(wait)
+}
