@@ -2,19 +2,26 @@ import cli
 import io
 import system
 import ./conflicts { Graph }
-import ./design { Design }
+import ./design { Design, Span }
 import ./overlap { Overlaps }
 import ./parser
+import ./plan { Plan }
 import ./planner
 import ./report
+import ./trial
+import ./trial_report
 
 // Works out which locks each routine needs, from what it reads and writes.
 data Options {
   file: cli.FileOrDash,     // the description, or - for standard input
   budget: planner.Budget?,  // use at most N locks, even if that loses parallelism
+  trial: Span = 1s,         // how long to try the plan on real threads
+  no_trial: Bool,           // only print the plan
 }
 
-Options is cli.Cli { file as "FILE", budget as "-b --budget N" }
+Options is cli.Cli {
+  file as "FILE", budget as "-b --budget N", trial as "-t --trial TIME"
+}
 
 // Why the command can't go on, in words for the user.
 data Stop { exit_code: u8, message: Text }
@@ -36,12 +43,29 @@ fn print(text: Str) {
   }
 }
 
+fn try_plan(design: Design, plan: Plan, length: Span) {
+  if design.threads.size > trial.max_threads {
+    message = "a trial can start at most {trial.max_threads} threads, so use --no-trial"
+    fail Stop { exit_code: 2, message }
+  }
+
+  outcome = trial.run(design, plan.lists, length, trial.keep_busy)
+  print(trial_report.describe(design, outcome, length))
+  if outcome.collisions > 0 {
+    fail Stop {
+      exit_code: 4,
+      message: "the plan let routines collide, which is a bug in this tool",
+    }
+  }
+}
+
 fn run(options: Options) {
   design = read_design(options.file)
   graph = Graph.new(design)
   overlaps = Overlaps.new(design)
   plan = planner.make_plan(design, graph, overlaps, options.budget)
   print(report.describe(design, graph, plan, overlaps.losses(graph, plan)))
+  if not options.no_trial { try_plan(design, plan, options.trial) }
 }
 
 fn main() -> u8 {

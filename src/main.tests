@@ -1,4 +1,5 @@
-// These tests run the real main on a simulated machine.
+// These tests run the real main on a simulated machine. Its clock doesn't move while a thread
+// spins, so the whole command's trials are in test/run.sh.
 import server/scenarios { CommandResult, run_command, start_command }
 
 const crossing = """
@@ -62,15 +63,15 @@ fn with_tool(scene: fn()) {
 test "it reports on a file or on standard input" with scenarios {
   with_tool(() => {
     expected = CommandResult { stdout: crossing_report }
-    expect run_command("crossing") == expected
-    expect run_command("-", input: crossing) == expected
+    expect run_command("crossing --no-trial") == expected
+    expect run_command("- --no-trial", input: crossing) == expected
   })
 }
 
 test "it explains a constant, and a routine that conflicts only with itself" with scenarios {
   with_tool(() => {
     input = "routine a\nreads limit\nwrites x\nthread t u\ncalls a every 1s"
-    report = run_command("-", input: input).stdout
+    report = run_command("- --no-trial", input: input).stdout
     expect report.contains("\n  limit: never written\n")
     expect report.contains("\n    L1: it writes x, and more than one thread calls it\n")
   })
@@ -80,7 +81,7 @@ test "it explains a constant, and a routine that conflicts only with itself" wit
 // sense, and 0.125 for log_phase and show. One lock loses the first, which is 50 of 51.125.
 test "it says what a budget costs" with scenarios {
   with_tool(() => {
-    report = run_command("crossing --budget 1").stdout
+    report = run_command("crossing --budget 1 --no-trial").stdout
     expect report.contains("\nThe plan has 1 lock, and loses 97.80% of the safe parallelism.\n")
     expect report.ends_with("don't conflict\n  sense and show share L1: 97.80%\n")
     expect run_command("crossing --budget 0").exit_code == 2
@@ -96,9 +97,18 @@ test "bad input gets a message and no plan" with scenarios {
   })
 }
 
+test "too many threads for a trial still get their plan" with scenarios {
+  with_tool(() => {
+    names = List.filled_by(257, at => "t{at}").join(" ")
+    result = run_command("-", input: "routine a\nwrites x\nthread {names}\ncalls a every 1s")
+    expect result.exit_code == 2 and result.stdout.contains("\n  a: write L1\n")
+    expect result.stderr == "locks: a trial can start at most 256 threads, so use --no-trial\n"
+  })
+}
+
 test "a reader that goes away ends the tool with 141" with scenarios {
   with_tool(() => {
-    process = start_command("crossing")
+    process = start_command("crossing --no-trial")
     process.close_output()
     expect process.wait_for_exit(1m) == 141
   })

@@ -26,7 +26,7 @@ fn section(title: Str, body: Str) -> Text {
   if body.is_empty() { "" } else { "\n{title}\n{body}" }
 }
 
-fn lock_name(lock: Size) -> Text { "L{lock + 1}" }
+pub fn lock_name(lock: Size) -> Text { "L{lock + 1}" }
 
 fn summary(design: Design, plan: Plan, losses: [Loss]) -> Text {
   routines = design.routines.size.with_noun("routine", "routines")

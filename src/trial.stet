@@ -20,7 +20,7 @@ pub data Waits { count: Int = 0, blocked: Int = 0, total: Duration = 0s, longest
 
 pub data Outcome { routines: List<Waits>, locks: List<Waits>, collisions: Int = 0 }
 
-pub fn Waits.add(edit self, other: Waits) {
+fn Waits.add(edit self, other: Waits) {
   @count += other.count
   @blocked += other.blocked
   @total += other.total
@@ -30,6 +30,12 @@ pub fn Waits.add(edit self, other: Waits) {
 fn Waits.record(edit self, wait: Duration?) {
   time = wait else 0s
   @add(Waits { count: 1, blocked: Int(wait is not none), total: time, longest: time })
+}
+
+pub fn Outcome.all_calls(self) -> Waits {
+  var all = Waits {}
+  for waits in @routines { all.add(waits) }
+  all
 }
 
 locked port Meeting = MeetingPoint

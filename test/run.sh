@@ -18,9 +18,42 @@ expect_text() {
   grep -qF -- "$2" "$1" || { echo "expected '$2' in $1, but got: $(cat "$1")"; exit 1; }
 }
 
-printf 'routine a\nwrites x\nthread t u\ncalls a every 1ms\n' > in
-expect_exit 0 "$PROGRAM" in
-expect_text out '1 routine, 2 threads, 1 variable.'
+# Eight real threads keep three locks busy. Exit code 0 means that no routines collided, and the
+# end of the run means that they didn't deadlock.
+cat > ring <<END
+routine xy
+  writes x y
+routine yz
+  writes y z
+routine zx
+  writes z x
+routine look
+  reads z y x
+routine only_x
+  writes x
+routine only_y
+  writes y
+routine only_z
+  writes z
+thread a b c d e f g h
+  calls xy every 2ms
+  calls yz every 2ms
+  calls zx every 2ms
+  calls look every 1ms
+  calls only_x every 2ms
+  calls only_y every 2ms
+  calls only_z every 2ms
+END
+expect_exit 0 "$PROGRAM" ring --trial 500ms
+expect_text out 'zx: write L1, write L3'
+expect_text out 'Trial: 8 threads for 500ms'
+expect_text out 'There were 0 collisions'
+awk '$1 == "(all)" && $3 != "0" { waited = 1 } END { exit !waited }' out
+
+# The most threads that a trial can have.
+printf 'routine a\nwrites x\nthread %s\ncalls a every 100ms\n' "$(seq -s ' ' -f 't%g' 256)" > crowd
+expect_exit 0 "$PROGRAM" crowd --trial 200ms
+expect_text out 'Trial: 256 threads'
 
 expect_exit 2 "$PROGRAM" missing
 expect_text err 'no such file or folder'

@@ -1,0 +1,56 @@
+// Writes what a trial measured.
+import time
+import unicode
+import ./design { Design, Span }
+import ./report { lock_name }
+import ./schedule
+import ./trial { Outcome, Waits }
+
+pub fn describe(design: Design, outcome: Outcome, length: Span) -> Text {
+  var routines: List<List<Text>> = [heading("routine", "calls")]
+  for at, waits in outcome.routines {
+    routine = design.routines[at]
+    if not routine.callers.is_empty() { routines.push(row(routine.name, waits)) }
+  }
+
+  routines.push(row("(all)", outcome.all_calls()))
+
+  var locks: List<List<Text>> = [heading("lock", "requests")]
+  for at, waits in outcome.locks { locks.push(row(lock_name(at), waits)) }
+
+  threads = design.threads.size.with_noun("thread", "threads")
+  var out = "\nTrial: {threads} for {time.format_duration(length)}\n{aligned(routines)}"
+  if not outcome.locks.is_empty() { out.add("\n{aligned(locks)}") }
+
+  collisions = outcome.collisions.with_noun("collision", "collisions")
+  out.add(
+    "\n  There {if outcome.collisions == 1 { "was" } else { "were" }} {collisions} on variables.\n"
+  )
+  missed = missed_calls(design, outcome, length)
+  if missed > 0 {
+    out.add("  Threads fell behind, and missed {missed.with_noun("call", "calls")}.\n")
+  }
+
+  out
+}
+
+fn missed_calls(design: Design, outcome: Outcome, length: Span) -> Int {
+  schedule.total_calls(design, length) - outcome.all_calls().count
+}
+
+fn heading(subject: Str, counted: Str) -> List<Text> {
+  [subject, counted, "waited", "total wait", "longest"]
+}
+
+fn row(name: Str, waits: Waits) -> List<Text> {
+  [name, waits.count.with_commas(), waits.blocked.with_commas(), ms(waits.total), ms(waits.longest)]
+}
+
+fn ms(time: Duration) -> Text { "{(1000.0 * time.float_seconds()).to_fixed(3)}ms" }
+
+// Lines up a column of names and columns of numbers.
+fn aligned(rows: [List<Text>]) -> Text {
+  alignments =
+    List<unicode.Align>.filled_by(rows[0].size, at => if at == 0 { :left } else { :right })
+  unicode.format_table(rows, alignments).lines().map(line => "  {line}\n").join("")
+}

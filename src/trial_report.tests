@@ -1,0 +1,29 @@
+import ./parser
+
+const two_threads = "routine a\nwrites x\nroutine unused\nthread t u\ncalls a every 1ms"
+
+fn outcome_of(count: Int, collisions: Int) -> Outcome {
+  waits = Waits { count, blocked: 7, total: 1500us, longest: 420us }
+  Outcome { routines: [waits, Waits {}], locks: [waits], collisions }
+}
+
+test "it shows the waiting by routine and by lock" {
+  expect describe(parser.parse(two_threads), outcome_of(2000, 0), 1s) == """
+
+    Trial: 2 threads for 1s
+      routine  calls  waited  total wait  longest
+      a        2,000       7     1.500ms  0.420ms
+      (all)    2,000       7     1.500ms  0.420ms
+
+      lock  requests  waited  total wait  longest
+      L1       2,000       7     1.500ms  0.420ms
+
+      There were 0 collisions on variables.
+
+    """
+}
+
+test "it owns up to collisions and missed calls" {
+  expect describe(parser.parse(two_threads), outcome_of(1997, 1), 1s)
+    .ends_with("There was 1 collision on variables.\n  Threads fell behind, and missed 3 calls.\n")
+}
