@@ -5,7 +5,7 @@ import ./conflicts { Graph }
 import ./design { Design, Span }
 import ./overlap { Overlaps }
 import ./parser
-import ./plan { Plan }
+import ./plan { LockList, Plan }
 import ./planner
 import ./report
 import ./trial
@@ -17,7 +17,8 @@ data Options {
   budget: planner.Budget?,  // use at most N locks, even if that loses parallelism
   trial: Span = 1s,         // how long to try the plan on real threads
   no_trial: Bool,           // only print the plan
-}
+  compare: Bool,            // also try one reader-writer lock for everything, and no locks at all
+} where not (no_trial and compare), "--compare needs a trial"
 
 Options is cli.Cli {
   file as "FILE", budget as "-b --budget N", trial as "-t --trial TIME"
@@ -43,7 +44,7 @@ fn print(text: Str) {
   }
 }
 
-fn try_plan(design: Design, plan: Plan, length: Span) {
+fn try_plan(design: Design, plan: Plan, length: Span) -> trial.Outcome {
   if design.threads.size > trial.max_threads {
     message = "a trial can start at most {trial.max_threads} threads, so use --no-trial"
     fail Stop { exit_code: 2, message }
@@ -57,6 +58,20 @@ fn try_plan(design: Design, plan: Plan, length: Span) {
       message: "the plan let routines collide, which is a bug in this tool",
     }
   }
+
+  outcome
+}
+
+fn compare(design: Design, planned: trial.Outcome, length: Span) {
+  one_lock = Plan.new(design, List<Size?>.filled(design.variables.size, 0)).lists
+  no_locks = List.filled(design.routines.size, LockList.new())
+  trials: List<(Str, trial.Outcome)> = [
+    ("this plan", planned),
+    ("one lock", trial.run(design, one_lock, length, trial.keep_busy)),
+    ("no locks", trial.run(design, no_locks, length, trial.keep_busy)),
+  ]
+
+  print(trial_report.compare(design, trials, length))
 }
 
 fn run(options: Options) {
@@ -65,7 +80,10 @@ fn run(options: Options) {
   overlaps = Overlaps.new(design)
   plan = planner.make_plan(design, graph, overlaps, options.budget)
   print(report.describe(design, graph, plan, overlaps.losses(graph, plan)))
-  if not options.no_trial { try_plan(design, plan, options.trial) }
+  if options.no_trial { return }
+
+  outcome = try_plan(design, plan, options.trial)
+  if options.compare { compare(design, outcome, options.trial) }
 }
 
 fn main() -> u8 {

@@ -34,6 +34,19 @@ pub fn describe(design: Design, outcome: Outcome, length: Span) -> Text {
   out
 }
 
+// Sets whole trials side by side, each under the name of the locking that it tried.
+pub fn compare(design: Design, trials: [(Str, Outcome)], length: Span) -> Text {
+  var rows: List<List<Text>> = [heading("locking", "calls") + ["missed", "collisions"]]
+  for (name, outcome) in trials {
+    missed = missed_calls(design, outcome, length)
+    rows.push(
+      row(name, outcome.all_calls()) + [missed.with_commas(), outcome.collisions.with_commas()]
+    )
+  }
+
+  "\nThe same calls under other locking\n{aligned(rows)}"
+}
+
 fn missed_calls(design: Design, outcome: Outcome, length: Span) -> Int {
   schedule.total_calls(design, length) - outcome.all_calls().count
 }

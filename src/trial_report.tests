@@ -27,3 +27,18 @@ test "it owns up to collisions and missed calls" {
   expect describe(parser.parse(two_threads), outcome_of(1997, 1), 1s)
     .ends_with("There was 1 collision on variables.\n  Threads fell behind, and missed 3 calls.\n")
 }
+
+test "it sets trials side by side" {
+  trials: List<(Str, Outcome)> = [
+    ("this plan", outcome_of(1990, 0)),
+    ("none", outcome_of(2000, 31)),
+  ]
+  expect compare(parser.parse(two_threads), trials, 1s) == """
+
+    The same calls under other locking
+      locking    calls  waited  total wait  longest  missed  collisions
+      this plan  1,990       7     1.500ms  0.420ms      10           0
+      none       2,000       7     1.500ms  0.420ms       0          31
+
+    """
+}

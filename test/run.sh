@@ -35,6 +35,7 @@ routine only_y
   writes y
 routine only_z
   writes z
+  takes 500us
 thread a b c d e f g h
   calls xy every 2ms
   calls yz every 2ms
@@ -42,13 +43,20 @@ thread a b c d e f g h
   calls look every 1ms
   calls only_x every 2ms
   calls only_y every 2ms
-  calls only_z every 2ms
+  calls only_z every 10ms
 END
 expect_exit 0 "$PROGRAM" ring --trial 500ms
+expect_text out 'The plan has 3 locks'
 expect_text out 'zx: write L1, write L3'
 expect_text out 'Trial: 8 threads for 500ms'
 expect_text out 'There were 0 collisions'
 awk '$1 == "(all)" && $3 != "0" { waited = 1 } END { exit !waited }' out
+
+# The same calls do collide when nothing is locked, so the watch that found no collision works.
+expect_exit 0 "$PROGRAM" ring --trial 500ms --compare
+awk '/^  one lock/ && $NF == "0" { safe = 1 } /^  no locks/ && $NF != "0" { unsafe = 1 }
+  END { exit !(safe && unsafe) }' out
+expect_exit 2 "$PROGRAM" ring --no-trial --compare
 
 # The most threads that a trial can have.
 printf 'routine a\nwrites x\nthread %s\ncalls a every 100ms\n' "$(seq -s ' ' -f 't%g' 256)" > crowd
