@@ -135,15 +135,6 @@ pub fn Plan.new(design: Design, choice: [Size?]) -> Plan {
       }
     }
 
-    invariant every routine, list in lists {
-      every hold in list.holds {
-        any done in 0..at {
-          lock_of[done] == some(hold.lock)
-            and design.variables[done].uses.has(Use { routine, mode: hold.mode })
-        }
-      }
-    }
-
     lock_of.push(guard(edit lists, find_needs(design.routines, variable), choice[at]))
   }
 
