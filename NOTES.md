@@ -16,3 +16,20 @@
 5. Routines that don't conflict only wait for each other if my budget forces a merge.
 6. In the trial, a writer never shares a lock with anyone, and nobody waits forever.
 7. A mistake in my description is reported with its line, and never turned into a plan.
+
+## Other rules
+- A read on the only thread that writes the variable takes no lock, and the report says so.
+- A routine that no thread calls gets no locks, and its reads and writes don't count.
+- A routine that writes any of a lock's variables takes it for writing. Writers never share a lock
+  in read mode, even where their variables differ.
+- Locks are numbered from the quietest to the busiest, so an edit to the description may renumber
+  them. The same description and budget always give the same plan.
+- A plan may have fewer locks than its budget.
+- Only the ten pairs that lose most to the budget are named. The rest are added up.
+- Only the first mistake in a description is reported. A routine may be called before it's
+  described, and a thread may have several `calls` lines for one routine.
+- The trial's locks serve requests in the order that they came.
+- In a trial, each call falls at a random time in its period, which is the same in every run. A
+  routine whose period is longer than the trial is scheduled once.
+- A thread that falls behind starts no call later than 100ms after the trial's end, and the report
+  counts the calls that it missed. A call that has begun always finishes, however long it takes.
