@@ -1,6 +1,6 @@
 // These tests run the real main on a simulated machine. Its clock doesn't move while a thread
 // spins, so the whole command's trials are in test/run.sh.
-import server/scenarios { CommandResult, run_command, start_command }
+import server/scenarios { CommandResult, run_command, start_command, write_file }
 
 const crossing = """
   routine advance
@@ -94,6 +94,27 @@ test "bad input gets a message and no plan" with scenarios {
       == CommandResult { exit_code: 1, stderr: "locks: -:2: expected `reads VARIABLE...`\n" }
     expect run_command("x")
       == CommandResult { exit_code: 2, stderr: "locks: \"x\": no such file or folder\n" }
+  })
+}
+
+test "two statements on one line get a message, and no plan or trial" with scenarios {
+  junction = """
+    routine advance_phase
+      reads timing_plan, writes phase
+    routine drive_lamps
+      reads phase
+    thread sequencer
+      calls advance_phase every 10ms
+    thread outputs
+      calls drive_lamps every 2ms
+    """
+
+  with_tool(() => {
+    write_file("junction.txt", junction)
+    stderr = "locks: junction.txt:2: `writes` begins a statement, so it can't be a name: "
+      + "put each statement on its own line\n"
+    expect run_command("junction.txt --no-trial") == CommandResult { exit_code: 1, stderr }
+    expect run_command("junction.txt") == CommandResult { exit_code: 1, stderr }
   })
 }
 

@@ -68,3 +68,13 @@ test "a damaged description is read or refused, without a panic" (position: u8, 
   if new_byte is some(byte) { input[at] = byte } else { input.truncate(at) }
   _ = complaint(input.utf8_lossy())
 }
+
+fn not_a_name(line: Int, word: Str) -> Text {
+  "{line}: `{word}` begins a statement, so it can't be a name: put each statement on its own line"
+}
+
+test "a second statement on a line isn't read as more names" {
+  expect complaint("routine a\nreads timing_plan, writes phase") == not_a_name(2, "writes")
+  expect complaint("routine a\nwrites phase takes 20us") == not_a_name(2, "takes")
+  expect complaint("routine a\nthread outputs calls a every 2ms") == not_a_name(2, "calls")
+}
