@@ -1,3 +1,5 @@
+import random
+
 test "a description is read whatever its order, spacing and comments" {
   design = parse("""
     thread north, south  # two threads that do the same
@@ -77,4 +79,65 @@ test "a second statement on a line isn't read as more names" {
   expect complaint("routine a\nreads timing_plan, writes phase") == not_a_name(2, "writes")
   expect complaint("routine a\nwrites phase takes 20us") == not_a_name(2, "takes")
   expect complaint("routine a\nthread outputs calls a every 2ms") == not_a_name(2, "calls")
+}
+
+// The lines of a correct description, in which no two things have the same name.
+fn random_lines(seed: u64) -> List<Text> {
+  var rng = random.new(seed), lines = List<Text>()
+  block_count = rng.between(1, 4)
+  for at in 0..block_count {
+    lines.push("routine r{at}")
+    var body = List.filled_by(rng.below(4), line => {
+      variables = List.filled_by(rng.between(1, 3), item => "v{line}_{item}").join(", ")
+      if rng.chance(0.5) { "reads {variables}" } else { "writes {variables}" }
+    })
+
+    if rng.chance(0.5) { body.push("takes {rng.between(1, 500)}us") }
+    rng.shuffle(edit body)
+    lines.append(body)
+
+    if rng.chance(0.25) { continue }
+    threads = List.filled_by(rng.between(1, 3), item => "t{at}_{item}").join(" ")
+    lines.push("thread {threads}")
+    for _ in 0..rng.below(3) {
+      lines.push("calls r{rng.below(block_count)} every {rng.between(1, 50)}ms")
+    }
+  }
+
+  lines
+}
+
+test "any two statements that are run together are reported with their line" (seed: u64) {
+  lines = random_lines(seed)
+  expect complaint(lines.join("\n")) == "accepted"
+
+  for at in 1..lines.size {
+    for gap in [" ", ",", ", ", "\t", "\r"] {
+      text = lines[..at].join("\n") + gap + lines[at..].join("\n")
+      expect complaint(text).cut(':').0 == "{at}"
+    }
+  }
+}
+
+// Each place where a name can go, with the first line that has it.
+fn descriptions_naming(name: Str) -> List<(Int, Text)> {
+  [
+    (2, "# a comment\nroutine {name}\nwrites x"),
+    (2, "routine a\nreads {name}"),
+    (2, "routine a\nwrites x, {name}, y"),
+    (2, "routine a\nthread {name}"),
+    (3, "routine a\n\nthread t {name}"),
+    (2, "thread t\ncalls {name} every 1s\nroutine {name}"),
+  ]
+}
+
+test "the six words that begin a statement are never names, but words like them are" {
+  word = each("routine", "reads", "writes", "takes", "thread", "calls")
+  for (line, text) in descriptions_naming(word) { expect complaint(text) == not_a_name(line, word) }
+
+  capitalized = word[..1].upper_ascii() + word[1..]
+  names: List<Text> = [capitalized, "{word}1", "my_{word}", word[..word.size - 1], "every"]
+  for name in names {
+    for (_, text) in descriptions_naming(name) { expect complaint(text) == "accepted" }
+  }
 }
