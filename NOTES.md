@@ -15,7 +15,9 @@
 4. The plan never has more locks than my budget.
 5. Routines that don't conflict only wait for each other if my budget forces a merge.
 6. In the trial, a writer never shares a lock with anyone, and nobody waits forever.
-7. A mistake in my description is reported with its line, and never turned into a plan.
+7. A mistake in my description is reported with its line, and never turned into a plan. That
+   includes a line that runs two statements together.
+8. The six words that begin a statement are never the name of a variable, a thread or a routine.
 
 ## Other rules
 - A read on the only thread that writes the variable takes no lock, and the report says so.
@@ -28,6 +30,9 @@
 - Only the ten pairs that lose most to the budget are named. The rest are added up.
 - Only the first mistake in a description is reported. A routine may be called before it's
   described, and a thread may have several `calls` lines for one routine.
+- A line of the wrong shape, or under the wrong heading, is reported for that, whatever names it
+  has. Otherwise its words are checked from left to right, so `reads x[1] writes y` is reported for
+  `x[1]`, and `writes x takes 1.5ms` for `takes`.
 - The trial's locks serve requests in the order that they came.
 - In a trial, each call falls at a random time in its period, which is the same in every run. A
   routine whose period is longer than the trial is scheduled once.

@@ -25,6 +25,12 @@ routines collided under the plan, which would be a bug in this tool.
 One statement goes on each line. Indentation is free, commas count as spaces, and `#` begins a
 comment. Names are made of ASCII letters, digits and `_`, and case matters.
 
+The six words that begin a statement are `routine`, `reads`, `writes`, `takes`, `thread` and
+`calls`. None of them can be the name of a variable, a thread or a routine, so two statements on one
+line are reported as a mistake. If your program has a real variable called `calls`, give it another
+name in the description, such as `vehicle_calls`. Only those exact words are refused, and a comment
+may say anything.
+
 | Line | Meaning |
 |-|-|
 | `routine NAME` | Begins a routine, which is one critical section |
@@ -90,8 +96,9 @@ merged (src/plan.stet):
   writes a variable that the lock guards.
 
 The rest is only tested:
-- Reading the description, and printing the report. A script checks the first three rules on the
-  printed plan of 2,000 routines.
+- Reading the description, and printing the report. Statements are run together in random
+  descriptions, and each has to be reported with its line. A script checks the first three rules on
+  the printed plan of 2,000 routines.
 - The conflict graph, the estimate of what's lost, that the budget is met, and that nothing is lost
   unless the budget forces a merge. These are checked against a slow model on random designs.
 - That the search nearly always finds the best plan of a small design.

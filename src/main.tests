@@ -118,6 +118,80 @@ test "two statements on one line get a message, and no plan or trial" with scena
   })
 }
 
+test "the same statements on their own lines get a lock" with scenarios {
+  input = """
+    routine advance_phase
+      reads timing_plan
+      writes phase
+    routine drive_lamps
+      reads phase
+    thread sequencer
+      calls advance_phase every 10ms
+    thread outputs
+      calls drive_lamps every 2ms
+    """
+
+  stdout = """
+    2 routines, 2 threads, 2 variables.
+    The plan has 1 lock, and loses no parallelism.
+
+    Conflicts: the routines that each one must not overlap
+      advance_phase: drive_lamps
+      drive_lamps: advance_phase
+
+    Locks, in the order that they are taken
+      L1 guards phase
+
+    Variables with no lock
+      timing_plan: never written
+
+    Routines, with the locks to take from left to right
+      advance_phase: write L1
+        L1: it writes phase, which drive_lamps reads on another thread
+      drive_lamps: read L1
+        L1: it reads phase, which advance_phase writes on another thread
+
+    """
+
+  with_tool(() => {
+    expect run_command("- --no-trial", input: input) == CommandResult { stdout }
+  })
+}
+
+test "a name may be like a keyword, and a comment may say anything" with scenarios {
+  input = """
+    routine routine_check
+      reads Writes, every  # reads these, writes nothing else
+      writes vehicle_calls
+    thread thread1 thread2
+      calls routine_check every 5ms
+    """
+
+  stdout = """
+    1 routine, 2 threads, 3 variables.
+    The plan has 1 lock, and loses no parallelism.
+
+    Conflicts: the routines that each one must not overlap
+      routine_check: itself
+
+    Locks, in the order that they are taken
+      L1 guards vehicle_calls
+
+    Variables with no lock
+      Writes: never written
+      every: never written
+
+    Routines, with the locks to take from left to right
+      routine_check: write L1
+        L1: it writes vehicle_calls, and more than one thread calls it
+
+    """
+
+  with_tool(() => {
+    expect run_command("- --no-trial", input: input) == CommandResult { stdout }
+  })
+}
+
 test "too many threads for a trial still get their plan" with scenarios {
   with_tool(() => {
     names = List.filled_by(257, at => "t{at}").join(" ")

@@ -7,6 +7,9 @@ const separators = ascii_set(" \t\r,")
 
 pub data Mistake { line: Int, message: Text }
 
+// The words that begin a statement.
+type Keyword = routine | reads | writes | takes | thread | calls
+
 // A `calls` line. It may name a routine that comes later, so it's looked up at the end.
 data Call { line: Int, routine: Text, threads: List<Size>, period: Span }
 
@@ -36,16 +39,17 @@ pub fn parse(text: Str) -> Design {
   parser.finish()
 }
 
-fn Parser.add_line(edit self, keyword: Str, words: [Str]) {
+fn Parser.add_line(edit self, first: Str, words: [Str]) {
+  keyword = Keyword.from_name(first)
+    else fail @mistake("expected routine, reads, writes, takes, thread or calls, not `{first}`")
+
   match keyword {
-    "routine" => @begin_routine(words)
-    "reads" => @add_uses(keyword, words, :read)
-    "writes" => @add_uses(keyword, words, :write)
-    "takes" => @set_takes(words)
-    "thread" => @begin_threads(words)
-    "calls" => @add_call(words)
-    else =>
-      fail @mistake("expected routine, reads, writes, takes, thread or calls, not `{keyword}`")
+    :routine => @begin_routine(words)
+    :reads => @add_uses(keyword.name, words, :read)
+    :writes => @add_uses(keyword.name, words, :write)
+    :takes => @set_takes(words)
+    :thread => @begin_threads(words)
+    :calls => @add_call(words)
   }
 }
 
@@ -103,6 +107,7 @@ fn Parser.begin_threads(edit self, names: [Str]) {
 fn Parser.add_call(edit self, words: [Str]) {
   :threads(threads) = @block else fail @mistake("`calls` belongs under a `thread` line")
   [routine, "every", period] = words else fail @mistake("expected `calls ROUTINE every TIME`")
+  @refuse_keyword(routine)
   @calls.push(Call { line: @line, routine, threads, period: @span(period) })
 }
 
@@ -132,9 +137,18 @@ fn Parser.current_routine(self, keyword: Str) -> Size {
 // Names such as `lamps[2]` or `plan.cycle` are refused, since they'd look like parts of `lamps` and
 // `plan`, but be locked as unrelated variables.
 fn Parser.check_name(self, name: Str) {
+  @refuse_keyword(name)
   if not name.bytes.all(byte => byte.is_letter() or byte.is_digit() or byte == '_') {
     fail @mistake("`{name}` isn't a name: use only A to Z, a to z, digits and _")
   }
+}
+
+// If a keyword could be a name, a second statement on a line would be read as more names, and lost.
+fn Parser.refuse_keyword(self, name: Str) {
+  if Keyword.from_name(name) is none { return }
+  fail @mistake(
+    "`{name}` begins a statement, so it can't be a name: put each statement on its own line"
+  )
 }
 
 fn Parser.span(self, word: Str) -> Span {

@@ -81,6 +81,26 @@ test "a second statement on a line isn't read as more names" {
   expect complaint("routine a\nthread outputs calls a every 2ms") == not_a_name(2, "calls")
 }
 
+test "a line of the wrong shape is reported for that, even if it has a second statement" {
+  expect complaint("routine a reads x") == "1: expected `routine NAME`"
+  expect complaint("routine a\ntakes 1s writes x") == "2: expected `takes TIME`, as in `takes 20us`"
+  expect complaint("thread t\ncalls a every 1s thread u")
+    == "2: expected `calls ROUTINE every TIME`"
+  expect complaint("thread t\nreads x writes y") == "2: `reads` belongs under a `routine` line"
+}
+
+test "of the wrong words on a line, the first is reported" {
+  expect complaint("routine a\nwrites x takes 1.5ms") == not_a_name(2, "takes")
+  expect complaint("thread t\ncalls thread every soon") == not_a_name(2, "thread")
+  expect complaint("routine a\nreads x[1] writes y")
+    == "2: `x[1]` isn't a name: use only A to Z, a to z, digits and _"
+  expect complaint("thread t\nthread t calls a every 1s") == "2: there's already a thread named `t`"
+}
+
+test "a call to a badly spelled routine is reported as a call to a missing one" {
+  expect complaint("routine a\nthread t\ncalls a.b every 1s") == "3: there's no routine named `a.b`"
+}
+
 // The lines of a correct description, in which no two things have the same name.
 fn random_lines(seed: u64) -> List<Text> {
   var rng = random.new(seed), lines = List<Text>()
