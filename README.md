@@ -12,7 +12,7 @@ real threads and measures the waiting.
 
 | Option | Meaning |
 |-|-|
-| `-b`, `--budget N` | Use at most N locks. Without it, locks are merged only where that loses nothing |
+| `-b`, `--budget N` | Use at most N locks in the whole plan. Without it, locks are merged only where that loses nothing |
 | `-t`, `--trial TIME` | How long the trial runs. It's `1s` if you don't say |
 | `--no-trial` | Only print the plan |
 | `--compare` | Also try the same calls with one reader-writer lock, and with no locks |
@@ -68,6 +68,8 @@ Routines, with the locks to take from left to right
 
 ## Using the plan
 A routine takes all of its locks as it starts, from left to right, and releases them as it ends.
+It's one critical section, so it has to list all that it reads and writes, even through code that it
+calls.
 
 The plan is only as good as the description, so run the command again after each change to the
 controller. Look over "Variables with no lock", where a misspelled variable is likely to turn up,
