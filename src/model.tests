@@ -65,6 +65,12 @@ pub fn is_shared(design: Design, variable: Variable) -> Bool {
   is_written and threads.size > 1
 }
 
+pub fn shared_variables(design: Design) -> List<Size> {
+  List<Size>
+    .filled_by(design.variables.size, at => at)
+    .filter(at => is_shared(design, design.variables[at]))
+}
+
 pub fn kept_apart(plan: Plan, a: Size, b: Size) -> Bool {
   plan.lists[a].holds.any(x => {
     plan.lists[b].holds.any(y => x.lock == y.lock and (x.mode == :write or y.mode == :write))
@@ -118,4 +124,41 @@ pub fn lost_share(design: Design, plan: Plan) -> F64 {
   } else {
     lost / overlap_where(design, (a, b) => not conflict(design, a, b))
   }
+}
+
+// Whether a routine takes this variable's lock.
+pub fn must_lock(design: Design, variable: Variable, routine: Size) -> Bool {
+  variable.uses.any(use => conflict_on(design, variable, routine, use.routine))
+}
+
+// Whether one lock for all of these variables would hold up two routines that don't conflict.
+pub fn is_wasteful(design: Design, group: [Size]) -> Bool {
+  takers = group.flat_map(at => {
+    variable = design.variables[at]
+    variable.uses.filter(use => must_lock(design, variable, use.routine))
+  })
+
+  takers.any(a => {
+    a.mode == :write and takers.any(b => {
+      run_together(design, a.routine, b.routine) and not conflict(design, a.routine, b.routine)
+    })
+  })
+}
+
+// The fewest locks that lose nothing. This tries every way to group the variables from `next` on.
+pub fn fewest_locks(design: Design, groups: [List<Size>] = [], next: Size = 0) -> Size {
+  if next == design.variables.size { return groups.size }
+  if not is_shared(design, design.variables[next]) { return fewest_locks(design, groups, next + 1) }
+
+  var fewest: Size = design.variables.size
+  for at in 0..=groups.size {
+    var grown = copy groups
+    grown.grow_to(at + 1, [])
+    grown[at].push(next)
+    if grown.size < fewest and not is_wasteful(design, grown[at]) {
+      fewest = min(fewest, fewest_locks(design, grown, next + 1))
+    }
+  }
+
+  fewest
 }
