@@ -1,12 +1,19 @@
 # Notes
 
+## Open questions
+- Is it enough for rule 5 that the report says when it couldn't be settled? Whether some plan meets
+  a budget for free is graph coloring, which can take longer than anyone would wait. So the search
+  has a limit, and on reaching it the command prints the cheapest plan that it found, with a line
+  that says the search was cut short. It could refuse that budget instead, or take a flag to go on.
+
 ## Rules that must always hold
 1. Two routines that can run together, where one writes a variable that the other uses, share a
    lock that keeps them apart. That includes one routine that two threads call.
 2. Every routine takes its locks in the same order, so the threads can't deadlock.
 3. A variable that's never written, or that only one thread uses, gets no lock.
 4. The whole plan never has more locks than my budget.
-5. Routines that don't conflict only wait for each other if my budget forces a merge.
+5. Routines that don't conflict only wait for each other if my budget forces a merge. If some
+   way of giving each variable a lock meets the budget and loses nothing, my plan loses nothing.
 6. In the trial, a writer never shares a lock with anyone, and nobody waits forever.
 7. A mistake in my description is reported with its line, and never turned into a plan. That
    includes a line that runs two statements together.

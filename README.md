@@ -77,8 +77,12 @@ and look for `NOT PLANNED`, which marks a routine that you gave no caller.
 
 **Lost parallelism** is an estimate. A thread is in a routine for `takes / every` of its time, and
 two calls on different threads overlap for the product of those shares. The report gives the part
-of all harmless overlap that the plan's locks forbid. The search is a heuristic, and may miss the
-best plan. With a budget of 16, it plans 2,000 routines and 3,000 variables in about two seconds.
+of all harmless overlap that the plan's locks forbid. If your budget can be met without losing any,
+the plan loses none. That can be too hard to settle for a design with hundreds of variables, and
+then the report says `The search was cut short`. When something has to be lost, the choice is a
+heuristic, and may miss the best plan. Without a budget, the plan may have a few more locks than it
+needs, so try a smaller number. With a budget of 16, it plans 2,000 routines and 3,000 variables in
+about two seconds.
 
 **The trial** starts a real thread for each of yours. Each call takes its locks, stays busy for its
 `takes`, and releases them. `waited` counts the calls or requests that weren't let in at once. A

@@ -100,3 +100,8 @@ pub fn Graph.new(design: Design) -> Graph {
 
   Graph { needs, conflicting, independent }
 }
+
+// The routines that would take one lock for all of these variables.
+pub fn Graph.members_of(self, variables: [Size]) -> Members {
+  Members.of(variables.flat_map(variable => copy @needs[variable]))
+}

@@ -93,9 +93,7 @@ pub fn Layout.empty_lock(self) -> Size {
   @locks.find_where(lock => lock.variables.is_empty()) else panic("a variable is lifted")
 }
 
-pub fn Layout.members_of(self, variables: [Size]) -> Members {
-  Members.of(variables.flat_map(variable => copy @graph.needs[variable]))
-}
+pub fn Layout.members_of(self, variables: [Size]) -> Members { @graph.members_of(variables) }
 
 // Works out, once, what it would cost for any routine to share a lock with this group. Each of the
 // group's writers must already be kept apart from its users, by a lock or because they conflict.

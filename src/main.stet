@@ -78,11 +78,11 @@ fn run(options: Options) {
   design = read_design(options.file)
   graph = Graph.new(design)
   overlaps = Overlaps.new(design)
-  plan = planner.make_plan(design, graph, overlaps, options.budget)
-  print(report.describe(design, graph, plan, overlaps.losses(graph, plan)))
+  planned = planner.make_plan(design, graph, overlaps, options.budget)
+  print(report.describe(design, graph, planned, overlaps.losses(graph, planned.plan)))
   if options.no_trial { return }
 
-  outcome = try_plan(design, plan, options.trial)
+  outcome = try_plan(design, planned.plan, options.trial)
   if options.compare { compare(design, outcome, options.trial) }
 }
 

@@ -1,6 +1,7 @@
 // These tests run the real main on a simulated machine. Its clock doesn't move while a thread
 // spins, so the whole command's trials are in test/run.sh.
 import server/scenarios { CommandResult, run_command, start_command, write_file }
+import ./model
 
 const crossing = """
   routine advance
@@ -85,6 +86,13 @@ test "it says what a budget costs" with scenarios {
     expect report.contains("\nThe plan has 1 lock, and loses 97.80% of the safe parallelism.\n")
     expect report.ends_with("don't conflict\n  sense and show share L1: 97.80%\n")
     expect run_command("crossing --budget 0").exit_code == 2
+  })
+}
+
+test "a budget that a plan can meet for free costs nothing" with scenarios {
+  with_tool(() => {
+    report = run_command("- --budget 2 --no-trial", input: model.misleading).stdout
+    expect report.contains("\nThe plan has 2 locks, and loses no parallelism.\n\n")
   })
 }
 

@@ -3,6 +3,7 @@ import parallel
 import ./conflicts { Graph }
 import ./design { Design }
 import ./layout { Layout }
+import ./lossless { Groups }
 import ./overlap { Overlaps }
 import ./plan { Plan }
 
@@ -23,7 +24,31 @@ const max_cost_ratio = 0.999_999
 const only_free = F64.from_bits(1)
 const any_cost = F64.infinity()
 
-pub fn make_plan(design: Design, graph: Graph, overlaps: Overlaps, budget: Budget?) -> Plan {
+// `is_cut_short` says that the plan loses parallelism, and that the search for one that doesn't
+// ran out of work before it could tell whether there is one.
+pub data Planned { plan: Plan, is_cut_short: Bool }
+
+pub fn make_plan(
+  design: Design,
+  graph: Graph,
+  overlaps: Overlaps,
+  budget: Budget?,
+  work: Int = lossless.max_work,
+) -> Planned {
+  var groups = cheap_groups(design, graph, overlaps, budget), is_cut_short = false
+  if budget is some(limit) and not lossless.loses_nothing(graph, groups) {
+    match lossless.find(graph, limit, work) {
+      :found(better) => groups = better
+      :impossible => {}
+      :cut_short => is_cut_short = true
+    }
+  }
+
+  Planned { plan: Plan.new(design, numbered(design, graph, groups)), is_cut_short }
+}
+
+// Meets the budget by the merges and moves that look cheapest, which may not be the best.
+fn cheap_groups(design: Design, graph: Graph, overlaps: Overlaps, budget: Budget?) -> Groups {
   var layout = Layout.new(design, graph, overlaps)
   merge_free(edit layout)
   if budget is some(limit) and layout.in_use.size > limit {
@@ -36,7 +61,7 @@ pub fn make_plan(design: Design, graph: Graph, overlaps: Overlaps, budget: Budge
     merge_free(edit layout)
   }
 
-  Plan.new(design, numbered(design, layout))
+  layout.in_use.keys().sorted().map(lock => layout.locks[lock].variables.keys())
 }
 
 // Makes every merge that loses no parallelism.
@@ -112,15 +137,15 @@ fn move_if_cheaper(edit layout: Layout, group: [Size], budget: Budget) -> Bool {
 
 // Numbers the locks from the quietest to the busiest. Any order avoids deadlock, and with this one
 // a routine never holds a busy lock while it waits for a quieter one.
-fn numbered(design: Design, layout: Layout) -> List<Size?> {
+fn numbered(design: Design, graph: Graph, groups: [List<Size>]) -> List<Size?> {
   loads = design.routines.map(routine => overlap.load(routine))
-  ranked = layout.in_use.map(lock => {
-    (layout.locks[lock].members.users.list().sum(user => loads[user]), lock)
-  })
+  ranked = groups
+    .map(group => (graph.members_of(group).users.list().sum(user => loads[user]), group))
+    .sorted_by(((load, _)) => load)
 
   var choice = List<Size?>.filled(design.variables.size, none)
-  for number, (_, lock) in ranked.sorted_by(entry => entry) {
-    for variable in layout.locks[lock].variables { choice[variable] = number }
+  for number, (_, group) in ranked {
+    for variable in group { choice[variable] = number }
   }
 
   choice

@@ -2,7 +2,7 @@ import ./model
 import ./parser
 
 fn planned(design: Design, budget: Budget? = none) -> Plan {
-  make_plan(design, Graph.new(design), Overlaps.new(design), budget)
+  make_plan(design, Graph.new(design), Overlaps.new(design), budget).plan
 }
 
 test "variables that are always used together share a lock, and unrelated ones don't" {
@@ -41,6 +41,33 @@ test "a budget is met, and costs nothing unless it forces a merge" (seed: u64, e
   expect plan.lock_count() <= budget
   expect Set.of(plan.lock_of.filter_map(lock => lock)).size == plan.lock_count()
   if planned(design).lock_count() <= budget { expect model.lost_share(design, plan) == 0.0 }
+}
+
+test "a budget costs something only if no plan that meets it loses nothing" (seed: u64) {
+  design = model.random_design(seed, 8, 10)
+  fewest = model.fewest_locks(design)
+  for budget in max(fewest - 1, 1)..=fewest + 1 {
+    plan = planned(design, budget)
+    model.expect_sound(design, plan)
+    expect plan.lock_count() <= budget
+    expect (model.lost_share(design, plan) > 0.0) == (budget < fewest)
+  }
+}
+
+test "a merge that's free doesn't hide a plan that loses nothing" {
+  design = parser.parse(model.misleading)
+  expect planned(design).lock_count() == 3
+
+  plan = planned(design, 2)
+  model.expect_sound(design, plan)
+  expect plan.lock_count() == 2 and model.lost_share(design, plan) == 0.0
+}
+
+test "a search that runs out of work says so, and the budget is still met" {
+  design = parser.parse(model.misleading)
+  result = make_plan(design, Graph.new(design), Overlaps.new(design), 2, work: 10)
+  model.expect_sound(design, result.plan)
+  expect result.is_cut_short and result.plan.lock_count() <= 2
 }
 
 test "the routines that are called least give up their parallelism first" {

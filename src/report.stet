@@ -3,14 +3,18 @@ import ./conflicts { Graph, Need }
 import ./design { Design, Mode, Use, Variable }
 import ./overlap { Loss }
 import ./plan { Plan }
+import ./planner { Planned }
 
 const losses_shown = 10
+const cut_short_notice = "The search was cut short, so a plan that loses nothing may still fit.\n"
 
 // A variable that a routine uses, and why it locks it, if it does.
 data Access { variable: Size, need: Need? }
 
-pub fn describe(design: Design, graph: Graph, plan: Plan, losses: [Loss]) -> Text {
+pub fn describe(design: Design, graph: Graph, planned: Planned, losses: [Loss]) -> Text {
+  plan = planned.plan
   summary(design, plan, losses)
+    + (if planned.is_cut_short { cut_short_notice } else { "" })
     + section("Conflicts: the routines that each one must not overlap", conflicts(design, graph))
     + section("Locks, in the order that they are taken", locks(design, plan))
     + section("Variables with no lock", unlocked_variables(design, plan))

@@ -8,7 +8,7 @@ import ./planner
 fn sleep_for(time: Duration) { _ = Timer.sleep(time) }
 
 fn try_plan(design: Design, budget: planner.Budget?, length: Span) -> Outcome {
-  plan = planner.make_plan(design, Graph.new(design), Overlaps.new(design), budget)
+  plan = planner.make_plan(design, Graph.new(design), Overlaps.new(design), budget).plan
   run(design, plan.lists, length, sleep_for)
 }
 

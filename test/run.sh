@@ -63,6 +63,25 @@ printf 'routine a\nwrites x\nthread %s\ncalls a every 100ms\n' "$(seq -s ' ' -f 
 expect_exit 0 "$PROGRAM" crowd --trial 200ms
 expect_text out 'Trial: 256 threads'
 
+# With one lock fewer than it has writers, this design is too hard for the search, which says so.
+awk 'function below(n) { seed = seed * 16807 % 2147483647; return seed % n }
+BEGIN {
+  seed = 1
+  for (v = 0; v < 300; v++) {
+    writer = below(40); writes[writer] = writes[writer] " v" v
+    for (k = below(2); k < 2; k++) { reader = below(40); reads[reader] = reads[reader] " v" v }
+  }
+  for (r = 0; r < 40; r++) {
+    print "routine r" r "\nreads settings" reads[r] "\nwrites own" r writes[r]
+    print "thread t" r "\ncalls r" r " every 10ms"
+  }
+}' > hard
+expect_exit 0 "$PROGRAM" hard --budget 39 --no-trial
+expect_text out 'The plan has 39 locks'
+expect_text out 'The search was cut short, so a plan that loses nothing may still fit.'
+expect_exit 0 "$PROGRAM" hard --budget 40 --no-trial
+expect_text out 'The plan has 40 locks, and loses no parallelism.'
+
 expect_exit 2 "$PROGRAM" missing
 expect_text err 'no such file or folder'
 
