@@ -25,6 +25,11 @@ pub spec fn is_conflict(routines: [Routine], a: Use, b: Use) -> Bool {
     }
 }
 
+// This use of the variable conflicts with one of its uses, which may be the same one.
+pub spec fn is_contested(routines: [Routine], variable: Variable, use: Use) -> Bool {
+  any rival in variable.uses { is_conflict(routines, use, rival) }
+}
+
 fn can_run_together(a: Routine, b: Routine) -> Bool {
   a.callers.any(x => b.callers.any(y => x.thread != y.thread))
 }

@@ -1,6 +1,6 @@
 // Turns a choice of lock for each variable into the list of locks that each routine takes. The
 // spec's rules are proved here for every such choice, so the code that chooses can't break them.
-import ./conflicts { Need, find_needs, is_conflict }
+import ./conflicts { Need, find_needs, is_conflict, is_contested }
 import ./design { Design, Mode, Use, Variable }
 
 pub data Hold { lock: Size, mode: Mode }
@@ -29,8 +29,12 @@ pub spec fn exclude_each_other(a: LockList, b: LockList) -> Bool {
   }
 }
 
-pub spec fn is_never_written(variable: Variable) -> Bool {
-  every use in variable.uses { use.mode == :read }
+// No routine writes the variable, apart from routines that no thread calls.
+pub spec fn is_never_written(design: Design, variable: Variable) -> Bool {
+  every use in variable.uses {
+    use.routine < design.routines.size
+      and (use.mode == :read or design.routines[use.routine].callers.is_empty())
+  }
 }
 
 pub spec fn is_used_only_by(design: Design, variable: Variable, thread: Int) -> Bool {
@@ -38,6 +42,29 @@ pub spec fn is_used_only_by(design: Design, variable: Variable, thread: Int) -> 
     use.routine < design.routines.size
       and every caller in design.routines[use.routine].callers { caller.thread == thread }
   }
+}
+
+// One thread makes all of this routine's calls, and all the calls that write the variable.
+pub spec fn is_own_data(design: Design, variable: Variable, routine: Int, thread: Int) -> Bool {
+  every use in variable.uses {
+    use.routine < design.routines.size
+      and if use.mode == :write or use.routine == routine {
+        every caller in design.routines[use.routine].callers { caller.thread == thread }
+      }
+  }
+}
+
+// Each use that conflicts with another takes its variable's lock, in a mode that's strong enough.
+pub spec fn guards_every_conflict(design: Design, plan: Plan) -> Bool {
+  plan.lists.size == design.routines.size
+    and plan.lock_of.size == design.variables.size
+    and every at, variable in design.variables {
+      every use in variable.uses {
+        if is_contested(design.routines, variable, use) {
+          plan.lock_of[at] is some(lock) and covers(plan.lists[use.routine], lock, use.mode)
+        }
+      }
+    }
 }
 
 pub fn LockList.new() -> LockList { LockList {} }
@@ -60,6 +87,7 @@ fn LockList.add(edit self, new: Hold) {
 fn guard(edit lists: [LockList], needs: [Need], choice: Size?) -> Size? {
   require needs.all(need => need.use.routine < lists.size)
   claim (result is none) == needs.is_empty()
+  claim result is none or result == choice
   claim every need in needs {
     result is some(lock) and covers(lists[need.use.routine], lock, need.use.mode)
   }
@@ -100,9 +128,13 @@ pub fn Plan.new(design: Design, choice: [Size?]) -> Plan {
     }
   }
 
+  // The lock that's said to guard a variable is the one that does, and is the one that was chosen.
+  claim guards_every_conflict(design, result)
+  claim every at, lock in result.lock_of { lock is none or choice.get(at) == some(lock) }
+
   // A variable that's never written, or that only one thread uses, gets no lock.
   claim every at, variable in design.variables {
-    if is_never_written(variable) { result.lock_of[at] is none }
+    if is_never_written(design, variable) { result.lock_of[at] is none }
   }
 
   claim every at, variable in design.variables {
@@ -111,13 +143,31 @@ pub fn Plan.new(design: Design, choice: [Size?]) -> Plan {
     }
   }
 
-  // A routine only takes a lock that guards a variable of its own, and only takes it for writing if
-  // it writes such a variable.
+  // A routine only takes a lock that guards a variable of its own, on which it has a conflict, and
+  // only takes it for writing if it writes such a variable.
   claim every routine, list in result.lists {
     every hold in list.holds {
       any at, variable in design.variables {
         result.lock_of[at] == some(hold.lock)
           and variable.uses.has(Use { routine, mode: hold.mode })
+          and is_contested(design.routines, variable, Use { routine, mode: hold.mode })
+      }
+    }
+  }
+
+  // So a routine that no thread calls takes no locks.
+  claim every at, routine in design.routines {
+    if routine.callers.is_empty() { result.lists[at].holds.is_empty() }
+  }
+
+  // Nor is a lock ever taken just for reads on the only thread that writes.
+  claim every routine, list in result.lists {
+    every hold in list.holds {
+      any at, variable in design.variables {
+        result.lock_of[at] == some(hold.lock)
+          and variable.uses.has(Use { routine, mode: hold.mode })
+          and (hold.mode == :write
+            or every thread: Size { not is_own_data(design, variable, routine, thread) })
       }
     }
   }
