@@ -22,6 +22,11 @@ pub type Layout {
   pub readonly lock_of: List<Size?>,  // for each variable
   pub readonly in_use: Set<Size> = Set(),
 }
+  claim every variable, guard in @lock_of {
+    if guard is some(lock) {
+      lock < @locks.size and @in_use.has(lock) and @locks[lock].variables.has(variable)
+    }
+  }
 
 // For each routine, the overlap that it still has with a group's writers, and with its readers.
 pub type Prices { with_writers: List<F64>, with_readers: List<F64> }
@@ -48,6 +53,7 @@ pub fn Layout.new(design: Design, graph: Graph, overlaps: Overlaps) -> Layout {
 // Has a lock guard a variable that has none.
 pub fn Layout.place(edit self, variable: Size, lock: Size) {
   require @lock_of[variable] is none
+  claim every other in @in_use { other == lock or (old @in_use).has(other) }
 
   @lock_of[variable] = lock
   @in_use.add(lock)
@@ -63,6 +69,8 @@ pub fn Layout.place(edit self, variable: Size, lock: Size) {
 
 // Takes a variable out of its lock.
 pub fn Layout.lift(edit self, variable: Size) {
+  claim (old @in_use).has_all(@in_use)
+
   lock = @lock_of[variable].take() else panic("only a variable that has a lock is lifted")
   @locks[lock].variables.swap_remove(variable)
   if @locks[lock].variables.is_empty() { @in_use.swap_remove(lock) }
@@ -82,15 +90,12 @@ pub fn Layout.lift(edit self, variable: Size) {
 }
 
 pub fn Layout.merge(edit self, from: Size, into: Size) {
+  claim every lock in @in_use { lock == into or (old @in_use).has(lock) }
+
   for variable in @locks[from].variables.keys() {
     @lift(variable)
     @place(variable, into)
   }
-}
-
-// There are as many locks as variables, so one is empty while any variable is lifted.
-pub fn Layout.empty_lock(self) -> Size {
-  @locks.find_where(lock => lock.variables.is_empty()) else panic("a variable is lifted")
 }
 
 pub fn Layout.members_of(self, variables: [Size]) -> Members { @graph.members_of(variables) }
@@ -144,6 +149,8 @@ pub fn Prices.cost(self, lock: Lock, limit: F64 = F64.infinity()) -> F64? {
 // Returns the lock that's cheapest for the priced group to join, other than its own, if any costs
 // less than `limit`.
 pub fn Layout.best_offer(self, prices: Prices, own: Size, limit: F64) -> Offer? {
+  claim if result is some(offer) { @in_use.has(offer.lock) }
+
   var best: Offer? = none
   for lock in @in_use {
     if lock == own { continue }

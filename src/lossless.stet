@@ -93,6 +93,9 @@ type Search {
 
 // A unit of work is comparing one variable with another.
 pub fn find(graph: Graph, budget: Int, work: Int = max_work) -> Answer {
+  require budget >= 0
+  claim if result is :found(groups) { groups.size <= budget }
+
   footprints = List.filled_by(graph.needs.size, variable => Footprint.of(graph, [variable]))
   var waiting = BitSet.new()
   for variable, needs in graph.needs {
@@ -106,6 +109,11 @@ pub fn find(graph: Graph, budget: Int, work: Int = max_work) -> Answer {
 
 // Tries the hardest variable in each lock that it can join, and then in a new one.
 fn Search.place_rest(edit self) -> Answer {
+  proved require @groups.size <= @budget
+  claim @budget == old @budget
+  claim if result is :found(groups) { groups.size <= @budget }
+  claim if result is :impossible { @groups.size == (old @groups).size }
+
   variable = @waiting.list().max_by(other => @ranking.scores[other]) else return :found(@groups)
   if @work_left < @footprints.size { return :cut_short }
   @work_left -= @footprints.size

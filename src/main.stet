@@ -5,7 +5,7 @@ import ./conflicts { Graph }
 import ./design { Design, Span }
 import ./overlap { Overlaps }
 import ./parser
-import ./plan { LockList, Plan }
+import ./plan { LockList, Plan, guards_every_conflict, is_within }
 import ./planner
 import ./report
 import ./trial
@@ -75,6 +75,16 @@ fn compare(design: Design, planned: trial.Outcome, length: Span) {
 }
 
 fn run(options: Options) {
+  // The plan that's reported is for the description that was read, and meets the user's budget.
+  claim before report.describe(described, _, shown, _) {
+    (any parser.parse(_) returned parsed { identical(parsed, described) })
+      and guards_every_conflict(described, shown.plan)
+      and (options.budget is not some(limit) or is_within(shown.plan, limit))
+  }
+
+  // A description that has a mistake gets no plan and no trial.
+  claim if parser.parse failed _ { print never called and trial.run never called }
+
   design = read_design(options.file)
   graph = Graph.new(design)
   overlaps = Overlaps.new(design)

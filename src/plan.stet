@@ -67,6 +67,14 @@ pub spec fn guards_every_conflict(design: Design, plan: Plan) -> Bool {
     }
 }
 
+// The locks are numbered from 0, so this says that there are at most `budget` of them.
+pub spec fn is_within(plan: Plan, budget: Int) -> Bool {
+  (every guard in plan.lock_of { guard is not some(lock) or lock < budget })
+    and every list in plan.lists {
+      every hold in list.holds { hold.lock < budget }
+    }
+}
+
 pub fn LockList.new() -> LockList { LockList {} }
 
 // Adds a lock in its place, or strengthens its mode if the list has it already.
@@ -192,7 +200,14 @@ pub fn Plan.new(design: Design, choice: [Size?]) -> Plan {
 }
 
 // Locks are numbered from 0, with no gaps.
-pub fn Plan.lock_count(self) -> Size { (@lock_of.filter_map(lock => lock).max() else -1) + 1 }
+pub fn Plan.lock_count(self) -> Size {
+  claim every guard in @lock_of { guard is not some(lock) or lock < result }
+  claim every budget: Size {
+    if is_within(self, budget) { result <= budget }
+  }
+
+  (@lock_of.filter_map(lock => lock).max() else -1) + 1
+}
 
 // A thread that has taken the first `taken` locks of its routine's list, and waits for the next.
 pub data Waiter { list: LockList, taken: Size } where taken < list.holds.size

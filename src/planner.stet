@@ -5,7 +5,7 @@ import ./design { Design }
 import ./layout { Layout }
 import ./lossless { Groups }
 import ./overlap { Overlaps }
-import ./plan { Plan }
+import ./plan { Plan, guards_every_conflict, is_within }
 
 // The most locks that a plan may have.
 pub type Budget = Int where it >= 1, "has to be at least 1"
@@ -35,6 +35,9 @@ pub fn make_plan(
   budget: Budget?,
   work: Int = lossless.max_work,
 ) -> Planned {
+  claim guards_every_conflict(design, result.plan)
+  claim if budget is some(limit) { is_within(result.plan, limit) }
+
   var groups = cheap_groups(design, graph, overlaps, budget), is_cut_short = false
   if budget is some(limit) and not lossless.loses_nothing(graph, groups) {
     match lossless.find(graph, limit, work) {
@@ -49,6 +52,8 @@ pub fn make_plan(
 
 // Meets the budget by the merges and moves that look cheapest, which may not be the best.
 fn cheap_groups(design: Design, graph: Graph, overlaps: Overlaps, budget: Budget?) -> Groups {
+  claim if budget is some(limit) { result.size <= limit }
+
   var layout = Layout.new(design, graph, overlaps)
   merge_free(edit layout)
   if budget is some(limit) and layout.in_use.size > limit {
@@ -56,9 +61,11 @@ fn cheap_groups(design: Design, graph: Graph, overlaps: Overlaps, budget: Budget
     // moving without the others.
     groups = layout.in_use.map(lock => layout.locks[lock].variables.keys())
     merge_to_fit(edit layout, limit)
-    improve(edit layout, groups, limit)
-    improve(edit layout, groups.flatten().map(variable => List.filled(1, variable)), limit)
+    spec fitted = layout.in_use
+    improve(edit layout, groups)
+    improve(edit layout, groups.flatten().map(variable => List.filled(1, variable)))
     merge_free(edit layout)
+    proof pigeonhole(layout.in_use.keys(), lock => lock, fitted.keys())
   }
 
   layout.in_use.keys().sorted().map(lock => layout.locks[lock].variables.keys())
@@ -66,6 +73,8 @@ fn cheap_groups(design: Design, graph: Graph, overlaps: Overlaps, budget: Budget
 
 // Makes every merge that loses no parallelism.
 fn merge_free(edit layout: Layout) {
+  claim (old layout).in_use.has_all(layout.in_use)
+
   loop {
     count = layout.in_use.size
     merge_each(edit layout, layout.in_use.keys(), only_free)
@@ -93,6 +102,8 @@ fn merge_to_fit(edit layout: Layout, budget: Budget) {
 // Merges each of these locks into its cheapest partner. One that has just grown is left for the
 // next round, so that a large lock isn't priced and moved over and over.
 fn merge_each(edit layout: Layout, locks: [Size], limit: F64) {
+  claim (old layout).in_use.has_all(layout.in_use)
+
   var grown = Set<Size>()
   for lock in locks {
     if grown.has(lock) { continue }
@@ -105,18 +116,22 @@ fn merge_each(edit layout: Layout, locks: [Size], limit: F64) {
 
 // A merge that was cheap when it was made may look poor after later ones, so this tries each group
 // of variables in the other locks. A group has to be in one lock, and lose nothing by sharing it.
-fn improve(edit layout: Layout, groups: [List<Size>], budget: Budget) {
+fn improve(edit layout: Layout, groups: [List<Size>]) {
+  claim (old layout).in_use.has_all(layout.in_use)
+
   for _ in 0..max_passes {
     var has_moved = false
     for group in groups {
-      if move_if_cheaper(edit layout, group, budget) { has_moved = true }
+      if move_if_cheaper(edit layout, group) { has_moved = true }
     }
 
     if not has_moved { return }
   }
 }
 
-fn move_if_cheaper(edit layout: Layout, group: [Size], budget: Budget) -> Bool {
+fn move_if_cheaper(edit layout: Layout, group: [Size]) -> Bool {
+  claim (old layout).in_use.has_all(layout.in_use)
+
   home = layout.lock_of[group[0]] else panic("a group's variables need a lock")
   if layout.locks[home].variables.size == group.size { return false }
 
@@ -125,8 +140,6 @@ fn move_if_cheaper(edit layout: Layout, group: [Size], budget: Budget) -> Bool {
   staying = prices.cost(layout.locks[home], any_cost) else panic("a cost is finite")
   target = if staying == 0.0 {
     home
-  } else if layout.in_use.size < budget {
-    layout.empty_lock()
   } else {
     layout.best_offer(prices, home, staying * max_cost_ratio)?.lock else home
   }
@@ -138,6 +151,8 @@ fn move_if_cheaper(edit layout: Layout, group: [Size], budget: Budget) -> Bool {
 // Numbers the locks from the quietest to the busiest. Any order avoids deadlock, and with this one
 // a routine never holds a busy lock while it waits for a quieter one.
 fn numbered(design: Design, graph: Graph, groups: [List<Size>]) -> List<Size?> {
+  claim every lock in result { lock is not some(number) or number < groups.size }
+
   loads = design.routines.map(routine => overlap.load(routine))
   ranked = groups
     .map(group => (graph.members_of(group).users.list().sum(user => loads[user]), group))
