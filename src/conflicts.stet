@@ -30,6 +30,52 @@ pub spec fn is_contested(routines: [Routine], variable: Variable, use: Use) -> B
   any rival in variable.uses { is_conflict(routines, use, rival) }
 }
 
+pub spec fn are_concurrent(routines: [Routine], a: Int, b: Int) -> Bool {
+  0 <= a < routines.size and 0 <= b < routines.size and any x in routines[a].callers {
+    any y in routines[b].callers { x.thread != y.thread }
+  }
+}
+
+pub spec fn conflict_on(routines: [Routine], variable: Variable, a: Int, b: Int) -> Bool {
+  any x in variable.uses {
+    any y in variable.uses {
+      x.routine == a and y.routine == b and is_conflict(routines, x, y)
+    }
+  }
+}
+
+pub spec fn are_in_conflict(design: Design, a: Int, b: Int) -> Bool {
+  any variable in design.variables { conflict_on(design.routines, variable, a, b) }
+}
+
+// Two routines can run together, and it's safe to let them.
+pub spec fn are_independent(design: Design, a: Int, b: Int) -> Bool {
+  are_concurrent(design.routines, a, b) and not are_in_conflict(design, a, b)
+}
+
+// The needs are just the variable's contested uses.
+pub spec fn are_needs_of(routines: [Routine], variable: Variable, needs: [Need]) -> Bool {
+  (every need in needs {
+    variable.uses.has(need.use) and is_contested(routines, variable, need.use)
+  })
+    and every use in variable.uses {
+      if is_contested(routines, variable, use) {
+        any need in needs { need.use == use }
+      }
+    }
+}
+
+pub spec fn is_graph_of(design: Design, graph: Graph) -> Bool {
+  graph.needs.size == design.variables.size
+    and graph.independent.size == design.routines.size
+    and (every at, variable in design.variables {
+      are_needs_of(design.routines, variable, graph.needs[at])
+    })
+    and every a, others in graph.independent {
+      every b: Int { others.has(b) == are_independent(design, a, b) }
+    }
+}
+
 fn can_run_together(a: Routine, b: Routine) -> Bool {
   a.callers.any(x => b.callers.any(y => x.thread != y.thread))
 }
@@ -67,6 +113,15 @@ pub fn find_needs(routines: [Routine], variable: Variable) -> List<Need> {
 }
 
 pub fn Members.of(needs: [Need]) -> Members {
+  claim every routine: Int {
+    result.users.has(routine) == any need in needs { need.use.routine == routine }
+  }
+
+  claim every routine: Int {
+    result.writers.has(routine)
+      == any need in needs { need.use.routine == routine and need.use.mode == :write }
+  }
+
   var members = Members {}
   for need in needs { members.add(need.use.routine, need.use.mode) }
   members
@@ -82,22 +137,102 @@ pub fn Members.rivals_of(self, routine: Size) -> read BitSet {
   if @writers.has(routine) { @users } else { @writers }
 }
 
+// Marks each two routines that have to lock a variable, if either of them writes it.
+fn mark_rivals(edit rivals: [BitSet], needs: [Need]) {
+  claim every a, others in rivals {
+    every b: Int {
+      others.has(b) == ((old rivals)[a].has(b) or are_rivals(needs, a, b))
+    }
+  }
+
+  members = Members.of(needs)
+  users = members.users.list()
+  for at, routine in users {
+    invariant every a, others in rivals {
+      every b: Int {
+        others.has(b)
+          == ((old rivals)[a].has(b) or (users[..at].has(a) and are_rivals(needs, a, b)))
+      }
+    }
+
+    rivals[routine].add_all(members.rivals_of(routine))
+  }
+}
+
+spec fn are_rivals(needs: [Need], a: Int, b: Int) -> Bool {
+  any x in needs {
+    any y in needs {
+      x.use.routine == a and y.use.routine == b and (x.use.mode == :write or y.use.mode == :write)
+    }
+  }
+}
+
+proof fn concurrent_rivals_conflict(routines: [Routine], variable: Variable, needs: [Need]) {
+  require are_needs_of(routines, variable, needs)
+  claim every a: Int {
+    every b: Int {
+      conflict_on(routines, variable, a, b)
+        == (are_concurrent(routines, a, b) and are_rivals(needs, a, b))
+    }
+  }
+}
+
+// Returns the routines that can run together with this one.
+fn concurrent_with(routines: [Routine], routine: Size) -> BitSet {
+  require routine < routines.size
+  claim every other: Int {
+    result.has(other) == are_concurrent(routines, routine, other)
+  }
+
+  var together = BitSet.new()
+  for at, other in routines {
+    if can_run_together(routines[routine], other) { together.add(at) }
+  }
+
+  together
+}
+
 pub fn Graph.new(design: Design) -> Graph {
+  claim is_graph_of(design, result)
+  claim result.conflicting.size == design.routines.size
+  claim every a, others in result.conflicting {
+    every b: Int { others.has(b) == are_in_conflict(design, a, b) }
+  }
+
   needs = design.variables.map(variable => find_needs(design.routines, variable))
+  prove every at, variable in design.variables {
+    are_needs_of(design.routines, variable, needs[at])
+  }
 
   var conflicting = List.filled(design.routines.size, BitSet.new())
-  for variable_needs in needs {
-    members = Members.of(variable_needs)
-    for routine in members.users.iter() { conflicting[routine].add_all(members.rivals_of(routine)) }
+  for at, variable_needs in needs {
+    invariant conflicting.size == design.routines.size
+    invariant every a, others in conflicting {
+      every b: Int {
+        (others.has(b) and are_concurrent(design.routines, a, b))
+          == any done in 0..at { conflict_on(design.routines, design.variables[done], a, b) }
+      }
+    }
+
+    proof concurrent_rivals_conflict(design.routines, design.variables[at], variable_needs)
+    mark_rivals(edit conflicting, variable_needs)
   }
 
   var independent = List<BitSet>()
-  for at, routine in design.routines {
-    var together = BitSet.new()
-    for other_at, other in design.routines {
-      if can_run_together(routine, other) { together.add(other_at) }
+  for at in 0..design.routines.size {
+    invariant independent.size == at and conflicting.size == design.routines.size
+    invariant every a, others in conflicting {
+      every b: Int {
+        (others.has(b) and (a < at or are_concurrent(design.routines, a, b)))
+          == are_in_conflict(design, a, b)
+      }
     }
 
+    invariant every a, others in independent {
+      every b: Int { others.has(b) == are_independent(design, a, b) }
+    }
+
+    var together = concurrent_with(design.routines, at)
     conflicting[at].retain_all(together)
     together.remove_all(conflicting[at])
     independent.push(together)
