@@ -2,7 +2,7 @@
 // can miss one, since a merge that's free may rule out two others. This is graph coloring, so the
 // search backtracks, and has a limit on its work.
 import bitset { BitSet }
-import ./conflicts { Graph, Need }
+import ./conflicts { Graph }
 
 // Each group is the variables of one lock.
 pub type Groups = List<List<Size>>
@@ -12,35 +12,128 @@ pub type Answer = found(Groups) | impossible | cut_short
 // About a third of a second. It also keeps the recursion to some 5,000 levels.
 pub const max_work = 25_000_000
 
+spec fn is_user(graph: Graph, variable: Int, routine: Int) -> Bool {
+  0 <= variable < graph.needs.size
+    and any need in graph.needs[variable] { need.use.routine == routine }
+}
+
+spec fn is_bystander(graph: Graph, variable: Int, routine: Int) -> Bool {
+  0 <= variable < graph.needs.size and any need in graph.needs[variable] {
+    need.use.mode == :write
+      and need.use.routine < graph.independent.size
+      and graph.independent[need.use.routine].has(routine)
+  }
+}
+
+// If these two variables shared a lock, a writer of the first would hold up a user of the second
+// for no reason.
+pub spec fn holds_up(graph: Graph, first: Int, second: Int) -> Bool {
+  first != second and any routine: Int {
+    is_bystander(graph, first, routine) and is_user(graph, second, routine)
+  }
+}
+
+pub spec fn are_lossless(graph: Graph, groups: [List<Size>]) -> Bool {
+  every group in groups {
+    every first in group {
+      every second in group { not holds_up(graph, first, second) }
+    }
+  }
+}
+
+// Each variable that needs a lock has one within the budget, and shares it for free.
+pub spec fn is_solution(graph: Graph, lock_of: [Size?], budget: Int) -> Bool {
+  lock_of.size == graph.needs.size
+    and (every variable, needs in graph.needs {
+      needs.is_empty() or (lock_of[variable] is some(lock) and lock < budget)
+    })
+    and every first in 0..lock_of.size {
+      every second in 0..lock_of.size {
+        if holds_up(graph, first, second) { lock_of[first] != lock_of[second] }
+      }
+    }
+}
+
 // The routines that take a lock, and those that its writers could safely overlap. The lock loses
 // parallelism if a routine is in both.
 data Footprint { users: BitSet = BitSet.new(), bystanders: BitSet = BitSet.new() }
 
-fn Footprint.add(edit self, graph: Graph, needs: [Need]) {
-  for need in needs {
+fn Footprint.add(edit self, graph: Graph, variable: Size) {
+  claim every routine: Int {
+    @users.has(routine) == ((old @users).has(routine) or is_user(graph, variable, routine))
+  }
+
+  claim every routine: Int {
+    @bystanders.has(routine)
+      == ((old @bystanders).has(routine) or is_bystander(graph, variable, routine))
+  }
+
+  for need in graph.needs[variable] {
     @users.add(need.use.routine)
     if need.use.mode == :write { @bystanders.add_all(graph.independent[need.use.routine]) }
   }
 }
 
 fn Footprint.of(graph: Graph, group: [Size]) -> Footprint {
+  claim every routine: Int {
+    result.users.has(routine) == any variable in group { is_user(graph, variable, routine) }
+  }
+
+  claim every routine: Int {
+    result.bystanders.has(routine)
+      == any variable in group { is_bystander(graph, variable, routine) }
+  }
+
   var footprint = Footprint {}
-  for variable in group { footprint.add(graph, graph.needs[variable]) }
+  for variable in group { footprint.add(graph, variable) }
   footprint
 }
 
 pub fn loses_nothing(graph: Graph, groups: [List<Size>]) -> Bool {
-  groups.all(group => {
+  claim if result { are_lossless(graph, groups) }
+
+  for at, group in groups {
+    invariant are_lossless(graph, groups[..at])
+
     footprint = Footprint.of(graph, group)
-    not footprint.bystanders.has_any(footprint.users)
-  })
+    if footprint.bystanders.has_any(footprint.users) { return false }
+  }
+
+  true
 }
 
-// Returns the other variables that can't share a lock with this one for free.
-fn rivals_of(footprints: [Footprint], variable: Size) -> BitSet {
-  own = footprints[variable]
+// Tells which variables can share a lock for free.
+type Rivalry { graph: read Graph, footprints: List<Footprint> }
+  claim @footprints.size == @graph.needs.size
+  claim every variable, footprint in @footprints {
+    every routine: Int {
+      footprint.users.has(routine) == is_user(@graph, variable, routine)
+        and footprint.bystanders.has(routine) == is_bystander(@graph, variable, routine)
+    }
+  }
+
+fn Rivalry.new(graph: Graph) -> Rivalry {
+  claim identical(result.graph, graph)
+
+  var footprints = List<Footprint>()
+  for variable in 0..graph.needs.size { footprints.push(Footprint.of(graph, [variable])) }
+  Rivalry { graph, footprints }
+}
+
+// Returns the variables that can't share a lock with this one for free.
+fn Rivalry.rivals_of(self, variable: Size) -> BitSet {
+  claim every other: Int {
+    result.has(other) == (holds_up(@graph, variable, other) or holds_up(@graph, other, variable))
+  }
+
+  own = @footprints[variable]
   var rivals = BitSet.new()
-  for at, other in footprints {
+  for at, other in @footprints {
+    invariant every done: Int {
+      rivals.has(done)
+        == (done < at and (holds_up(@graph, variable, done) or holds_up(@graph, done, variable)))
+    }
+
     if own.bystanders.has_any(other.users) or other.bystanders.has_any(own.users) {
       if at != variable { rivals.add(at) }
     }
@@ -83,8 +176,6 @@ fn Ranking.unbar(edit self, lock: Size, variables: BitSet) {
 }
 
 type Search {
-  footprints: [Footprint],  // for each variable
-  budget: Int,
   work_left: Int,
   ranking: Ranking,
   waiting: BitSet,  // the variables that need a lock, and aren't in a group yet
@@ -94,45 +185,137 @@ type Search {
 // A unit of work is comparing one variable with another.
 pub fn find(graph: Graph, budget: Int, work: Int = max_work) -> Answer {
   require budget >= 0
-  claim if result is :found(groups) { groups.size <= budget }
+  claim if result is :found(groups) { groups.size <= budget and are_lossless(graph, groups) }
+  claim if result is :impossible {
+    every lock_of: List<Size?> { not is_solution(graph, lock_of, budget) }
+  }
 
-  footprints = List.filled_by(graph.needs.size, variable => Footprint.of(graph, [variable]))
   var waiting = BitSet.new()
   for variable, needs in graph.needs {
     if not needs.is_empty() { waiting.add(variable) }
   }
 
-  ranking = Ranking.new(footprints)
-  var search = Search { footprints, budget, work_left: work, ranking, waiting }
-  search.place_rest()
+  rivalry = Rivalry.new(graph)
+  var search = Search { work_left: work, ranking: Ranking.new(rivalry.footprints), waiting }
+  search.place_rest(rivalry, budget)
 }
 
-// Tries the hardest variable in each lock that it can join, and then in a new one.
-fn Search.place_rest(edit self) -> Answer {
-  proved require @groups.size <= @budget
-  claim @budget == old @budget
-  claim if result is :found(groups) { groups.size <= @budget }
-  claim if result is :impossible { @groups.size == (old @groups).size }
+spec fn needs_lock(graph: Graph, variable: Int) -> Bool {
+  0 <= variable < graph.needs.size and not graph.needs[variable].is_empty()
+}
 
-  variable = @waiting.list().max_by(other => @ranking.scores[other]) else return :found(@groups)
-  if @work_left < @footprints.size { return :cut_short }
-  @work_left -= @footprints.size
+spec fn are_started(graph: Graph, groups: [List<Size>]) -> Bool {
+  every group in groups {
+    group.size > 0 and every variable in group { needs_lock(graph, variable) }
+  }
+}
 
-  rivals = rivals_of(@footprints, variable)
-  for lock in 0..min(@groups.size + 1, @budget) {
-    is_new = lock == @groups.size
-    if not is_new and @groups[lock].any(other => rivals.has(other)) { continue }
+// The lock that a solution gives a variable, or -1.
+spec fn lock_in(lock_of: [Size?], variable: Int) -> Int {
+  if lock_of.get(variable) is some(some(lock)) { lock } else { -1 }
+}
 
-    if is_new { @groups.push([variable]) } else { @groups[lock].push(variable) }
-    @waiting.remove(variable)
-    barred = @ranking.bar(lock, rivals)
-    answer = @place_rest()
-    if answer is not :impossible { return answer }
+spec fn lock_of_group(lock_of: [Size?], group: [Size]) -> Int {
+  if group.size == 0 { -1 } else { lock_in(lock_of, group[0]) }
+}
 
-    @ranking.unbar(lock, barred)
-    @waiting.add(variable)
-    if is_new { _ = @groups.pop() } else { _ = @groups[lock].pop() }
+// A solution puts these variables together just as the groups do, though it may number its locks
+// differently.
+spec fn agrees(lock_of: [Size?], groups: [List<Size>]) -> Bool {
+  (every group in groups {
+    every variable in group { lock_in(lock_of, variable) == lock_of_group(lock_of, group) }
+  })
+    and every j in 0..groups.size {
+      every i in 0..j {
+        lock_of_group(lock_of, groups[i]) != lock_of_group(lock_of, groups[j])
+      }
+    }
+}
+
+spec fn completes(graph: Graph, lock_of: [Size?], budget: Int, groups: [List<Size>]) -> Bool {
+  is_solution(graph, lock_of, budget) and agrees(lock_of, groups)
+}
+
+// A solution that gives a variable a lock that no group has must have had one to spare.
+proof fn has_room(
+  graph: Graph,
+  lock_of: [Size?],
+  budget: Int,
+  groups: [List<Size>],
+  variable: Int,
+) {
+  require completes(graph, lock_of, budget, groups), are_started(graph, groups)
+  require needs_lock(graph, variable)
+  require every group in groups { lock_of_group(lock_of, group) != lock_in(lock_of, variable) }
+  claim groups.size < budget
+
+  locks = groups.map(group => lock_of_group(lock_of, group)) + [lock_in(lock_of, variable)]
+  pigeonhole_in_range(locks, lock => lock, 0, budget)
+}
+
+// Tries the hardest variable in each group that it can join, and then in a new one.
+fn Search.place_rest(edit self, rivalry: Rivalry, budget: Int) -> Answer {
+  proved require @groups.size <= budget
+  proved require are_started(rivalry.graph, @groups) and are_lossless(rivalry.graph, @groups)
+  proved require every variable: Int {
+    if @waiting.has(variable) { needs_lock(rivalry.graph, variable) }
   }
 
+  claim if result is :found(groups) {
+    groups.size <= budget and are_lossless(rivalry.graph, groups)
+  }
+
+  claim if result is :impossible {
+    @groups == old @groups
+      and (every variable: Int { @waiting.has(variable) == (old @waiting).has(variable) })
+      and every lock_of: List<Size?> { not completes(rivalry.graph, lock_of, budget, old @groups) }
+  }
+
+  variable = @waiting.list().max_by(other => @ranking.scores[other]) else return :found(@groups)
+  if @work_left < rivalry.footprints.size { return :cut_short }
+  @work_left -= rivalry.footprints.size
+
+  @waiting.remove(variable)
+  rivals = rivalry.rivals_of(variable)
+  for lock in 0..@groups.size {
+    invariant @groups == old @groups
+    invariant every other: Int {
+      @waiting.has(other) == (other != variable and (old @waiting).has(other))
+    }
+
+    invariant every lock_of: List<Size?> {
+      if completes(rivalry.graph, lock_of, budget, @groups) {
+        every tried in 0..lock {
+          lock_of_group(lock_of, @groups[tried]) != lock_in(lock_of, variable)
+        }
+      }
+    }
+
+    if @groups[lock].any(other => rivals.has(other)) { continue }
+    @groups[lock].push(variable)
+    barred = @ranking.bar(lock, rivals)
+    answer = @place_rest(rivalry, budget)
+    if answer is not :impossible { return answer }
+    @ranking.unbar(lock, barred)
+    _ = @groups[lock].pop()
+  }
+
+  prove every lock_of: List<Size?> {
+    if completes(rivalry.graph, lock_of, budget, @groups) { @groups.size < budget }
+  } by {
+    has_room(rivalry.graph, lock_of, budget, @groups, variable)
+  }
+
+  if @groups.size < budget {
+    lock = @groups.size
+    @groups.push([variable])
+    barred = @ranking.bar(lock, rivals)
+    answer = @place_rest(rivalry, budget)
+    if answer is not :impossible { return answer }
+    @ranking.unbar(lock, barred)
+    _ = @groups.pop()
+  }
+
+  @waiting.add(variable)
   :impossible
 }
