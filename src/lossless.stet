@@ -12,12 +12,12 @@ pub type Answer = found(Groups) | impossible | cut_short
 // About a third of a second. It also keeps the recursion to some 5,000 levels.
 pub const max_work = 25_000_000
 
-spec fn is_user(graph: Graph, variable: Int, routine: Int) -> Bool {
+pub spec fn is_user(graph: Graph, variable: Int, routine: Int) -> Bool {
   0 <= variable < graph.needs.size
     and any need in graph.needs[variable] { need.use.routine == routine }
 }
 
-spec fn is_bystander(graph: Graph, variable: Int, routine: Int) -> Bool {
+pub spec fn is_bystander(graph: Graph, variable: Int, routine: Int) -> Bool {
   0 <= variable < graph.needs.size and any need in graph.needs[variable] {
     need.use.mode == :write
       and need.use.routine < graph.independent.size

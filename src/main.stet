@@ -5,7 +5,7 @@ import ./conflicts { Graph }
 import ./design { Design, Span }
 import ./overlap { Overlaps }
 import ./parser
-import ./plan { LockList, Plan, guards_every_conflict, is_within }
+import ./plan { LockList, Plan, guards_every_conflict, is_lossless, is_within }
 import ./planner
 import ./report
 import ./trial
@@ -80,6 +80,13 @@ fn run(options: Options) {
     (any parser.parse(_) returned parsed { identical(parsed, described) })
       and guards_every_conflict(described, shown.plan)
       and (options.budget is not some(limit) or is_within(shown.plan, limit))
+  }
+
+  // It only holds up routines that don't conflict if the budget forces that, or else it owns up.
+  claim before report.describe(described, _, shown, _) {
+    is_lossless(described, shown.plan)
+      or (options.budget is some(limit)
+        and (shown.is_cut_short or planner.is_loss_forced(described, limit)))
   }
 
   // A description that has a mistake gets no plan and no trial.

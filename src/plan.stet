@@ -1,6 +1,6 @@
 // Turns a choice of lock for each variable into the list of locks that each routine takes. The
 // spec's rules are proved here for every such choice, so the code that chooses can't break them.
-import ./conflicts { Need, find_needs, is_conflict, is_contested }
+import ./conflicts { Need, are_independent, find_needs, is_conflict, is_contested }
 import ./design { Design, Mode, Use, Variable }
 
 pub data Hold { lock: Size, mode: Mode }
@@ -65,6 +65,31 @@ pub spec fn guards_every_conflict(design: Design, plan: Plan) -> Bool {
         }
       }
     }
+}
+
+// A routine only takes a lock that guards a variable of its own, on which it has a conflict, and
+// only takes it for writing if it writes such a variable.
+pub spec fn takes_only_needed_locks(design: Design, plan: Plan) -> Bool {
+  plan.lock_of.size == design.variables.size and every routine, list in plan.lists {
+    every hold in list.holds {
+      any at, variable in design.variables {
+        plan.lock_of[at] == some(hold.lock) and any use in variable.uses {
+          use.routine == routine
+            and use.mode == hold.mode
+            and is_contested(design.routines, variable, use)
+        }
+      }
+    }
+  }
+}
+
+// No lock keeps apart two routines that could safely run together.
+pub spec fn is_lossless(design: Design, plan: Plan) -> Bool {
+  every a, first in plan.lists {
+    every b, second in plan.lists {
+      if are_independent(design, a, b) { not exclude_each_other(first, second) }
+    }
+  }
 }
 
 // The locks are numbered from 0, so this says that there are at most `budget` of them.
@@ -151,19 +176,9 @@ pub fn Plan.new(design: Design, choice: [Size?]) -> Plan {
     }
   }
 
-  // A routine only takes a lock that guards a variable of its own, on which it has a conflict, and
-  // only takes it for writing if it writes such a variable.
-  claim every routine, list in result.lists {
-    every hold in list.holds {
-      any at, variable in design.variables {
-        result.lock_of[at] == some(hold.lock)
-          and variable.uses.has(Use { routine, mode: hold.mode })
-          and is_contested(design.routines, variable, Use { routine, mode: hold.mode })
-      }
-    }
-  }
+  claim takes_only_needed_locks(design, result)
 
-  // So a routine that no thread calls takes no locks.
+  // A routine that no thread calls takes no locks.
   claim every at, routine in design.routines {
     if routine.callers.is_empty() { result.lists[at].holds.is_empty() }
   }

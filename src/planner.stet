@@ -1,11 +1,13 @@
 // Chooses which variables share a lock.
+part proofs/planner
+
 import parallel
-import ./conflicts { Graph }
-import ./design { Design }
+import ./conflicts { Graph, are_concurrent, are_independent, conflict_on, is_graph_of }
+import ./design { Design, Mode }
 import ./layout { Layout }
-import ./lossless { Groups }
+import ./lossless { Groups, are_lossless, holds_up, is_bystander, is_solution, is_user }
 import ./overlap { Overlaps }
-import ./plan { Plan, guards_every_conflict, is_within }
+import ./plan { Hold, Plan, guards_every_conflict, is_lossless, is_within, takes_only_needed_locks }
 
 // The most locks that a plan may have.
 pub type Budget = Int where it >= 1, "has to be at least 1"
@@ -28,6 +30,15 @@ const any_cost = F64.infinity()
 // ran out of work before it could tell whether there is one.
 pub data Planned { plan: Plan, is_cut_short: Bool }
 
+// Every safe plan that meets the budget keeps apart some routines that don't conflict.
+pub spec fn is_loss_forced(design: Design, budget: Int) -> Bool {
+  every plan: Plan {
+    if guards_every_conflict(design, plan) and is_within(plan, budget) {
+      not is_lossless(design, plan)
+    }
+  }
+}
+
 pub fn make_plan(
   design: Design,
   graph: Graph,
@@ -35,19 +46,37 @@ pub fn make_plan(
   budget: Budget?,
   work: Int = lossless.max_work,
 ) -> Planned {
-  claim guards_every_conflict(design, result.plan)
+  proved require is_graph_of(design, graph)
+  claim guards_every_conflict(design, result.plan) and takes_only_needed_locks(design, result.plan)
   claim if budget is some(limit) { is_within(result.plan, limit) }
 
+  // This one holds because the answer is checked.
+  claim if budget is none { is_lossless(design, result.plan) }
+
+  // If any safe plan meets the budget and loses nothing, so does this one, or else it owns up.
+  claim if budget is some(limit) and not result.is_cut_short {
+    is_lossless(design, result.plan) or is_loss_forced(design, limit)
+  }
+
   var groups = cheap_groups(design, graph, overlaps, budget), is_cut_short = false
-  if budget is some(limit) and not lossless.loses_nothing(graph, groups) {
+  if not lossless.loses_nothing(graph, groups) {
+    limit = budget else panic("without a budget, every merge is free")
     match lossless.find(graph, limit, work) {
       :found(better) => groups = better
-      :impossible => {}
+      :impossible => {
+        proof no_solution_forces_loss(design, graph, limit)
+      }
       :cut_short => is_cut_short = true
     }
   }
 
-  Planned { plan: Plan.new(design, numbered(design, graph, groups)), is_cut_short }
+  ranked = quietest_first(design, graph, groups)
+  plan = Plan.new(design, numbered(design.variables.size, ranked))
+  prove if are_lossless(graph, groups) { is_lossless(design, plan) } by {
+    lossless_groups_make_a_lossless_plan(design, graph, ranked, plan)
+  }
+
+  Planned { plan, is_cut_short }
 }
 
 // Meets the budget by the merges and moves that look cheapest, which may not be the best.
@@ -148,18 +177,29 @@ fn move_if_cheaper(edit layout: Layout, group: [Size]) -> Bool {
   target != home
 }
 
-// Numbers the locks from the quietest to the busiest. Any order avoids deadlock, and with this one
+// Sorts the locks from the quietest to the busiest. Any order avoids deadlock, and with this one
 // a routine never holds a busy lock while it waits for a quieter one.
-fn numbered(design: Design, graph: Graph, groups: [List<Size>]) -> List<Size?> {
-  claim every lock in result { lock is not some(number) or number < groups.size }
+fn quietest_first(design: Design, graph: Graph, groups: [List<Size>]) -> Groups {
+  claim result.size == groups.size and every group in result { groups.has(group) }
 
   loads = design.routines.map(routine => overlap.load(routine))
-  ranked = groups
-    .map(group => (graph.members_of(group).users.list().sum(user => loads[user]), group))
-    .sorted_by(((load, _)) => load)
+  totals = groups.map(group => graph.members_of(group).users.list().sum(user => loads[user]))
+  order = List<Size>.filled_by(groups.size, at => at).sorted_by(at => totals[at])
+  order.map(at => copy groups[at])
+}
 
-  var choice = List<Size?>.filled(design.variables.size, none)
-  for number, (_, group) in ranked {
+// A variable's lock, if it has one, is the position of its group.
+spec fn follows(lock_of: [Size?], groups: [List<Size>]) -> Bool {
+  every variable, guard in lock_of {
+    guard is not some(lock) or (lock < groups.size and groups[lock].has(variable))
+  }
+}
+
+fn numbered(variable_count: Size, groups: [List<Size>]) -> List<Size?> {
+  claim follows(result, groups)
+
+  var choice = List<Size?>.filled(variable_count, none)
+  for number, group in groups {
     for variable in group { choice[variable] = number }
   }
 
