@@ -29,7 +29,8 @@
 - A plan may have fewer locks than its budget.
 - Only the ten pairs that lose most to the budget are named. The rest are added up.
 - Only the first mistake in a description is reported. A routine may be called before it's
-  described, and a thread may have several `calls` lines for one routine.
+  described, and a thread may have several `calls` lines for one routine. So a call to a missing
+  routine is found last, and a mistake on a later line is reported ahead of it.
 - A line of the wrong shape, or under the wrong heading, is reported for that, whatever names it
   has. Otherwise its words are checked from left to right, so `reads x[1] writes y` is reported for
   `x[1]`, and `writes x takes 1.5ms` for `takes`.

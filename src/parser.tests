@@ -1,4 +1,5 @@
 import random
+import ./drawn
 
 test "a description is read whatever its order, spacing and comments" {
   design = parse("""
@@ -34,6 +35,12 @@ test "a description is read whatever its order, spacing and comments" {
   ]
 }
 
+test "what's read from a description is just what it says" (seed: u64) {
+  description = drawn.draw(seed)
+  expect parse(description.text()) == description.design
+  expect parse("\u{feff}{description.text()}\n") == description.design
+}
+
 fn complaint(text: Str) -> Text {
   _ = parse(text) catch mistake { return "{mistake.line}: {mistake.message}" }
   "accepted"
@@ -56,6 +63,41 @@ test "each mistake is reported with its line" {
   expect complaint("routine a\ncalls a every 1s") == "2: `calls` belongs under a `thread` line"
   expect complaint("thread t\ncalls a 1s") == "2: expected `calls ROUTINE every TIME`"
   expect complaint("thread t\ncalls b every 1s\nroutine a") == "2: there's no routine named `b`"
+}
+
+// Each of these is wrong under any heading.
+const bad_lines: List<Text> = [
+  "write a",
+  "Routine b",
+  "routine",
+  "routine b c",
+  "routine b.c",
+  "thread",
+  "thread twin twin",
+  "reads",
+  "writes a-b",
+  "writes é",
+  "reads a writes b",
+  "takes 0s",
+  "takes 1ms 2ms",
+  "calls a",
+  "calls a each 1ms",
+  "calls a every never",
+  "calls nobody every 1ms",
+]
+
+test "a mistake anywhere in a description is reported with its line" (seed: u64, place: u8) {
+  lines = drawn.draw(seed).lines
+  at = Int(place) % (lines.size + 1)
+  for bad_line in bad_lines {
+    var spoiled = copy lines
+    spoiled.insert(at, bad_line)
+    expect complaint(spoiled.join("\n")).cut(':').0 == "{at + 1}"
+  }
+}
+
+test "a call to a missing routine is only reported if no line has another mistake" {
+  expect complaint("thread t\ncalls a every 1s\nroutine a b") == "3: expected `routine NAME`"
 }
 
 test "a time has to be positive and have a unit" {
