@@ -1,7 +1,9 @@
 // These tests run the real main on a simulated machine. Its clock doesn't move while a thread
 // spins, so the whole command's trials are in test/run.sh.
 import server/scenarios { CommandResult, run_command, start_command, write_file }
+import ./drawn
 import ./model
+import ./printed
 
 const crossing = """
   routine advance
@@ -66,6 +68,24 @@ test "it reports on a file or on standard input" with scenarios {
     expected = CommandResult { stdout: crossing_report }
     expect run_command("crossing --no-trial") == expected
     expect run_command("- --no-trial", input: crossing) == expected
+  })
+}
+
+test "every line of the report is true of a drawn description" (seed: u64) with scenarios {
+  description = drawn.draw(seed)
+  design = description.design
+  fewest = model.fewest_locks(design)
+  budgets: List<Int?> = [none, 1, 2, 3]
+  with_tool(() => {
+    for budget in budgets {
+      option = if budget is some(limit) { " --budget {limit}" } else { "" }
+      result = run_command("- --no-trial{option}", input: description.text())
+      expect result.exit_code == 0 and result.stderr == ""
+
+      plan = printed.expect_true_report(design, result.stdout)
+      expect plan.lock_count() <= (budget else design.variables.size)
+      expect (model.lost_share(design, plan) > 0.0) == ((budget else fewest) < fewest)
+    }
   })
 }
 

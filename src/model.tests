@@ -134,8 +134,8 @@ fn overlap_where(design: Design, is_chosen: fn(Size, Size) -> Bool) -> F64 {
       for x in first.callers {
         for y in second.callers {
           if x.thread >= y.thread { continue }
-          busy = first.takes.micros() * second.takes.micros()
-          total += F64(busy) / F64(x.period.micros() * y.period.micros())
+          busy = F64(first.takes.micros()) * F64(second.takes.micros())
+          total += busy / (F64(x.period.micros()) * F64(y.period.micros()))
         }
       }
     }
@@ -156,6 +156,12 @@ pub fn lost_share(design: Design, plan: Plan) -> F64 {
   } else {
     lost / overlap_where(design, (a, b) => not conflict(design, a, b))
   }
+}
+
+// The part of the safe parallelism that's between these two routines.
+pub fn pair_share(design: Design, first: Size, second: Size) -> F64 {
+  overlap_where(design, (a, b) => (a, b) == (first, second) or (b, a) == (first, second))
+    / overlap_where(design, (a, b) => not conflict(design, a, b))
 }
 
 // Whether a routine takes this variable's lock.
