@@ -21,7 +21,56 @@ type Turn = now | later(Ticket, tasks.Notify)
 // The runtime's own lock covers only these short methods, and isn't held while a routine runs.
 pub locked type RwLock { requested: Counts, released: Counts, turn_ended: tasks.Notify }
 
+// The lock only keeps counts. Its claims are about the *line* that those stand for, which has the
+// requests that were made and haven't been released, in the order that they came.
+spec fn RwLock.has_line(self, line: [Ticket]) -> Bool {
+  @requested.reads == @released.reads + count_in(line, :read)
+    and @requested.writes == @released.writes + count_in(line, :write)
+    and every at, ticket in line {
+      ticket.ahead.writes == @released.writes + count_in(line[..at], :write)
+        and (ticket.mode == :read
+          or ticket.ahead.reads == @released.reads + count_in(line[..at], :read))
+    }
+}
+
+spec fn count_in(line: [Ticket], mode: Mode) -> Int { line.count(ticket => ticket.mode == mode) }
+
+// It's a request's turn when it's first in line, or when it and all those ahead of it are reads.
+spec fn has_turn(line: [Ticket], at: Int) -> Bool {
+  0 <= at < line.size and (at == 0 or every ahead in 0..=at { line[ahead].mode == :read })
+}
+
+// A writer never shares the lock with anyone.
+pub proof fn a_writer_is_alone(line: [Ticket], writer: Int, other: Int) {
+  require has_turn(line, writer), line[writer].mode == :write, has_turn(line, other)
+  claim other == writer
+}
+
+// Nobody waits forever, so long as those whose turn it is release the lock. While a request waits,
+// someone has a turn, and each release moves it up the line. Later requests only join the end.
+pub proof fn a_waiter_moves_up(line: [Ticket], waiter: Int) {
+  require 0 <= waiter < line.size, not has_turn(line, waiter)
+  claim has_turn(line, 0)
+  claim every holder in 0..line.size {
+    if has_turn(line, holder) {
+      holder < waiter and line.without(holder)[waiter - 1] == line[waiter]
+    }
+  }
+}
+
+// A turn lasts until it's released, whoever else comes or goes.
+pub proof fn a_turn_is_kept(line: [Ticket], holder: Int) {
+  require has_turn(line, holder)
+  claim every newcomer: Ticket { has_turn(line + [newcomer], holder) }
+  claim every leaver in 0..line.size {
+    leaver == holder
+      or has_turn(line.without(leaver), if leaver < holder { holder - 1 } else { holder })
+  }
+}
+
 pub fn RwLock.new() -> RwLock {
+  claim result.has_line([])
+
   RwLock { requested: Counts {}, released: Counts {}, turn_ended: tasks.Notify.new() }
 }
 
@@ -39,14 +88,38 @@ fn Ticket.is_due(self, released: Counts) -> Bool {
 
 pub RwLock is Locks {
   fn request(edit self, _lock: Int, mode: Mode) -> Turn {
+    spec joined = Ticket { mode, ahead: old @requested }
+    claim result is not :later(given, notify) or (given == joined and notify == @turn_ended)
+    claim every line: List<Ticket> {
+      if (old self).has_line(line) {
+        @has_line(line + [joined]) and (result is :now) == has_turn(line + [joined], line.size)
+      }
+    }
+
     ticket = Ticket { mode, ahead: @requested }
     @requested.add(mode)
     if ticket.is_due(@released) { :now } else { :later(ticket, @turn_ended) }
   }
 
-  fn is_granted(self, _lock: Int, ticket: Ticket) -> Bool { ticket.is_due(@released) }
+  fn is_granted(self, _lock: Int, ticket: Ticket) -> Bool {
+    claim every line: List<Ticket> {
+      every at, waiting in line {
+        if @has_line(line) and waiting == ticket { result == has_turn(line, at) }
+      }
+    }
+
+    ticket.is_due(@released)
+  }
 
   fn release(edit self, _lock: Int, mode: Mode) {
+    claim every line: List<Ticket> {
+      every at, ticket in line {
+        if (old self).has_line(line) and has_turn(line, at) and ticket.mode == mode {
+          @has_line(line.without(at))
+        }
+      }
+    }
+
     @released.add(mode)
     if @released != @requested { @turn_ended.wake_all() }
   }
@@ -54,6 +127,13 @@ pub RwLock is Locks {
 
 // Takes the lock. Returns how long that took if it wasn't free, and none if it was.
 pub fn acquire(lock: Size, mode: Mode) -> Duration? {
+  // It makes one request, and only returns once the lock has granted it.
+  claim Locks.request.calls.size == 1 and Locks.release never called
+  claim Locks.request(lock, mode) returned :now
+    or any Locks.request(asked, wanted) returned :later(ticket, _) {
+      asked == lock and wanted == mode and Locks.is_granted(lock, ticket) returned true
+    }
+
   :later(ticket, turn_ended) = Locks.request(lock, mode) else return none
   start = Clock.monotonic()
   if not turn_ended.wait_until(forever, () => Locks.is_granted(lock, ticket)) {
