@@ -225,19 +225,24 @@ pub fn Plan.lock_count(self) -> Size {
 }
 
 // A thread that has taken the first `taken` locks of its routine's list, and waits for the next.
-pub data Waiter { list: LockList, taken: Size } where taken < list.holds.size
+// `place` is where it stands in that lock's line.
+pub data Waiter { list: LockList, taken: Size, place: Size } where taken < list.holds.size
 
 spec fn wanted(waiter: Waiter) -> Int { waiter.list.holds[waiter.taken].lock }
 
+// Under a fair lock, a thread waits for those ahead of it in line, as well as for the holders.
 spec fn waits_for(a: Waiter, b: Waiter) -> Bool {
-  any at in 0..b.taken { b.list.holds[at].lock == wanted(a) }
+  (any at in 0..b.taken { b.list.holds[at].lock == wanted(a) })
+    or (wanted(b) == wanted(a) and b.place < a.place)
 }
 
-// No deadlock: if each thread in a chain waits for a lock that the next one holds, the last can't
-// be waiting for a lock that the first one holds.
+// No deadlock: if each thread in a chain waits for the next one, the last can't be waiting for the
+// first.
 pub proof fn waiting_never_goes_in_a_circle(chain: [Waiter]) {
   require chain.size > 0, every at in 1..chain.size { waits_for(chain[at - 1], chain[at]) }
   claim wanted(chain[0]) <= wanted(chain[chain.size - 1])
+  claim wanted(chain[0]) < wanted(chain[chain.size - 1])
+    or chain[chain.size - 1].place <= chain[0].place
   claim not waits_for(chain[chain.size - 1], chain[0])
 
   if chain.size > 1 { waiting_never_goes_in_a_circle(chain[..chain.size - 1]) }

@@ -130,6 +130,26 @@ fn Outcome.make_call(
   touches: [(Size, Mode)],
   work: fn(),
 ) {
+  // It asks for the list's locks from left to right, works while it has them all, and then gives
+  // each one back.
+  claim before Locks.request(lock, mode) {
+    list.holds.get(Locks.request.calls.size) is some(hold)
+      and hold.lock == lock
+      and hold.mode == mode
+  }
+
+  claim before use_variables(_, _) {
+    Locks.request.calls.size == list.holds.size and Locks.release never called
+  }
+
+  claim before Locks.release(lock, mode) {
+    list.holds.get(list.holds.size - 1 - Locks.release.calls.size) is some(hold)
+      and hold.lock == lock
+      and hold.mode == mode
+  }
+
+  claim use_variables called and Locks.release.calls.size == list.holds.size
+
   var wait: Duration? = none
   for hold in list.holds {
     lock_wait = rw_lock.acquire(hold.lock, hold.mode)
@@ -137,12 +157,19 @@ fn Outcome.make_call(
     if lock_wait is some(time) { wait = (wait else 0s) + time }
   }
 
+  @collisions += use_variables(touches, work)
+  for hold in reverse list.holds { Locks.release(hold.lock, hold.mode) }
+  @routines[routine].record(wait)
+}
+
+// Does a routine's work, and returns how many collisions it met on its variables.
+fn use_variables(touches: [(Size, Mode)], work: fn()) -> Int {
+  var collisions = 0
   for (variable, mode) in touches {
-    if Watch.enter(variable, mode) { @collisions += 1 }
+    if Watch.enter(variable, mode) { collisions += 1 }
   }
 
   work()
   for (variable, mode) in touches { Watch.leave(variable, mode) }
-  for hold in reverse list.holds { Locks.release(hold.lock, hold.mode) }
-  @routines[routine].record(wait)
+  collisions
 }
