@@ -26,13 +26,58 @@ type Parser {
   uses: Map<Text, List<Use>> = Map(),
   calls: List<Call> = [],
 }
+  claim every thread in @threads { not is_keyword(thread) }
+  claim every routine in @routines { not is_keyword(routine.name) }
+  claim every variable, _ in @uses { not is_keyword(variable) }
+
+// The words of one line, without its comment.
+type Words = List<Str>
+
+spec fn is_keyword(word: [u8]) -> Bool {
+  word == "routine"
+    or word == "reads"
+    or word == "writes"
+    or word == "takes"
+    or word == "thread"
+    or word == "calls"
+}
+
+// The words are just one statement, and none of its names is a word that could begin another.
+spec fn is_one_statement(first: Str, rest: [Str]) -> Bool {
+  if first == "takes" { return rest.size == 1 }
+  if first == "calls" {
+    return rest.size == 3 and not is_keyword(rest[0]) and rest[1] == "every"
+  }
+
+  is_keyword(first)
+    and (if first == "routine" { rest.size == 1 } else { rest.size > 0 })
+    and every name in rest { not is_keyword(name) }
+}
+
+spec fn has_no_keyword(design: Design) -> Bool {
+  (every thread in design.threads { not is_keyword(thread) })
+    and (every routine in design.routines { not is_keyword(routine.name) })
+    and every variable in design.variables { not is_keyword(variable.name) }
+}
 
 pub fn parse(text: Str) -> Design {
-  var parser = Parser {}
-  for at, line in text.lines() {
-    parser.line = at + 1
+  claim if succeeds { has_no_keyword(result) }
+
+  read_lines(text.lines().map(line => {
     (content, _) = line.cut('#')
-    words = content.split_in(separators).filter(word => not word.is_empty())
+    content.split_in(separators).filter(word => not word.is_empty())
+  }))
+}
+
+fn read_lines(lines: [Words]) -> Design {
+  claim if succeeds { has_no_keyword(result) }
+  claim if succeeds {
+    every words in lines { words.is_empty() or is_one_statement(words[0], words[1..]) }
+  }
+
+  var parser = Parser {}
+  for at, words in lines {
+    parser.line = at + 1
     if not words.is_empty() { parser.add_line(words[0], words[1..]) }
   }
 
@@ -40,6 +85,8 @@ pub fn parse(text: Str) -> Design {
 }
 
 fn Parser.add_line(edit self, first: Str, words: [Str]) {
+  claim if succeeds { is_one_statement(first, words) }
+
   keyword = Keyword.from_name(first)
     else fail @mistake("expected routine, reads, writes, takes, thread or calls, not `{first}`")
 
