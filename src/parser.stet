@@ -1,4 +1,6 @@
 // Reads a description, whose format is in README.md.
+part proofs/parser
+
 import time
 import ./design { Caller, Design, Mode, Routine, Span, Use, Variable }
 
@@ -29,6 +31,9 @@ type Parser {
   claim every thread in @threads { not is_keyword(thread) }
   claim every routine in @routines { not is_keyword(routine.name) }
   claim every variable, _ in @uses { not is_keyword(variable) }
+  claim every at, routine in @routines { @routine_ids.get(routine.name) == at }
+  claim @block is not :routine(at) or at < @routines.size
+  claim every name, at in @routine_ids { at < @routines.size and @routines[at].name == name }
 
 // The words of one line, without its comment.
 type Words = List<Str>
@@ -60,6 +65,50 @@ spec fn has_no_keyword(design: Design) -> Bool {
     and every variable in design.variables { not is_keyword(variable.name) }
 }
 
+// The `routine` or `thread` line that's in force after these lines.
+spec fn last_heading(lines: [Words]) -> [Str] {
+  words = lines.last() else return []
+  if words.size > 0 and (words[0] == "routine" or words[0] == "thread") { return words }
+  last_heading(lines[..lines.size - 1])
+}
+
+spec fn lists_use(routines: [Routine], uses: [Use], routine: [u8], is_write: Bool) -> Bool {
+  any use in uses {
+    use.routine < routines.size
+      and routines[use.routine].name == routine
+      and (use.mode == :write or not is_write)
+  }
+}
+
+spec fn has_use(design: Design, routine: [u8], name: [u8], is_write: Bool) -> Bool {
+  any variable in design.variables {
+    variable.name == name and lists_use(design.routines, variable.uses, routine, is_write)
+  }
+}
+
+spec fn has_call(design: Design, thread: [u8], name: [u8]) -> Bool {
+  any routine in design.routines {
+    routine.name == name and any caller in routine.callers {
+      caller.thread < design.threads.size and design.threads[caller.thread] == thread
+    }
+  }
+}
+
+// The design has each read, write and call that this line lists under this heading.
+spec fn has_line(design: Design, heading: [Str], words: [Str]) -> Bool {
+  if words.size < 2 { return true }
+  if words[0] == "reads" or words[0] == "writes" {
+    return heading.size == 2
+      and heading[0] == "routine"
+      and every at in 1..words.size { has_use(design, heading[1], words[at], words[0] == "writes") }
+  }
+
+  words[0] != "calls"
+    or (heading.size > 1
+      and heading[0] == "thread"
+      and every at in 1..heading.size { has_call(design, heading[at], words[1]) })
+}
+
 pub fn parse(text: Str) -> Design {
   claim if succeeds { has_no_keyword(result) }
 
@@ -75,8 +124,25 @@ fn read_lines(lines: [Words]) -> Design {
     every words in lines { words.is_empty() or is_one_statement(words[0], words[1..]) }
   }
 
+  // No read, write or call is lost, or given to the wrong routine or thread.
+  claim if succeeds {
+    every at, words in lines { has_line(result, last_heading(lines[..at]), words) }
+  }
+
+  // Nor is one name taken for two variables or two routines, whose conflicts would then be missed.
+  claim if succeeds {
+    result.variables.all_distinct(variable => variable.name)
+      and result.routines.all_distinct(routine => routine.name)
+  }
+
   var parser = Parser {}
   for at, words in lines {
+    invariant parser.is_under(last_heading(lines[..at]))
+    invariant every done in 0..at { parser.has_line(last_heading(lines[..done]), lines[done]) }
+    invariant every done in 0..at {
+      lines[done].is_empty() or is_one_statement(lines[done][0], lines[done][1..])
+    }
+
     parser.line = at + 1
     if not words.is_empty() { parser.add_line(words[0], words[1..]) }
   }
@@ -86,6 +152,27 @@ fn read_lines(lines: [Words]) -> Design {
 
 fn Parser.add_line(edit self, first: Str, words: [Str]) {
   claim if succeeds { is_one_statement(first, words) }
+  claim if succeeds { @keeps(old self) }
+  claim if succeeds {
+    if first == "routine" {
+      @is_in_routine(words[0])
+    } else if first == "thread" {
+      @is_in_threads(words)
+    } else {
+      @has_same_block(old self)
+    }
+  }
+
+  claim if succeeds and (first == "reads" or first == "writes") {
+    @block is :routine(routine)
+      and routine < @routines.size
+      and every name in words { @has_use(@routines[routine].name, name, first == "writes") }
+  }
+
+  claim if succeeds and first == "calls" {
+    @block is :threads(threads)
+      and any call in @calls { call.routine == words[0] and call.threads == threads }
+  }
 
   keyword = Keyword.from_name(first)
     else fail @mistake("expected routine, reads, writes, takes, thread or calls, not `{first}`")
@@ -112,6 +199,16 @@ fn Parser.begin_routine(edit self, words: [Str]) {
 }
 
 fn Parser.add_uses(edit self, keyword: Str, names: [Str], mode: Mode) {
+  claim if succeeds { @keeps(old self) }
+  claim if succeeds {
+    @has_same_block(old self) and names.size > 0 and every name in names { not is_keyword(name) }
+  }
+
+  claim if succeeds {
+    @block is :routine(routine)
+      and every name in names { @has_use(@routines[routine].name, name, mode == :write) }
+  }
+
   routine = @current_routine(keyword)
   if names.is_empty() { fail @mistake("expected `{keyword} VARIABLE...`") }
 
@@ -138,6 +235,11 @@ fn Parser.set_takes(edit self, words: [Str]) {
 }
 
 fn Parser.begin_threads(edit self, names: [Str]) {
+  claim if succeeds { @keeps(old self) }
+  claim if succeeds {
+    @is_in_threads(names) and every name in names { not is_keyword(name) }
+  }
+
   if names.is_empty() { fail @mistake("expected `thread NAME...`") }
 
   var threads = List<Size>()
@@ -159,17 +261,38 @@ fn Parser.add_call(edit self, words: [Str]) {
 }
 
 fn Parser.finish(take self) -> Design {
+  claim if succeeds { has_no_keyword(result) }
+  claim if succeeds {
+    result.variables.all_distinct(variable => variable.name)
+      and result.routines.all_distinct(routine => routine.name)
+  }
+
+  claim if succeeds {
+    every heading: List<Str> {
+      every words: List<Str> {
+        if (old self).has_line(heading, words) { has_line(result, heading, words) }
+      }
+    }
+  }
+
   if @routines.is_empty() {
     fail Mistake { line: 1, message: "no routines are described" }
   }
 
-  for call in @calls {
+  for at, call in @calls {
+    invariant every done in @calls[..at] {
+      @routine_ids.get(done.routine) is some(called) and every thread in done.threads {
+        any caller in @routines[called].callers { caller.thread == thread }
+      }
+    }
+
     routine = @routine_ids.get(call.routine)
       else fail Mistake { line: call.line, message: "there's no routine named `{call.routine}`" }
 
-    for thread in call.threads {
-      @routines[routine].callers.push(Caller { thread, period: call.period })
-    }
+    @routines[routine].callers.append(call.threads.map(thread => Caller {
+      thread,
+      period: call.period,
+    }))
   }
 
   variables = @uses.map((name, uses) => Variable { name, uses })
