@@ -87,6 +87,18 @@ test "the routines that are called least give up their parallelism first" {
   expect planned(design, 2).lock_of == [1, 0, 0]
 }
 
+test "locks are numbered from the quietest to the busiest" (seed: u64, budget: Budget?) {
+  design = model.random_design(seed, 8, 10)
+  plan = planned(design, budget)
+  var loads = List.filled(plan.lock_count(), 0.0)
+  for at, routine in design.routines {
+    load = routine.callers.sum(caller => F64(routine.takes.micros()) / F64(caller.period.micros()))
+    for hold in plan.lists[at].holds { loads[hold.lock] += load }
+  }
+
+  for lock in 1..loads.size { expect loads[lock - 1] < loads[lock] + 1e-9 }
+}
+
 // Tries every way to put the variables under two locks.
 fn least_loss(design: Design) -> F64 {
   count = design.variables.size

@@ -51,6 +51,27 @@ test "readers share, and a waiting writer isn't overtaken" {
   }
 }
 
+test "in any order of threads, nobody is left waiting after many turns" (modes: [[Mode; 3]; 3]) {
+  with Locks = RwLock.new(), Room = Occupants {} {
+    simulate(only: [], () => {
+      // Nothing sleeps here, so a release can fall between a request and its wait.
+      were_safe = cores.map(modes, turns => {
+        turns.all(mode => {
+          _ = acquire(0, mode)
+          is_safe = Room.enter(mode)
+          Room.leave(mode)
+          Locks.release(0, mode)
+          is_safe
+        })
+      })
+
+      expect were_safe.all(is_safe => is_safe)
+    })
+
+    expect Room.visit_count() == 9
+  }
+}
+
 type Step = request(Mode) | release(u8)
 
 test "a request is granted just when no earlier one is in its way" (steps: List<Step>) {

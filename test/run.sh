@@ -85,5 +85,9 @@ expect_text out 'The plan has 40 locks, and loses no parallelism.'
 expect_exit 2 "$PROGRAM" missing
 expect_text err 'no such file or folder'
 
+# A plan that couldn't all be written mustn't pass for a whole one.
+expect_exit 3 sh -c '"$PROGRAM" ring --no-trial > /dev/full'
+expect_text err 'the output is incomplete'
+
 expect_exit 0 "$PROGRAM" --help
 expect_text out usage
