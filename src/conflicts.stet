@@ -206,7 +206,6 @@ pub fn Graph.new(design: Design) -> Graph {
 
   var conflicting = List.filled(design.routines.size, BitSet.new())
   for at, variable_needs in needs {
-    invariant conflicting.size == design.routines.size
     invariant every a, others in conflicting {
       every b: Int {
         (others.has(b) and are_concurrent(design.routines, a, b))
@@ -226,10 +225,6 @@ pub fn Graph.new(design: Design) -> Graph {
         (others.has(b) and (a < at or are_concurrent(design.routines, a, b)))
           == are_in_conflict(design, a, b)
       }
-    }
-
-    invariant every a, others in independent {
-      every b: Int { others.has(b) == are_independent(design, a, b) }
     }
 
     var together = concurrent_with(design.routines, at)

@@ -12,12 +12,12 @@ pub type Answer = found(Groups) | impossible | cut_short
 // About a third of a second. It also keeps the recursion to some 5,000 levels.
 pub const max_work = 25_000_000
 
-pub spec fn is_user(graph: Graph, variable: Int, routine: Int) -> Bool {
+spec fn is_user(graph: Graph, variable: Int, routine: Int) -> Bool {
   0 <= variable < graph.needs.size
     and any need in graph.needs[variable] { need.use.routine == routine }
 }
 
-pub spec fn is_bystander(graph: Graph, variable: Int, routine: Int) -> Bool {
+spec fn is_bystander(graph: Graph, variable: Int, routine: Int) -> Bool {
   0 <= variable < graph.needs.size and any need in graph.needs[variable] {
     need.use.mode == :write
       and need.use.routine < graph.independent.size
@@ -92,9 +92,7 @@ fn Footprint.of(graph: Graph, group: [Size]) -> Footprint {
 pub fn loses_nothing(graph: Graph, groups: [List<Size>]) -> Bool {
   claim if result { are_lossless(graph, groups) }
 
-  for at, group in groups {
-    invariant are_lossless(graph, groups[..at])
-
+  for group in groups {
     footprint = Footprint.of(graph, group)
     if footprint.bystanders.has_any(footprint.users) { return false }
   }

@@ -2,10 +2,10 @@
 part proofs/planner
 
 import parallel
-import ./conflicts { Graph, are_concurrent, are_independent, conflict_on, is_graph_of }
+import ./conflicts { Graph, are_independent, is_graph_of }
 import ./design { Design, Mode }
 import ./layout { Layout }
-import ./lossless { Groups, are_lossless, holds_up, is_bystander, is_solution, is_user }
+import ./lossless { Groups, are_lossless, holds_up, is_solution }
 import ./overlap { Overlaps }
 import ./plan { Hold, Plan, guards_every_conflict, is_lossless, is_within, takes_only_needed_locks }
 

@@ -22,10 +22,6 @@ proof fn rivals_are_not_independent(
 ) {
   require is_graph_of(design, graph), has_need(graph, at, a, :write), has_need(graph, at, b, mode)
   claim not are_independent(design, a, b)
-
-  prove if are_concurrent(design.routines, a, b) {
-    conflict_on(design.routines, design.variables[at], a, b)
-  }
 }
 
 proof fn hold_has_a_need(
@@ -64,9 +60,6 @@ proof fn group_holds_up_nobody(
   if group.first_where(at => has_need(graph, at, a, :write)) is some(first)
       and group.first_where(at => has_need(graph, at, b, mode)) is some(second) {
     if first == second { rivals_are_not_independent(design, graph, first, a, b, mode) }
-    prove if are_independent(design, a, b) {
-      is_bystander(graph, first, b) and is_user(graph, second, b)
-    }
   }
 }
 
