@@ -82,6 +82,43 @@ expect_text out 'The search was cut short, so a plan that loses nothing may stil
 expect_exit 0 "$PROGRAM" hard --budget 40 --no-trial
 expect_text out 'The plan has 40 locks, and loses no parallelism.'
 
+# The deepest that the search can go. Only it finds that two locks are enough here, and it takes a
+# level of recursion for each of the variables.
+more=$(seq -s ' ' -f 'x%g' 4990)
+cat > deep <<END
+routine a
+  writes x
+  reads y z
+  writes $more
+  takes 222us
+routine b
+  reads w x $more z
+  writes y
+  takes 158us
+routine c
+  reads x $more
+  writes w
+  takes 404us
+routine d
+  reads x $more y
+  writes z
+  takes 157us
+routine e
+  reads z
+  writes y
+  takes 494us
+thread t
+  calls c every 4ms
+  calls d every 13ms
+thread u
+  calls e every 14ms
+thread v
+  calls a every 1ms
+  calls b every 31ms
+END
+expect_exit 0 "$PROGRAM" deep --budget 2 --no-trial
+expect_text out 'The plan has 2 locks, and loses no parallelism.'
+
 expect_exit 2 "$PROGRAM" missing
 expect_text err 'no such file or folder'
 
