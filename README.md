@@ -80,7 +80,7 @@ two calls on different threads overlap for the product of those shares. The repo
 of all harmless overlap that the plan's locks forbid. If your budget can be met without losing any,
 the plan loses none. That can be too hard to settle for a design with hundreds of variables, and
 then the report says `The search was cut short`. When something has to be lost, the choice is a
-heuristic, and may miss the best plan. Without a budget, the plan may have a few more locks than it
+heuristic, and may miss the best plan. Without a budget, the plan may have more locks than it
 needs, so try a smaller number. With a budget of 16, it plans 2,000 routines and 3,000 variables in
 about two seconds.
 
@@ -91,22 +91,50 @@ include the operating system's delays, so they vary from run to run, most of all
 has too few free processors.
 
 ## What's proved, and what's tested
-These are proved of the plan, for every description once it's been read, and whichever locks are
-merged (src/plan.stet):
+The proofs are about runs that finish. That the command doesn't crash or hang is only tested.
+
+**Proved of the plan,** for every description once it's been read (src/plan.stet, src/planner.stet).
+These stop where the plan is handed to the code that prints it.
 - Any two routines that can run together and conflict on a variable share a lock, and at least one
   of them takes it for writing. That includes a routine that two threads call.
 - Every routine takes its locks in one common order. So there's never a circle of threads in which
-  each waits for a lock that the next one holds.
-- A variable that's never written, or that only one thread uses, gets no lock.
-- A routine only takes locks that guard variables it uses, and takes one for writing only if it
-  writes a variable that the lock guards.
+  each waits for a lock that the next one holds, or is in line for ahead of it.
+- A variable gets no lock if only one thread uses it, or if no routine that's called writes it.
+- A routine only takes locks that guard variables on which it has a conflict, and takes one for
+  writing only if it writes such a variable. So a routine that's never called takes none, and a read
+  on the only thread that writes the variable adds none.
+- The plan has no more locks than your budget.
+- If any way of giving each variable a lock meets your budget and keeps apart only routines that
+  conflict, then so does this plan, unless the search was cut short.
+- The conflict graph has just the pairs of routines that conflict (src/conflicts.stet).
 
-The rest is only tested:
-- Reading the description, and printing the report. Statements are run together in random
-  descriptions, and each has to be reported with its line. A script checks the first three rules on
-  the printed plan of 2,000 routines.
-- The conflict graph, the estimate of what's lost, that the budget is met, and that nothing is lost
-  unless the budget forces a merge. These are checked against a slow model on random designs.
-- That the search nearly always finds the best plan of a small design.
-- The trial and its locks, in simulated orders of threads and on real ones. Every trial also watches
-  each variable for collisions as it runs, without relying on the plan.
+**Proved of reading** (src/parser.stet). These start from the words of each line.
+- Every read, write and call that an accepted description lists is kept, for the right routine and
+  threads, and one name is never taken for two variables or two routines.
+- Each line of an accepted description is one statement, and none of the six words is a name.
+- A description that's refused gets no plan and no trial (src/main.stet).
+
+**Proved of the trial** (src/rw_lock.stet, src/trial.stet).
+- So long as each holder releases a lock once, the lock is granted to the first request in its line,
+  to the reads that have only reads ahead of them, and to nobody else. So a writer is alone, and
+  each release moves every waiting request up the line.
+- A call asks for the locks on its list from left to right, does its work only once they've all been
+  granted, and then releases each one once. This and the lock are proved apart, and not as threads
+  that run together.
+
+**Checked on every run.**
+- A plan with no budget keeps apart only routines that conflict. The command would crash before it
+  printed one that didn't.
+- Every trial watches each variable for collisions, without relying on the plan.
+
+**Only tested.**
+- The rest of reading: splitting lines into words, the times, that nothing is added, that a correct
+  description is accepted, and the line and message of a mistake. Random descriptions are compared
+  with what they were written to mean, and have bad lines put in and statements run together.
+- Printing. Each line of the plan's report is checked against a slow model, for random descriptions
+  under several budgets. A script checks the printed locks of two designs of 2,000 routines.
+- The estimate of what's lost, and that locks are numbered from the quietest to the busiest.
+- That the search isn't cut short on small designs, and that the report says so when it is.
+- That when something has to be lost, the plan of a small design nearly always loses the least.
+- That a thread whose turn has come is woken, and the trial's schedule and measurements, in
+  simulated orders of threads and on real ones.
