@@ -96,3 +96,18 @@ test "a request is granted just when no earlier one is in its way" (steps: List<
 fn may_enter(line: [(Mode, Turn)], at: Int) -> Bool {
   at == 0 or line[..at + 1].all(((mode, _)) => mode == :read)
 }
+
+// Every look at the lock takes a processor from the thread whose turn it is, and the trial would
+// report that delay as the plan's.
+test "a long line of writers gets through without each release waking them all" {
+  with Locks = RwLock.new() {
+    _ = tasks.map_index(256, _ => {
+      _ = acquire(0, :write)
+      _ = tasks.sleep(50us)
+      Locks.release(0, :write)
+    })
+
+    // Each of those that wait looks once as it begins to, and once when it's woken.
+    expect Locks.is_granted.calls.size == 2 * 255
+  }
+}
