@@ -111,3 +111,19 @@ test "a long line of writers gets through without each release waking them all" 
     expect Locks.is_granted.calls.size == 2 * 255
   }
 }
+
+data Visit { mode: Mode, arrival_ms: u8, stay_ms: u8 }
+
+test "a waiting thread is woken once, when its turn has come" (visits: List<Visit>) {
+  with Locks = RwLock.new() {
+    waits = tasks.map_index(visits.size, at => {
+      _ = tasks.sleep(1ms * visits[at].arrival_ms)
+      wait = acquire(0, visits[at].mode)
+      _ = tasks.sleep(1ms * visits[at].stay_ms)
+      Locks.release(0, visits[at].mode)
+      wait
+    })
+
+    expect Locks.is_granted.calls.size == 2 * waits.count(wait => wait is not none)
+  }
+}
