@@ -19,7 +19,7 @@ pub port Locks {
 type Turn = now | later(Ticket, tasks.Notify)
 
 // The runtime's own lock covers only these short methods, and isn't held while a routine runs.
-pub locked type RwLock { requested: Counts, released: Counts, turn_ended: tasks.Notify }
+pub locked type RwLock { requested: Counts, released: Counts, bells: tasks.Notify }
 
 // The lock only keeps counts. Its claims are about the *line* that those stand for, which has the
 // requests that were made and haven't been released, in the order that they came.
@@ -71,7 +71,7 @@ pub proof fn a_turn_is_kept(line: [Ticket], holder: Int) {
 pub fn RwLock.new() -> RwLock {
   claim result.has_line([])
 
-  RwLock { requested: Counts {}, released: Counts {}, turn_ended: tasks.Notify.new() }
+  RwLock { requested: Counts {}, released: Counts {}, bells: tasks.Notify.new() }
 }
 
 fn Counts.add(edit self, mode: Mode) {
@@ -86,10 +86,20 @@ fn Ticket.is_due(self, released: Counts) -> Bool {
   released.writes == @ahead.writes and (@mode == :read or released.reads == @ahead.reads)
 }
 
+// The bell that a waiter listens for. Reads that wait for the same writes share one, and each write
+// has its own. With one bell for the whole line, the trial would mostly measure its own wakes.
+fn Ticket.bell(self) -> Int {
+  match @mode {
+    :read => 2 * @ahead.writes
+    :write => 2 * (@ahead.reads + @ahead.writes) + 1
+  }
+}
+
 pub RwLock is Locks {
   fn request(edit self, _lock: Int, mode: Mode) -> Turn {
     spec joined = Ticket { mode, ahead: old @requested }
-    claim result is not :later(given, notify) or (given == joined and notify == @turn_ended)
+    claim result is not :later(given, bell)
+      or (given == joined and bell == @bells.derive(joined.bell()))
     claim every line: List<Ticket> {
       if (old self).has_line(line) {
         @has_line(line + [joined]) and (result is :now) == has_turn(line + [joined], line.size)
@@ -98,7 +108,7 @@ pub RwLock is Locks {
 
     ticket = Ticket { mode, ahead: @requested }
     @requested.add(mode)
-    if ticket.is_due(@released) { :now } else { :later(ticket, @turn_ended) }
+    if ticket.is_due(@released) { :now } else { :later(ticket, @bells.derive(ticket.bell())) }
   }
 
   fn is_granted(self, _lock: Int, ticket: Ticket) -> Bool {
@@ -121,7 +131,13 @@ pub RwLock is Locks {
     }
 
     @released.add(mode)
-    if @released != @requested { @turn_ended.wake_all() }
+    if @released == @requested { return }
+
+    // The tickets that are due now have just the released requests ahead of them.
+    @bells.derive(Ticket { mode: :write, ahead: @released }.bell()).wake_all()
+    if mode == :write {
+      @bells.derive(Ticket { mode: :read, ahead: @released }.bell()).wake_all()
+    }
   }
 }
 
@@ -134,9 +150,9 @@ pub fn acquire(lock: Size, mode: Mode) -> Duration? {
       asked == lock and wanted == mode and Locks.is_granted(lock, ticket) returned true
     }
 
-  :later(ticket, turn_ended) = Locks.request(lock, mode) else return none
+  :later(ticket, bell) = Locks.request(lock, mode) else return none
   start = Clock.monotonic()
-  if not turn_ended.wait_until(forever, () => Locks.is_granted(lock, ticket)) {
+  if not bell.wait_until(forever, () => Locks.is_granted(lock, ticket)) {
     panic("nothing cancels a thread that waits for a lock")
   }
 
