@@ -117,7 +117,8 @@ These stop where the plan is handed to the code that prints it.
 **Proved of the trial** (src/rw_lock.stet, src/trial.stet).
 - So long as each holder releases a lock once, the lock is granted to the first request in its line,
   to the reads that have only reads ahead of them, and to nobody else. So a writer is alone, and
-  each release moves every waiting request up the line.
+  each release moves every waiting request up the line. A release also signals each request whose
+  turn it brings.
 - A call asks for the locks on its list from left to right, does its work only once they've all been
   granted, and then releases each one once. This and the lock are proved apart, and not as threads
   that run together.
@@ -136,5 +137,5 @@ These stop where the plan is handed to the code that prints it.
 - The estimate of what's lost, and that locks are numbered from the quietest to the busiest.
 - That the search isn't cut short on small designs, and that the report says so when it is.
 - That when something has to be lost, the plan of a small design nearly always loses the least.
-- That a thread whose turn has come is woken, and the trial's schedule and measurements, in
-  simulated orders of threads and on real ones.
+- That a signal wakes the thread that it's for, and no other, and the trial's schedule and
+  measurements, in simulated orders of threads and on real ones.

@@ -95,6 +95,9 @@ fn Ticket.bell(self) -> Int {
   }
 }
 
+// A claim can name this function, though not `wake_all`.
+fn ring(bells: tasks.Notify, bell: Int) { bells.derive(bell).wake_all() }
+
 pub RwLock is Locks {
   fn request(edit self, _lock: Int, mode: Mode) -> Turn {
     spec joined = Ticket { mode, ahead: old @requested }
@@ -130,13 +133,26 @@ pub RwLock is Locks {
       }
     }
 
+    // It rings for each request whose turn this release brings.
+    claim every line: List<Ticket> {
+      every at, ticket in line {
+        if (old self).has_line(line) and has_turn(line, at) and ticket.mode == mode {
+          every waiter in at + 1..line.size {
+            if not has_turn(line, waiter) and has_turn(line.without(at), waiter - 1) {
+              ring(@bells, line[waiter].bell()) called
+            }
+          }
+        }
+      }
+    }
+
     @released.add(mode)
     if @released == @requested { return }
 
     // The tickets that are due now have just the released requests ahead of them.
-    @bells.derive(Ticket { mode: :write, ahead: @released }.bell()).wake_all()
+    ring(@bells, Ticket { mode: :write, ahead: @released }.bell())
     if mode == :write {
-      @bells.derive(Ticket { mode: :read, ahead: @released }.bell()).wake_all()
+      ring(@bells, Ticket { mode: :read, ahead: @released }.bell())
     }
   }
 }
