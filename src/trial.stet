@@ -142,6 +142,9 @@ fn Outcome.make_call(
     Locks.request.calls.size == list.holds.size and Locks.release never called
   }
 
+  // Asking for a lock isn't having it. Only `acquire` waits until a request is granted.
+  claim never uses Locks.request except [rw_lock.acquire]
+
   claim before Locks.release(lock, mode) {
     list.holds.get(list.holds.size - 1 - Locks.release.calls.size) is some(hold)
       and hold.lock == lock
