@@ -119,7 +119,7 @@ These stop where the plan is handed to the code that prints it.
   to the reads that have only reads ahead of them, and to nobody else. So a writer is alone, and
   each release moves every waiting request up the line. A release also signals each request whose
   turn it brings.
-- A call asks for the locks on its list from left to right, is on its variables only once they're all
+- A call asks for the locks on its list from left to right, uses its variables only once they're all
   granted, and then releases each one once. This and the lock are proved apart, and not as threads
   that run together.
 

@@ -5,7 +5,10 @@ import ./conflicts { Graph }
 import ./design { Design, Span }
 import ./overlap { Overlaps }
 import ./parser
-import ./plan { LockList, Plan, guards_every_conflict, is_lossless, is_within }
+import ./plan {
+  LockList, Plan, guards_every_conflict, is_lossless, is_within, locks_only_shared_variables,
+  takes_only_needed_locks,
+}
 import ./planner
 import ./report
 import ./trial
@@ -45,6 +48,10 @@ fn print(text: Str) {
 }
 
 fn try_plan(design: Design, plan: Plan, length: Span) -> trial.Outcome {
+  claim before trial.run(tried_design, lists, _, _) {
+    identical(tried_design, design) and lists == plan.lists
+  }
+
   if design.threads.size > trial.max_threads {
     message = "a trial can start at most {trial.max_threads} threads, so use --no-trial"
     fail Stop { exit_code: 2, message }
@@ -82,11 +89,27 @@ fn run(options: Options) {
       and (options.budget is not some(limit) or is_within(shown.plan, limit))
   }
 
+  // It has no lock that the description doesn't call for, and comes with that description's graph.
+  claim before report.describe(described, drawn, shown, _) {
+    locks_only_shared_variables(described, shown.plan)
+      and takes_only_needed_locks(described, shown.plan)
+      and any Graph.new(given) returned made {
+        identical(given, described) and identical(made, drawn)
+      }
+  }
+
   // It only holds up routines that don't conflict if the budget forces that, or else it owns up.
   claim before report.describe(described, _, shown, _) {
     is_lossless(described, shown.plan)
       or (options.budget is some(limit)
         and (shown.is_cut_short or planner.is_loss_forced(described, limit)))
+  }
+
+  // The plan that's tried is the one that was reported.
+  claim before try_plan(tried_design, tried, _) {
+    any report.describe(described, _, shown, _) returned _ {
+      identical(described, tried_design) and identical(shown.plan, tried)
+    }
   }
 
   // A description that has a mistake gets no plan and no trial.

@@ -44,6 +44,15 @@ pub spec fn is_used_only_by(design: Design, variable: Variable, thread: Int) -> 
   }
 }
 
+// A variable that's never written, or that only one thread uses, gets no lock.
+pub spec fn locks_only_shared_variables(design: Design, plan: Plan) -> Bool {
+  plan.lock_of.size == design.variables.size and every at, variable in design.variables {
+    (if is_never_written(design, variable) { plan.lock_of[at] is none }) and every thread: Size {
+      if is_used_only_by(design, variable, thread) { plan.lock_of[at] is none }
+    }
+  }
+}
+
 // One thread makes all of this routine's calls, and all the calls that write the variable.
 pub spec fn is_own_data(design: Design, variable: Variable, routine: Int, thread: Int) -> Bool {
   every use in variable.uses {
@@ -165,17 +174,7 @@ pub fn Plan.new(design: Design, choice: [Size?]) -> Plan {
   claim guards_every_conflict(design, result)
   claim every at, lock in result.lock_of { lock is none or choice.get(at) == some(lock) }
 
-  // A variable that's never written, or that only one thread uses, gets no lock.
-  claim every at, variable in design.variables {
-    if is_never_written(design, variable) { result.lock_of[at] is none }
-  }
-
-  claim every at, variable in design.variables {
-    every thread: Size {
-      if is_used_only_by(design, variable, thread) { result.lock_of[at] is none }
-    }
-  }
-
+  claim locks_only_shared_variables(design, result)
   claim takes_only_needed_locks(design, result)
 
   // A routine that no thread calls takes no locks.

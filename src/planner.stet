@@ -7,7 +7,10 @@ import ./design { Design, Mode }
 import ./layout { Layout }
 import ./lossless { Groups, are_lossless, holds_up, is_solution }
 import ./overlap { Overlaps }
-import ./plan { Hold, Plan, guards_every_conflict, is_lossless, is_within, takes_only_needed_locks }
+import ./plan {
+  Hold, Plan, guards_every_conflict, is_lossless, is_within, locks_only_shared_variables,
+  takes_only_needed_locks,
+}
 
 // The most locks that a plan may have.
 pub type Budget = Int where it >= 1, "has to be at least 1"
@@ -48,6 +51,7 @@ pub fn make_plan(
 ) -> Planned {
   proved require is_graph_of(design, graph)
   claim guards_every_conflict(design, result.plan) and takes_only_needed_locks(design, result.plan)
+  claim locks_only_shared_variables(design, result.plan)
   claim if budget is some(limit) { is_within(result.plan, limit) }
 
   // This one holds because the answer is checked.
