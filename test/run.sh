@@ -82,25 +82,25 @@ expect_text out 'The search was cut short, so a plan that loses nothing may stil
 expect_exit 0 "$PROGRAM" hard --budget 40 --no-trial
 expect_text out 'The plan has 40 locks, and loses no parallelism.'
 
-# The deepest that the search can go. Only it finds that two locks are enough here, and it takes a
-# level of recursion for each of the variables.
-more=$(seq -s ' ' -f 'x%g' 4990)
-cat > deep <<END
+# Only the search finds that two locks are enough here. The arguments are more variables that are
+# used just as x is, and lines to add at the end.
+misleading() {
+  cat <<END
 routine a
   writes x
   reads y z
-  writes $more
+  writes $1
   takes 222us
 routine b
-  reads w x $more z
+  reads w x $1 z
   writes y
   takes 158us
 routine c
-  reads x $more
+  reads x $1
   writes w
   takes 404us
 routine d
-  reads x $more y
+  reads x $1 y
   writes z
   takes 157us
 routine e
@@ -115,9 +115,25 @@ thread u
 thread v
   calls a every 1ms
   calls b every 31ms
+$2
 END
-expect_exit 0 "$PROGRAM" deep --budget 2 --no-trial
-expect_text out 'The plan has 2 locks, and loses no parallelism.'
+}
+
+expect_two_free_locks() {
+  expect_exit 0 "$PROGRAM" "$1" --budget 2 --no-trial
+  expect_text out 'The plan has 2 locks, and loses no parallelism.'
+}
+
+# The deepest that the search can go, since it takes a level of recursion for each variable.
+misleading "$(seq -s ' ' -f 'x%g' 4990)" "" > deep
+expect_two_free_locks deep
+
+# It's no harder with a large table whose entries are all used alike, or with many constants.
+misleading "$(seq -s ' ' -f 'x%g' 6000)" "" > table
+expect_two_free_locks table
+misleading "$(seq -s ' ' -f 'x%g' 1000)" "routine f
+reads $(seq -s ' ' -f 'k%g' 25000)" > constants
+expect_two_free_locks constants
 
 expect_exit 2 "$PROGRAM" missing
 expect_text err 'no such file or folder'
