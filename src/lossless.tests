@@ -1,4 +1,4 @@
-import ./design { Design }
+import ./design { Design, Use, Variable }
 import ./model
 
 fn expect_fewest(design: Design) {
@@ -19,4 +19,36 @@ test "a group loses nothing just when the model says so" (seed: u64, picks: List
   design = model.random_design(seed, 7, 9)
   group = picks.first_items(3).map(pick => Size(pick % 9))
   expect loses_nothing(Graph.new(design), [[], group]) == not model.is_wasteful(design, group)
+}
+
+// Adds variables that bring no new choice: copies of those that it has, and constants.
+fn padded(design: Design, picks: [u8]) -> Design {
+  extras = picks.map(pick => {
+    constant = Variable { name: "k", uses: [Use { routine: 0, mode: :read }] }
+    copy design.variables.get(pick % 16) else constant
+  })
+
+  Design { ..design, variables: design.variables + extras }
+}
+
+test "variables that bring no new choice don't use up the search's work" (
+  seed: u64,
+  picks: List<u8>,
+  work: u8,
+) {
+  design = model.random_design(seed, 7, 9)
+  larger = padded(design, picks)
+  fewest = model.fewest_locks(design)
+  for budget in max(fewest - 1, 0)..=fewest {
+    answer = find(Graph.new(design), budget, work)
+    match find(Graph.new(larger), budget, work) {
+      :found(groups) => {
+        expect answer is :found(_) and groups.size == fewest
+        expect not groups.any(group => model.is_wasteful(larger, group))
+        expect groups.flatten().sorted() == model.shared_variables(larger)
+      }
+      :impossible => expect answer == :impossible
+      :cut_short => expect answer == :cut_short
+    }
+  }
 }
