@@ -27,8 +27,9 @@
 - Locks are numbered from the quietest to the busiest, so an edit to the description may renumber
   them. The same description and budget always give the same plan.
 - A plan may have fewer locks than its budget.
-- The search for a plan that loses nothing has a fixed limit on its work, and not on the time. With
-  over 5,000 locked variables, it can rule such a plan out, but is cut short before it finds one.
+- The search for a plan that loses nothing has a fixed limit on its work, and not on the time.
+  Variables with no lock don't count toward it, and those that are used alike count as one. With
+  over 5,000 that differ, it can rule such a plan out, but is cut short before it finds one.
 - Only the ten pairs that lose most to the budget are named. The rest are added up.
 - Only the first mistake in a description is reported. A routine may be called before it's
   described, and a thread may have several `calls` lines for one routine. So a call to a missing

@@ -1,6 +1,8 @@
 // Searches for a way to meet a budget that loses no parallelism. Merging a pair of locks at a time
 // can miss one, since a merge that's free may rule out two others. This is graph coloring, so the
 // search backtracks, and has a limit on its work.
+part proofs/lossless
+
 import bitset { BitSet }
 import ./conflicts { Graph }
 
@@ -89,6 +91,8 @@ fn Footprint.of(graph: Graph, group: [Size]) -> Footprint {
   footprint
 }
 
+fn Footprint.key(self) -> (List<u64>, List<u64>) { (copy @users.key(), copy @bystanders.key()) }
+
 pub fn loses_nothing(graph: Graph, groups: [List<Size>]) -> Bool {
   claim if result { are_lossless(graph, groups) }
 
@@ -150,13 +154,7 @@ type Ranking {
 const barred_score = 1 << 32
 
 fn Ranking.new(footprints: [Footprint]) -> Ranking {
-  // A variable that's just like an earlier one can always join it, so it goes last.
-  var seen = Set<(List<u64>, List<u64>)>(), scores = List<Int>()
-  for footprint in footprints {
-    is_new = seen.put((copy footprint.users.key(), copy footprint.bystanders.key()))
-    scores.push(if is_new { footprint.bystanders.count() } else { Int.min_value() })
-  }
-
+  scores = footprints.map(footprint => Int(footprint.bystanders.count()))
   Ranking { barred: List.filled(footprints.size, BitSet.new()), scores }
 }
 
@@ -180,8 +178,85 @@ type Search {
   groups: Groups = [],
 }
 
-// A unit of work is comparing one variable with another.
+// No variable loses anything by having a lock to itself.
+pub spec fn is_each_free_alone(graph: Graph) -> Bool {
+  every variable in 0..graph.needs.size {
+    every routine: Int {
+      not (is_bystander(graph, variable, routine) and is_user(graph, variable, routine))
+    }
+  }
+}
+
+spec fn are_alike(graph: Graph, first: Int, second: Int) -> Bool {
+  every routine: Int {
+    is_user(graph, first, routine) == is_user(graph, second, routine)
+      and is_bystander(graph, first, routine) == is_bystander(graph, second, routine)
+  }
+}
+
+// Sorts the variables that need a lock into kinds, by their footprints.
+fn kinds_of(graph: Graph) -> Groups {
+  claim are_started(graph, result)
+  claim every kind in result {
+    every variable in kind { are_alike(graph, variable, kind[0]) }
+  }
+
+  rivalry = Rivalry.new(graph)
+  var kinds = Map<(List<u64>, List<u64>), List<Size>>()
+  for variable, footprint in rivalry.footprints {
+    invariant every key, kind in kinds {
+      kind.size > 0 and every member in kind {
+        needs_lock(graph, member) and rivalry.footprints[member].key() == key
+      }
+    }
+
+    if not graph.needs[variable].is_empty() {
+      kinds.get_or_insert(footprint.key(), []).push(variable)
+    }
+  }
+
+  prove every _, kind in kinds {
+    every variable in kind { are_alike(graph, variable, kind[0]) }
+  } by {
+    one_key_is_one_set(rivalry.footprints[variable].users, rivalry.footprints[kind[0]].users)
+    one_key_is_one_set(
+      rivalry.footprints[variable].bystanders,
+      rivalry.footprints[kind[0]].bystanders,
+    )
+  }
+
+  kinds.values()
+}
+
+// Variables of one kind can go wherever the first of them does, so only that one is searched for.
 pub fn find(graph: Graph, budget: Int, work: Int = max_work) -> Answer {
+  require budget >= 0
+  proved require is_each_free_alone(graph)
+  claim if result is :found(groups) { groups.size <= budget and are_lossless(graph, groups) }
+  claim if result is :impossible {
+    every lock_of: List<Size?> { not is_solution(graph, lock_of, budget) }
+  }
+
+  kinds = kinds_of(graph)
+  firsts = Graph { ..graph, needs: kinds.map(kind => copy graph.needs[kind[0]]) }
+  prove stands_for(firsts, graph, kinds)
+  match place_all(firsts, budget, work) {
+    :found(groups) => :found(groups.map(group => group.flat_map(kind => copy kinds[kind])))
+    :impossible => {
+      prove every lock_of: List<Size?> { not is_solution(graph, lock_of, budget) } by {
+        if is_solution(graph, lock_of, budget) {
+          firsts_keep_a_solution(firsts, graph, kinds, lock_of, budget)
+        }
+      }
+
+      :impossible
+    }
+    :cut_short => :cut_short
+  }
+}
+
+// A unit of work is comparing one variable with another.
+fn place_all(graph: Graph, budget: Int, work: Int) -> Answer {
   require budget >= 0
   claim if result is :found(groups) { groups.size <= budget and are_lossless(graph, groups) }
   claim if result is :impossible {

@@ -83,7 +83,7 @@ expect_exit 0 "$PROGRAM" hard --budget 40 --no-trial
 expect_text out 'The plan has 40 locks, and loses no parallelism.'
 
 # Only the search finds that two locks are enough here. The arguments are more variables that are
-# used just as x is, and lines to add at the end.
+# used just as x is, and optionally more routines, and more calls for thread t.
 misleading() {
   cat <<END
 routine a
@@ -110,12 +110,13 @@ routine e
 thread t
   calls c every 4ms
   calls d every 13ms
+${3-}
 thread u
   calls e every 14ms
 thread v
   calls a every 1ms
   calls b every 31ms
-$2
+${2-}
 END
 }
 
@@ -124,12 +125,20 @@ expect_two_free_locks() {
   expect_text out 'The plan has 2 locks, and loses no parallelism.'
 }
 
-# The deepest that the search can go, since it takes a level of recursion for each variable.
-misleading "$(seq -s ' ' -f 'x%g' 4990)" "" > deep
+# The deepest that the search can go, since it takes a level of recursion for each kind of variable.
+# These routines are like c, but tell the variables apart by the bits of their numbers.
+readers=$(awk 'BEGIN {
+  for (bit = 1; bit < 4990; bit *= 2) {
+    print "routine c" bit "\nreads x\nwrites w\ntakes 404us"
+    for (v = 1; v <= 4990; v++) if (int(v / bit) % 2) print "reads x" v
+  }
+}')
+callers=$(seq 0 12 | awk '{ print "calls c" 2 ^ $1 " every 4ms" }')
+misleading "$(seq -s ' ' -f 'x%g' 4990)" "$readers" "$callers" > deep
 expect_two_free_locks deep
 
 # It's no harder with a large table whose entries are all used alike, or with many constants.
-misleading "$(seq -s ' ' -f 'x%g' 6000)" "" > table
+misleading "$(seq -s ' ' -f 'x%g' 6000)" > table
 expect_two_free_locks table
 misleading "$(seq -s ' ' -f 'x%g' 1000)" "routine f
 reads $(seq -s ' ' -f 'k%g' 25000)" > constants
