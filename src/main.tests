@@ -146,6 +146,16 @@ test "two statements on one line get a message, and no plan or trial" with scena
   })
 }
 
+test "a statement after a comment and a bare carriage return isn't lost" with scenarios {
+  input = "routine a\n  reads plan  # set by the office\r  writes phase\n"
+    + "thread t u\n  calls a every 1ms\n"
+  with_tool(() => {
+    stderr = "locks: -:2: `writes` begins a statement, so it can't be a name: "
+      + "put each statement on its own line\n"
+    expect run_command("- --no-trial", input: input) == CommandResult { exit_code: 1, stderr }
+  })
+}
+
 test "the same statements on their own lines get a lock" with scenarios {
   input = """
     routine advance_phase
