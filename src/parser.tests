@@ -181,6 +181,20 @@ test "any two statements that are run together are reported with their line" (se
   }
 }
 
+test "a line that ends in a bare carriage return never hides the next one" (seed: u64) {
+  description = drawn.draw(seed)
+  lines = description.lines
+  for at in 1..lines.size {
+    text = lines[..at].join("\n") + "\r" + lines[at..].join("\n")
+    design = parse(text) catch mistake {
+      expect mistake.line == at
+      continue
+    }
+
+    expect design == description.design
+  }
+}
+
 // Each place where a name can go, with the first line that has it.
 fn descriptions_naming(name: Str) -> List<(Int, Text)> {
   [
