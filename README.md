@@ -23,7 +23,8 @@ routines collided under the plan, which would be a bug in this tool.
 
 ## The description
 One statement goes on each line. Indentation is free, commas count as spaces, and `#` begins a
-comment. Names are made of ASCII letters, digits and `_`, and case matters.
+comment. Names are made of ASCII letters, digits and `_`, and case matters. Lines end in LF or CR LF.
+A CR alone ends a comment, and otherwise counts as a space.
 
 The six words that begin a statement are `routine`, `reads`, `writes`, `takes`, `thread` and
 `calls`. None of them can be the name of a variable, a thread or a routine, so two statements on one

@@ -5,7 +5,7 @@ import time
 import ./design { Caller, Design, Mode, Routine, Span, Use, Variable }
 
 const default_takes = 50us
-const separators = ascii_set(" \t\r,")
+const separators = ascii_set(" \t,")
 
 pub data Mistake { line: Int, message: Text }
 
@@ -112,10 +112,15 @@ spec fn has_line(design: Design, heading: [Str], words: [Str]) -> Bool {
 pub fn parse(text: Str) -> Design {
   claim if succeeds { has_no_keyword(result) }
 
-  read_lines(text.lines().map(line => {
-    (content, _) = line.cut('#')
+  read_lines(text.lines().map(line => words_of(line)))
+}
+
+// Editors show a carriage return as a new line, so a comment mustn't swallow what follows one.
+fn words_of(line: Str) -> Words {
+  line.split('\r').list().flat_map(piece => {
+    (content, _) = piece.cut('#')
     content.split_in(separators).filter(word => not word.is_empty())
-  }))
+  })
 }
 
 fn read_lines(lines: [Words]) -> Design {
