@@ -99,6 +99,42 @@ test "locks are numbered from the quietest to the busiest" (seed: u64, budget: B
   for lock in 1..loads.size { expect loads[lock - 1] < loads[lock] + 1e-9 }
 }
 
+// Two locks have to keep apart either b and e, or else a and f, which overlap 50 times less.
+test "a small design doesn't give up a busy pair of routines to spare a quiet one" {
+  design = parser.parse("""
+    routine a
+      writes v1
+      reads v4 v6
+    routine b
+      writes v0
+      reads v5
+      writes v6
+    routine c
+      writes v0 v2 v3 v4
+    routine d
+      reads v0
+      writes v1 v2 v5
+    routine e
+      writes v2
+      reads v3
+    routine f
+      writes v3
+      reads v5
+    thread t
+      calls a every 50ms
+      calls e every 50ms
+    thread u
+      calls b every 1ms
+      calls f every 50ms
+    thread v
+      calls c every 1ms
+    thread w
+      calls d every 50ms
+    """)
+
+  expect (model.lost_share(design, planned(design, 2)) - 1.0 / 51.0).abs() < 1e-9
+}
+
 // Tries every way to put the variables under two locks.
 fn least_loss(design: Design) -> F64 {
   count = design.variables.size
