@@ -135,28 +135,32 @@ test "a small design doesn't give up a busy pair of routines to spare a quiet on
   expect (model.lost_share(design, planned(design, 2)) - 1.0 / 51.0).abs() < 1e-9
 }
 
-// Tries every way to put the variables under two locks.
-fn least_loss(design: Design) -> F64 {
-  count = design.variables.size
-  losses = List.filled_by(1 << (count - 1), bits => {
-    model.lost_share(
-      design,
-      Plan.new(design, List.filled_by(count, at => some(Size((bits >> at) & 1)))),
-    )
-  })
+// Tries every way to give the rest of the variables a lock within the budget.
+fn least_loss(design: Design, budget: Budget, chosen: [Size?] = []) -> F64 {
+  if chosen.size == design.variables.size {
+    return model.lost_share(design, Plan.new(design, chosen))
+  }
 
+  // Of the locks that nothing has yet, any one is as good as another.
+  count = min(Set.of(chosen).size + 1, budget)
+  losses = List.filled_by(count, lock => least_loss(design, budget, chosen + [some(Size(lock))]))
   losses.min() else panic("there's at least one way")
 }
 
-test "the search nearly always finds the best plan of a small design" {
-  var best_count = 0
-  for seed in 0..60 {
-    design = model.random_design(u64(seed), 14, 6)
-    if model.lost_share(design, planned(design, 2)) < least_loss(design) + 1e-9 { best_count += 1 }
-  }
+fn expect_least_loss(design: Design, budget: Budget) {
+  plan = planned(design, budget)
+  model.expect_sound(design, plan)
+  expect plan.lock_count() <= budget
+  expect model.lost_share(design, plan) < least_loss(design, budget) + 1e-9
+}
 
-  // The search is a heuristic, and misses one of these.
-  expect best_count >= 59
+test "the plan of a small design loses the least that any plan can" (seed: u64) {
+  expect_least_loss(model.random_design(seed, 12, 10), 2)
+  expect_least_loss(model.random_design(seed, 12, 7), 3)
+}
+
+test "so does the plan of one with fewer variables and more routines" {
+  for seed in 0..60 { expect_least_loss(model.random_design(u64(seed), 14, 6), 2) }
 }
 
 test "no one variable would be better off in another lock" {
