@@ -80,7 +80,8 @@ and look for `NOT PLANNED`, which marks a routine that you gave no caller.
 two calls on different threads overlap for the product of those shares. The report gives the part
 of all harmless overlap that the plan's locks forbid. If your budget can be met without losing any,
 the plan loses none. That can be too hard to settle for a design with hundreds of variables, and
-then the report says `The search was cut short`. When something has to be lost, the choice is a
+then the report says `The search was cut short`. When something has to be lost, a small design, with
+ten or so variables to lock, gets the plan that loses least. For a larger one the choice is a
 heuristic, and may miss the best plan. Without a budget, the plan may have more locks than it
 needs, so try a smaller number. With a budget of 16, it plans 2,000 routines and 3,000 variables in
 about two seconds.
@@ -137,6 +138,6 @@ These stop where the plan is handed to the code that prints it.
   under several budgets. A script checks the printed locks of two designs of 2,000 routines.
 - The estimate of what's lost, and that locks are numbered from the quietest to the busiest.
 - That the search isn't cut short on small designs, and that the report says so when it is.
-- That when something has to be lost, the plan of a small design nearly always loses the least.
+- That when something has to be lost, the plan of a small design loses the least.
 - That a signal wakes the thread that it's for, and no other, and the trial's schedule and
   measurements, in simulated orders of threads and on real ones.

@@ -3,6 +3,9 @@ import ./conflicts { Graph, Members }
 import ./design { Design }
 import ./overlap { Overlaps }
 
+// A change has to cost less than this part of staying, so that rounding can't pass for a gain.
+pub const max_cost_ratio = 0.999_999
+
 // How many of a lock's variables a routine has to lock, and how many of those it writes.
 data Tally { uses: Size = 0, writes: Size = 0 }
 

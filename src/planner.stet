@@ -2,9 +2,10 @@
 part proofs/planner
 
 import parallel
+import ./cheapest
 import ./conflicts { Graph, are_independent, is_graph_of }
 import ./design { Design, Mode }
-import ./layout { Layout }
+import ./layout { Layout, max_cost_ratio }
 import ./lossless { Groups, are_lossless, holds_up, is_solution }
 import ./overlap { Overlaps }
 import ./plan {
@@ -21,9 +22,6 @@ const round_divisor = 8
 
 // Later passes of moves gain very little, so the search stops after this many.
 const max_passes = 8
-
-// A move has to cost less than this part of staying, so that rounding can't pass for a gain.
-const max_cost_ratio = 0.999_999
 
 // Limits that a merge's cost has to be below. No float lies between zero and the first.
 const only_free = F64.from_bits(1)
@@ -69,6 +67,7 @@ pub fn make_plan(
       :found(better) => groups = better
       :impossible => {
         proof no_solution_forces_loss(design, graph, limit)
+        groups = cheapest.find(design, graph, overlaps, limit, groups)
       }
       :cut_short => is_cut_short = true
     }

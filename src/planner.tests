@@ -163,9 +163,28 @@ test "so does the plan of one with fewer variables and more routines" {
   for seed in 0..60 { expect_least_loss(model.random_design(u64(seed), 14, 6), 2) }
 }
 
+// A large design has to make do with this plan, but in a small one the searches would hide its
+// faults.
+fn merged_and_moved(design: Design, budget: Budget) -> Plan {
+  groups = cheap_groups(design, Graph.new(design), Overlaps.new(design), budget)
+  Plan.new(design, numbered(design.variables.size, groups))
+}
+
+test "merges and moves alone nearly always find the best plan of a small design" {
+  var best_count = 0
+  for seed in 0..60 {
+    design = model.random_design(u64(seed), 14, 6)
+    lost = model.lost_share(design, merged_and_moved(design, 2))
+    if lost < least_loss(design, 2) + 1e-9 { best_count += 1 }
+  }
+
+  // They're a heuristic, and miss one of these.
+  expect best_count >= 59
+}
+
 test "no one variable would be better off in another lock" {
   design = model.random_design(u64(each(0..10)), 16, 16)
-  plan = planned(design, 3)
+  plan = if each(false, true) { planned(design, 3) } else { merged_and_moved(design, 3) }
   lost = model.lost_share(design, plan)
   for variable in 0..16 {
     for lock in 0..plan.lock_count() {
