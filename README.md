@@ -19,7 +19,8 @@ real threads and measures the waiting.
 
 The file `-` is standard input. The exit code is 1 for a mistake in the description, 2 for a bad
 option, an unreadable file or a trial of more than 256 threads, 3 if output was lost, and 4 if
-routines collided under the plan, which would be a bug in this tool.
+routines collided under the plan, which would be a bug in this tool. It's 141 if the output's reader
+goes away, as `head` does.
 
 ## The description
 One statement goes on each line. Indentation is free, commas count as spaces, and `#` begins a
@@ -78,13 +79,17 @@ and look for `NOT PLANNED`, which marks a routine that you gave no caller.
 
 **Lost parallelism** is an estimate. A thread is in a routine for `takes / every` of its time, and
 two calls on different threads overlap for the product of those shares. The report gives the part
-of all harmless overlap that the plan's locks forbid. If your budget can be met without losing any,
-the plan loses none. That can be too hard to settle for a design with hundreds of variables, and
-then the report says `The search was cut short`. When something has to be lost, a small design, with
-ten or so variables to lock, gets the plan that loses least. For a larger one the choice is a
-heuristic, and may miss the best plan. Without a budget, the plan may have more locks than it
-needs, so try a smaller number. With a budget of 16, it plans 2,000 routines and 3,000 variables in
-about two seconds.
+of all harmless overlap that the plan's locks forbid.
+
+A plan gives each variable one lock, which its writers take for writing and its readers for reading.
+If such a plan can meet your budget and lose nothing, yours loses nothing. That can be too hard to
+settle for a design with over a hundred variables, and then the report says `The search was cut
+short`. When something has to be lost, a small design, such as a dozen routines and ten variables,
+gets the plan that loses least. For a larger one the choice is a heuristic, and may miss the best
+plan. Without a budget, the plan may have more locks than it needs, so try a smaller number.
+
+With a budget of 16, it plans 2,000 routines that each use 8 of 3,000 variables in two or three
+seconds. Time and memory grow with about the square of the design's size.
 
 **The trial** starts a real thread for each of yours. Each call takes its locks, stays busy for its
 `takes`, and releases them. `waited` counts the calls or requests that weren't let in at once. A
@@ -106,8 +111,9 @@ These stop where the plan is handed to the code that prints it.
   writing only if it writes such a variable. So a routine that's never called takes none, and a read
   on the only thread that writes the variable adds none.
 - The plan has no more locks than your budget.
-- If any way of giving each variable a lock meets your budget and keeps apart only routines that
-  conflict, then so does this plan, unless the search was cut short.
+- If any way of giving each variable one lock, which its writers take for writing, meets your budget
+  and keeps apart only routines that conflict, then so does this plan, unless the search was cut
+  short.
 - The conflict graph has just the pairs of routines that conflict (src/conflicts.stet).
 
 **Proved of reading** (src/parser.stet). These start from the words of each line.
@@ -117,6 +123,7 @@ These stop where the plan is handed to the code that prints it.
 - A description that's refused gets no plan and no trial (src/main.stet).
 
 **Proved of the trial** (src/rw_lock.stet, src/trial.stet).
+- It's given the plan that was handed to the code that prints it (src/main.stet).
 - So long as each holder releases a lock once, the lock is granted to the first request in its line,
   to the reads that have only reads ahead of them, and to nobody else. So a writer is alone, and
   each release moves every waiting request up the line. A release also signals each request whose

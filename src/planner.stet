@@ -31,7 +31,8 @@ const any_cost = F64.infinity()
 // ran out of work before it could tell whether there is one.
 pub data Planned { plan: Plan, is_cut_short: Bool }
 
-// Every safe plan that meets the budget keeps apart some routines that don't conflict.
+// Every plan that meets the budget keeps apart some routines that don't conflict. That's only of
+// plans that give each variable one lock, which its writers take for writing.
 pub spec fn is_loss_forced(design: Design, budget: Int) -> Bool {
   every plan: Plan {
     if guards_every_conflict(design, plan) and is_within(plan, budget) {
@@ -55,7 +56,7 @@ pub fn make_plan(
   // This one holds because the answer is checked.
   claim if budget is none { is_lossless(design, result.plan) }
 
-  // If any safe plan meets the budget and loses nothing, so does this one, or else it owns up.
+  // If any plan meets the budget and loses nothing, so does this one, or else it owns up.
   claim if budget is some(limit) and not result.is_cut_short {
     is_lossless(design, result.plan) or is_loss_forced(design, limit)
   }
