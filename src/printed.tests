@@ -24,6 +24,10 @@ pub fn expect_true_report(design: Design, report: Str) -> Plan {
   lock_of = read_locks(design, sections[1])
   expect sections[2].join("\n") == unlocked_lines(design).join("\n")
 
+  for at, variable in design.variables {
+    expect (lock_of[at] is not none) == model.is_shared(design, variable)
+  }
+
   // The model needs a Plan, so this makes one, and checks that its lists are the printed ones.
   plan = Plan.new(design, lock_of)
   model.expect_sound(design, plan)
