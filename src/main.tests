@@ -116,6 +116,67 @@ test "a budget that a plan can meet for free costs nothing" with scenarios {
   })
 }
 
+const four_routines = """
+  routine reset_junction
+    writes faults, phase, timing_plan
+  routine log_faults
+    reads faults
+    writes log
+  routine advance_phase
+    reads timing_plan
+    writes phase
+  routine log_phase
+    reads phase
+    writes log
+  thread monitor
+    calls log_faults every 5ms
+  thread office_link
+    calls reset_junction every 10ms
+  thread sequencer
+    calls advance_phase every 2ms
+    calls log_phase every 2ms
+  """
+
+const four_routines_report = """
+  4 routines, 3 threads, 4 variables.
+  The plan has 2 locks, and loses no parallelism.
+
+  Conflicts: the routines that each one must not overlap
+    reset_junction: log_faults, advance_phase, log_phase
+    log_faults: reset_junction, log_phase
+    advance_phase: reset_junction
+    log_phase: reset_junction, log_faults
+
+  Locks, in the order that they are taken
+    L1 guards faults, log
+    L2 guards phase, timing_plan
+
+  Routines, with the locks to take from left to right
+    reset_junction: write L1, write L2
+      L1: it writes faults, which log_faults reads on another thread
+      L2: it writes phase, which advance_phase writes on another thread
+      L2: it writes timing_plan, which advance_phase reads on another thread
+    log_faults: write L1
+      L1: it reads faults, which reset_junction writes on another thread
+      L1: it writes log, which log_phase writes on another thread
+    advance_phase: write L2
+      L2: it writes phase, which reset_junction writes on another thread
+      L2: it reads timing_plan, which reset_junction writes on another thread
+    log_phase: write L1, read L2
+      L1: it writes log, which log_faults writes on another thread
+      L2: it reads phase, which reset_junction writes on another thread
+
+  """
+
+test "the plan has no spare lock, with no budget or with one that's large enough" with scenarios {
+  with_tool(() => {
+    for option in ["", " --budget 2", " --budget 3", " --budget 4"] {
+      expect run_command("- --no-trial{option}", input: four_routines)
+        == CommandResult { stdout: four_routines_report }
+    }
+  })
+}
+
 test "bad input gets a message and no plan" with scenarios {
   with_tool(() => {
     expect run_command("-", input: "routine a\nreads")
