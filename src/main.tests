@@ -85,6 +85,7 @@ test "every line of the report is true of a drawn description" (seed: u64) with 
       plan = printed.expect_true_report(design, result.stdout)
       expect plan.lock_count() <= (budget else design.variables.size)
       expect (model.lost_share(design, plan) > 0.0) == ((budget else fewest) < fewest)
+      expect plan.lock_count() <= fewest
     }
   })
 }

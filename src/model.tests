@@ -29,6 +29,27 @@ pub fn random_design(seed: u64, routine_count: Size, variable_count: Size) -> De
   Design { threads: List.filled_by(thread_count, at => "t{at}"), routines, variables }
 }
 
+// Each routine has its own thread, and each variable has a writer and a reader or two. Merging free
+// pairs of locks often leaves spare ones in these.
+pub fn busy_design(seed: u64, routine_count: Size, variable_count: Size) -> Design {
+  var rng = random.new(seed)
+  routines = List.filled_by(routine_count, at => {
+    Routine { name: "r{at}", takes: 50us, callers: [Caller { thread: at, period: 10ms }] }
+  })
+
+  var order = List<Size>.filled_by(routine_count, at => at)
+  variables = List.filled_by(variable_count, at => {
+    rng.shuffle(edit order)
+    uses = order[..rng.between(2, 3)].sorted().map(routine => {
+      Use { routine, mode: if routine == order[0] { :write } else { :read } }
+    })
+
+    Variable { name: "v{at}", uses }
+  })
+
+  Design { threads: List.filled_by(routine_count, at => "t{at}"), routines, variables }
+}
+
 // Two locks are enough to lose nothing, but merging free pairs of them stops at three.
 pub const misleading = """
   routine a

@@ -41,6 +41,11 @@ pub spec fn is_loss_forced(design: Design, budget: Int) -> Bool {
   }
 }
 
+// No plan with fewer locks than this one loses nothing.
+pub spec fn has_no_spare_lock(design: Design, plan: Plan) -> Bool {
+  every budget: Size { is_within(plan, budget) or is_loss_forced(design, budget) }
+}
+
 pub fn make_plan(
   design: Design,
   graph: Graph,
@@ -60,6 +65,9 @@ pub fn make_plan(
   claim if budget is some(limit) and not result.is_cut_short {
     is_lossless(design, result.plan) or is_loss_forced(design, limit)
   }
+
+  // It has no more locks than it needs, or else it owns up.
+  claim result.is_cut_short or has_no_spare_lock(design, result.plan)
 
   var groups = cheap_groups(design, graph, overlaps, budget), is_cut_short = false
   if not lossless.loses_nothing(graph, groups) {

@@ -33,6 +33,20 @@ test "with no budget, nothing is lost, and any further merge would lose somethin
   }
 }
 
+fn expect_fewest(design: Design) {
+  plan = planned(design)
+  model.expect_sound(design, plan)
+  expect plan.lock_count() == model.fewest_locks(design) and model.lost_share(design, plan) == 0.0
+  for budget in max(plan.lock_count(), 1)..=design.variables.size {
+    expect planned(design, budget).lock_of == plan.lock_of
+  }
+}
+
+test "a plan has the fewest locks that lose nothing, whatever budget allows them" (seed: u64) {
+  expect_fewest(model.random_design(seed, 8, 10))
+  expect_fewest(model.busy_design(seed, 6, 10))
+}
+
 test "a budget is met, and costs nothing unless it forces a merge" (seed: u64, extra: u8) {
   design = model.random_design(seed, 8, 12)
   budget: Budget = 1 + Int(extra) % 6
