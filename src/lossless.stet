@@ -11,6 +11,9 @@ pub type Groups = List<List<Size>>
 
 pub type Answer = found(Groups) | impossible | cut_short
 
+// `is_settled` says that any fewer groups would lose something.
+pub data Fewest { groups: Groups, is_settled: Bool }
+
 // About a third of a second. It also keeps the recursion to some 5,000 levels.
 pub const max_work = 25_000_000
 
@@ -54,6 +57,10 @@ pub spec fn is_solution(graph: Graph, lock_of: [Size?], budget: Int) -> Bool {
         if holds_up(graph, first, second) { lock_of[first] != lock_of[second] }
       }
     }
+}
+
+pub spec fn has_no_solution(graph: Graph, budget: Int) -> Bool {
+  every lock_of: List<Size?> { not is_solution(graph, lock_of, budget) }
 }
 
 // The routines that take a lock, and those that its writers could safely overlap. The lock loses
@@ -229,23 +236,29 @@ fn kinds_of(graph: Graph) -> Groups {
 }
 
 // Variables of one kind can go wherever the first of them does, so only that one is searched for.
-pub fn find(graph: Graph, budget: Int, work: Int = max_work) -> Answer {
-  require budget >= 0
-  proved require is_each_free_alone(graph)
-  claim if result is :found(groups) { groups.size <= budget and are_lossless(graph, groups) }
-  claim if result is :impossible {
-    every lock_of: List<Size?> { not is_solution(graph, lock_of, budget) }
-  }
+type Kinds { graph: read Graph, members: Groups, firsts: Graph }
+  claim is_each_free_alone(@graph) and stands_for(@firsts, @graph, @members)
 
-  kinds = kinds_of(graph)
-  firsts = Graph { ..graph, needs: kinds.map(kind => copy graph.needs[kind[0]]) }
-  prove stands_for(firsts, graph, kinds)
-  match place_all(firsts, budget, work) {
-    :found(groups) => :found(groups.map(group => group.flat_map(kind => copy kinds[kind])))
+fn Kinds.new(graph: Graph) -> Kinds {
+  proved require is_each_free_alone(graph)
+  claim identical(result.graph, graph)
+
+  members = kinds_of(graph)
+  firsts = Graph { ..graph, needs: members.map(kind => copy graph.needs[kind[0]]) }
+  Kinds { graph, members, firsts }
+}
+
+fn Kinds.find(self, budget: Int, edit work_left: Int) -> Answer {
+  require budget >= 0
+  claim if result is :found(groups) { groups.size <= budget and are_lossless(@graph, groups) }
+  claim if result is :impossible { has_no_solution(@graph, budget) }
+
+  match place_all(@firsts, budget, edit work_left) {
+    :found(groups) => :found(groups.map(group => group.flat_map(kind => copy @members[kind])))
     :impossible => {
-      prove every lock_of: List<Size?> { not is_solution(graph, lock_of, budget) } by {
-        if is_solution(graph, lock_of, budget) {
-          firsts_keep_a_solution(firsts, graph, kinds, lock_of, budget)
+      prove every lock_of: List<Size?> { not is_solution(@graph, lock_of, budget) } by {
+        if is_solution(@graph, lock_of, budget) {
+          firsts_keep_a_solution(@firsts, @graph, @members, lock_of, budget)
         }
       }
 
@@ -255,13 +268,46 @@ pub fn find(graph: Graph, budget: Int, work: Int = max_work) -> Answer {
   }
 }
 
+pub fn find(graph: Graph, budget: Int, take work: Int = max_work) -> Answer {
+  require budget >= 0
+  proved require is_each_free_alone(graph)
+  claim if result is :found(groups) { groups.size <= budget and are_lossless(graph, groups) }
+  claim if result is :impossible { has_no_solution(graph, budget) }
+
+  Kinds.new(graph).find(budget, edit work)
+}
+
+// The searches for the fewest locks share three times the work of one, which is under a second and
+// some 8,500 levels. Comparing two variables scans sets of routines, and each 640 routines can add
+// as much time again, so a design that has many gets fewer comparisons.
+fn work_for_fewest(work: Int, routine_count: Size) -> Int { 3 * work * 640 / (640 + routine_count) }
+
+// Starts from groups that lose nothing, and asks for one lock fewer until that can't be done.
+pub fn find_fewest(graph: Graph, take known: Groups, work: Int = max_work) -> Fewest {
+  proved require is_each_free_alone(graph) and are_lossless(graph, known)
+  claim result.groups.size <= known.size and are_lossless(graph, result.groups)
+  claim if result.is_settled and result.groups.size > 0 {
+    has_no_solution(graph, result.groups.size - 1)
+  }
+
+  kinds = Kinds.new(graph)
+  var groups = known, work_left = work_for_fewest(work, graph.independent.size)
+  while groups.size > 0 {
+    match kinds.find(groups.size - 1, edit work_left) {
+      :found(fewer) => groups = fewer
+      :impossible => break
+      :cut_short => return Fewest { groups, is_settled: false }
+    }
+  }
+
+  Fewest { groups, is_settled: true }
+}
+
 // A unit of work is comparing one variable with another.
-fn place_all(graph: Graph, budget: Int, work: Int) -> Answer {
+fn place_all(graph: Graph, budget: Int, edit work_left: Int) -> Answer {
   require budget >= 0
   claim if result is :found(groups) { groups.size <= budget and are_lossless(graph, groups) }
-  claim if result is :impossible {
-    every lock_of: List<Size?> { not is_solution(graph, lock_of, budget) }
-  }
+  claim if result is :impossible { has_no_solution(graph, budget) }
 
   var waiting = BitSet.new()
   for variable, needs in graph.needs {
@@ -269,8 +315,10 @@ fn place_all(graph: Graph, budget: Int, work: Int) -> Answer {
   }
 
   rivalry = Rivalry.new(graph)
-  var search = Search { work_left: work, ranking: Ranking.new(rivalry.footprints), waiting }
-  search.place_rest(rivalry, budget)
+  var search = Search { work_left, ranking: Ranking.new(rivalry.footprints), waiting }
+  answer = search.place_rest(rivalry, budget)
+  work_left = search.work_left
+  answer
 }
 
 spec fn needs_lock(graph: Graph, variable: Int) -> Bool {

@@ -15,6 +15,23 @@ test "it finds the fewest locks that lose nothing, and no fewer" (seed: u64) {
   expect_fewest(model.random_design(seed, 7, 9))
 }
 
+test "it works down to the fewest locks, or says that it ran out of work" (seed: u64, work: u8) {
+  design = model.busy_design(seed, 6, 9)
+  graph = Graph.new(design)
+  fewest = model.fewest_locks(design)
+  one_each = model.shared_variables(design).map(variable => List.filled(1, variable))
+  for limit in [Int(work), max_work] {
+    Fewest { groups, is_settled } = find_fewest(graph, one_each, limit)
+    expect not groups.any(group => model.is_wasteful(design, group))
+    expect groups.flatten().sorted() == model.shared_variables(design)
+    if is_settled {
+      expect groups.size == fewest
+    } else {
+      expect limit < max_work and groups.size <= one_each.size
+    }
+  }
+}
+
 test "a group loses nothing just when the model says so" (seed: u64, picks: List<u8>) {
   design = model.random_design(seed, 7, 9)
   group = picks.first_items(3).map(pick => Size(pick % 9))
