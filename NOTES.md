@@ -16,6 +16,8 @@ None.
 7. A mistake in my description is reported with its line, and never turned into a plan. That
    includes a line that runs two statements together.
 8. The six words that begin a statement are never the name of a variable, a thread or a routine.
+9. A plan that loses nothing has no more locks than it needs, or the report tells me that it may
+   have. Saving a lock never breaks rule 1 or rule 5.
 
 ## Other rules
 - A read on the only thread that writes the variable takes no lock, and the report says so.
@@ -30,6 +32,12 @@ None.
 - The search for a plan that loses nothing has a fixed limit on its work, and not on the time.
   Variables with no lock don't count toward it, and those that are used alike count as one. With
   over 5,000 that differ, it can rule such a plan out, but is cut short before it finds one.
+- The search for the fewest locks has three times that limit, and less as the routines grow in
+  number, so that it adds about a second at most. It starts from the plan that merging free pairs
+  of locks gives, and keeps that plan unless it finds a smaller one.
+- If that search is cut short, a budget below its plan's size may still get a plan that loses
+  nothing. That report also says that fewer locks may lose nothing.
+- What that search learns never changes a plan that loses something, or its "cut short" line.
 - The search for the plan that loses least has a fixed limit too, which the report doesn't mention.
   It isn't tried with over 40 locked variables, or when the first search was cut short.
 - Only the ten pairs that lose most to the budget are named. The rest are added up.

@@ -12,7 +12,7 @@ real threads and measures the waiting.
 
 | Option | Meaning |
 |-|-|
-| `-b`, `--budget N` | Use at most N locks in the whole plan. Without it, locks are merged only where that loses nothing |
+| `-b`, `--budget N` | Use at most N locks in the whole plan. Without it, the plan has the fewest locks that lose nothing |
 | `-t`, `--trial TIME` | How long the trial runs. It's `1s` if you don't say |
 | `--no-trial` | Only print the plan |
 | `--compare` | Also try the same calls with one reader-writer lock, and with no locks |
@@ -82,11 +82,16 @@ two calls on different threads overlap for the product of those shares. The repo
 of all harmless overlap that the plan's locks forbid.
 
 A plan gives each variable one lock, which its writers take for writing and its readers for reading.
-If such a plan can meet your budget and lose nothing, yours loses nothing. That can be too hard to
-settle for a design with over a hundred variables, and then the report says `The search was cut
-short`. When something has to be lost, a small design, such as a dozen routines and ten variables,
-gets the plan that loses least. For a larger one the choice is a heuristic, and may miss the best
-plan. Without a budget, the plan may have more locks than it needs, so try a smaller number.
+With no budget, you get the fewest locks of any such plan that loses nothing, and a budget of that
+many or more gives the same plan. The search for it adds about a second at most, which may not be
+enough for a design with over a hundred variables. Then you get the smallest plan that it found, and
+the report's third line is `The search was cut short, so fewer locks may also lose nothing.`
+
+If such a plan can meet your budget and lose nothing, yours loses nothing. That too can be too hard
+to settle, and then the third line is `The search was cut short, so a plan that loses nothing may
+still fit.` When something has to be lost, a small design, such as a dozen routines and ten
+variables, gets the plan that loses least. For a larger one the choice is a heuristic, and may miss
+the best plan.
 
 With a budget of 16, it plans 2,000 routines that each use 8 of 3,000 variables in two or three
 seconds. Time and memory grow with about the square of the design's size.
@@ -112,8 +117,10 @@ These stop where the plan is handed to the code that prints it.
   on the only thread that writes the variable adds none.
 - The plan has no more locks than your budget.
 - If any way of giving each variable one lock, which its writers take for writing, meets your budget
-  and keeps apart only routines that conflict, then so does this plan, unless the search was cut
-  short.
+  and keeps apart only routines that conflict, then so does this plan, unless it's marked that a
+  plan that loses nothing may still fit.
+- No such way with fewer locks than this plan keeps apart only routines that conflict, unless the
+  plan is marked that a search was cut short.
 - The conflict graph has just the pairs of routines that conflict (src/conflicts.stet).
 
 **Proved of reading** (src/parser.stet). These start from the words of each line.
@@ -144,7 +151,9 @@ These stop where the plan is handed to the code that prints it.
 - Printing. Each line of the plan's report is checked against a slow model, for random descriptions
   under several budgets. A script checks the printed locks of two designs of 2,000 routines.
 - The estimate of what's lost, and that locks are numbered from the quietest to the busiest.
-- That the search isn't cut short on small designs, and that the report says so when it is.
+- That the searches aren't cut short on small designs, and that the report has the right line when
+  one is.
+- That a budget with room for the plan with no budget gives that same plan.
 - That when something has to be lost, the plan of a small design loses the least.
 - That a signal wakes the thread that it's for, and no other, and the trial's schedule and
   measurements, in simulated orders of threads and on real ones.

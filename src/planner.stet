@@ -6,7 +6,9 @@ import ./cheapest
 import ./conflicts { Graph, are_independent, is_graph_of }
 import ./design { Design, Mode }
 import ./layout { Layout, max_cost_ratio }
-import ./lossless { Groups, are_lossless, holds_up, is_solution }
+import ./lossless {
+  Groups, are_lossless, has_no_solution, holds_up, is_each_free_alone, is_solution,
+}
 import ./overlap { Overlaps }
 import ./plan {
   Hold, Plan, guards_every_conflict, is_lossless, is_within, locks_only_shared_variables,
@@ -27,9 +29,14 @@ const max_passes = 8
 const only_free = F64.from_bits(1)
 const any_cost = F64.infinity()
 
-// `is_cut_short` says that the plan loses parallelism, and that the search for one that doesn't
-// ran out of work before it could tell whether there is one.
-pub data Planned { plan: Plan, is_cut_short: Bool }
+// What a search left open when it ran out of work.
+pub type Doubt =
+  | needless_loss  // the plan loses parallelism, and one that doesn't may fit the budget
+  | spare_locks    // the plan loses nothing, and nor may one with fewer locks
+
+pub data Planned { plan: Plan, doubt: Doubt? }
+
+data Choice { groups: Groups, doubt: Doubt? }
 
 // Every plan that meets the budget keeps apart some routines that don't conflict. That's only of
 // plans that give each variable one lock, which its writers take for writing.
@@ -62,54 +69,95 @@ pub fn make_plan(
   claim if budget is none { is_lossless(design, result.plan) }
 
   // If any plan meets the budget and loses nothing, so does this one, or else it owns up.
-  claim if budget is some(limit) and not result.is_cut_short {
+  claim if budget is some(limit) and result.doubt != :needless_loss {
     is_lossless(design, result.plan) or is_loss_forced(design, limit)
   }
 
   // It has no more locks than it needs, or else it owns up.
-  claim result.is_cut_short or has_no_spare_lock(design, result.plan)
+  claim if result.doubt is none { has_no_spare_lock(design, result.plan) }
 
-  var groups = cheap_groups(design, graph, overlaps, budget), is_cut_short = false
-  if not lossless.loses_nothing(graph, groups) {
-    limit = budget else panic("without a budget, every merge is free")
-    match lossless.find(graph, limit, work) {
-      :found(better) => groups = better
-      :impossible => {
-        proof no_solution_forces_loss(design, graph, limit)
-        groups = cheapest.find(design, graph, overlaps, limit, groups)
-      }
-      :cut_short => is_cut_short = true
-    }
-  }
-
+  Choice { groups, doubt } = choose(design, graph, overlaps, budget, work)
   ranked = quietest_first(design, graph, groups)
   plan = Plan.new(design, numbered(design.variables.size, ranked))
   prove if are_lossless(graph, groups) { is_lossless(design, plan) } by {
     lossless_groups_make_a_lossless_plan(design, graph, ranked, plan)
   }
 
-  Planned { plan, is_cut_short }
+  prove every limit: Size {
+    if has_no_solution(graph, limit) { is_loss_forced(design, limit) }
+  } by {
+    if has_no_solution(graph, limit) { no_solution_forces_loss(design, graph, limit) }
+  }
+
+  Planned { plan, doubt }
 }
 
-// Meets the budget by the merges and moves that look cheapest, which may not be the best.
-fn cheap_groups(design: Design, graph: Graph, overlaps: Overlaps, budget: Budget?) -> Groups {
-  claim if budget is some(limit) { result.size <= limit }
+// What `make_plan` claims, in terms of variables and not of routines.
+spec fn is_honest(graph: Graph, choice: Choice, budget: Budget?) -> Bool {
+  (budget is not some(limit) or choice.groups.size <= limit)
+    and (are_lossless(graph, choice.groups)
+      or (budget is some(limit)
+        and (choice.doubt == :needless_loss or has_no_solution(graph, limit))))
+    and (choice.doubt is not none
+      or every fewer in 0..choice.groups.size { has_no_solution(graph, fewer) })
+}
+
+fn choose(design: Design, graph: Graph, overlaps: Overlaps, budget: Budget?, work: Int) -> Choice {
+  proved require is_each_free_alone(graph)
+  claim is_honest(graph, result, budget)
 
   var layout = Layout.new(design, graph, overlaps)
   merge_free(edit layout)
-  if budget is some(limit) and layout.in_use.size > limit {
-    // Variables that merged for free move together first, since one of them often gains nothing by
-    // moving without the others.
-    groups = layout.in_use.map(lock => layout.locks[lock].variables.keys())
-    merge_to_fit(edit layout, limit)
-    spec fitted = layout.in_use
-    improve(edit layout, groups)
-    improve(edit layout, groups.flatten().map(variable => List.filled(1, variable)))
-    merge_free(edit layout)
-    proof pigeonhole(layout.in_use.keys(), lock => lock, fitted.keys())
+  merged = groups_in(layout)
+  limit = budget else merged.size
+  if merged.size <= limit { return choose_fewest(graph, merged, work) }
+
+  var fitted = Choice { groups: cheap_groups(edit layout, limit), doubt: :spare_locks }
+  if not lossless.loses_nothing(graph, fitted.groups) {
+    match lossless.find(graph, limit, work) {
+      :found(better) => fitted.groups = better
+      :impossible => {
+        groups = cheapest.find(design, graph, overlaps, limit, fitted.groups)
+        return Choice { groups, doubt: none }
+      }
+      :cut_short => fitted.doubt = :needless_loss
+    }
   }
 
+  // Every budget that has room for the plan with no budget gets that plan.
+  unlimited = choose_fewest(graph, merged, work)
+  if unlimited.groups.size <= limit { unlimited } else { fitted }
+}
+
+// The plan with no budget, which starts from what the free merges left.
+fn choose_fewest(graph: Graph, merged: Groups, work: Int) -> Choice {
+  proved require is_each_free_alone(graph)
+  claim result.groups.size <= merged.size and is_honest(graph, result, none)
+
+  if not lossless.loses_nothing(graph, merged) { panic("every merge so far was free") }
+  found = lossless.find_fewest(graph, merged, work)
+  Choice { groups: found.groups, doubt: if found.is_settled { none } else { :spare_locks } }
+}
+
+fn groups_in(layout: Layout) -> Groups {
   layout.in_use.keys().sorted().map(lock => layout.locks[lock].variables.keys())
+}
+
+// Meets the budget by the merges and moves that look cheapest, which may not be the best. The free
+// merges have to have been made.
+fn cheap_groups(edit layout: Layout, budget: Budget) -> Groups {
+  claim result.size <= budget
+
+  // Variables that merged for free move together first, since one of them often gains nothing by
+  // moving without the others.
+  groups = layout.in_use.map(lock => layout.locks[lock].variables.keys())
+  merge_to_fit(edit layout, budget)
+  spec fitted = layout.in_use
+  improve(edit layout, groups)
+  improve(edit layout, groups.flatten().map(variable => List.filled(1, variable)))
+  merge_free(edit layout)
+  proof pigeonhole(layout.in_use.keys(), lock => lock, fitted.keys())
+  groups_in(layout)
 }
 
 // Makes every merge that loses no parallelism.

@@ -70,18 +70,55 @@ test "a budget costs something only if no plan that meets it loses nothing" (see
 
 test "a merge that's free doesn't hide a plan that loses nothing" {
   design = parser.parse(model.misleading)
-  expect planned(design).lock_count() == 3
+  expect merged_and_moved(design, 3).lock_count() == 3
 
-  plan = planned(design, 2)
+  plan = planned(design, each(none, 2, 3))
   model.expect_sound(design, plan)
   expect plan.lock_count() == 2 and model.lost_share(design, plan) == 0.0
 }
 
 test "a search that runs out of work says so, and the budget is still met" {
   design = parser.parse(model.misleading)
-  result = make_plan(design, Graph.new(design), Overlaps.new(design), 2, work: 10)
+  result = make_plan(design, Graph.new(design), Overlaps.new(design), 2, work: 3)
   model.expect_sound(design, result.plan)
-  expect result.is_cut_short and result.plan.lock_count() <= 2
+  expect result.doubt == :needless_loss and result.plan.lock_count() <= 2
+}
+
+test "a budget whose own search is cut short still gets the plan that no budget gets" {
+  design = parser.parse(model.misleading)
+  graph = Graph.new(design)
+  expect lossless.find(graph, 2, 10) == :cut_short
+
+  result = make_plan(design, graph, Overlaps.new(design), 2, work: 10)
+  expect result.doubt is none and result.plan.lock_of == planned(design).lock_of
+}
+
+// With little work, either search may be cut short while the other isn't.
+test "whatever the work, a plan's doubts are true, and a roomy budget changes nothing" (
+  seed: u64,
+  work: u8,
+) {
+  design = model.busy_design(seed, 6, 10)
+  graph = Graph.new(design)
+  overlaps = Overlaps.new(design)
+  fewest = model.fewest_locks(design)
+  unlimited = make_plan(design, graph, overlaps, none, work)
+  expect unlimited.plan.lock_count() <= merged_and_moved(design, 10).lock_count()
+
+  for budget in 1..=10 {
+    Planned { plan, doubt } = make_plan(design, graph, overlaps, budget, work)
+    model.expect_sound(design, plan)
+    expect plan.lock_count() <= budget
+    if budget >= unlimited.plan.lock_count() {
+      expect plan.lock_of == unlimited.plan.lock_of and doubt == unlimited.doubt
+    }
+
+    if model.lost_share(design, plan) == 0.0 {
+      expect doubt == :spare_locks or (doubt is none and plan.lock_count() == fewest)
+    } else {
+      expect doubt == :needless_loss or (doubt is none and budget < fewest)
+    }
+  }
 }
 
 test "the routines that are called least give up their parallelism first" {
@@ -180,8 +217,11 @@ test "so does the plan of one with fewer variables and more routines" {
 // A large design has to make do with this plan, but in a small one the searches would hide its
 // faults.
 fn merged_and_moved(design: Design, budget: Budget) -> Plan {
-  groups = cheap_groups(design, Graph.new(design), Overlaps.new(design), budget)
-  Plan.new(design, numbered(design.variables.size, groups))
+  graph = Graph.new(design)
+  overlaps = Overlaps.new(design)
+  var layout = Layout.new(design, graph, overlaps)
+  merge_free(edit layout)
+  Plan.new(design, numbered(design.variables.size, cheap_groups(edit layout, budget)))
 }
 
 test "merges and moves alone nearly always find the best plan of a small design" {

@@ -3,10 +3,9 @@ import ./conflicts { Graph, Need }
 import ./design { Design, Mode, Use, Variable }
 import ./overlap { Loss }
 import ./plan { Plan }
-import ./planner { Planned }
+import ./planner { Doubt, Planned }
 
 const losses_shown = 10
-const cut_short_notice = "The search was cut short, so a plan that loses nothing may still fit.\n"
 
 // A variable that a routine uses, and why it locks it, if it does.
 data Access { variable: Size, need: Need? }
@@ -14,7 +13,7 @@ data Access { variable: Size, need: Need? }
 pub fn describe(design: Design, graph: Graph, planned: Planned, losses: [Loss]) -> Text {
   plan = planned.plan
   summary(design, plan, losses)
-    + (if planned.is_cut_short { cut_short_notice } else { "" })
+    + notice(planned.doubt)
     + section("Conflicts: the routines that each one must not overlap", conflicts(design, graph))
     + section("Locks, in the order that they are taken", locks(design, plan))
     + section("Variables with no lock", unlocked_variables(design, plan))
@@ -44,6 +43,12 @@ fn summary(design: Design, plan: Plan, losses: [Loss]) -> Text {
   }
 
   "{routines}, {threads}, {variables}.\nThe plan has {locks}, and loses {lost}.\n"
+}
+
+table notice(doubt: Doubt?) -> Str {
+  none                 => ""
+  some(:needless_loss) => "The search was cut short, so a plan that loses nothing may still fit.\n"
+  some(:spare_locks)   => "The search was cut short, so fewer locks may also lose nothing.\n"
 }
 
 // A share that's above zero is never shown as zero.

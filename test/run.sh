@@ -82,6 +82,21 @@ expect_text out 'The search was cut short, so a plan that loses nothing may stil
 expect_exit 0 "$PROGRAM" hard --budget 40 --no-trial
 expect_text out 'The plan has 40 locks, and loses no parallelism.'
 
+# The search for the fewest locks has more work, and settles that it needs those 40.
+mv out with_budget
+expect_exit 0 "$PROGRAM" hard --no-trial
+cmp out with_budget
+if grep 'cut short' out; then exit 1; fi
+
+# It has less beside many more routines, which slow each comparison. Then it can't, and says so.
+{ seq -f 'routine spare%g' 2000; cat hard; } > wide
+for budget in '' '--budget 40' '--budget 300'; do
+  expect_exit 0 "$PROGRAM" wide $budget --no-trial
+  expect_text out 'The plan has 40 locks, and loses no parallelism.'
+  sed -n 3p out > third
+  expect_text third 'The search was cut short, so fewer locks may also lose nothing.'
+done
+
 # Only the search finds that two locks are enough here. The arguments are more variables that are
 # used just as x is, and optionally more routines, and more calls for thread t.
 misleading() {
@@ -121,21 +136,31 @@ END
 }
 
 expect_two_free_locks() {
-  expect_exit 0 "$PROGRAM" "$1" --budget 2 --no-trial
-  expect_text out 'The plan has 2 locks, and loses no parallelism.'
+  for budget in '--budget 2' ''; do
+    expect_exit 0 "$PROGRAM" "$1" $budget --no-trial
+    expect_text out 'The plan has 2 locks, and loses no parallelism.'
+    if grep 'cut short' out; then exit 1; fi
+  done
 }
 
-# The deepest that the search can go, since it takes a level of recursion for each kind of variable.
-# These routines are like c, but tell the variables apart by the bits of their numbers.
-readers=$(awk 'BEGIN {
-  for (bit = 1; bit < 4990; bit *= 2) {
-    print "routine c" bit "\nreads x\nwrites w\ntakes 404us"
-    for (v = 1; v <= 4990; v++) if (int(v / bit) % 2) print "reads x" v
-  }
-}')
-callers=$(seq 0 12 | awk '{ print "calls c" 2 ^ $1 " every 4ms" }')
-misleading "$(seq -s ' ' -f 'x%g' 4990)" "$readers" "$callers" > deep
-expect_two_free_locks deep
+# The search takes a level of recursion for each kind of variable, and this adds $1 kinds. These
+# routines are like c, but tell the variables apart by the bits of their numbers.
+deep() {
+  readers=$(awk -v count="$1" 'BEGIN {
+    for (bit = 1; bit < count; bit *= 2) {
+      print "routine c" bit "\nreads x\nwrites w\ntakes 404us"
+      for (v = 1; v <= count; v++) if (int(v / bit) % 2) print "reads x" v
+    }
+  }')
+  callers=$(echo "$readers" | awk '$1 == "routine" { print "calls", $2, "every 4ms" }')
+  misleading "$(seq -s ' ' -f 'x%g' "$1")" "$readers" "$callers"
+}
+
+# The deepest that the search for a budget can go, and then the search for the fewest locks.
+for count in 4990 8520; do
+  deep $count > deep
+  expect_two_free_locks deep
+done
 
 # It's no harder with a large table whose entries are all used alike, or with many constants.
 misleading "$(seq -s ' ' -f 'x%g' 6000)" > table
