@@ -58,6 +58,12 @@ awk '/^  one lock/ && $NF == "0" { safe = 1 } /^  no locks/ && $NF != "0" { unsa
   END { exit !(safe && unsafe) }' out
 expect_exit 2 "$PROGRAM" ring --no-trial --compare
 
+# A slip in `takes` is refused at once, and doesn't leave the trial running for two minutes.
+printf 'routine send_status\nwrites x\ntakes 2m\nthread t u\ncalls send_status every 100ms\n' > slip
+expect_exit 2 timeout 10 "$PROGRAM" slip
+expect_text out 'send_status: write L1'
+expect_text err 'send_status'
+
 # The most threads that a trial can have.
 printf 'routine a\nwrites x\nthread %s\ncalls a every 100ms\n' "$(seq -s ' ' -f 't%g' 256)" > crowd
 expect_exit 0 "$PROGRAM" crowd --trial 200ms
