@@ -30,6 +30,14 @@ Options is cli.Cli {
 // Why the command can't go on, in words for the user.
 data Stop { exit_code: u8, message: Text }
 
+// No routine that a thread calls takes longer than this.
+spec fn do_calls_fit(design: Design, length: Span) -> Bool {
+  every routine in design.routines { routine.callers.is_empty() or routine.takes <= length }
+}
+
+// No trial starts with a call that's longer than the trial, wherever it's started from.
+claim before trial.run(design, _, length, _) { do_calls_fit(design, length) }
+
 fn read_design(file: cli.FileOrDash) -> Design {
   bytes = io.reader_or_stdin(file.path()).read_all() catch e {
     fail Stop { exit_code: 2, message: "{e}" }
