@@ -18,6 +18,7 @@ None.
 8. The six words that begin a statement are never the name of a variable, a thread or a routine.
 9. A plan that loses nothing has no more locks than it needs, or the report tells me that it may
    have. Saving a lock never breaks rule 1 or rule 5.
+10. No trial starts with a call that's longer than the trial.
 
 ## Other rules
 - A read on the only thread that writes the variable takes no lock, and the report says so.
@@ -49,6 +50,9 @@ None.
 - A line of the wrong shape, or under the wrong heading, is reported for that, whatever names it
   has. Otherwise its words are checked from left to right, so `reads x[1] writes y` is reported for
   `x[1]`, and `writes x takes 1.5ms` for `takes`.
+- A trial that's refused for a long call names the first such routine in the description, with its
+  time and the trial's. Too many threads is reported ahead of that. A routine with no `takes` line
+  counts as 50us.
 - The trial's locks serve requests in the order that they came.
 - In a trial, each call falls at a random time in its period, which is the same in every run. A
   routine whose period is longer than the trial is scheduled once. Otherwise only whole periods

@@ -18,9 +18,9 @@ real threads and measures the waiting.
 | `--compare` | Also try the same calls with one reader-writer lock, and with no locks |
 
 The file `-` is standard input. The exit code is 1 for a mistake in the description, 2 for a bad
-option, an unreadable file or a trial of more than 256 threads, 3 if output was lost, and 4 if
-routines collided under the plan, which would be a bug in this tool. It's 141 if the output's reader
-goes away, as `head` does.
+option, an unreadable file or a trial that's refused, 3 if output was lost, and 4 if routines
+collided under the plan, which would be a bug in this tool. It's 141 if the output's reader goes
+away, as `head` does.
 
 ## The description
 One statement goes on each line. Indentation is free, commas count as spaces, and `#` begins a
@@ -102,6 +102,10 @@ collision is a use of a variable that overlaps another thread's, where either is
 include the operating system's delays, so they vary from run to run, most of all on a machine that
 has too few free processors.
 
+A trial is refused, after the plan is printed, if it has more than 256 threads, or if a routine that
+some thread calls takes longer than the whole trial. A call that has begun still finishes, so calls
+that queue for a lock can overrun a trial: ten threads that each hold one for 1s can take 10s.
+
 ## What's proved, and what's tested
 The proofs are about runs that finish. That the command doesn't crash or hang is only tested.
 
@@ -131,6 +135,8 @@ These stop where the plan is handed to the code that prints it.
 
 **Proved of the trial** (src/rw_lock.stet, src/trial.stet).
 - It's given the plan that was handed to the code that prints it (src/main.stet).
+- No trial starts if a routine that some thread calls takes longer than it does. The check before a
+  trial refuses it only for that, or for too many threads (src/main.stet).
 - So long as each holder releases a lock once, the lock is granted to the first request in its line,
   to the reads that have only reads ahead of them, and to nobody else. So a writer is alone, and
   each release moves every waiting request up the line. A release also signals each request whose
@@ -155,5 +161,6 @@ These stop where the plan is handed to the code that prints it.
   one is.
 - That a budget with room for the plan with no budget gives that same plan.
 - That when something has to be lost, the plan of a small design loses the least.
+- The message for a trial that's refused, and which routine it names.
 - That a signal wakes the thread that it's for, and no other, and the trial's schedule and
   measurements, in simulated orders of threads and on real ones.

@@ -1,6 +1,7 @@
 import cli
 import io
 import system
+import time
 import ./conflicts { Graph }
 import ./design { Design, Span }
 import ./overlap { Overlaps }
@@ -55,14 +56,26 @@ fn print(text: Str) {
   }
 }
 
-fn try_plan(design: Design, plan: Plan, length: Span) -> trial.Outcome {
-  claim before trial.run(tried_design, lists, _, _) {
-    identical(tried_design, design) and lists == plan.lists
-  }
+fn check_trial(design: Design, length: Span) {
+  claim succeeds == (design.threads.size <= trial.max_threads and do_calls_fit(design, length))
 
   if design.threads.size > trial.max_threads {
     message = "a trial can start at most {trial.max_threads} threads, so use --no-trial"
     fail Stop { exit_code: 2, message }
+  }
+
+  for routine in design.routines {
+    if routine.callers.is_empty() or routine.takes <= length { continue }
+    message = "`{routine.name}` takes {time.format_duration(routine.takes)}, which is longer than "
+      + "the trial of {time.format_duration(length)}, so correct its `takes`, lengthen --trial or "
+      + "use --no-trial"
+    fail Stop { exit_code: 2, message }
+  }
+}
+
+fn try_plan(design: Design, plan: Plan, length: Span) -> trial.Outcome {
+  claim before trial.run(tried_design, lists, _, _) {
+    identical(tried_design, design) and lists == plan.lists
   }
 
   outcome = trial.run(design, plan.lists, length, trial.keep_busy)
@@ -135,6 +148,7 @@ fn run(options: Options) {
   print(report.describe(design, graph, planned, overlaps.losses(graph, planned.plan)))
   if options.no_trial { return }
 
+  check_trial(design, options.trial)
   outcome = try_plan(design, planned.plan, options.trial)
   if options.compare { compare(design, outcome, options.trial) }
 }

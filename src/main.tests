@@ -295,9 +295,109 @@ test "a name may be like a keyword, and a comment may say anything" with scenari
 test "too many threads for a trial still get their plan" with scenarios {
   with_tool(() => {
     names = List.filled_by(257, at => "t{at}").join(" ")
-    result = run_command("-", input: "routine a\nwrites x\nthread {names}\ncalls a every 1s")
+
+    // They're reported ahead of a call that's too long.
+    takes = each("", "takes 2m")
+    input = "routine a\nwrites x\n{takes}\nthread {names}\ncalls a every 1s"
+    result = run_command("-", input: input)
     expect result.exit_code == 2 and result.stdout.contains("\n  a: write L1\n")
     expect result.stderr == "locks: a trial can start at most 256 threads, so use --no-trial\n"
+  })
+}
+
+fn too_long(routine: Str, takes: Str, length: Str) -> Text {
+  "locks: `{routine}` takes {takes}, which is longer than the trial of {length}, "
+    + "so correct its `takes`, lengthen --trial or use --no-trial\n"
+}
+
+test "a call that's longer than the trial gets the plan, and no trial" with scenarios {
+  input = """
+    routine check_lamps
+      writes faults
+      takes 200us
+    routine send_status
+      reads faults
+      takes 2m
+    thread monitor
+      calls check_lamps every 2ms
+    thread office_link
+      calls send_status every 100ms
+    """
+
+  stdout = """
+    2 routines, 2 threads, 1 variable.
+    The plan has 1 lock, and loses no parallelism.
+
+    Conflicts: the routines that each one must not overlap
+      check_lamps: send_status
+      send_status: check_lamps
+
+    Locks, in the order that they are taken
+      L1 guards faults
+
+    Routines, with the locks to take from left to right
+      check_lamps: write L1
+        L1: it writes faults, which send_status reads on another thread
+      send_status: read L1
+        L1: it reads faults, which check_lamps writes on another thread
+
+    """
+
+  with_tool(() => {
+    stderr = too_long("send_status", "2m0s", "1s")
+    expect run_command("-", input: input) == CommandResult { exit_code: 2, stdout, stderr }
+    expect run_command("- --no-trial", input: input) == CommandResult { stdout }
+  })
+}
+
+test "the routine that's named is the first that's called and too long" with scenarios {
+  input = """
+    routine self_test
+      writes faults
+      takes 30s
+    routine check_lamps
+      writes faults
+      takes 5ms
+    routine save_faults
+      reads faults
+      takes 5001us
+    routine send_status
+      reads faults
+      takes 40ms
+    thread office_link
+      calls send_status every 1s
+      calls save_faults every 100ms
+    thread monitor
+      calls check_lamps every 50ms
+    """
+
+  stdout = """
+    4 routines, 2 threads, 1 variable.
+    The plan has 1 lock, and loses no parallelism.
+
+    Conflicts: the routines that each one must not overlap
+      check_lamps: save_faults, send_status
+      save_faults: check_lamps
+      send_status: check_lamps
+
+    Locks, in the order that they are taken
+      L1 guards faults
+
+    Routines, with the locks to take from left to right
+      self_test: NOT PLANNED, since no thread calls it
+      check_lamps: write L1
+        L1: it writes faults, which save_faults reads on another thread
+      save_faults: read L1
+        L1: it reads faults, which check_lamps writes on another thread
+      send_status: read L1
+        L1: it reads faults, which check_lamps writes on another thread
+
+    """
+
+  with_tool(() => {
+    stderr = too_long("save_faults", "5.001ms", "5ms")
+    expect run_command("- --trial 5ms --compare", input: input)
+      == CommandResult { exit_code: 2, stdout, stderr }
   })
 }
 

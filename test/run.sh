@@ -64,6 +64,12 @@ expect_exit 2 timeout 10 "$PROGRAM" slip
 expect_text out 'send_status: write L1'
 expect_text err 'send_status'
 
+# A call may be just as long as the trial, and a routine that nobody calls may be longer.
+printf 'routine idle\ntakes 1h\nroutine a\nwrites x\ntakes 20ms\nthread t u\ncalls a every 1s\n' > exact
+expect_exit 0 timeout 10 "$PROGRAM" exact --trial 20ms --compare
+expect_text out 'Trial: 2 threads for 20ms'
+expect_exit 2 "$PROGRAM" exact --trial 19999us
+
 # The most threads that a trial can have.
 printf 'routine a\nwrites x\nthread %s\ncalls a every 100ms\n' "$(seq -s ' ' -f 't%g' 256)" > crowd
 expect_exit 0 "$PROGRAM" crowd --trial 200ms
