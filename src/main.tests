@@ -292,6 +292,42 @@ test "a name may be like a keyword, and a comment may say anything" with scenari
   })
 }
 
+test "a routine named itself isn't mistaken for a conflict with itself" with scenarios {
+  input = """
+    routine count_cars
+      writes total
+    routine itself
+      reads total
+    thread north south
+      calls count_cars every 2ms
+    thread office_link
+      calls itself every 100ms
+    """
+
+  stdout = """
+    2 routines, 3 threads, 1 variable.
+    The plan has 1 lock, and loses no parallelism.
+
+    Conflicts: the routines that each one must not overlap
+      count_cars: (itself), itself
+      itself: count_cars
+
+    Locks, in the order that they are taken
+      L1 guards total
+
+    Routines, with the locks to take from left to right
+      count_cars: write L1
+        L1: it writes total, and more than one thread calls it
+      itself: read L1
+        L1: it reads total, which count_cars writes on another thread
+
+    """
+
+  with_tool(() => {
+    expect run_command("- --no-trial", input: input) == CommandResult { stdout }
+  })
+}
+
 test "too many threads for a trial still get their plan" with scenarios {
   with_tool(() => {
     names = List.filled_by(257, at => "t{at}").join(" ")
