@@ -7,7 +7,7 @@ pub data Drawn { lines: List<Text>, design: Design }
 
 // Routines, threads and variables all take their names from here, so they often have the same ones.
 const names: List<Text> = [
-  "a", "A", "ab", "a_b", "_", "7", "1ms", "every", "Reads", "call", "L1", "x9",
+  "a", "A", "ab", "a_b", "_", "7", "1ms", "every", "Reads", "call", "L1", "x9", "itself",
 ]
 
 const times: List<(Text, Span)> = [
