@@ -73,6 +73,9 @@ A routine takes all of its locks as it starts, from left to right, and releases 
 It's one critical section, so it has to list all that it reads and writes, even through code that it
 calls.
 
+In the list of conflicts, `(itself)` marks a routine that must not overlap its own calls on other
+threads.
+
 The plan is only as good as the description, so run the command again after each change to the
 controller. Look over "Variables with no lock", where a misspelled variable is likely to turn up,
 and look for `NOT PLANNED`, which marks a routine that you gave no caller.

@@ -34,7 +34,7 @@ const crossing_report = """
 
   Conflicts: the routines that each one must not overlap
     advance: sense, show
-    sense: advance, itself
+    sense: advance, (itself)
     show: advance
 
   Locks, in the order that they are taken
@@ -272,7 +272,7 @@ test "a name may be like a keyword, and a comment may say anything" with scenari
     The plan has 1 lock, and loses no parallelism.
 
     Conflicts: the routines that each one must not overlap
-      routine_check: itself
+      routine_check: (itself)
 
     Locks, in the order that they are taken
       L1 guards vehicle_calls

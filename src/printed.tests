@@ -65,7 +65,7 @@ fn conflict_lines(design: Design) -> List<Text> {
     var others = List<Str>()
     for b, other in design.routines {
       if model.conflict(design, a, b) {
-        others.push(if a == b { "itself" } else { other.name })
+        others.push(if a == b { "(itself)" } else { other.name })
       }
     }
 

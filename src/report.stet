@@ -61,7 +61,7 @@ fn conflicts(design: Design, graph: Graph) -> Text {
   for at, routine in design.routines {
     if graph.conflicting[at].is_empty() { continue }
     others = graph.conflicting[at].iter().map(other => {
-      if other == at { "itself" } else { design.routines[other].name[..] }
+      if other == at { "(itself)" } else { design.routines[other].name[..] }
     })
 
     out.add("  {routine.name}: {others.join(", ")}\n")
