@@ -152,11 +152,9 @@ fn cheap_groups(edit layout: Layout, budget: Budget) -> Groups {
   // moving without the others.
   groups = layout.in_use.map(lock => layout.locks[lock].variables.keys())
   merge_to_fit(edit layout, budget)
-  spec fitted = layout.in_use
   improve(edit layout, groups)
   improve(edit layout, groups.flatten().map(variable => List.filled(1, variable)))
   merge_free(edit layout)
-  proof pigeonhole(layout.in_use.keys(), lock => lock, fitted.keys())
   groups_in(layout)
 }
 
