@@ -33,12 +33,9 @@ routines() {
   }
 }'; } > mixed
 
-for description in simple mixed; do
-  "$PROGRAM" $description --budget 16 --trial 300ms > out
-  grep -q '^The plan has 16 locks' out
-  grep -q 'There were 0 collisions' out
-
-  tr -d ',:' < out | awk '
+# Checks the plan in the file out against a description and a budget.
+check_plan() {
+  tr -d ',:' < out | awk -v budget="$2" '
     function refuse(why) { print why; failed = 1; exit 1 }
 
     function run_together(a, b) {
@@ -59,7 +56,7 @@ for description in simple mixed; do
     }
 
     $2 == "guards" {
-      if (++lock_count > 16) refuse("the plan is over its budget")
+      if (++lock_count > budget) refuse("the plan is over its budget")
       for (i = 3; i <= NF; i++) lock_of[$i] = $1
     }
 
@@ -87,5 +84,19 @@ for description in simple mixed; do
         if (!is_shared && lock != "") refuse(variable " needs no lock")
       }
       for (hold in held) if (held[hold] != needed[hold]) refuse(hold " is more than is needed")
-    }' $description -
+    }' "$1" -
+}
+
+for description in simple mixed; do
+  "$PROGRAM" $description --budget 16 --trial 300ms > out
+  grep -q '^The plan has 16 locks' out
+  grep -q 'There were 0 collisions' out
+  check_plan $description 16
+
+  # With no budget nothing is lost, and a budget of that many locks gives the same report.
+  "$PROGRAM" $description --no-trial > out
+  grep -q '^The plan has .* locks, and loses no parallelism' out
+  count=$(sed -n 2p out | tr -cd 0-9)
+  check_plan $description "$count"
+  "$PROGRAM" $description --budget "$count" --no-trial | cmp - out
 done
