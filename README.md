@@ -126,8 +126,8 @@ These stop where the plan is handed to the code that prints it.
 - If any way of giving each variable one lock, which its writers take for writing, meets your budget
   and keeps apart only routines that conflict, then so does this plan, unless it's marked that a
   plan that loses nothing may still fit.
-- No such way with fewer locks than this plan keeps apart only routines that conflict, unless the
-  plan is marked that a search was cut short.
+- Every such way that has fewer locks than this plan holds up some routines that don't conflict,
+  unless the plan is marked that a search was cut short. So it has no spare lock.
 - The conflict graph has just the pairs of routines that conflict (src/conflicts.stet).
 
 **Proved of reading** (src/parser.stet). These start from the words of each line.

@@ -32,7 +32,7 @@ const any_cost = F64.infinity()
 // What a search left open when it ran out of work.
 pub type Doubt =
   | needless_loss  // the plan loses parallelism, and one that doesn't may fit the budget
-  | spare_locks    // the plan loses nothing, and nor may one with fewer locks
+  | spare_locks    // the plan loses nothing, but may have more locks than it needs
 
 pub data Planned { plan: Plan, doubt: Doubt? }
 
