@@ -1,32 +1,43 @@
 # Notes
 
 ## Open questions
-None.
+1. Should a `--keep` file allow `#` comments in its two sections? The ticket doesn't list them among
+   what's as in a description, so for now one is a mistake. Outside the sections anything may stand.
+2. Which pairs do kept locks "already hold up"? For now, those that they'd keep apart under today's
+   description if they guarded just the variables that they keep. The file's routine lists don't
+   count, so a lock that a routine takes for no reason never excuses a loss in the new plan.
 
 ## Rules that must always hold
 1. Two routines that can run together, where one writes a variable that the other uses, share a
    lock that keeps them apart. That includes one routine that two threads call.
 2. Every routine takes its locks in the same order, so the threads can't deadlock.
 3. A variable that's never written, or that only one thread uses, gets no lock.
-4. The whole plan never has more locks than my budget.
-5. Routines that don't conflict only wait for each other if my budget forces a merge. If some
-   way of giving each variable a lock meets the budget and loses nothing, my plan loses nothing.
-   The one exception is a search that's cut short, and then the report says so.
+4. The whole plan never has more locks than my budget, counting those that I keep.
+5. Routines that don't conflict only wait for each other if my budget forces a merge, or the locks
+   that I keep already hold them up. If some way of giving each variable a lock keeps those, meets
+   the budget and loses nothing more, my plan loses nothing more. The one exception is a search
+   that's cut short, and then the report says so.
 6. In the trial, a writer never shares a lock with anyone, and nobody waits forever.
 7. A mistake in my description is reported with its line, and never turned into a plan. That
-   includes a line that runs two statements together.
+   includes a line that runs two statements together. Nor is a mistake in a `--keep` file.
 8. The six words that begin a statement are never the name of a variable, a thread or a routine.
-9. A plan that loses nothing has no more locks than it needs, or the report tells me that it may
-   have. Saving a lock never breaks rule 1 or rule 5.
+9. A plan that loses nothing, beyond what my kept locks do, adds no more locks than it needs, or the
+   report tells me that it may have. Saving a lock never breaks rule 1 or rule 5.
 10. No trial starts with a call that's longer than the trial.
+11. A lock that I keep never changes its name or its order among the others, and never loses a
+    variable that still needs a lock. Kept locks are never merged or split.
+12. Keeping any report with its own description changes nothing.
+13. Rules 1 to 4 hold whatever the `--keep` file says.
+14. If no danger is listed, my called routines can't collide or deadlock under the file's lists.
 
 ## Other rules
 - A read on the only thread that writes the variable takes no lock, and the report says so.
 - A routine that no thread calls gets no locks, and its reads and writes don't count.
 - A routine that writes any of a lock's variables takes it for writing. Writers never share a lock
   in read mode, even where their variables differ.
-- Locks are numbered from the quietest to the busiest, so an edit to the description may renumber
-  them. The same description and budget always give the same plan.
+- New locks are numbered from the quietest to the busiest, so without `--keep` an edit to the
+  description may renumber them. The same description, budget and kept locks always give the same
+  plan.
 - A plan may have fewer locks than its budget.
 - When a search is cut short, the line in the report is enough, since the plan is still safe and
   within the budget. The budget isn't refused, and there's no flag to search for longer.
@@ -40,7 +51,10 @@ None.
   nothing. That report also says that fewer locks may lose nothing.
 - What that search learns never changes a plan that loses something, or its "cut short" line.
 - The search for the plan that loses least has a fixed limit too, which the report doesn't mention.
-  It isn't tried with over 40 locked variables, or when the first search was cut short.
+  It isn't tried with over 40 locked variables that aren't kept, or when the first search was cut
+  short.
+- With `--keep`, "loses nothing" in either "cut short" line means nothing beyond what the kept locks
+  lose. Each kept lock counts as one variable toward the searches' limits.
 - Only the ten pairs that lose most to the budget are named. The rest are added up.
 - A bare carriage return ends a comment, so a statement after one is reported as run together with
   the statement before the comment.
@@ -50,6 +64,18 @@ None.
 - A line of the wrong shape, or under the wrong heading, is reported for that, whatever names it
   has. Otherwise its words are checked from left to right, so `reads x[1] writes y` is reported for
   `x[1]`, and `writes x takes 1.5ms` for `takes`.
+- Only one mistake in a `--keep` file is reported. A repeated heading is found first, then the lines
+  of the Locks section, then those of the Routines section, and a missing Routines heading last.
+  The description is read first, so its mistake also comes ahead of a file that can't be read.
+- The file's two sections may come in either order. A heading with no blank line between it and the
+  other section is a line of that section, and so a mistake. A line of only commas is blank.
+- A reason is a line of the Routines section that begins `it reads` or `it writes`, perhaps after a
+  name and a colon, and has no other colon. `NOT PLANNED` may stand with or without the report's
+  `since no thread calls it`.
+- A lock has to list a variable, and its name can't be one of the six words either. The file may
+  name variables that the description doesn't have, and they're dropped without a word.
+- An `L` number is that of a listed lock, even a retired one, whose name is `L` and digits. It may
+  be of any size, and `L007` counts as 7. A retired lock doesn't count toward the budget.
 - A trial that's refused for a long call names the first such routine in the description, with its
   time and the trial's. Too many threads is reported ahead of that. A routine with no `takes` line
   counts as 50us.
