@@ -5,7 +5,7 @@ import time
 import ./design { Caller, Design, Mode, Routine, Span, Use, Variable }
 
 const default_takes = 50us
-const separators = ascii_set(" \t,")
+pub const separators = ascii_set(" \t,")
 
 pub data Mistake { line: Int, message: Text }
 
@@ -309,11 +309,17 @@ fn Parser.current_routine(self, keyword: Str) -> Size {
   routine
 }
 
+pub fn is_name(word: Str) -> Bool {
+  not word.is_empty()
+    and word.bytes.all(byte => byte.is_letter() or byte.is_digit() or byte == '_')
+    and Keyword.from_name(word) is none
+}
+
 // Names such as `lamps[2]` or `plan.cycle` are refused, since they'd look like parts of `lamps` and
 // `plan`, but be locked as unrelated variables.
 fn Parser.check_name(self, name: Str) {
   @refuse_keyword(name)
-  if not name.bytes.all(byte => byte.is_letter() or byte.is_digit() or byte == '_') {
+  if not is_name(name) {
     fail @mistake("`{name}` isn't a name: use only A to Z, a to z, digits and _")
   }
 }

@@ -1,6 +1,7 @@
 // Writes a plan and the reasons for it.
 import ./conflicts { Graph, Need }
 import ./design { Design, Mode, Use, Variable }
+import ./locking { locks_heading, routines_heading }
 import ./overlap { Loss }
 import ./plan { Plan }
 import ./planner { Doubt, Planned }
@@ -15,9 +16,9 @@ pub fn describe(design: Design, graph: Graph, planned: Planned, losses: [Loss]) 
   summary(design, plan, losses)
     + notice(planned.doubt)
     + section("Conflicts: the routines that each one must not overlap", conflicts(design, graph))
-    + section("Locks, in the order that they are taken", locks(design, plan))
+    + section(locks_heading, locks(design, plan))
     + section("Variables with no lock", unlocked_variables(design, plan))
-    + section("Routines, with the locks to take from left to right", routines(design, graph, plan))
+    + section(routines_heading, routines(design, graph, plan))
     + section(
       "What the budget costs: pairs that wait though they don't conflict",
       costs(design, losses),

@@ -1,0 +1,132 @@
+// Reads the locking that a controller already has, from a saved report or a file that's like one.
+import ./design { Mode }
+import ./parser { Mistake }
+import ./plan { Hold }
+
+pub const locks_heading = "Locks, in the order that they are taken"
+pub const routines_heading = "Routines, with the locks to take from left to right"
+
+// A lock's number here is its position in `locks`. Everything is in the file's order.
+pub data Locking {
+  locks: List<Text> = [],
+  lock_of: Map<Text, Size> = Map(),      // for each variable
+  lists: Map<Text, List<Hold>> = Map(),  // for each routine
+}
+
+// A routine that's left out has no locks.
+pub fn Locking.list_of(self, routine: Str) -> [Hold] {
+  if @lists.get(routine) is some(list) { list } else { [] }
+}
+
+data Line { number: Int, words: List<Str> }
+
+pub fn parse(text: Str) -> Locking {
+  lines = text.lines().map(line => words_of(line))
+  lock_lines = section(lines, locks_heading)
+  routine_lines = section(lines, routines_heading)
+
+  var locking = Locking {}, numbers = Map<Text, Size>()
+  for line in lock_lines else [] { locking.add_lock(line, edit numbers) }
+  if routine_lines is none {
+    fail Mistake { line: 1, message: "there's no heading `{routines_heading}`" }
+  }
+
+  for line in routine_lines else [] {
+    if not is_reason(line.words) { locking.add_routine(line, numbers) }
+  }
+
+  locking
+}
+
+// Unlike a description, this file has no comments.
+fn words_of(line: Str) -> List<Str> {
+  line.split('\r').list().flat_map(piece => {
+    piece.split_in(parser.separators).filter(word => not word.is_empty())
+  })
+}
+
+// Returns the lines between a heading and the next blank line, if the file has that heading.
+fn section(lines: [List<Str>], heading: Str) -> List<Line>? {
+  title = words_of(heading)
+  start = 1 + try lines.find(title)
+  if lines[start..].find(title) is some(again) {
+    fail Mistake { line: start + again + 1, message: "there's already a heading `{heading}`" }
+  }
+
+  size = lines[start..].find_where(words => words.is_empty()) else lines.size - start
+  List.filled_by(size, at => Line { number: start + at + 1, words: lines[start + at] })
+}
+
+fn Locking.add_lock(edit self, line: Line, edit numbers: Map<Text, Size>) {
+  [lock, "guards", _, ..] = line.words
+    else fail line.mistake("expected `LOCK guards VARIABLE...`, or a blank line to end the section")
+
+  line.check_name(lock)
+  if numbers.has(lock) { fail line.mistake("there's already a lock named `{lock}`") }
+
+  for variable in line.words[2..] {
+    line.check_name(variable)
+    if @lock_of.has(variable) {
+      fail line.mistake("the variable `{variable}` is already listed")
+    }
+
+    @lock_of[variable] = @locks.size
+  }
+
+  numbers[lock] = @locks.size
+  @locks.push(lock)
+}
+
+// Indentation is free and a routine may have a lock's name, so only its words tell a reason. One
+// that has a second colon may have run into a routine's line, which mustn't be skipped with it.
+fn is_reason(words: [Str]) -> Bool {
+  has_lock = words[0].strip_suffix(":") is some(lock) and parser.is_name(lock)
+  rest = if has_lock { words[1..] } else { words }
+  rest is ["it", "reads" | "writes", _, ..] and not rest.any(word => word.has(':'))
+}
+
+fn Locking.add_routine(edit self, line: Line, numbers: Map<Text, Size>) {
+  routine = line.words[0].strip_suffix(":") else fail line.not_a_list()
+  line.check_name(routine)
+  if @lists.has(routine) {
+    fail line.mistake("the routine `{routine}` is already listed")
+  }
+
+  @lists[routine] = line.holds(numbers)
+}
+
+const no_locks: List<Text> = ["no locks", "NOT PLANNED", "NOT PLANNED since no thread calls it"]
+
+fn Line.holds(self, numbers: Map<Text, Size>) -> List<Hold> {
+  words = @words[1..]
+  if no_locks.has(words.join(" ")) { return [] }
+  if words.is_empty() { fail @not_a_list() }
+
+  var holds = List<Hold>(), taken = Set<Size>()
+  for pair in words.chunks(2) {
+    [word, name] = pair else fail @not_a_list()
+    mode = Mode.from_name(word) else fail @not_a_list()
+    lock = numbers.get(name) else fail @mistake("there's no lock named `{name}`")
+    if not taken.add(lock) { fail @mistake("the routine takes `{name}` twice") }
+    holds.push(Hold { lock, mode })
+  }
+
+  holds
+}
+
+fn Line.not_a_list(self) -> Mistake {
+  @mistake(
+    "expected `ROUTINE: read LOCK, write LOCK...`, `ROUTINE: no locks`, a reason, "
+      + "or a blank line to end the section"
+  )
+}
+
+fn Line.check_name(self, name: Str) {
+  if parser.is_name(name) { return }
+  fail @mistake(
+    "`{name}` isn't a name: use only A to Z, a to z, digits and _, "
+      + "and no word that begins a statement"
+  )
+}
+
+fn Line.mistake(self, message: Str) -> Mistake { Mistake { line: @number, message } }

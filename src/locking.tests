@@ -1,0 +1,117 @@
+import ./conflicts { Graph }
+import ./drawn
+import ./overlap { Overlaps }
+import ./planner
+import ./report
+
+test "a file is read whatever its order, spacing and other lines" {
+  locking = parse("""
+    \u{feff}Routines with the locks to take, from left to right\r
+    it: write read,read it
+    it: it writes x, which L1 reads on another thread
+    it reads y with no lock, since only its own thread writes that
+    \t\tL1: read\rit,\r
+      idle: NOT PLANNED, since no thread calls it
+      spare: NOT PLANNED
+      no: no locks
+     ,\t
+    L9 guards nothing, since it's in no section
+      Locks, in the order that they are taken
+    it guards y
+    read guards x, guards
+    """)
+
+  expect locking.locks == ["it", "read"]
+  expect locking.lock_of == Map.of_pairs([("y", 0), ("x", 1), ("guards", 1)])
+  expect locking.lists.keys() == ["it", "L1", "idle", "spare", "no"]
+  expect locking.list_of("it") == [Hold { lock: 1, mode: :write }, Hold { lock: 0, mode: :read }]
+  expect locking.list_of("L1") == [Hold { lock: 0, mode: :read }]
+  expect locking.list_of(each("idle", "spare", "no", "missing")).is_empty()
+}
+
+test "a report is read back as the plan that it gives" (seed: u64, budget: planner.Budget?) {
+  design = drawn.draw(seed).design
+  graph = Graph.new(design)
+  overlaps = Overlaps.new(design)
+  planned = planner.make_plan(design, graph, overlaps, budget)
+  plan = planned.plan
+  locking = parse(report.describe(design, graph, planned, overlaps.losses(graph, plan)))
+
+  expect locking.locks == List.filled_by(plan.lock_count(), at => "L{at + 1}")
+  expect design.variables.map(variable => locking.lock_of.get(variable.name)) == plan.lock_of
+  expect locking.lists.keys() == design.routines.map(routine => routine.name)
+  expect locking.lists.values() == plan.lists.map(list => list.holds)
+}
+
+fn complaint(text: Str) -> Text {
+  _ = parse(text) catch mistake { return "{mistake.line}: {mistake.message}" }
+  "accepted"
+}
+
+// These two put a line of their own at line 3, and at line 6.
+fn with_lock(line: Str) -> Text { "{locks_heading}\nL1 guards x\n{line}\n\n{routines_heading}" }
+
+fn with_routine(line: Str) -> Text {
+  "{locks_heading}\nL1 guards x\n\n{routines_heading}\na: read L1\n{line}"
+}
+
+test "nothing may be listed twice" {
+  expect complaint(with_lock("L1 guards y")) == "3: there's already a lock named `L1`"
+  expect complaint(with_lock("L2 guards y x")) == "3: the variable `x` is already listed"
+  expect complaint(with_lock("L2 guards y y")) == "3: the variable `y` is already listed"
+  expect complaint(with_routine("a: NOT PLANNED")) == "6: the routine `a` is already listed"
+  expect complaint(with_routine("b: read L1, write L1")) == "6: the routine takes `L1` twice"
+
+  heading = each(locks_heading, routines_heading)
+  expect complaint(with_routine(heading)) == "6: there's already a heading `{heading}`"
+  expect complaint(with_routine("\n{heading}")) == "7: there's already a heading `{heading}`"
+}
+
+test "only the Routines heading is required, and a lock that's taken has to be listed" {
+  expect complaint(routines_heading) == "accepted"
+  expect complaint(each("", "\n\n{locks_heading}\nL1 guards x", "{routines_heading}:"))
+    == "1: there's no heading `{routines_heading}`"
+
+  expect complaint(with_routine("b: read L1, write l1")) == "6: there's no lock named `l1`"
+  expect complaint("{routines_heading}\na: read L1") == "2: there's no lock named `L1`"
+}
+
+test "any other line among the locks is a mistake" {
+  for line in ["L2", "L2 guards", "L2 holds y", "a: read L1", "# spare", "L1: it reads x"] {
+    expect complaint(with_lock(line)).starts_with("3: expected `LOCK guards VARIABLE...`")
+  }
+
+  for line in ["L-2 guards y", "L2 guards y[1]", "L2 guards y # z", "L2 guards calls"] {
+    expect complaint(with_lock(line)).starts_with("3: `")
+  }
+
+  expect complaint("{locks_heading}\nL1 guards x\n{routines_heading}").starts_with("3: expected")
+}
+
+test "any other line among the routines is a mistake" {
+  shapes = [
+    "b",
+    "b:",
+    "b read L1",
+    "b: L1",
+    "b: read",
+    "b: take L1",
+    "b: read L1 L1",
+    "b: no locks read L1",
+    "b: NOT PLANNED, write L1",
+    "L2 guards y",
+    "# spare",
+    "L1: it matters",
+    "it reads",
+    "b: read L1\rc: read L1",
+    "L1: it reads x, which c writes on another thread\rc: write L1",
+  ]
+
+  for line in shapes {
+    expect complaint(with_routine(line)).starts_with("6: expected `ROUTINE: ")
+  }
+
+  for line in [": read L1", "b.c: read L1", "thread: no locks", "b:: it reads x"] {
+    expect complaint(with_routine(line)).starts_with("6: `")
+  }
+}
