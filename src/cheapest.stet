@@ -3,10 +3,10 @@
 import ./conflicts { Graph }
 import ./design { Design }
 import ./layout { Layout, max_cost_ratio }
-import ./lossless { Groups }
+import ./lossless { Groups, extends }
 import ./overlap { Overlaps }
 
-// With more variables to lock, the work would run out among the choices for the last few.
+// With more variables to place, the work would run out among the choices for the last few.
 const max_variables = 40
 
 // A unit of work is pricing one pair of routines.
@@ -17,12 +17,12 @@ type Search {
   layout: Layout,
   budget: Int,
   routine_count: Size,
-  variables: List<Size>,  // those that need a lock, in the order that they're placed
+  variables: List<Size>,  // those with no kept lock, in the order that they're placed
   best: Groups,
   to_beat: F64,
   work_left: Int = max_work,
 }
-  claim @best.size <= @budget
+  claim @best.size <= @budget and extends(@best, @layout.kept)
 
 // Returns groups that lose less than the known ones, or else those.
 pub fn find(
@@ -31,14 +31,17 @@ pub fn find(
   overlaps: Overlaps,
   budget: Int,
   take known: Groups,
+  kept: [List<Size>] = [],
 ) -> Groups {
   require known.size <= budget
-  claim result.size <= budget
+  proved require extends(known, kept)
+  claim result.size <= budget and extends(result, kept)
 
-  variables = known.flatten()
+  fixed = Set.of(kept.flatten())
+  variables = known.flatten().filter(variable => not fixed.has(variable))
   if variables.size > max_variables { return known }
 
-  layout = Layout.new(design, graph, overlaps)
+  layout = Layout.new(design, graph, overlaps, kept)
   to_beat = loss_of(layout, known) * max_cost_ratio
   var search = Search {
     layout,
@@ -53,43 +56,48 @@ pub fn find(
   search.best
 }
 
+// What these groups lose, beyond what the kept locks do.
 fn loss_of(take layout: Layout, groups: Groups) -> F64 {
+  kept_locks = layout.kept_locks()
   var lost = 0.0
-  for group in groups {
-    for variable in group[1..] {
+  for at, group in groups {
+    lock = kept_locks.get(at) else group[0]
+    for variable in group {
+      if variable == lock or layout.lock_of[variable] is none { continue }
       prices = layout.prices(layout.locks[variable].members)
-      lost += prices.cost(layout.locks[group[0]]) else panic("a cost is finite")
-      layout.merge(variable, group[0])
+      lost += prices.cost(layout.locks[lock]) else panic("a cost is finite")
+      layout.merge(variable, lock)
     }
   }
 
   lost
 }
 
-// Tries the next variable in each of the locks so far, and then in its own. A loss never shrinks as
-// variables are added, so a choice is dropped once it has lost too much.
-fn Search.place_from(edit self, next: Size, locks: [Size], lost: F64) {
-  require locks.size <= @budget
-  claim @budget == old @budget
+// Tries the next variable in each kept lock, in each that's been added so far, and then in its own.
+// A loss never shrinks as variables are added, so a choice is dropped once it has lost too much.
+fn Search.place_from(edit self, next: Size, added: [Size], lost: F64) {
+  require @layout.kept.size + added.size <= @budget
+  claim @budget == old @budget and @layout.kept == old @layout.kept
 
   if lost >= @to_beat { return }
   variable = @variables.get(next) else {
-    @best = locks.map(lock => @layout.locks[lock].variables.keys())
+    @best = @layout.groups(added)
     @to_beat = lost * max_cost_ratio
     return
   }
 
   if @work_left <= 0 { return }
+  locks = @layout.kept_locks() + added
   members = @layout.locks[variable].members
   @work_left -= (members.users.count() + locks.size) * @routine_count
   prices = @layout.prices(members)
   for lock in locks {
     cost = prices.cost(@layout.locks[lock], @to_beat - lost) else continue
     @layout.merge(variable, lock)
-    @place_from(next + 1, locks, lost + cost)
+    @place_from(next + 1, added, lost + cost)
     @layout.lift(variable)
     @layout.place(variable, variable)
   }
 
-  if locks.size < @budget { @place_from(next + 1, locks + [variable], lost) }
+  if locks.size < @budget { @place_from(next + 1, added + [variable], lost) }
 }

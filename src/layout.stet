@@ -1,6 +1,7 @@
 // A draft of which variables share a lock, which can quickly price a change to itself.
 import ./conflicts { Graph, Members }
 import ./design { Design }
+import ./lossless { Groups, extends }
 import ./overlap { Overlaps }
 
 // A change has to cost less than this part of staying, so that rounding can't pass for a gain.
@@ -16,18 +17,23 @@ pub type Lock {
   tallies: Map<Size, Tally> = Map(),
 }
 
-// Locks keep their numbers, so one that has lost its variables stays here, empty.
+// Locks keep their numbers, so one that has lost its variables stays here, empty. Kept locks are
+// numbered after the variables. Their own variables count among their members, but aren't in
+// `variables` or `lock_of`, so no change can move them.
 pub type Layout {
   graph: read Graph,
   overlaps: read Overlaps,
   held: List<Set<Size>>,  // for each routine, its locks
+  pub readonly kept: Groups,
   pub readonly locks: List<Lock>,
-  pub readonly lock_of: List<Size?>,  // for each variable
-  pub readonly in_use: Set<Size> = Set(),
+  pub readonly lock_of: List<Size?>,       // for each variable
+  pub readonly in_use: Set<Size> = Set(),  // the new locks that have variables
 }
   claim every variable, guard in @lock_of {
     if guard is some(lock) {
-      lock < @locks.size and @in_use.has(lock) and @locks[lock].variables.has(variable)
+      lock < @locks.size
+        and (@is_kept(lock) or @in_use.has(lock))
+        and @locks[lock].variables.has(variable)
     }
   }
 
@@ -36,31 +42,68 @@ pub type Prices { with_writers: List<F64>, with_readers: List<F64> }
 
 pub data Offer { lock: Size, cost: F64 }
 
-// Gives each variable that needs a lock one of its own, which loses no parallelism.
-pub fn Layout.new(design: Design, graph: Graph, overlaps: Overlaps) -> Layout {
+// Gives each variable that needs a lock, and has no kept one, a lock of its own. That loses no more
+// parallelism.
+pub fn Layout.new(
+  design: Design,
+  graph: Graph,
+  overlaps: Overlaps,
+  kept: [List<Size>] = [],
+) -> Layout {
+  claim result.kept == kept
+
   var layout = Layout {
     graph,
     overlaps,
     held: List.filled(design.routines.size, Set()),
-    locks: List.filled(design.variables.size, Lock {}),
+    kept: copy kept,
+    locks: List.filled(design.variables.size + kept.size, Lock {}),
     lock_of: List.filled(design.variables.size, none),
   }
 
+  for at, lock in layout.kept_locks() {
+    for variable in kept[at] { layout.add_members(variable, lock) }
+  }
+
+  fixed = Set.of(kept.flatten())
   for variable, needs in graph.needs {
-    if not needs.is_empty() { layout.place(variable, variable) }
+    if not needs.is_empty() and not fixed.has(variable) { layout.place(variable, variable) }
   }
 
   layout
 }
 
+pub fn Layout.is_kept(self, lock: Size) -> Bool { lock >= @lock_of.size }
+
+pub fn Layout.kept_locks(self) -> List<Size> {
+  List.filled_by(@kept.size, at => @lock_of.size + at)
+}
+
+pub fn Layout.lock_count(self) -> Int { @kept.size + @in_use.size }
+
+// Returns all the variables of each kept lock, and then of each of these new ones.
+pub fn Layout.groups(self, added: [Size]) -> Groups {
+  claim result.size == @kept.size + added.size and extends(result, @kept)
+
+  joined = @kept_locks().map(lock => @locks[lock].variables.keys())
+  List.filled_by(@kept.size, at => @kept[at] + joined[at])
+    + added.map(lock => @locks[lock].variables.keys())
+}
+
 // Has a lock guard a variable that has none.
 pub fn Layout.place(edit self, variable: Size, lock: Size) {
   require @lock_of[variable] is none
-  claim every other in @in_use { other == lock or (old @in_use).has(other) }
+  claim every other in @in_use {
+    (other == lock and not @is_kept(lock)) or (old @in_use).has(other)
+  }
 
   @lock_of[variable] = lock
-  @in_use.add(lock)
+  if not @is_kept(lock) { @in_use.add(lock) }
   @locks[lock].variables.add(variable)
+  @add_members(variable, lock)
+}
+
+fn Layout.add_members(edit self, variable: Size, lock: Size) {
   for need in @graph.needs[variable] {
     @locks[lock].members.add(need.use.routine, need.use.mode)
     @held[need.use.routine].add(lock)
@@ -93,7 +136,9 @@ pub fn Layout.lift(edit self, variable: Size) {
 }
 
 pub fn Layout.merge(edit self, from: Size, into: Size) {
-  claim every lock in @in_use { lock == into or (old @in_use).has(lock) }
+  claim every lock in @in_use {
+    (lock == into and not @is_kept(into)) or (old @in_use).has(lock)
+  }
 
   for variable in @locks[from].variables.keys() {
     @lift(variable)
@@ -152,10 +197,10 @@ pub fn Prices.cost(self, lock: Lock, limit: F64 = F64.infinity()) -> F64? {
 // Returns the lock that's cheapest for the priced group to join, other than its own, if any costs
 // less than `limit`.
 pub fn Layout.best_offer(self, prices: Prices, own: Size, limit: F64) -> Offer? {
-  claim if result is some(offer) { @in_use.has(offer.lock) }
+  claim if result is some(offer) { @is_kept(offer.lock) or @in_use.has(offer.lock) }
 
   var best: Offer? = none
-  for lock in @in_use {
+  for lock in @kept_locks() + @in_use.keys() {
     if lock == own { continue }
     cost = prices.cost(@locks[lock], best?.cost else limit) else continue
     best = Offer { lock, cost }

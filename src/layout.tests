@@ -24,6 +24,30 @@ test "a merge costs just what it was priced at" (seed: u64, merges: List<(u8, u8
   expect_true_prices(model.random_design(seed, 7, 8), merges)
 }
 
+test "so does a merge into a kept lock, which keeps its variables" (seed: u64, picks: List<u8>) {
+  design = model.random_design(seed, 7, 8)
+  kept = model.random_kept(seed, design)
+  graph = Graph.new(design)
+  overlaps = Overlaps.new(design)
+  var layout = Layout.new(design, graph, overlaps, kept)
+  var paid = model.lost_overlap(design, model.plan_of(design, kept))
+  for pick in picks {
+    from = layout.in_use.keys().first() else break
+    others = layout.kept_locks() + layout.in_use.keys()[1..]
+    if others.is_empty() { break }
+
+    into = others[Int(pick) % others.size]
+    prices = layout.prices(layout.locks[from].members)
+    paid += prices.cost(layout.locks[into]) else panic("there's no limit")
+    layout.merge(from, into)
+
+    groups = layout.groups(layout.in_use.keys())
+    model.expect_extension(design, groups, kept)
+    expect groups.size == others.size
+    expect (paid - model.lost_overlap(design, model.plan_of(design, groups))).abs() < 1e-12
+  }
+}
+
 test "prices are right for routines in several words of a bit set" {
   routine_count: Size = each(64, 65, 150)
   expect_true_prices(

@@ -9,6 +9,13 @@ import ./conflicts { Graph }
 // Each group is the variables of one lock.
 pub type Groups = List<List<Size>>
 
+// The kept locks come first, in their order, and each still has its variables.
+pub spec fn extends(groups: [List<Size>], kept: [List<Size>]) -> Bool {
+  kept.size <= groups.size and every at, group in kept {
+    every variable in group { groups[at].has(variable) }
+  }
+}
+
 pub type Answer = found(Groups) | impossible | cut_short
 
 // `is_settled` says that any fewer groups would lose something.

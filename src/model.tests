@@ -50,6 +50,33 @@ pub fn busy_design(seed: u64, routine_count: Size, variable_count: Size) -> Desi
   Design { threads: List.filled_by(routine_count, at => "t{at}"), routines, variables }
 }
 
+// Up to three locks to keep, with some, all or none of the variables that need one. They're drawn
+// with no thought for what they lose.
+pub fn random_kept(seed: u64, design: Design) -> List<List<Size>> {
+  var rng = random.new(~seed), kept = List.filled(3, List<Size>())
+  choices = rng.between(3, 9)
+  for variable in shared_variables(design) {
+    if edit kept.get(rng.below(choices)) is some(group) { group.push(variable) }
+  }
+
+  kept.filter(group => not group.is_empty())
+}
+
+// The plan whose locks are these groups. Any other variable has a lock to itself.
+pub fn plan_of(design: Design, groups: [List<Size>]) -> Plan {
+  choice = List<Size?>.filled_by(design.variables.size, variable => {
+    groups.find_where(group => group.has(variable)) else groups.size + variable
+  })
+
+  Plan.new(design, choice)
+}
+
+// Each variable that needs a lock is in one group, and the kept locks' are where they were.
+pub fn expect_extension(design: Design, groups: [List<Size>], kept: [List<Size>]) {
+  expect groups.flatten().sorted() == shared_variables(design)
+  for at, group in kept { expect group.all(variable => groups[at].has(variable)) }
+}
+
 // Two locks are enough to lose nothing, but merging free pairs of them stops at three.
 pub const misleading = """
   routine a
@@ -177,6 +204,21 @@ pub fn lost_share(design: Design, plan: Plan) -> F64 {
   } else {
     lost / overlap_where(design, (a, b) => not conflict(design, a, b))
   }
+}
+
+// The least share that's lost by any way of adding to these groups within the budget.
+pub fn least_loss(design: Design, budget: Int, groups: [List<Size>] = []) -> F64 {
+  next = shared_variables(design).first_where(variable => not groups.flatten().has(variable))
+    else return lost_share(design, plan_of(design, groups))
+
+  losses = List.filled_by(min(groups.size + 1, budget), at => {
+    var grown = copy groups
+    grown.grow_to(at + 1, [])
+    grown[at].push(next)
+    least_loss(design, budget, grown)
+  })
+
+  losses.min() else panic("there's at least one way")
 }
 
 // The part of the safe parallelism that's between these two routines.

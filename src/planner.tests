@@ -186,23 +186,11 @@ test "a small design doesn't give up a busy pair of routines to spare a quiet on
   expect (model.lost_share(design, planned(design, 2)) - 1.0 / 51.0).abs() < 1e-9
 }
 
-// Tries every way to give the rest of the variables a lock within the budget.
-fn least_loss(design: Design, budget: Budget, chosen: [Size?] = []) -> F64 {
-  if chosen.size == design.variables.size {
-    return model.lost_share(design, Plan.new(design, chosen))
-  }
-
-  // Of the locks that nothing has yet, any one is as good as another.
-  count = min(Set.of(chosen).size + 1, budget)
-  losses = List.filled_by(count, lock => least_loss(design, budget, chosen + [some(Size(lock))]))
-  losses.min() else panic("there's at least one way")
-}
-
 fn expect_least_loss(design: Design, budget: Budget) {
   plan = planned(design, budget)
   model.expect_sound(design, plan)
   expect plan.lock_count() <= budget
-  expect model.lost_share(design, plan) < least_loss(design, budget) + 1e-9
+  expect model.lost_share(design, plan) < model.least_loss(design, budget) + 1e-9
 }
 
 test "the plan of a small design loses the least that any plan can" (seed: u64) {
@@ -229,7 +217,7 @@ test "merges and moves alone nearly always find the best plan of a small design"
   for seed in 0..60 {
     design = model.random_design(u64(seed), 14, 6)
     lost = model.lost_share(design, merged_and_moved(design, 2))
-    if lost < least_loss(design, 2) + 1e-9 { best_count += 1 }
+    if lost < model.least_loss(design, 2) + 1e-9 { best_count += 1 }
   }
 
   // They're a heuristic, and miss one of these.
