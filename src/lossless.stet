@@ -66,8 +66,22 @@ pub spec fn is_solution(graph: Graph, lock_of: [Size?], budget: Int) -> Bool {
     }
 }
 
-pub spec fn has_no_solution(graph: Graph, budget: Int) -> Bool {
-  every lock_of: List<Size?> { not is_solution(graph, lock_of, budget) }
+// The kept locks have the first numbers, in their order, and each still guards its variables.
+pub spec fn keeps(lock_of: [Size?], kept: [List<Size>]) -> Bool {
+  every lock, group in kept {
+    every variable in group { lock_in(lock_of, variable) == lock }
+  }
+}
+
+pub spec fn has_no_solution(graph: Graph, kept: [List<Size>], budget: Int) -> Bool {
+  every lock_of: List<Size?> {
+    not (is_solution(graph, lock_of, budget) and keeps(lock_of, kept))
+  }
+}
+
+// What a search needs of its graph and of the kept locks, which `Graph.beyond` makes free.
+pub spec fn is_searchable(graph: Graph, kept: [List<Size>]) -> Bool {
+  is_each_free_alone(graph) and are_started(graph, kept) and are_lossless(graph, kept)
 }
 
 // The routines that take a lock, and those that its writers could safely overlap. The lock loses
@@ -103,6 +117,10 @@ fn Footprint.of(graph: Graph, group: [Size]) -> Footprint {
   var footprint = Footprint {}
   for variable in group { footprint.add(graph, variable) }
   footprint
+}
+
+fn Footprint.clashes_with(self, other: Footprint) -> Bool {
+  @bystanders.has_any(other.users) or other.bystanders.has_any(@users)
 }
 
 fn Footprint.key(self) -> (List<u64>, List<u64>) { (copy @users.key(), copy @bystanders.key()) }
@@ -150,9 +168,7 @@ fn Rivalry.rivals_of(self, variable: Size) -> BitSet {
         == (done < at and (holds_up(@graph, variable, done) or holds_up(@graph, done, variable)))
     }
 
-    if own.bystanders.has_any(other.users) or other.bystanders.has_any(own.users) {
-      if at != variable { rivals.add(at) }
-    }
+    if own.clashes_with(other) and at != variable { rivals.add(at) }
   }
 
   rivals
@@ -167,9 +183,20 @@ type Ranking {
 // Being barred from a lock counts for more than any number of bystanders, which only break ties.
 const barred_score = 1 << 32
 
-fn Ranking.new(footprints: [Footprint]) -> Ranking {
+// The first `kept_count` variables have each been placed in a lock of its own.
+fn Ranking.new(footprints: [Footprint], kept_count: Size) -> Ranking {
   scores = footprints.map(footprint => Int(footprint.bystanders.count()))
-  Ranking { barred: List.filled(footprints.size, BitSet.new()), scores }
+  var ranking = Ranking { barred: List.filled(footprints.size, BitSet.new()), scores }
+  for lock in 0..kept_count {
+    var rivals = BitSet.new()
+    for at in kept_count..footprints.size {
+      if footprints[lock].clashes_with(footprints[at]) { rivals.add(at) }
+    }
+
+    _ = ranking.bar(lock, rivals)
+  }
+
+  ranking
 }
 
 // Bars these variables from a lock, and returns those that weren't barred already.
@@ -189,7 +216,7 @@ type Search {
   work_left: Int,
   ranking: Ranking,
   waiting: BitSet,  // the variables that need a lock, and aren't in a group yet
-  groups: Groups = [],
+  groups: Groups,
 }
 
 // No variable loses anything by having a lock to itself.
@@ -208,14 +235,15 @@ spec fn are_alike(graph: Graph, first: Int, second: Int) -> Bool {
   }
 }
 
-// Sorts the variables that need a lock into kinds, by their footprints.
-fn kinds_of(graph: Graph) -> Groups {
+// Sorts the variables that need a lock, and have no kept one, into kinds by their footprints.
+fn kinds_of(graph: Graph, kept: [List<Size>]) -> Groups {
   claim are_started(graph, result)
   claim every kind in result {
     every variable in kind { are_alike(graph, variable, kind[0]) }
   }
 
   rivalry = Rivalry.new(graph)
+  fixed = Set.of(kept.flatten())
   var kinds = Map<(List<u64>, List<u64>), List<Size>>()
   for variable, footprint in rivalry.footprints {
     invariant every key, kind in kinds {
@@ -224,7 +252,7 @@ fn kinds_of(graph: Graph) -> Groups {
       }
     }
 
-    if not graph.needs[variable].is_empty() {
+    if not graph.needs[variable].is_empty() and not fixed.has(variable) {
       kinds.get_or_insert(footprint.key(), []).push(variable)
     }
   }
@@ -243,29 +271,36 @@ fn kinds_of(graph: Graph) -> Groups {
 }
 
 // Variables of one kind can go wherever the first of them does, so only that one is searched for.
-type Kinds { graph: read Graph, members: Groups, firsts: Graph }
-  claim is_each_free_alone(@graph) and stands_for(@firsts, @graph, @members)
+// Each kept lock comes ahead of those, as one variable that has all of its needs.
+type Kinds { graph: read Graph, kept: Groups, members: Groups, firsts: Graph }
+  claim is_searchable(@graph, @kept) and stands_for(@firsts, @graph, @kept, @members)
 
-fn Kinds.new(graph: Graph) -> Kinds {
-  proved require is_each_free_alone(graph)
-  claim identical(result.graph, graph)
+fn Kinds.new(graph: Graph, kept: [List<Size>]) -> Kinds {
+  proved require is_searchable(graph, kept)
+  claim identical(result.graph, graph) and result.kept == kept
 
-  members = kinds_of(graph)
-  firsts = Graph { ..graph, needs: members.map(kind => copy graph.needs[kind[0]]) }
-  Kinds { graph, members, firsts }
+  kinds = kinds_of(graph, kept)
+  needs = kept.map(group => graph.needs_of(group)) + kinds.map(kind => copy graph.needs[kind[0]])
+  Kinds { graph, kept: copy kept, members: kept + kinds, firsts: Graph { ..graph, needs } }
 }
 
 fn Kinds.find(self, budget: Int, edit work_left: Int) -> Answer {
-  require budget >= 0
-  claim if result is :found(groups) { groups.size <= budget and are_lossless(@graph, groups) }
-  claim if result is :impossible { has_no_solution(@graph, budget) }
+  require budget >= @kept.size
+  claim if result is :found(groups) {
+    groups.size <= budget and are_lossless(@graph, groups) and extends(groups, @kept)
+  }
 
-  match place_all(@firsts, budget, edit work_left) {
+  claim if result is :impossible { has_no_solution(@graph, @kept, budget) }
+
+  placed = List.filled_by(@kept.size, at => List<Size>.filled(1, at))
+  match place_all(@firsts, placed, budget, edit work_left) {
     :found(groups) => :found(groups.map(group => group.flat_map(kind => copy @members[kind])))
     :impossible => {
-      prove every lock_of: List<Size?> { not is_solution(@graph, lock_of, budget) } by {
-        if is_solution(@graph, lock_of, budget) {
-          firsts_keep_a_solution(@firsts, @graph, @members, lock_of, budget)
+      prove every lock_of: List<Size?> {
+        not (is_solution(@graph, lock_of, budget) and keeps(lock_of, @kept))
+      } by {
+        if is_solution(@graph, lock_of, budget) and keeps(lock_of, @kept) {
+          firsts_keep_a_solution(@firsts, @graph, @kept, @members, lock_of, budget)
         }
       }
 
@@ -275,13 +310,21 @@ fn Kinds.find(self, budget: Int, edit work_left: Int) -> Answer {
   }
 }
 
-pub fn find(graph: Graph, budget: Int, take work: Int = max_work) -> Answer {
-  require budget >= 0
-  proved require is_each_free_alone(graph)
-  claim if result is :found(groups) { groups.size <= budget and are_lossless(graph, groups) }
-  claim if result is :impossible { has_no_solution(graph, budget) }
+pub fn find(
+  graph: Graph,
+  budget: Int,
+  take work: Int = max_work,
+  kept: [List<Size>] = [],
+) -> Answer {
+  require budget >= kept.size
+  proved require is_searchable(graph, kept)
+  claim if result is :found(groups) {
+    groups.size <= budget and are_lossless(graph, groups) and extends(groups, kept)
+  }
 
-  Kinds.new(graph).find(budget, edit work)
+  claim if result is :impossible { has_no_solution(graph, kept, budget) }
+
+  Kinds.new(graph, kept).find(budget, edit work)
 }
 
 // The searches for the fewest locks share three times the work of one, which is under a second and
@@ -290,16 +333,22 @@ pub fn find(graph: Graph, budget: Int, take work: Int = max_work) -> Answer {
 fn work_for_fewest(work: Int, routine_count: Size) -> Int { 3 * work * 640 / (640 + routine_count) }
 
 // Starts from groups that lose nothing, and asks for one lock fewer until that can't be done.
-pub fn find_fewest(graph: Graph, take known: Groups, work: Int = max_work) -> Fewest {
-  proved require is_each_free_alone(graph) and are_lossless(graph, known)
+pub fn find_fewest(
+  graph: Graph,
+  take known: Groups,
+  work: Int = max_work,
+  kept: [List<Size>] = [],
+) -> Fewest {
+  proved require is_searchable(graph, kept) and are_lossless(graph, known) and extends(known, kept)
   claim result.groups.size <= known.size and are_lossless(graph, result.groups)
-  claim if result.is_settled and result.groups.size > 0 {
-    has_no_solution(graph, result.groups.size - 1)
+  claim extends(result.groups, kept)
+  claim if result.is_settled and result.groups.size > kept.size {
+    has_no_solution(graph, kept, result.groups.size - 1)
   }
 
-  kinds = Kinds.new(graph)
+  kinds = Kinds.new(graph, kept)
   var groups = known, work_left = work_for_fewest(work, graph.independent.size)
-  while groups.size > 0 {
+  while groups.size > kept.size {
     match kinds.find(groups.size - 1, edit work_left) {
       :found(fewer) => groups = fewer
       :impossible => break
@@ -310,19 +359,29 @@ pub fn find_fewest(graph: Graph, take known: Groups, work: Int = max_work) -> Fe
   Fewest { groups, is_settled: true }
 }
 
-// A unit of work is comparing one variable with another.
-fn place_all(graph: Graph, budget: Int, edit work_left: Int) -> Answer {
-  require budget >= 0
-  claim if result is :found(groups) { groups.size <= budget and are_lossless(graph, groups) }
-  claim if result is :impossible { has_no_solution(graph, budget) }
-
-  var waiting = BitSet.new()
-  for variable, needs in graph.needs {
-    if not needs.is_empty() { waiting.add(variable) }
+// A unit of work is comparing one variable with another. `placed` has each of the first variables
+// in a group of its own.
+fn place_all(graph: Graph, placed: Groups, budget: Int, edit work_left: Int) -> Answer {
+  require budget >= placed.size
+  proved require are_started(graph, placed) and are_lossless(graph, placed)
+  claim if result is :found(groups) {
+    groups.size <= budget and are_lossless(graph, groups) and extends(groups, placed)
   }
 
+  claim if result is :impossible { has_no_solution(graph, placed, budget) }
+
+  var waiting = BitSet.new()
+  for variable in placed.size..graph.needs.size {
+    if not graph.needs[variable].is_empty() { waiting.add(variable) }
+  }
+
+  ranking_work = placed.size * waiting.count()
+  if work_left < ranking_work { return :cut_short }
+  work_left -= ranking_work
+
   rivalry = Rivalry.new(graph)
-  var search = Search { work_left, ranking: Ranking.new(rivalry.footprints), waiting }
+  ranking = Ranking.new(rivalry.footprints, placed.size)
+  var search = Search { work_left, ranking, waiting, groups: placed }
   answer = search.place_rest(rivalry, budget)
   work_left = search.work_left
   answer
@@ -390,7 +449,7 @@ fn Search.place_rest(edit self, rivalry: Rivalry, budget: Int) -> Answer {
   }
 
   claim if result is :found(groups) {
-    groups.size <= budget and are_lossless(rivalry.graph, groups)
+    groups.size <= budget and are_lossless(rivalry.graph, groups) and extends(groups, old @groups)
   }
 
   claim if result is :impossible {

@@ -32,6 +32,36 @@ test "it works down to the fewest locks, or says that it ran out of work" (seed:
   }
 }
 
+test "it adds the fewest locks to kept ones, and holds up no pair that they don't" (seed: u64) {
+  design = if each(true, false) {
+    model.random_design(seed, 7, 9)
+  } else {
+    model.busy_design(seed, 6, 9)
+  }
+
+  kept = model.random_kept(seed, design)
+  graph = Graph.new(design).beyond(design, kept)
+  fewest = model.fewest_locks(design, kept)
+  if fewest > kept.size { expect find(graph, fewest - 1, kept: kept) == :impossible }
+
+  :found(within) = find(graph, fewest, kept: kept) else panic("{fewest} locks are enough")
+  others = model.shared_variables(design).filter(variable => not kept.flatten().has(variable))
+  least = find_fewest(graph, kept + others.map(variable => List.filled(1, variable)), kept: kept)
+  expect least.is_settled
+  for groups in [within, least.groups] {
+    model.expect_extension(design, groups, kept)
+    expect groups.size == fewest and not groups.any(group => model.is_wasteful(design, group, kept))
+  }
+}
+
+test "it takes no work to keep every lock" (seed: u64) {
+  design = model.busy_design(seed, 6, 4)
+  kept: Groups = [[3, 0], [1], [2]]
+  graph = Graph.new(design).beyond(design, kept)
+  expect find(graph, 3, 0, kept) == :found(kept)
+  expect find_fewest(graph, kept, 0, kept) == Fewest { groups: kept, is_settled: true }
+}
+
 test "a group loses nothing just when the model says so" (seed: u64, picks: List<u8>) {
   design = model.random_design(seed, 7, 9)
   group = picks.first_items(3).map(pick => Size(pick % 9))

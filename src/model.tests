@@ -232,32 +232,56 @@ pub fn must_lock(design: Design, variable: Variable, routine: Size) -> Bool {
   variable.uses.any(use => conflict_on(design, variable, routine, use.routine))
 }
 
-// Whether one lock for all of these variables would hold up two routines that don't conflict.
-pub fn is_wasteful(design: Design, group: [Size]) -> Bool {
-  takers = group.flat_map(at => {
+// The uses for which routines would take one lock for all of these variables.
+fn takers(design: Design, group: [Size]) -> List<Use> {
+  group.flat_map(at => {
     variable = design.variables[at]
     variable.uses.filter(use => must_lock(design, variable, use.routine))
   })
+}
 
-  takers.any(a => {
-    a.mode == :write and takers.any(b => {
-      run_together(design, a.routine, b.routine) and not conflict(design, a.routine, b.routine)
+// Whether the kept locks, with only their own variables, keep two routines apart.
+pub fn is_held_up(design: Design, kept: [List<Size>], a: Size, b: Size) -> Bool {
+  kept.any(group => {
+    uses = takers(design, group)
+    uses.any(x => {
+      x.routine == a and uses.any(y => y.routine == b and (x.mode == :write or y.mode == :write))
     })
   })
 }
 
-// The fewest locks that lose nothing. This tries every way to group the variables from `next` on.
-pub fn fewest_locks(design: Design, groups: [List<Size>] = [], next: Size = 0) -> Size {
+// Whether one lock for all of these variables would hold up two routines that don't conflict, and
+// that the kept locks don't hold up already.
+pub fn is_wasteful(design: Design, group: [Size], kept: [List<Size>] = []) -> Bool {
+  uses = takers(design, group)
+  uses.any(a => {
+    a.mode == :write and uses.any(b => {
+      run_together(design, a.routine, b.routine)
+        and not conflict(design, a.routine, b.routine)
+        and not is_held_up(design, kept, a.routine, b.routine)
+    })
+  })
+}
+
+// The fewest locks, counting the kept ones, that lose nothing more than those do.
+pub fn fewest_locks(design: Design, kept: [List<Size>] = []) -> Size {
+  fewest_from(design, kept, kept, 0)
+}
+
+// Tries every way to add the variables from `next` on to the groups.
+fn fewest_from(design: Design, kept: [List<Size>], groups: [List<Size>], next: Size) -> Size {
   if next == design.variables.size { return groups.size }
-  if not is_shared(design, design.variables[next]) { return fewest_locks(design, groups, next + 1) }
+  if not is_shared(design, design.variables[next]) or kept.flatten().has(next) {
+    return fewest_from(design, kept, groups, next + 1)
+  }
 
   var fewest: Size = design.variables.size
   for at in 0..=groups.size {
     var grown = copy groups
     grown.grow_to(at + 1, [])
     grown[at].push(next)
-    if grown.size < fewest and not is_wasteful(design, grown[at]) {
-      fewest = min(fewest, fewest_locks(design, grown, next + 1))
+    if grown.size < fewest and not is_wasteful(design, grown[at], kept) {
+      fewest = min(fewest, fewest_from(design, kept, grown, next + 1))
     }
   }
 

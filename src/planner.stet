@@ -84,9 +84,9 @@ pub fn make_plan(
   }
 
   prove every limit: Size {
-    if has_no_solution(graph, limit) { is_loss_forced(design, limit) }
+    if has_no_solution(graph, [], limit) { is_loss_forced(design, limit) }
   } by {
-    if has_no_solution(graph, limit) { no_solution_forces_loss(design, graph, limit) }
+    if has_no_solution(graph, [], limit) { no_solution_forces_loss(design, graph, limit) }
   }
 
   Planned { plan, doubt }
@@ -97,9 +97,9 @@ spec fn is_honest(graph: Graph, choice: Choice, budget: Budget?) -> Bool {
   (budget is not some(limit) or choice.groups.size <= limit)
     and (are_lossless(graph, choice.groups)
       or (budget is some(limit)
-        and (choice.doubt == :needless_loss or has_no_solution(graph, limit))))
+        and (choice.doubt == :needless_loss or has_no_solution(graph, [], limit))))
     and (choice.doubt is not none
-      or every fewer in 0..choice.groups.size { has_no_solution(graph, fewer) })
+      or every fewer in 0..choice.groups.size { has_no_solution(graph, [], fewer) })
 }
 
 fn choose(design: Design, graph: Graph, overlaps: Overlaps, budget: Budget?, work: Int) -> Choice {

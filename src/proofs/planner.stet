@@ -92,7 +92,7 @@ proof fn lossless_groups_make_a_lossless_plan(
 }
 
 proof fn no_solution_forces_loss(design: Design, graph: Graph, budget: Int) {
-  require is_graph_of(design, graph), has_no_solution(graph, budget)
+  require is_graph_of(design, graph), has_no_solution(graph, [], budget)
   claim is_loss_forced(design, budget)
 
   prove every plan: Plan {
