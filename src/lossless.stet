@@ -391,7 +391,7 @@ spec fn needs_lock(graph: Graph, variable: Int) -> Bool {
   0 <= variable < graph.needs.size and not graph.needs[variable].is_empty()
 }
 
-spec fn are_started(graph: Graph, groups: [List<Size>]) -> Bool {
+pub spec fn are_started(graph: Graph, groups: [List<Size>]) -> Bool {
   every group in groups {
     group.size > 0 and every variable in group { needs_lock(graph, variable) }
   }

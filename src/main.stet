@@ -121,14 +121,14 @@ fn run(options: Options) {
 
   // It only holds up routines that don't conflict if the budget forces that, or else it owns up.
   claim before report.describe(described, _, shown, _) {
-    is_lossless(described, shown.plan)
+    is_lossless(described, [], shown.plan)
       or (options.budget is some(limit)
-        and (shown.doubt == :needless_loss or planner.is_loss_forced(described, limit)))
+        and (shown.doubt == :needless_loss or planner.is_loss_forced(described, [], limit)))
   }
 
   // It has no more locks than it needs, or else it owns up.
   claim before report.describe(described, _, shown, _) {
-    shown.doubt is not none or planner.has_no_spare_lock(described, shown.plan)
+    shown.doubt is not none or planner.has_no_spare_lock(described, [], shown.plan)
   }
 
   // The plan that's tried is the one that was reported.

@@ -287,3 +287,16 @@ fn fewest_from(design: Design, kept: [List<Size>], groups: [List<Size>], next: S
 
   fewest
 }
+
+// Whether a plan holds up two routines that don't conflict, and that the kept locks left free.
+pub fn loses_more(design: Design, kept: [List<Size>], plan: Plan) -> Bool {
+  for a in 0..design.routines.size {
+    for b in 0..design.routines.size {
+      if kept_apart(plan, a, b) and run_together(design, a, b) and not conflict(design, a, b) {
+        if not is_held_up(design, kept, a, b) { return true }
+      }
+    }
+  }
+
+  false
+}

@@ -3,11 +3,12 @@ part proofs/planner
 
 import parallel
 import ./cheapest
-import ./conflicts { Graph, are_independent, is_graph_of }
+import ./conflicts { Graph, are_free, are_independent, is_graph_beyond, is_graph_of }
 import ./design { Design, Mode }
 import ./layout { Layout, max_cost_ratio }
 import ./lossless {
-  Groups, are_lossless, has_no_solution, holds_up, is_each_free_alone, is_solution,
+  Groups, are_lossless, are_started, extends, has_no_solution, holds_up, is_searchable, is_solution,
+  keeps,
 }
 import ./overlap { Overlaps }
 import ./plan {
@@ -29,7 +30,7 @@ const max_passes = 8
 const only_free = F64.from_bits(1)
 const any_cost = F64.infinity()
 
-// What a search left open when it ran out of work.
+// What a search left open when it ran out of work. What the kept locks lose doesn't count.
 pub type Doubt =
   | needless_loss  // the plan loses parallelism, and one that doesn't may fit the budget
   | spare_locks    // the plan loses nothing, but may have more locks than it needs
@@ -38,119 +39,149 @@ pub data Planned { plan: Plan, doubt: Doubt? }
 
 data Choice { groups: Groups, doubt: Doubt? }
 
-// Every plan that meets the budget keeps apart some routines that don't conflict. That's only of
-// plans that give each variable one lock, which its writers take for writing.
-pub spec fn is_loss_forced(design: Design, budget: Int) -> Bool {
+// Every plan that keeps these locks and meets the budget holds up some routines that don't
+// conflict, and that those locks left free. That's only of plans that give each variable one lock,
+// which its writers take for writing.
+pub spec fn is_loss_forced(design: Design, kept: [List<Size>], budget: Int) -> Bool {
   every plan: Plan {
-    if guards_every_conflict(design, plan) and is_within(plan, budget) {
-      not is_lossless(design, plan)
+    if guards_every_conflict(design, plan)
+        and is_within(plan, budget)
+        and keeps(plan.lock_of, kept) {
+      not is_lossless(design, kept, plan)
     }
   }
 }
 
-// No plan with fewer locks than this one loses nothing.
-pub spec fn has_no_spare_lock(design: Design, plan: Plan) -> Bool {
-  every budget: Size { is_within(plan, budget) or is_loss_forced(design, budget) }
+// No plan with fewer locks than this one keeps these locks and loses nothing more.
+pub spec fn has_no_spare_lock(design: Design, kept: [List<Size>], plan: Plan) -> Bool {
+  every budget: Size {
+    is_within(plan, budget) or is_loss_forced(design, kept, budget)
+  }
 }
 
+// Each kept lock has some variables, which all need a lock and are in no other.
+pub spec fn can_keep(graph: Graph, kept: [List<Size>]) -> Bool {
+  are_started(graph, kept) and every i, first in kept {
+    every j, second in kept {
+      every variable in first { i == j or not second.has(variable) }
+    }
+  }
+}
+
+// `kept` has the variables of each lock that's kept. Those locks get the first numbers.
 pub fn make_plan(
   design: Design,
   graph: Graph,
   overlaps: Overlaps,
   budget: Budget?,
   work: Int = lossless.max_work,
+  kept: [List<Size>] = [],
 ) -> Planned {
-  proved require is_graph_of(design, graph)
+  proved require is_graph_of(design, graph) and can_keep(graph, kept)
+  proved require budget is not some(limit) or kept.size <= limit
   claim guards_every_conflict(design, result.plan) and takes_only_needed_locks(design, result.plan)
   claim locks_only_shared_variables(design, result.plan)
   claim if budget is some(limit) { is_within(result.plan, limit) }
+  claim keeps(result.plan.lock_of, kept)
 
   // This one holds because the answer is checked.
-  claim if budget is none { is_lossless(design, result.plan) }
+  claim if budget is none { is_lossless(design, kept, result.plan) }
 
   // If any plan meets the budget and loses nothing, so does this one, or else it owns up.
   claim if budget is some(limit) and result.doubt != :needless_loss {
-    is_lossless(design, result.plan) or is_loss_forced(design, limit)
+    is_lossless(design, kept, result.plan) or is_loss_forced(design, kept, limit)
   }
 
   // It has no more locks than it needs, or else it owns up.
-  claim if result.doubt is none { has_no_spare_lock(design, result.plan) }
+  claim if result.doubt is none { has_no_spare_lock(design, kept, result.plan) }
 
-  Choice { groups, doubt } = choose(design, graph, overlaps, budget, work)
-  ranked = quietest_first(design, graph, groups)
-  plan = Plan.new(design, numbered(design.variables.size, ranked))
-  prove if are_lossless(graph, groups) { is_lossless(design, plan) } by {
-    lossless_groups_make_a_lossless_plan(design, graph, ranked, plan)
+  beyond = graph.beyond(design, kept)
+  Choice { groups, doubt } = choose(design, beyond, overlaps, kept, budget, work)
+  ranked = groups[..kept.size] + quietest_first(design, graph, groups[kept.size..])
+  plan = Plan.new(design, numbered(design.variables.size, ranked, kept))
+  prove if are_lossless(beyond, groups) { is_lossless(design, kept, plan) } by {
+    lossless_groups_make_a_lossless_plan(design, kept, beyond, ranked, plan)
   }
 
   prove every limit: Size {
-    if has_no_solution(graph, [], limit) { is_loss_forced(design, limit) }
+    if has_no_solution(beyond, kept, limit) { is_loss_forced(design, kept, limit) }
   } by {
-    if has_no_solution(graph, [], limit) { no_solution_forces_loss(design, graph, limit) }
+    if has_no_solution(beyond, kept, limit) { no_solution_forces_loss(design, kept, beyond, limit) }
   }
 
   Planned { plan, doubt }
 }
 
 // What `make_plan` claims, in terms of variables and not of routines.
-spec fn is_honest(graph: Graph, choice: Choice, budget: Budget?) -> Bool {
-  (budget is not some(limit) or choice.groups.size <= limit)
+spec fn is_honest(graph: Graph, kept: [List<Size>], choice: Choice, budget: Budget?) -> Bool {
+  extends(choice.groups, kept)
+    and (budget is not some(limit) or choice.groups.size <= limit)
     and (are_lossless(graph, choice.groups)
       or (budget is some(limit)
-        and (choice.doubt == :needless_loss or has_no_solution(graph, [], limit))))
+        and (choice.doubt == :needless_loss or has_no_solution(graph, kept, limit))))
     and (choice.doubt is not none
-      or every fewer in 0..choice.groups.size { has_no_solution(graph, [], fewer) })
+      or every fewer in 0..choice.groups.size { has_no_solution(graph, kept, fewer) })
 }
 
-fn choose(design: Design, graph: Graph, overlaps: Overlaps, budget: Budget?, work: Int) -> Choice {
-  proved require is_each_free_alone(graph)
-  claim is_honest(graph, result, budget)
+fn choose(
+  design: Design,
+  graph: Graph,
+  overlaps: Overlaps,
+  kept: [List<Size>],
+  budget: Budget?,
+  work: Int,
+) -> Choice {
+  proved require is_searchable(graph, kept) and (budget is not some(limit) or kept.size <= limit)
+  claim is_honest(graph, kept, result, budget)
 
-  var layout = Layout.new(design, graph, overlaps)
+  var layout = Layout.new(design, graph, overlaps, kept)
   merge_free(edit layout)
   merged = groups_in(layout)
   limit = budget else merged.size
-  if merged.size <= limit { return choose_fewest(graph, merged, work) }
+  if merged.size <= limit { return choose_fewest(graph, kept, merged, work) }
 
   var fitted = Choice { groups: cheap_groups(edit layout, limit), doubt: :spare_locks }
   if not lossless.loses_nothing(graph, fitted.groups) {
-    match lossless.find(graph, limit, work) {
+    match lossless.find(graph, limit, work, kept) {
       :found(better) => fitted.groups = better
       :impossible => {
-        groups = cheapest.find(design, graph, overlaps, limit, fitted.groups)
+        groups = cheapest.find(design, graph, overlaps, limit, fitted.groups, kept)
         return Choice { groups, doubt: none }
       }
       :cut_short => fitted.doubt = :needless_loss
     }
   }
 
+  // A plan that adds no lock has none to spare.
+  if fitted.doubt == :spare_locks and fitted.groups.size == kept.size { fitted.doubt = none }
+
   // Every budget that has room for the plan with no budget gets that plan.
-  unlimited = choose_fewest(graph, merged, work)
+  unlimited = choose_fewest(graph, kept, merged, work)
   if unlimited.groups.size <= limit { unlimited } else { fitted }
 }
 
 // The plan with no budget, which starts from what the free merges left.
-fn choose_fewest(graph: Graph, merged: Groups, work: Int) -> Choice {
-  proved require is_each_free_alone(graph)
-  claim result.groups.size <= merged.size and is_honest(graph, result, none)
+fn choose_fewest(graph: Graph, kept: [List<Size>], merged: Groups, work: Int) -> Choice {
+  proved require is_searchable(graph, kept) and extends(merged, kept)
+  claim result.groups.size <= merged.size and is_honest(graph, kept, result, none)
 
   if not lossless.loses_nothing(graph, merged) { panic("every merge so far was free") }
-  found = lossless.find_fewest(graph, merged, work)
+  found = lossless.find_fewest(graph, merged, work, kept)
   Choice { groups: found.groups, doubt: if found.is_settled { none } else { :spare_locks } }
 }
 
-fn groups_in(layout: Layout) -> Groups {
-  layout.in_use.keys().sorted().map(lock => layout.locks[lock].variables.keys())
-}
+fn groups_in(layout: Layout) -> Groups { layout.groups(layout.in_use.keys().sorted()) }
 
 // Meets the budget by the merges and moves that look cheapest, which may not be the best. The free
 // merges have to have been made.
 fn cheap_groups(edit layout: Layout, budget: Budget) -> Groups {
-  claim result.size <= budget
+  claim result.size <= budget and extends(result, old layout.kept)
 
   // Variables that merged for free move together first, since one of them often gains nothing by
   // moving without the others.
-  groups = layout.in_use.map(lock => layout.locks[lock].variables.keys())
+  groups = (layout.kept_locks() + layout.in_use.keys())
+    .map(lock => layout.locks[lock].variables.keys())
+    .filter(group => not group.is_empty())
   merge_to_fit(edit layout, budget)
   improve(edit layout, groups)
   improve(edit layout, groups.flatten().map(variable => List.filled(1, variable)))
@@ -170,9 +201,9 @@ fn merge_free(edit layout: Layout) {
 }
 
 fn merge_to_fit(edit layout: Layout, budget: Budget) {
-  claim layout.in_use.size <= budget
+  claim layout.lock_count() <= budget
 
-  while layout.in_use.size > budget {
+  while layout.lock_count() > budget {
     ranked = parallel
       .map(layout.in_use.keys(), lock => {
         offer =
@@ -181,7 +212,7 @@ fn merge_to_fit(edit layout: Layout, budget: Budget) {
       })
       .sorted_by(entry => entry)
 
-    quota = (layout.in_use.size - budget).ceil_div(round_divisor)
+    quota = (layout.lock_count() - budget).ceil_div(round_divisor)
     merge_each(edit layout, ranked[..quota].map(((_, lock)) => lock), any_cost)
   }
 }
@@ -220,7 +251,7 @@ fn move_if_cheaper(edit layout: Layout, group: [Size]) -> Bool {
   claim (old layout).in_use.has_all(layout.in_use)
 
   home = layout.lock_of[group[0]] else panic("a group's variables need a lock")
-  if layout.locks[home].variables.size == group.size { return false }
+  if not layout.is_kept(home) and layout.locks[home].variables.size == group.size { return false }
 
   for variable in group { layout.lift(variable) }
   prices = layout.prices(layout.members_of(group))
@@ -235,7 +266,7 @@ fn move_if_cheaper(edit layout: Layout, group: [Size]) -> Bool {
   target != home
 }
 
-// Sorts the locks from the quietest to the busiest. Any order avoids deadlock, and with this one
+// Sorts new locks from the quietest to the busiest. Any order avoids deadlock, and with this one
 // a routine never holds a busy lock while it waits for a quieter one.
 fn quietest_first(design: Design, graph: Graph, groups: [List<Size>]) -> Groups {
   claim result.size == groups.size and every group in result { groups.has(group) }
@@ -253,11 +284,17 @@ spec fn follows(lock_of: [Size?], groups: [List<Size>]) -> Bool {
   }
 }
 
-fn numbered(variable_count: Size, groups: [List<Size>]) -> List<Size?> {
+// A kept lock has the last word on its variables, so no slip in a search can move one.
+fn numbered(variable_count: Size, groups: [List<Size>], kept: [List<Size>] = []) -> List<Size?> {
+  proved require extends(groups, kept)
   claim follows(result, groups)
 
   var choice = List<Size?>.filled(variable_count, none)
   for number, group in groups {
+    for variable in group { choice[variable] = number }
+  }
+
+  for number, group in kept {
     for variable in group { choice[variable] = number }
   }
 

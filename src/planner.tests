@@ -138,15 +138,19 @@ test "the routines that are called least give up their parallelism first" {
   expect planned(design, 2).lock_of == [1, 0, 0]
 }
 
-test "locks are numbered from the quietest to the busiest" (seed: u64, budget: Budget?) {
-  design = model.random_design(seed, 8, 10)
-  plan = planned(design, budget)
+fn lock_loads(design: Design, plan: Plan) -> List<F64> {
   var loads = List.filled(plan.lock_count(), 0.0)
   for at, routine in design.routines {
     load = routine.callers.sum(caller => F64(routine.takes.micros()) / F64(caller.period.micros()))
     for hold in plan.lists[at].holds { loads[hold.lock] += load }
   }
 
+  loads
+}
+
+test "locks are numbered from the quietest to the busiest" (seed: u64, budget: Budget?) {
+  design = model.random_design(seed, 8, 10)
+  loads = lock_loads(design, planned(design, budget))
   for lock in 1..loads.size { expect loads[lock - 1] < loads[lock] + 1e-9 }
 }
 
@@ -235,4 +239,104 @@ test "no one variable would be better off in another lock" {
       expect model.lost_share(design, Plan.new(design, moved)) > lost - 1e-6
     }
   }
+}
+
+// Checks what has to hold of every plan that keeps locks.
+fn keeping(
+  design: Design,
+  kept: Groups,
+  budget: Budget?,
+  work: Int = lossless.max_work,
+) -> Planned {
+  result = make_plan(design, Graph.new(design), Overlaps.new(design), budget, work, kept)
+  plan = result.plan
+  model.expect_sound(design, plan)
+  expect plan.lock_count() <= (budget else design.variables.size)
+  expect Set.of(plan.lock_of.filter_map(lock => lock)).size == plan.lock_count()
+  for lock, group in kept { expect group.all(variable => plan.lock_of[variable] == lock) }
+
+  loads = lock_loads(design, plan)
+  for lock in kept.size + 1..loads.size { expect loads[lock - 1] < loads[lock] + 1e-9 }
+  result
+}
+
+test "a plan adds the fewest locks to the kept ones, or else loses the least" (seed: u64) {
+  design = if each(true, false) {
+    model.random_design(seed, 10, 8)
+  } else {
+    model.busy_design(seed, 6, 7)
+  }
+
+  kept = model.random_kept(seed, design)
+  fewest = model.fewest_locks(design, kept)
+  unlimited = keeping(design, kept, none)
+  expect unlimited.doubt is none and unlimited.plan.lock_count() == fewest
+  expect not model.loses_more(design, kept, unlimited.plan)
+
+  for budget in max(kept.size, 1)..=fewest + 1 {
+    Planned { plan, doubt } = keeping(design, kept, budget)
+    expect doubt is none
+    if budget >= fewest {
+      expect plan.lock_of == unlimited.plan.lock_of
+    } else if budget <= 3 {
+      expect model.lost_share(design, plan) < model.least_loss(design, budget, kept) + 1e-6
+    }
+  }
+}
+
+test "whatever the work, the doubts of a plan that keeps locks are true" (seed: u64, work: u8) {
+  design = model.busy_design(seed, 6, 10)
+  kept = model.random_kept(seed, design)
+  fewest = model.fewest_locks(design, kept)
+  for budget in max(kept.size, 1)..=10 {
+    Planned { plan, doubt } = keeping(design, kept, budget, work)
+    if model.loses_more(design, kept, plan) {
+      expect doubt == :needless_loss or (doubt is none and budget < fewest)
+    } else if doubt == :spare_locks {
+      expect plan.lock_count() > kept.size
+    } else {
+      expect doubt is none and plan.lock_count() == fewest
+    }
+  }
+}
+
+test "no variable that's added would be better off in another lock, even with no search" {
+  seed = u64(each(0..10))
+  design = model.random_design(seed, 16, 16)
+  kept = model.random_kept(seed, design)
+  plan = keeping(design, kept, 3, work: 0).plan
+  lost = model.lost_share(design, plan)
+  for variable in 0..16 {
+    if kept.flatten().has(variable) { continue }
+    for lock in 0..plan.lock_count() {
+      var moved = copy plan.lock_of
+      moved[variable] = lock
+      expect model.lost_share(design, Plan.new(design, moved)) > lost - 1e-6
+    }
+  }
+}
+
+// One lock for y and z holds up a and b. That's free just when one kept lock has both w and x.
+test "a new lock may hold up a pair that a kept lock does" {
+  design = parser.parse("""
+    routine a
+      writes w y
+    routine b
+      writes x z
+    routine c
+      writes w x
+    routine d
+      reads y z
+    thread t
+      calls a every 1ms
+    thread u
+      calls b every 1ms
+    thread v
+      calls c every 1ms
+    thread w
+      calls d every 1ms
+    """)
+
+  expect keeping(design, [[0, 2]], none).plan.lock_of == [0, 1, 0, 1]
+  expect keeping(design, [[0], [2]], none).plan.lock_count() == 4
 }
