@@ -35,9 +35,10 @@ test "a report is read back as the plan that it gives" (seed: u64, budget: plann
   overlaps = Overlaps.new(design)
   planned = planner.make_plan(design, graph, overlaps, budget)
   plan = planned.plan
-  locking = parse(report.describe(design, graph, planned, overlaps.losses(graph, plan)))
+  names = List.filled_by(plan.lock_count(), at => "L{at + 1}")
+  locking = parse(report.describe(design, graph, planned, overlaps.losses(graph, plan), names))
 
-  expect locking.locks == List.filled_by(plan.lock_count(), at => "L{at + 1}")
+  expect locking.locks == names
   expect design.variables.map(variable => locking.lock_of.get(variable.name)) == plan.lock_of
   expect locking.lists.keys() == design.routines.map(routine => routine.name)
   expect locking.lists.values() == plan.lists.map(list => list.holds)

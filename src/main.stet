@@ -4,8 +4,10 @@ import system
 import time
 import ./conflicts { Graph }
 import ./design { Design, Span }
+import ./kept { Kept, honors, is_kept_from }
+import ./locking { Locking }
 import ./overlap { Overlaps }
-import ./parser
+import ./parser { Mistake }
 import ./plan {
   LockList, Plan, guards_every_conflict, is_lossless, is_within, locks_only_shared_variables,
   takes_only_needed_locks,
@@ -19,13 +21,16 @@ import ./trial_report
 data Options {
   file: cli.FileOrDash,     // the description, or - for standard input
   budget: planner.Budget?,  // use at most N locks, even if that loses parallelism
+  keep: cli.FileOrDash?,    // keep the locks in a saved report, and check its routines' lists
   trial: Span = 1s,         // how long to try the plan on real threads
   no_trial: Bool,           // only print the plan
   compare: Bool,            // also try one reader-writer lock for everything, and no locks at all
-} where not (no_trial and compare), "--compare needs a trial"
+}
+  where not (no_trial and compare), "--compare needs a trial",
+    not (file.text() == "-" and keep?.text() == "-"), "only one file can be standard input"
 
 Options is cli.Cli {
-  file as "FILE", budget as "-b --budget N", trial as "-t --trial TIME"
+  file as "FILE", budget as "-b --budget N", keep as "--keep FILE", trial as "-t --trial TIME"
 }
 
 // Why the command can't go on, in words for the user.
@@ -39,14 +44,38 @@ spec fn do_calls_fit(design: Design, length: Span) -> Bool {
 // No trial starts with a call that's longer than the trial, wherever it's started from.
 claim before trial.run(design, _, length, _) { do_calls_fit(design, length) }
 
-fn read_design(file: cli.FileOrDash) -> Design {
+// Bytes that aren't UTF-8 do no harm in what's skipped, and the parsers refuse them anywhere else.
+fn read_text(file: cli.FileOrDash) -> Text {
   bytes = io.reader_or_stdin(file.path()).read_all() catch e {
     fail Stop { exit_code: 2, message: "{e}" }
   }
 
-  // Bytes that aren't UTF-8 do no harm in a comment, and the parser refuses them anywhere else.
-  parser.parse(bytes.utf8_lossy()) catch mistake {
-    fail Stop { exit_code: 1, message: "{file.text()}:{mistake.line}: {mistake.message}" }
+  bytes.utf8_lossy()
+}
+
+fn stop_at(file: cli.FileOrDash, mistake: Mistake) -> Stop {
+  Stop { exit_code: 1, message: "{file.text()}:{mistake.line}: {mistake.message}" }
+}
+
+fn read_design(file: cli.FileOrDash) -> Design {
+  text = read_text(file)
+  parser.parse(text) catch mistake { fail stop_at(file, mistake) }
+}
+
+// With no file, there's nothing to keep.
+fn read_locking(keep: cli.FileOrDash?) -> Locking {
+  file = keep else return Locking {}
+  text = read_text(file)
+  locking.parse(text) catch mistake { fail stop_at(file, mistake) }
+}
+
+fn check_budget(budget: planner.Budget?, kept_count: Size) {
+  claim succeeds == (budget is not some(limit) or kept_count <= limit)
+
+  if budget is some(limit) and limit < kept_count {
+    message = "the budget of {limit} is below the {kept_count} locks that are kept, "
+      + "so raise --budget or keep fewer"
+    fail Stop { exit_code: 2, message }
   }
 }
 
@@ -73,13 +102,13 @@ fn check_trial(design: Design, length: Span) {
   }
 }
 
-fn try_plan(design: Design, plan: Plan, length: Span) -> trial.Outcome {
+fn try_plan(design: Design, plan: Plan, lock_names: [Text], length: Span) -> trial.Outcome {
   claim before trial.run(tried_design, lists, _, _) {
     identical(tried_design, design) and lists == plan.lists
   }
 
   outcome = trial.run(design, plan.lists, length, trial.keep_busy)
-  print(trial_report.describe(design, outcome, length))
+  print(trial_report.describe(design, outcome, length, lock_names))
   if outcome.collisions > 0 {
     fail Stop {
       exit_code: 4,
@@ -104,14 +133,14 @@ fn compare(design: Design, planned: trial.Outcome, length: Span) {
 
 fn run(options: Options) {
   // The plan that's reported is for the description that was read, and meets the user's budget.
-  claim before report.describe(described, _, shown, _) {
+  claim before report.describe(described, _, shown, _, _, _) {
     (any parser.parse(_) returned parsed { identical(parsed, described) })
       and guards_every_conflict(described, shown.plan)
       and (options.budget is not some(limit) or is_within(shown.plan, limit))
   }
 
   // It has no lock that the description doesn't call for, and comes with that description's graph.
-  claim before report.describe(described, drawn, shown, _) {
+  claim before report.describe(described, drawn, shown, _, _, _) {
     locks_only_shared_variables(described, shown.plan)
       and takes_only_needed_locks(described, shown.plan)
       and any Graph.new(given) returned made {
@@ -119,37 +148,66 @@ fn run(options: Options) {
       }
   }
 
-  // It only holds up routines that don't conflict if the budget forces that, or else it owns up.
-  claim before report.describe(described, _, shown, _) {
-    is_lossless(described, [], shown.plan)
-      or (options.budget is some(limit)
-        and (shown.doubt == :needless_loss or planner.is_loss_forced(described, [], limit)))
-  }
-
-  // It has no more locks than it needs, or else it owns up.
-  claim before report.describe(described, _, shown, _) {
-    shown.doubt is not none or planner.has_no_spare_lock(described, [], shown.plan)
-  }
-
-  // The plan that's tried is the one that was reported.
-  claim before try_plan(tried_design, tried, _) {
-    any report.describe(described, _, shown, _) returned _ {
-      identical(described, tried_design) and identical(shown.plan, tried)
+  // The locks that are kept are those of the file that was read, or none if there's no file.
+  claim before Kept.new(_, _, existing) {
+    if options.keep is none {
+      existing.lock_of.is_empty()
+    } else {
+      any locking.parse(_) returned parsed { identical(parsed, existing) }
     }
   }
 
-  // A description that has a mistake gets no plan and no trial.
+  // Each of those that's still needed has its name, its place in the order and its variables.
+  claim before report.describe(described, _, shown, _, names, _) {
+    any Kept.new(_, _, existing) returned kept {
+      is_kept_from(described, existing, kept) and honors(described, existing, shown.plan, names)
+    }
+  }
+
+  // Beyond what they hold up, it only holds up routines that don't conflict if the budget forces
+  // that, or else it owns up.
+  claim before report.describe(described, _, shown, _, _, _) {
+    every Kept.new(_, _, _) returned kept {
+      is_lossless(described, kept.groups, shown.plan)
+        or (options.budget is some(limit)
+          and (shown.doubt == :needless_loss
+            or planner.is_loss_forced(described, kept.groups, limit)))
+    }
+  }
+
+  // It has no more locks than it needs, or else it owns up.
+  claim before report.describe(described, _, shown, _, _, _) {
+    every Kept.new(_, _, _) returned kept {
+      shown.doubt is not none or planner.has_no_spare_lock(described, kept.groups, shown.plan)
+    }
+  }
+
+  // The plan that's tried is the one that was reported, under the same names.
+  claim before try_plan(tried_design, tried, tried_names, _) {
+    any report.describe(described, _, shown, _, names, _) returned _ {
+      identical(described, tried_design) and identical(shown.plan, tried) and names == tried_names
+    }
+  }
+
+  // A mistake in either file gets no plan and no trial.
   claim if parser.parse failed _ { print never called and trial.run never called }
+  claim if locking.parse failed _ { print never called and trial.run never called }
 
   design = read_design(options.file)
+  existing = read_locking(options.keep)
   graph = Graph.new(design)
+  kept = Kept.new(design, graph, existing)
+  check_budget(options.budget, kept.groups.size)
+
   overlaps = Overlaps.new(design)
-  planned = planner.make_plan(design, graph, overlaps, options.budget)
-  print(report.describe(design, graph, planned, overlaps.losses(graph, planned.plan)))
+  planned = planner.make_plan(design, graph, overlaps, options.budget, kept: kept.groups)
+  names = kept.lock_names(existing, planned.plan)
+  losses = overlaps.losses(graph, planned.plan)
+  print(report.describe(design, graph, planned, losses, names, options.keep is not none))
   if options.no_trial { return }
 
   check_trial(design, options.trial)
-  outcome = try_plan(design, planned.plan, options.trial)
+  outcome = try_plan(design, planned.plan, names, options.trial)
   if options.compare { compare(design, outcome, options.trial) }
 }
 

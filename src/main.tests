@@ -444,3 +444,101 @@ test "a reader that goes away ends the tool with 141" with scenarios {
     expect process.wait_for_exit(1m) == 141
   })
 }
+
+const small_junction = """
+  routine advance_phase
+    reads timing_plan
+    writes phase
+  routine drive_lamps
+    reads phase
+    takes 150us
+  routine load_timing
+    writes timing_plan
+    takes 1ms
+  thread sequencer
+    calls advance_phase every 10ms
+  thread outputs
+    calls drive_lamps every 2ms
+  thread office_link
+    calls load_timing every 100ms
+
+  """
+
+fn with_bus_sensor() -> Text {
+  small_junction.replace("reads timing_plan", "reads timing_plan, bus_priority")
+    + "routine sense_bus\n  writes bus_priority\nthread bus_radio\n  calls sense_bus every 100ms\n"
+}
+
+fn saved_report(description: Str, options: Str = "") -> Text {
+  run_command("- --no-trial{options}", input: description).stdout
+}
+
+fn run_keeping(description: Str, saved: Str, options: Str = "") -> CommandResult {
+  write_file("junction.txt", description)
+  write_file("plan.txt", saved)
+  run_command("junction.txt --keep plan.txt --no-trial{options}")
+}
+
+test "kept locks have their names and order, and a new one is numbered on from them"
+    with scenarios {
+  saved = """
+    Locks, in the order that they are taken
+      phase_lock guards phase
+      L4 guards old_phase
+      L2 guards timing_plan
+
+    Routines, with the locks to take from left to right
+    """
+
+  with_tool(() => {
+    report = run_keeping(with_bus_sensor(), saved).stdout
+    expect report.contains(
+      "taken\n  phase_lock guards phase\n  L2 guards timing_plan\n  L5 guards bus_priority\n\n"
+    )
+    expect report.contains("\n  advance_phase: write phase_lock, read L2, read L5\n")
+
+    // The retired lock isn't counted.
+    expect run_keeping(with_bus_sensor(), saved, " --budget 2").exit_code == 0
+    expect run_command("junction.txt --keep - --no-trial", input: saved).stdout == report
+  })
+}
+
+test "a budget below the number of kept locks gets no plan" with scenarios {
+  with_tool(() => {
+    stderr = "locks: the budget of 1 is below the 2 locks that are kept, "
+      + "so raise --budget or keep fewer\n"
+    expect run_keeping(with_bus_sensor(), saved_report(small_junction), " --budget 1")
+      == CommandResult { exit_code: 2, stderr }
+  })
+}
+
+test "a mistake in the kept file gets its line and no plan, after the description's"
+    with scenarios {
+  saved = """
+    Locks, in the order that they are taken
+      L1 guards timing_plan, phase
+      L2 guards phase
+
+    Routines, with the locks to take from left to right
+      advance_phase: write L1, write L2
+      drive_lamps: read L2
+      load_timing: write L1
+
+    """
+
+  with_tool(() => {
+    twice = "locks: plan.txt:3: the variable `phase` is already listed\n"
+    expect run_keeping(small_junction, saved) == CommandResult { exit_code: 1, stderr: twice }
+
+    empty = "locks: plan.txt:1: there's no heading "
+      + "`Routines, with the locks to take from left to right`\n"
+    expect run_keeping(small_junction, "") == CommandResult { exit_code: 1, stderr: empty }
+    expect run_command("junction.txt --keep x")
+      == CommandResult { exit_code: 2, stderr: "locks: \"x\": no such file or folder\n" }
+    expect run_command("- --keep -", input: small_junction).exit_code == 2
+
+    stderr = "locks: junction.txt:2: expected `reads VARIABLE...`\n"
+    expect run_keeping("routine a\nreads", saved) == CommandResult { exit_code: 1, stderr }
+    expect run_command("junction.txt --keep x") == CommandResult { exit_code: 1, stderr }
+  })
+}

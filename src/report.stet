@@ -11,17 +11,25 @@ const losses_shown = 10
 // A variable that a routine uses, and why it locks it, if it does.
 data Access { variable: Size, need: Need? }
 
-pub fn describe(design: Design, graph: Graph, planned: Planned, losses: [Loss]) -> Text {
+pub fn describe(
+  design: Design,
+  graph: Graph,
+  planned: Planned,
+  losses: [Loss],
+  lock_names: [Text],
+  is_keeping: Bool = false,
+) -> Text {
   plan = planned.plan
+  cause = if is_keeping { "sharing locks" } else { "the budget" }
   summary(design, plan, losses)
     + notice(planned.doubt)
     + section("Conflicts: the routines that each one must not overlap", conflicts(design, graph))
-    + section(locks_heading, locks(design, plan))
+    + section(locks_heading, locks(design, plan, lock_names))
     + section("Variables with no lock", unlocked_variables(design, plan))
-    + section(routines_heading, routines(design, graph, plan))
+    + section(routines_heading, routines(design, graph, plan, lock_names))
     + section(
-      "What the budget costs: pairs that wait though they don't conflict",
-      costs(design, losses),
+      "What {cause} costs: pairs that wait though they don't conflict",
+      costs(design, losses, lock_names),
     )
 }
 
@@ -29,8 +37,6 @@ pub fn describe(design: Design, graph: Graph, planned: Planned, losses: [Loss]) 
 fn section(title: Str, body: Str) -> Text {
   if body.is_empty() { "" } else { "\n{title}\n{body}" }
 }
-
-pub fn lock_name(lock: Size) -> Text { "L{lock + 1}" }
 
 fn summary(design: Design, plan: Plan, losses: [Loss]) -> Text {
   routines = design.routines.size.with_noun("routine", "routines")
@@ -71,13 +77,13 @@ fn conflicts(design: Design, graph: Graph) -> Text {
   out
 }
 
-fn locks(design: Design, plan: Plan) -> Text {
+fn locks(design: Design, plan: Plan, lock_names: [Text]) -> Text {
   var guarded = List.filled(plan.lock_count(), List<Str>()), out = ""
   for at, variable in design.variables {
     if plan.lock_of[at] is some(lock) { guarded[lock].push(variable.name) }
   }
 
-  for lock, names in guarded { out.add("  {lock_name(lock)} guards {names.join(", ")}\n") }
+  for lock, names in guarded { out.add("  {lock_names[lock]} guards {names.join(", ")}\n") }
   out
 }
 
@@ -119,7 +125,7 @@ fn accesses(design: Design, graph: Graph) -> List<List<Access>> {
   all
 }
 
-fn routines(design: Design, graph: Graph, plan: Plan) -> Text {
+fn routines(design: Design, graph: Graph, plan: Plan, lock_names: [Text]) -> Text {
   var out = ""
   for at, used in accesses(design, graph) {
     routine = design.routines[at]
@@ -128,7 +134,7 @@ fn routines(design: Design, graph: Graph, plan: Plan) -> Text {
       continue
     }
 
-    holds = plan.lists[at].holds.map(hold => "{hold.mode.name} {lock_name(hold.lock)}")
+    holds = plan.lists[at].holds.map(hold => "{hold.mode.name} {lock_names[hold.lock]}")
     out.add("  {routine.name}: {if holds.is_empty() { "no locks" } else { holds.join(", ") }}\n")
     for access in used.sorted_by(
       access => (access.need is none, plan.lock_of[access.variable] else 0)
@@ -137,7 +143,7 @@ fn routines(design: Design, graph: Graph, plan: Plan) -> Text {
       name = design.variables[access.variable].name
       if access.need is some(need) {
         out.add(
-          "    {lock_name(lock)}: it {verb(need.use.mode)} {name}, {why_locked(design, need)}\n"
+          "    {lock_names[lock]}: it {verb(need.use.mode)} {name}, {why_locked(design, need)}\n"
         )
       } else {
         out.add("    it reads {name} with no lock, since only its own thread writes that\n")
@@ -158,12 +164,12 @@ table verb(mode: Mode) -> Str {
   :write => "writes"
 }
 
-fn costs(design: Design, losses: [Loss]) -> Text {
+fn costs(design: Design, losses: [Loss], lock_names: [Text]) -> Text {
   ranked = losses.sorted_by(loss => -loss.share)
   var out = ""
   for loss in ranked.first_items(losses_shown) {
     pair = "{design.routines[loss.first].name} and {design.routines[loss.second].name}"
-    out.add("  {pair} share {lock_name(loss.lock)}: {percent(loss.share)}\n")
+    out.add("  {pair} share {lock_names[loss.lock]}: {percent(loss.share)}\n")
   }
 
   if ranked.size > losses_shown {

@@ -1,3 +1,5 @@
+import ./kept
+import ./locking { Locking }
 import ./model
 import ./overlap { Overlaps }
 import ./parser
@@ -7,7 +9,8 @@ fn report_on(design: Design, budget: planner.Budget) -> Text {
   graph = Graph.new(design)
   overlaps = Overlaps.new(design)
   planned = planner.make_plan(design, graph, overlaps, budget)
-  describe(design, graph, planned, overlaps.losses(graph, planned.plan))
+  names = kept.new_names(Locking {}, planned.plan.lock_count())
+  describe(design, graph, planned, overlaps.losses(graph, planned.plan), names)
 }
 
 test "the report is true of a design that loses many pairs to its budget" (seed: u64) {
@@ -19,7 +22,7 @@ test "the third line says when fewer locks may do" {
   design = parser.parse(model.misleading)
   graph = Graph.new(design)
   planned = planner.make_plan(design, graph, Overlaps.new(design), none, work: 1)
-  expect describe(design, graph, planned, []).lines()[1..4] == [
+  expect describe(design, graph, planned, [], ["L1", "L2", "L3"]).lines()[1..4] == [
     "The plan has 3 locks, and loses no parallelism.",
     "The search was cut short, so fewer locks may also lose nothing.",
     "",

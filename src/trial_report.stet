@@ -2,11 +2,10 @@
 import time
 import unicode
 import ./design { Design, Span }
-import ./report { lock_name }
 import ./schedule
 import ./trial { Outcome, Waits }
 
-pub fn describe(design: Design, outcome: Outcome, length: Span) -> Text {
+pub fn describe(design: Design, outcome: Outcome, length: Span, lock_names: [Text]) -> Text {
   var routines: List<List<Text>> = [heading("routine", "calls")]
   for at, waits in outcome.routines {
     routine = design.routines[at]
@@ -16,7 +15,7 @@ pub fn describe(design: Design, outcome: Outcome, length: Span) -> Text {
   routines.push(row("(all)", outcome.all_calls()))
 
   var locks: List<List<Text>> = [heading("lock", "requests")]
-  for at, waits in outcome.locks { locks.push(row(lock_name(at), waits)) }
+  for at, waits in outcome.locks { locks.push(row(lock_names[at], waits)) }
 
   threads = design.threads.size.with_noun("thread", "threads")
   var out = "\nTrial: {threads} for {time.format_duration(length)}\n{aligned(routines)}"

@@ -8,7 +8,7 @@ fn outcome_of(count: Int, collisions: Int) -> Outcome {
 }
 
 test "it shows the waiting by routine and by lock" {
-  expect describe(parser.parse(two_threads), outcome_of(2000, 0), 1s) == """
+  expect describe(parser.parse(two_threads), outcome_of(2000, 0), 1s, ["L1"]) == """
 
     Trial: 2 threads for 1s
       routine  calls  waited  total wait  longest
@@ -24,7 +24,7 @@ test "it shows the waiting by routine and by lock" {
 }
 
 test "it owns up to collisions and missed calls" {
-  expect describe(parser.parse(two_threads), outcome_of(1997, 1), 1s)
+  expect describe(parser.parse(two_threads), outcome_of(1997, 1), 1s, ["L1"])
     .ends_with("There was 1 collision on variables.\n  Threads fell behind, and missed 3 calls.\n")
 }
 

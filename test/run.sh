@@ -58,6 +58,19 @@ awk '/^  one lock/ && $NF == "0" { safe = 1 } /^  no locks/ && $NF != "0" { unsa
   END { exit !(safe && unsafe) }' out
 expect_exit 2 "$PROGRAM" ring --no-trial --compare
 
+# The trial of a plan that keeps locks is under their names.
+cat > named <<END
+Locks, in the order that they are taken
+  z_lock guards z
+  L8 guards x
+
+Routines, with the locks to take from left to right
+END
+expect_exit 0 "$PROGRAM" ring --keep named --trial 200ms --compare
+expect_text out 'zx: write z_lock, write L8'
+expect_text out 'There were 0 collisions'
+[ "$(grep -A3 '^  lock  ' out | awk '{ printf "%s ", $1 }')" = 'lock z_lock L8 L9 ' ]
+
 # A slip in `takes` is refused at once, and doesn't leave the trial running for two minutes.
 printf 'routine send_status\nwrites x\ntakes 2m\nthread t u\ncalls send_status every 100ms\n' > slip
 expect_exit 2 timeout 10 "$PROGRAM" slip

@@ -1,0 +1,93 @@
+// Works out which of a controller's locks a new plan keeps, and what that plan's locks are called.
+import big { Nat }
+import ./conflicts { Graph, is_contested, is_graph_of }
+import ./design { Design }
+import ./locking { Locking }
+import ./lossless { Groups, keeps }
+import ./plan { Plan }
+import ./planner { can_keep }
+
+// For each lock that isn't retired, its number in the file, and its variables that need a lock.
+pub data Kept { numbers: List<Size>, groups: Groups }
+
+// The file's lock for this variable, if the variable still needs one.
+spec fn old_lock(design: Design, locking: Locking, at: Int) -> Size? {
+  variable = design.variables.get(at) else return none
+  if not any use in variable.uses { is_contested(design.routines, variable, use) } { return none }
+  locking.lock_of.get(variable.name)
+}
+
+// Each variable that still needs its lock has one of the same name. Two of them share a lock just
+// if they did before, and otherwise their locks are in the same order.
+pub spec fn honors(design: Design, locking: Locking, plan: Plan, names: [Text]) -> Bool {
+  every a in 0..design.variables.size {
+    if old_lock(design, locking, a) is some(was) {
+      plan.lock_of.get(a) is some(some(now))
+        and now < names.size
+        and locking.locks.get(was) == names[now]
+        and every b in 0..design.variables.size {
+          if old_lock(design, locking, b) is some(other_was) {
+            plan.lock_of.get(b) is some(some(other_now)) and (now < other_now) == (was < other_was)
+          }
+        }
+    }
+  }
+}
+
+// The groups are just the file's locks that still have a variable to guard, in the file's order.
+pub spec fn is_kept_from(design: Design, locking: Locking, kept: Kept) -> Bool {
+  kept.numbers.size == kept.groups.size
+    and (every j in 0..kept.numbers.size {
+      every i in 0..j { kept.numbers[i] < kept.numbers[j] }
+    })
+    and (every lock, group in kept.groups {
+      group.size > 0 and every at in group { old_lock(design, locking, at) == kept.numbers[lock] }
+    })
+    and every at in 0..design.variables.size {
+      old_lock(design, locking, at) is none or any group in kept.groups { group.has(at) }
+    }
+}
+
+pub fn Kept.new(design: Design, graph: Graph, locking: Locking) -> Kept {
+  proved require is_graph_of(design, graph)
+  claim is_kept_from(design, locking, result) and can_keep(graph, result.groups)
+
+  var guarded = List.filled(locking.locks.size, List<Size>())
+  for at, variable in design.variables {
+    if not graph.needs[at].is_empty() and locking.lock_of.get(variable.name) is some(lock) {
+      guarded[lock].push(at)
+    }
+  }
+
+  var kept = Kept { numbers: [], groups: [] }
+  for lock, group in guarded {
+    if group.is_empty() { continue }
+    kept.numbers.push(lock)
+    kept.groups.push(group)
+  }
+
+  kept
+}
+
+// Names the locks of a plan that keeps these.
+pub fn Kept.lock_names(self, locking: Locking, plan: Plan) -> List<Text> {
+  claim every design: Design {
+    if is_kept_from(design, locking, self) and keeps(plan.lock_of, @groups) {
+      honors(design, locking, plan, result)
+    }
+  }
+
+  @numbers.map(lock => locking.locks[lock]) + new_names(locking, plan.lock_count() - @numbers.size)
+}
+
+// Retired locks count too, so that no new lock is taken for one of those.
+pub fn new_names(locking: Locking, count: Size) -> List<Text> {
+  var highest = Nat.zero()
+  for name in locking.locks {
+    digits = name.strip_prefix("L") else continue
+    number = Nat.parse_decimal(digits, max_digits: digits.size) else continue
+    if number.compare(highest) > 0 { highest = number }
+  }
+
+  List.filled_by(count, at => "L{highest.add(Nat.from_u64(u64(at + 1))).decimal()}")
+}
