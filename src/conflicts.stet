@@ -111,6 +111,12 @@ pub spec fn is_graph_beyond(design: Design, kept: [List<Size>], graph: Graph) ->
     }
 }
 
+pub spec fn has_conflicts_of(design: Design, graph: Graph) -> Bool {
+  graph.conflicting.size == design.routines.size and every a, others in graph.conflicting {
+    every b: Int { others.has(b) == are_in_conflict(design, a, b) }
+  }
+}
+
 fn can_run_together(a: Routine, b: Routine) -> Bool {
   a.callers.any(x => b.callers.any(y => x.thread != y.thread))
 }
@@ -228,11 +234,7 @@ fn concurrent_with(routines: [Routine], routine: Size) -> BitSet {
 }
 
 pub fn Graph.new(design: Design) -> Graph {
-  claim is_graph_of(design, result)
-  claim result.conflicting.size == design.routines.size
-  claim every a, others in result.conflicting {
-    every b: Int { others.has(b) == are_in_conflict(design, a, b) }
-  }
+  claim is_graph_of(design, result) and has_conflicts_of(design, result)
 
   needs = design.variables.map(variable => find_needs(design.routines, variable))
   prove every at, variable in design.variables {

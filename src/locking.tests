@@ -1,5 +1,6 @@
 import ./conflicts { Graph }
 import ./drawn
+import ./drawn_locking
 import ./overlap { Overlaps }
 import ./planner
 import ./report
@@ -42,6 +43,11 @@ test "a report is read back as the plan that it gives" (seed: u64, budget: plann
   expect design.variables.map(variable => locking.lock_of.get(variable.name)) == plan.lock_of
   expect locking.lists.keys() == design.routines.map(routine => routine.name)
   expect locking.lists.values() == plan.lists.map(list => list.holds)
+}
+
+test "what's read from a drawn file is just what it says" (seed: u64) {
+  locking = drawn_locking.draw(seed, drawn.draw(seed).design)
+  expect parse(drawn_locking.file_of(locking)) == locking
 }
 
 fn complaint(text: Str) -> Text {

@@ -2,7 +2,9 @@ import cli
 import io
 import system
 import time
+import ./changes
 import ./conflicts { Graph }
+import ./dangers
 import ./design { Design, Span }
 import ./kept { Kept, honors, is_kept_from }
 import ./locking { Locking }
@@ -182,6 +184,11 @@ fn run(options: Options) {
     }
   }
 
+  // The dangers that are reported are none just if the file's lists are safe for this description.
+  claim before changes.describe_dangers(described, found) {
+    any locking.parse(_) returned parsed { found.is_empty() == dangers.is_safe(described, parsed) }
+  }
+
   // The plan that's tried is the one that was reported, under the same names.
   claim before try_plan(tried_design, tried, tried_names, _) {
     any report.describe(described, _, shown, _, names, _) returned _ {
@@ -204,6 +211,10 @@ fn run(options: Options) {
   names = kept.lock_names(existing, planned.plan)
   losses = overlaps.losses(graph, planned.plan)
   print(report.describe(design, graph, planned, losses, names, options.keep is not none))
+  if options.keep is not none {
+    print(changes.describe_dangers(design, dangers.find(design, graph, existing)))
+  }
+
   if options.no_trial { return }
 
   check_trial(design, options.trial)

@@ -7,10 +7,14 @@ pub data Hold { lock: Size, mode: Mode }
 
 // The locks that a routine takes, in the order that it takes them.
 pub type LockList { pub readonly holds: List<Hold> = [] }
-  // Every routine takes locks from the lowest number up, and none of them twice.
-  claim every j in 0..@holds.size {
-    every i in 0..j { @holds[i].lock < @holds[j].lock }
+  claim are_in_order(@holds)
+
+// The locks are taken from the lowest number up, and none of them twice.
+pub spec fn are_in_order(holds: [Hold]) -> Bool {
+  every j in 0..holds.size {
+    every i in 0..j { holds[i].lock < holds[j].lock }
   }
+}
 
 pub type Plan {
   pub readonly lock_of: List<Size?>,   // for each variable
@@ -23,10 +27,14 @@ spec fn covers(list: LockList, lock: Int, mode: Mode) -> Bool {
 }
 
 // The two lists share a lock, and at least one of them holds it for writing.
-pub spec fn exclude_each_other(a: LockList, b: LockList) -> Bool {
-  any x in a.holds {
-    any y in b.holds { x.lock == y.lock and (x.mode == :write or y.mode == :write) }
+pub spec fn share_a_write_lock(a: [Hold], b: [Hold]) -> Bool {
+  any x in a {
+    any y in b { x.lock == y.lock and (x.mode == :write or y.mode == :write) }
   }
+}
+
+pub spec fn exclude_each_other(a: LockList, b: LockList) -> Bool {
+  share_a_write_lock(a.holds, b.holds)
 }
 
 // No routine writes the variable, apart from routines that no thread calls.

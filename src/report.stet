@@ -34,7 +34,7 @@ pub fn describe(
 }
 
 // A section with nothing to say is left out.
-fn section(title: Str, body: Str) -> Text {
+pub fn section(title: Str, body: Str) -> Text {
   if body.is_empty() { "" } else { "\n{title}\n{body}" }
 }
 
@@ -67,14 +67,15 @@ fn conflicts(design: Design, graph: Graph) -> Text {
   var out = ""
   for at, routine in design.routines {
     if graph.conflicting[at].is_empty() { continue }
-    others = graph.conflicting[at].iter().map(other => {
-      if other == at { "(itself)" } else { design.routines[other].name[..] }
-    })
-
+    others = graph.conflicting[at].iter().map(other => rival_name(design, at, other))
     out.add("  {routine.name}: {others.join(", ")}\n")
   }
 
   out
+}
+
+pub fn rival_name(design: Design, routine: Size, rival: Size) -> Str {
+  if rival == routine { "(itself)" } else { design.routines[rival].name }
 }
 
 fn locks(design: Design, plan: Plan, lock_names: [Text]) -> Text {
