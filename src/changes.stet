@@ -1,7 +1,9 @@
 // Writes how the locking that a controller has falls short, and how to get from it to the plan.
 import ./dangers { Dangers }
 import ./design { Design }
-import ./report { section }
+import ./locking { Locking }
+import ./plan { Plan }
+import ./report { lock_list, section }
 
 pub fn describe_dangers(design: Design, dangers: Dangers) -> Text {
   claim result.is_empty() == dangers.is_empty()
@@ -19,4 +21,33 @@ pub fn describe_dangers(design: Design, dangers: Dangers) -> Text {
   }
 
   section("Dangers in the locking that you have", out)
+}
+
+// A kept lock has the same name in the plan, and no new lock has the name of one in the file.
+pub fn describe(design: Design, locking: Locking, plan: Plan, lock_names: [Text]) -> Text {
+  var out = ""
+  before = Set.of(locking.locks)
+  after = Set.of(lock_names)
+  for name in locking.locks {
+    if not after.has(name) { out.add("  retire {name}\n") }
+  }
+
+  for name in lock_names {
+    if not before.has(name) { out.add("  add {name}\n") }
+  }
+
+  var called = Set<Text>()
+  for at, routine in design.routines {
+    if routine.callers.is_empty() { continue }
+    called.add(routine.name)
+    was = lock_list(locking.list_of(routine.name), locking.locks)
+    now = lock_list(plan.lists[at].holds, lock_names)
+    if was != now { out.add("  {routine.name}: was {was}; now {now}\n") }
+  }
+
+  for routine, list in locking.lists {
+    if not list.is_empty() and not called.has(routine) { out.add("  {routine}: not checked\n") }
+  }
+
+  section("What to change", if out.is_empty() { "  nothing\n" } else { out[..] })
 }

@@ -213,6 +213,7 @@ fn run(options: Options) {
   print(report.describe(design, graph, planned, losses, names, options.keep is not none))
   if options.keep is not none {
     print(changes.describe_dangers(design, dangers.find(design, graph, existing)))
+    print(changes.describe(design, existing, planned.plan, names))
   }
 
   if options.no_trial { return }

@@ -3,7 +3,7 @@ import ./conflicts { Graph, Need }
 import ./design { Design, Mode, Use, Variable }
 import ./locking { locks_heading, routines_heading }
 import ./overlap { Loss }
-import ./plan { Plan }
+import ./plan { Hold, Plan }
 import ./planner { Doubt, Planned }
 
 const losses_shown = 10
@@ -135,8 +135,7 @@ fn routines(design: Design, graph: Graph, plan: Plan, lock_names: [Text]) -> Tex
       continue
     }
 
-    holds = plan.lists[at].holds.map(hold => "{hold.mode.name} {lock_names[hold.lock]}")
-    out.add("  {routine.name}: {if holds.is_empty() { "no locks" } else { holds.join(", ") }}\n")
+    out.add("  {routine.name}: {lock_list(plan.lists[at].holds, lock_names)}\n")
     for access in used.sorted_by(
       access => (access.need is none, plan.lock_of[access.variable] else 0)
     ) {
@@ -153,6 +152,11 @@ fn routines(design: Design, graph: Graph, plan: Plan, lock_names: [Text]) -> Tex
   }
 
   out
+}
+
+pub fn lock_list(holds: [Hold], lock_names: [Text]) -> Text {
+  if holds.is_empty() { return "no locks" }
+  holds.map(hold => "{hold.mode.name} {lock_names[hold.lock]}").join(", ")
 }
 
 fn why_locked(design: Design, need: Need) -> Text {
