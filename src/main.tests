@@ -2,6 +2,7 @@
 // spins, so the whole command's trials are in test/run.sh.
 import server/scenarios { CommandResult, run_command, start_command, write_file }
 import ./drawn
+import ./drawn_locking
 import ./model
 import ./printed
 
@@ -842,5 +843,91 @@ test "under a budget, a new variable joins the kept lock that costs least" with 
   with_tool(() => {
     expect run_keeping(with_bus_sensor(), saved_report(small_junction), " --budget 2")
       == CommandResult { stdout }
+  })
+}
+
+test "keeping any report with its own description changes nothing" (seed: u64) with scenarios {
+  description = drawn.draw(seed)
+  text = description.text()
+  with_tool(() => {
+    by_hand = drawn_locking.file_of(drawn_locking.draw(seed, description.design))
+    reports = [
+      saved_report(text),
+      saved_report(text, " --budget 1"),
+      saved_report(text, " --budget 2"),
+      run_keeping(text, by_hand).stdout,
+    ]
+    for saved in reports {
+      (plan, _) =
+        saved.replace("What the budget", "What sharing locks").cut_text("\nWhat to change\n")
+      stdout = plan.cut_text("\nDangers in").0 + "\nWhat to change\n  nothing\n"
+      expect run_keeping(text, saved) == CommandResult { stdout }
+    }
+  })
+}
+
+// The lines under "What to change", from the ticket's words.
+fn expected_changes(
+  design: Design,
+  file: Locking,
+  plan: Plan,
+  names: [Text],
+  kept: [Text],
+) -> Text {
+  var lines = file.locks.filter(name => not kept.has(name)).map(name => "  retire {name}\n")
+  lines.append(names[kept.size..plan.lock_count()].map(name => "  add {name}\n"))
+  for at, routine in design.routines {
+    was = drawn_locking.list_text(file.lists.get(routine.name) else [], file.locks)
+    now = drawn_locking.list_text(plan.lists[at].holds, names)
+    if routine.callers.size > 0 and was != now {
+      lines.push("  {routine.name}: was {was}; now {now}\n")
+    }
+  }
+
+  for name, list in file.lists {
+    is_called = design.routines.any(routine => routine.name == name and routine.callers.size > 0)
+    if list.size > 0 and not is_called { lines.push("  {name}: not checked\n") }
+  }
+
+  if lines.is_empty() { "  nothing\n" } else { lines.join("") }
+}
+
+test "the plan and the changes are true of a drawn description and file" (seed: u64)
+    with scenarios {
+  description = drawn.draw(seed)
+  design = description.design
+  file = drawn_locking.draw(seed, design)
+  var groups = List<List<Size>>(), kept_names = List<Text>()
+  for lock, name in file.locks {
+    group = model.shared_variables(design)
+      .filter(at => file.lock_of.get(design.variables[at].name) == lock)
+    if group.is_empty() { continue }
+    groups.push(group)
+    kept_names.push(name)
+  }
+
+  highest = file.locks.filter_map(name => name.strip_prefix("L")?.to_int()).max() else 0
+  names = kept_names + List.filled_by(design.variables.size, at => "L{highest + at + 1}")
+  fewest = model.fewest_locks(design, groups)
+  budgets: List<Int?> = [none, 1, 2, 3]
+  with_tool(() => {
+    for budget in budgets {
+      option = if budget is some(limit) { " --budget {limit}" } else { "" }
+      result = run_keeping(description.text(), drawn_locking.file_of(file), option)
+      limit = budget else fewest
+      if limit < groups.size {
+        expect result.exit_code == 2 and result.stdout == ""
+        continue
+      }
+
+      expect result.exit_code == 0 and result.stderr == ""
+      (before, to_change) = result.stdout.cut_text("\nWhat to change\n")
+      plan =
+        printed.expect_true_plan(design, before.cut_text("\nDangers in").0, names, "sharing locks")
+      for lock, group in groups { expect group.all(at => plan.lock_of[at] == lock) }
+      expect plan.lock_count() <= min(limit, fewest)
+      expect model.loses_more(design, groups, plan) == (limit < fewest)
+      expect to_change == expected_changes(design, file, plan, names, kept_names)
+    }
   })
 }

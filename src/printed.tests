@@ -3,16 +3,23 @@ import ./design { Design, Use, Variable }
 import ./model
 import ./plan { Plan }
 
-const titles: List<Text> = [
+const plan_titles: List<Text> = [
   "Conflicts: the routines that each one must not overlap",
   "Locks, in the order that they are taken",
   "Variables with no lock",
   "Routines, with the locks to take from left to right",
-  "What the budget costs: pairs that wait though they don't conflict",
 ]
 
 // Returns the plan that the report gives.
 pub fn expect_true_report(design: Design, report: Str) -> Plan {
+  lock_names = List.filled_by(design.variables.size, at => "L{at + 1}")
+  expect_true_plan(design, report, lock_names, "the budget")
+}
+
+// The plan's locks have to have the first of these names, and any loss has to be put down to
+// `cause`.
+pub fn expect_true_plan(design: Design, report: Str, lock_names: [Text], cause: Str) -> Plan {
+  titles = plan_titles + ["What {cause} costs: pairs that wait though they don't conflict"]
   paragraphs = report.split_text("\n\n").map(paragraph => paragraph.lines())
   found = paragraphs[1..].map(lines => Text(lines[0]))
   expect found == titles.filter(title => found.has(title))
@@ -21,7 +28,7 @@ pub fn expect_true_report(design: Design, report: Str) -> Plan {
   })
 
   expect sections[0].join("\n") == conflict_lines(design).join("\n")
-  lock_of = read_locks(design, sections[1])
+  lock_of = read_locks(design, lock_names, sections[1])
   expect sections[2].join("\n") == unlocked_lines(design).join("\n")
 
   for at, variable in design.variables {
@@ -32,8 +39,8 @@ pub fn expect_true_report(design: Design, report: Str) -> Plan {
   plan = Plan.new(design, lock_of)
   model.expect_sound(design, plan)
   expect plan.lock_of == lock_of
-  expect_routines(design, plan, sections[3])
-  expect_costs(design, plan, sections[4])
+  expect_routines(design, plan, lock_names, sections[3])
+  expect_costs(design, plan, lock_names, sections[4])
   expect_summary(design, plan, sections[1].size, paragraphs[0])
   plan
 }
@@ -75,11 +82,11 @@ fn conflict_lines(design: Design) -> List<Text> {
   lines
 }
 
-// The locks have to be L1, L2 and so on, and no variable may be under two of them.
-fn read_locks(design: Design, lines: [Str]) -> List<Size?> {
+// No variable may be under two locks.
+fn read_locks(design: Design, lock_names: [Text], lines: [Str]) -> List<Size?> {
   var lock_of = List<Size?>.filled(design.variables.size, none)
   for lock, line in lines {
-    names = line.strip_prefix("  L{lock + 1} guards ") else panic("not a lock: {line}")
+    names = line.strip_prefix("  {lock_names[lock]} guards ") else panic("not a lock: {line}")
     for name in names.split_text(", ") {
       at = design.variables.find_where(each => each.name == name) else panic("not a name: {name}")
       expect lock_of[at] is none
@@ -106,7 +113,7 @@ fn unlocked_lines(design: Design) -> List<Text> {
   })
 }
 
-fn expect_routines(design: Design, plan: Plan, lines: [Str]) {
+fn expect_routines(design: Design, plan: Plan, lock_names: [Text], lines: [Str]) {
   var rest = lines
   for at, routine in design.routines {
     reasons = rest[1..].split_where(line => not line.starts_with("    "))[0]
@@ -114,9 +121,10 @@ fn expect_routines(design: Design, plan: Plan, lines: [Str]) {
       expect rest[0] == "  {routine.name}: NOT PLANNED, since no thread calls it"
       expect reasons.is_empty()
     } else {
-      holds = plan.lists[at].holds.map(hold => "{hold.mode.name} L{hold.lock + 1}").join(", ")
+      holds =
+        plan.lists[at].holds.map(hold => "{hold.mode.name} {lock_names[hold.lock]}").join(", ")
       expect rest[0] == "  {routine.name}: {if holds.is_empty() { "no locks" } else { holds[..] }}"
-      expect_reasons(design, plan, at, reasons)
+      expect_reasons(design, plan, lock_names, at, reasons)
     }
 
     rest = rest[1 + reasons.size..]
@@ -126,12 +134,12 @@ fn expect_routines(design: Design, plan: Plan, lines: [Str]) {
 }
 
 // Each locked variable that the routine uses has one true reason, and there are no other lines.
-fn expect_reasons(design: Design, plan: Plan, routine: Size, lines: [Str]) {
+fn expect_reasons(design: Design, plan: Plan, lock_names: [Text], routine: Size, lines: [Str]) {
   var count = 0
   for at, variable in design.variables {
     lock = plan.lock_of[at] else continue
     use = variable.uses.first_where(each => each.routine == routine) else continue
-    allowed = true_reasons(design, variable, use, lock)
+    allowed = true_reasons(design, variable, use, lock_names[lock])
     expect lines.count(line => allowed.has(line)) == 1
     count += 1
   }
@@ -139,7 +147,7 @@ fn expect_reasons(design: Design, plan: Plan, routine: Size, lines: [Str]) {
   expect lines.size == count
 }
 
-fn true_reasons(design: Design, variable: Variable, use: Use, lock: Size) -> List<Text> {
+fn true_reasons(design: Design, variable: Variable, use: Use, lock: Str) -> List<Text> {
   rivals =
     variable.uses.filter(other => model.conflict_on(design, variable, use.routine, other.routine))
   if rivals.is_empty() {
@@ -147,7 +155,7 @@ fn true_reasons(design: Design, variable: Variable, use: Use, lock: Size) -> Lis
     return ["    it reads {variable.name} with no lock, since only its own thread writes that"]
   }
 
-  start = "    L{lock + 1}: it {use.mode.name}s {variable.name}"
+  start = "    {lock}: it {use.mode.name}s {variable.name}"
   rivals.map(rival => {
     if rival.routine == use.routine { return "{start}, and more than one thread calls it" }
     "{start}, which {design.routines[rival.routine].name} {rival.mode.name}s on another thread"
@@ -155,7 +163,7 @@ fn true_reasons(design: Design, variable: Variable, use: Use, lock: Size) -> Lis
 }
 
 // The ten pairs that lose most are named, from the most down, and the rest are added up.
-fn expect_costs(design: Design, plan: Plan, lines: [Str]) {
+fn expect_costs(design: Design, plan: Plan, lock_names: [Text], lines: [Str]) {
   var unnamed = Map<Text, (Size, Size, F64)>()
   for a, first in design.routines {
     for b, second in design.routines {
@@ -167,13 +175,13 @@ fn expect_costs(design: Design, plan: Plan, lines: [Str]) {
 
   expect lines.size == min(unnamed.size, 11)
   for line in lines.first_items(10) {
-    (pair, some(rest)) = line.cut_text(" share L") else panic("not a pair: {line}")
-    (number, some(shown)) = rest.cut_text(": ") else panic("no share: {line}")
+    (pair, some(rest)) = line.cut_text(" share ") else panic("not a pair: {line}")
+    (name, some(shown)) = rest.cut_text(": ") else panic("no share: {line}")
     (a, b, share) = unnamed.swap_remove(pair) else panic("nothing is lost by {pair}")
     expect is_percent(shown, share)
     expect unnamed.all((_, other) => other.2 <= share * 1.000_001)
 
-    lock = (number.to_int() else panic("not a lock: {line}")) - 1
+    lock = lock_names.find_where(each => each == name) else panic("not a lock: {line}")
     holds = (plan.lists[a].holds + plan.lists[b].holds).filter(hold => hold.lock == lock)
     expect holds.size == 2 and holds.any(hold => hold.mode == :write)
   }
