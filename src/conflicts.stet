@@ -280,14 +280,51 @@ pub fn Graph.beyond(self, design: Design, kept: [List<Size>]) -> Graph {
   claim is_graph_beyond(design, kept, result)
 
   var held_up = List.filled(design.routines.size, BitSet.new())
-  for group in kept { mark_rivals(edit held_up, @needs_of(group)) }
+  for at, group in kept {
+    invariant held_up.size == design.routines.size and every a, others in held_up {
+      every b: Int {
+        others.has(b) == any done in 0..at { separates(design, kept[done], a, b) }
+      }
+    }
+
+    needs = @needs_of(group)
+    prove every a: Int {
+      every mode: Mode {
+        must_lock(design, group, a, mode)
+          == any need in needs { need.use.routine == a and need.use.mode == mode }
+      }
+    }
+
+    prove every a: Int {
+      every b: Int { separates(design, group, a, b) == are_rivals(needs, a, b) }
+    }
+
+    mark_rivals(edit held_up, needs)
+  }
 
   var independent = copy @independent
-  for routine, others in held_up { independent[routine].remove_all(others) }
+  for routine, others in held_up {
+    invariant independent.size == held_up.size and every a, free in independent {
+      every b: Int {
+        free.has(b) == (@independent[a].has(b) and not (a < routine and held_up[a].has(b)))
+      }
+    }
+
+    independent[routine].remove_all(others)
+  }
+
   Graph { ..self, independent }
 }
 
 pub fn Graph.needs_of(self, variables: [Size]) -> List<Need> {
+  claim every variable in variables {
+    variable < @needs.size and every need in @needs[variable] { result.has(need) }
+  }
+
+  claim every need in result {
+    any variable in variables { @needs[variable].has(need) }
+  }
+
   variables.flat_map(variable => copy @needs[variable])
 }
 

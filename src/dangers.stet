@@ -32,6 +32,10 @@ pub fn find(design: Design, graph: Graph, locking: Locking) -> Dangers {
   lists = design.routines.map(routine => copy locking.list_of(routine.name))
   var out_of_order = List<Size>()
   for at, routine in design.routines {
+    invariant out_of_order.is_empty() == every done in 0..at {
+      design.routines[done].callers.is_empty() or are_in_order(lists[done])
+    }
+
     if not routine.callers.is_empty() and not is_in_order(lists[at]) { out_of_order.push(at) }
   }
 
@@ -55,21 +59,91 @@ fn is_in_order(holds: [Hold]) -> Bool {
 
 // Returns each two routines that conflict, and that no lock in their lists keeps apart.
 fn unguarded_pairs(graph: Graph, lists: [List<Hold>], lock_count: Size) -> List<(Size, Size)> {
-  var holders = List.filled(lock_count, Members {})
-  for routine, list in lists {
-    for hold in list { holders[hold.lock].add(routine, hold.mode) }
-  }
-
-  var pairs = List<(Size, Size)>()
-  for first, list in lists {
-    var unguarded = copy graph.conflicting[first]
-    for hold in list { unguarded.remove_all(holders[hold.lock].rivals_of(first)) }
-    for second in unguarded.list() {
-      if second >= first { pairs.push((first, second)) }
+  claim every pair in result { is_unguarded(graph, lists, pair.0, pair.1) }
+  claim every b in 0..lists.size {
+    every a in 0..=b {
+      if is_unguarded(graph, lists, a, b) { not result.is_empty() }
     }
   }
 
+  holders = holders_of(lists, lock_count)
+  var pairs = List<(Size, Size)>()
+  for first, list in lists {
+    invariant every a in 0..first {
+      every b in a..lists.size {
+        if is_unguarded(graph, lists, a, b) { not pairs.is_empty() }
+      }
+    }
+
+    var unguarded = copy graph.conflicting[first]
+    for at, hold in list {
+      invariant every b: Int {
+        unguarded.has(b)
+          == (graph.conflicting[first].has(b)
+            and every done in 0..at { not holders[list[done].lock].rivals_of(first).has(b) })
+      }
+
+      unguarded.remove_all(holders[hold.lock].rivals_of(first))
+    }
+
+    prove every b: Int { unguarded.has(b) == is_unguarded(graph, lists, first, b) }
+    seconds = unguarded.list().filter(second => second >= first)
+    pairs.append(seconds.map(second => (first, second)))
+  }
+
   pairs
+}
+
+spec fn is_unguarded(graph: Graph, lists: [List<Hold>], a: Int, b: Int) -> Bool {
+  0 <= a < lists.size
+    and a < graph.conflicting.size
+    and graph.conflicting[a].has(b)
+    and not (0 <= b < lists.size and share_a_write_lock(lists[a], lists[b]))
+}
+
+spec fn takes(lists: [List<Hold>], routine: Int, lock: Int, is_write: Bool) -> Bool {
+  0 <= routine < lists.size
+    and any hold in lists[routine] { hold.lock == lock and (hold.mode == :write or not is_write) }
+}
+
+// Returns the routines that take each lock.
+fn holders_of(lists: [List<Hold>], lock_count: Size) -> List<Members> {
+  claim result.size == lock_count and every lock, members in result {
+    every routine: Int {
+      members.users.has(routine) == takes(lists, routine, lock, false)
+        and members.writers.has(routine) == takes(lists, routine, lock, true)
+    }
+  }
+
+  var holders = List.filled(lock_count, Members {})
+  for routine, list in lists {
+    invariant every lock, members in holders {
+      every other: Int {
+        members.users.has(other) == (other < routine and takes(lists, other, lock, false))
+          and members.writers.has(other) == (other < routine and takes(lists, other, lock, true))
+      }
+    }
+
+    add_holder(edit holders, routine, list)
+  }
+
+  holders
+}
+
+fn add_holder(edit holders: [Members], routine: Size, list: [Hold]) {
+  claim every lock, members in holders {
+    every other: Int {
+      members.users.has(other)
+          == ((old holders)[lock].users.has(other)
+            or (other == routine and any hold in list { hold.lock == lock }))
+        and members.writers.has(other)
+          == ((old holders)[lock].writers.has(other)
+            or (other == routine
+              and any hold in list { hold.lock == lock and hold.mode == :write }))
+    }
+  }
+
+  for hold in list { holders[hold.lock].add(routine, hold.mode) }
 }
 
 // The variables that a routine uses, and those of them that it writes.

@@ -54,6 +54,15 @@ pub fn Kept.new(design: Design, graph: Graph, locking: Locking) -> Kept {
 
   var guarded = List.filled(locking.locks.size, List<Size>())
   for at, variable in design.variables {
+    invariant every lock, group in guarded {
+      every each in group { old_lock(design, locking, each) == lock }
+    }
+
+    invariant every done in 0..at {
+      old_lock(design, locking, done) is not some(lock)
+        or (lock < guarded.size and guarded[lock].has(done))
+    }
+
     if not graph.needs[at].is_empty() and locking.lock_of.get(variable.name) is some(lock) {
       guarded[lock].push(at)
     }
@@ -61,6 +70,12 @@ pub fn Kept.new(design: Design, graph: Graph, locking: Locking) -> Kept {
 
   var kept = Kept { numbers: [], groups: [] }
   for lock, group in guarded {
+    invariant kept.numbers.size == kept.groups.size and every at, number in kept.numbers {
+      number < lock and kept.groups[at] == guarded[number] and kept.groups[at].size > 0
+    }
+
+    invariant every done in 0..lock { guarded[done].is_empty() or kept.numbers.has(done) }
+
     if group.is_empty() { continue }
     kept.numbers.push(lock)
     kept.groups.push(group)

@@ -32,7 +32,7 @@ pub type Layout {
   claim every variable, guard in @lock_of {
     if guard is some(lock) {
       lock < @locks.size
-        and (@is_kept(lock) or @in_use.has(lock))
+        and (lock >= @lock_of.size or @in_use.has(lock))
         and @locks[lock].variables.has(variable)
     }
   }
@@ -97,8 +97,8 @@ pub fn Layout.place(edit self, variable: Size, lock: Size) {
     (other == lock and not @is_kept(lock)) or (old @in_use).has(other)
   }
 
-  @lock_of[variable] = lock
   if not @is_kept(lock) { @in_use.add(lock) }
+  @lock_of[variable] = lock
   @locks[lock].variables.add(variable)
   @add_members(variable, lock)
 }

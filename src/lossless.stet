@@ -24,12 +24,12 @@ pub data Fewest { groups: Groups, is_settled: Bool }
 // About a third of a second. It also keeps the recursion to some 5,000 levels.
 pub const max_work = 25_000_000
 
-spec fn is_user(graph: Graph, variable: Int, routine: Int) -> Bool {
+pub spec fn is_user(graph: Graph, variable: Int, routine: Int) -> Bool {
   0 <= variable < graph.needs.size
     and any need in graph.needs[variable] { need.use.routine == routine }
 }
 
-spec fn is_bystander(graph: Graph, variable: Int, routine: Int) -> Bool {
+pub spec fn is_bystander(graph: Graph, variable: Int, routine: Int) -> Bool {
   0 <= variable < graph.needs.size and any need in graph.needs[variable] {
     need.use.mode == :write
       and need.use.routine < graph.independent.size
@@ -293,6 +293,11 @@ fn Kinds.find(self, budget: Int, edit work_left: Int) -> Answer {
   claim if result is :impossible { has_no_solution(@graph, @kept, budget) }
 
   placed = List.filled_by(@kept.size, at => List<Size>.filled(1, at))
+  prove every at in 0..@kept.size { needs_lock(@firsts, at) } by {
+    prove is_user(@graph, @kept[at][0], @graph.needs[@kept[at][0]][0].use.routine)
+    prove is_user(@firsts, at, @graph.needs[@kept[at][0]][0].use.routine)
+  }
+
   match place_all(@firsts, placed, budget, edit work_left) {
     :found(groups) => :found(groups.map(group => group.flat_map(kind => copy @members[kind])))
     :impossible => {

@@ -3,12 +3,14 @@ part proofs/planner
 
 import parallel
 import ./cheapest
-import ./conflicts { Graph, are_free, are_independent, is_graph_beyond, is_graph_of }
+import ./conflicts {
+  Graph, are_free, are_independent, is_graph_beyond, is_graph_of, must_lock, separates,
+}
 import ./design { Design, Mode }
 import ./layout { Layout, max_cost_ratio }
 import ./lossless {
-  Groups, are_lossless, are_started, extends, has_no_solution, holds_up, is_searchable, is_solution,
-  keeps,
+  Groups, are_lossless, are_started, extends, has_no_solution, holds_up, is_bystander,
+  is_each_free_alone, is_searchable, is_user, is_solution, keeps,
 }
 import ./overlap { Overlaps }
 import ./plan {
@@ -61,8 +63,12 @@ pub spec fn has_no_spare_lock(design: Design, kept: [List<Size>], plan: Plan) ->
 
 // Each kept lock has some variables, which all need a lock and are in no other.
 pub spec fn can_keep(graph: Graph, kept: [List<Size>]) -> Bool {
-  are_started(graph, kept) and every i, first in kept {
-    every j, second in kept {
+  are_started(graph, kept) and are_disjoint(kept)
+}
+
+spec fn are_disjoint(groups: [List<Size>]) -> Bool {
+  every i, first in groups {
+    every j, second in groups {
       every variable in first { i == j or not second.has(variable) }
     }
   }
@@ -96,6 +102,7 @@ pub fn make_plan(
   claim if result.doubt is none { has_no_spare_lock(design, kept, result.plan) }
 
   beyond = graph.beyond(design, kept)
+  proof kept_locks_lose_nothing_more(design, kept, beyond)
   Choice { groups, doubt } = choose(design, beyond, overlaps, kept, budget, work)
   ranked = groups[..kept.size] + quietest_first(design, graph, groups[kept.size..])
   plan = Plan.new(design, numbered(design.variables.size, ranked, kept))
@@ -288,6 +295,7 @@ spec fn follows(lock_of: [Size?], groups: [List<Size>]) -> Bool {
 fn numbered(variable_count: Size, groups: [List<Size>], kept: [List<Size>] = []) -> List<Size?> {
   proved require extends(groups, kept)
   claim follows(result, groups)
+  claim if are_disjoint(kept) { keeps(result, kept) }
 
   var choice = List<Size?>.filled(variable_count, none)
   for number, group in groups {

@@ -27,6 +27,34 @@ proof fn rivals_are_not_independent(
   claim not are_free(design, kept, a, b)
 }
 
+proof fn kept_locks_lose_nothing_more(design: Design, kept: [List<Size>], graph: Graph) {
+  require is_graph_beyond(design, kept, graph)
+  claim is_each_free_alone(graph) and are_lossless(graph, kept)
+
+  prove every variable, needs in graph.needs {
+    every x in needs {
+      every y in needs {
+        if x.use.mode == :write { not are_free(design, kept, x.use.routine, y.use.routine) }
+      }
+    }
+  } by {
+    rivals_are_not_independent(
+      design, kept, graph, variable, x.use.routine, y.use.routine, y.use.mode,
+    )
+  }
+
+  prove is_each_free_alone(graph)
+  prove every group in kept {
+    every variable in group {
+      if variable < graph.needs.size {
+        every need in graph.needs[variable] {
+          must_lock(design, group, need.use.routine, need.use.mode)
+        }
+      }
+    }
+  }
+}
+
 proof fn hold_has_a_need(
   design: Design,
   kept: [List<Size>],
