@@ -54,7 +54,7 @@ pub spec fn are_independent(design: Design, a: Int, b: Int) -> Bool {
 }
 
 // A routine has to lock one of these variables for a use in this mode.
-pub spec fn must_lock(design: Design, group: [Size], routine: Int, mode: Mode) -> Bool {
+spec fn must_lock(design: Design, group: [Size], routine: Int, mode: Mode) -> Bool {
   any at in group {
     at < design.variables.size and any use in design.variables[at].uses {
       use.routine == routine
@@ -65,7 +65,7 @@ pub spec fn must_lock(design: Design, group: [Size], routine: Int, mode: Mode) -
 }
 
 // One lock for these variables would keep two routines apart.
-pub spec fn separates(design: Design, group: [Size], a: Int, b: Int) -> Bool {
+spec fn separates(design: Design, group: [Size], a: Int, b: Int) -> Bool {
   (must_lock(design, group, a, :write) and must_lock(design, group, b, :write))
     or (must_lock(design, group, a, :write) and must_lock(design, group, b, :read))
     or (must_lock(design, group, a, :read) and must_lock(design, group, b, :write))
@@ -303,16 +303,7 @@ pub fn Graph.beyond(self, design: Design, kept: [List<Size>]) -> Graph {
   }
 
   var independent = copy @independent
-  for routine, others in held_up {
-    invariant independent.size == held_up.size and every a, free in independent {
-      every b: Int {
-        free.has(b) == (@independent[a].has(b) and not (a < routine and held_up[a].has(b)))
-      }
-    }
-
-    independent[routine].remove_all(others)
-  }
-
+  for routine, others in held_up { independent[routine].remove_all(others) }
   Graph { ..self, independent }
 }
 

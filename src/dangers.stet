@@ -116,17 +116,7 @@ fn holders_of(lists: [List<Hold>], lock_count: Size) -> List<Members> {
   }
 
   var holders = List.filled(lock_count, Members {})
-  for routine, list in lists {
-    invariant every lock, members in holders {
-      every other: Int {
-        members.users.has(other) == (other < routine and takes(lists, other, lock, false))
-          and members.writers.has(other) == (other < routine and takes(lists, other, lock, true))
-      }
-    }
-
-    add_holder(edit holders, routine, list)
-  }
-
+  for routine, list in lists { add_holder(edit holders, routine, list) }
   holders
 }
 

@@ -24,12 +24,12 @@ pub data Fewest { groups: Groups, is_settled: Bool }
 // About a third of a second. It also keeps the recursion to some 5,000 levels.
 pub const max_work = 25_000_000
 
-pub spec fn is_user(graph: Graph, variable: Int, routine: Int) -> Bool {
+spec fn is_user(graph: Graph, variable: Int, routine: Int) -> Bool {
   0 <= variable < graph.needs.size
     and any need in graph.needs[variable] { need.use.routine == routine }
 }
 
-pub spec fn is_bystander(graph: Graph, variable: Int, routine: Int) -> Bool {
+spec fn is_bystander(graph: Graph, variable: Int, routine: Int) -> Bool {
   0 <= variable < graph.needs.size and any need in graph.needs[variable] {
     need.use.mode == :write
       and need.use.routine < graph.independent.size
@@ -295,7 +295,6 @@ fn Kinds.find(self, budget: Int, edit work_left: Int) -> Answer {
   placed = List.filled_by(@kept.size, at => List<Size>.filled(1, at))
   prove every at in 0..@kept.size { needs_lock(@firsts, at) } by {
     prove is_user(@graph, @kept[at][0], @graph.needs[@kept[at][0]][0].use.routine)
-    prove is_user(@firsts, at, @graph.needs[@kept[at][0]][0].use.routine)
   }
 
   match place_all(@firsts, placed, budget, edit work_left) {

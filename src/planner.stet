@@ -3,14 +3,12 @@ part proofs/planner
 
 import parallel
 import ./cheapest
-import ./conflicts {
-  Graph, are_free, are_independent, is_graph_beyond, is_graph_of, must_lock, separates,
-}
+import ./conflicts { Graph, are_free, is_graph_beyond, is_graph_of }
 import ./design { Design, Mode }
 import ./layout { Layout, max_cost_ratio }
 import ./lossless {
-  Groups, are_lossless, are_started, extends, has_no_solution, holds_up, is_bystander,
-  is_each_free_alone, is_searchable, is_user, is_solution, keeps,
+  Groups, are_lossless, are_started, extends, has_no_solution, holds_up, is_each_free_alone,
+  is_searchable, is_solution, keeps,
 }
 import ./overlap { Overlaps }
 import ./plan {

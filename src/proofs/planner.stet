@@ -42,17 +42,6 @@ proof fn kept_locks_lose_nothing_more(design: Design, kept: [List<Size>], graph:
       design, kept, graph, variable, x.use.routine, y.use.routine, y.use.mode,
     )
   }
-
-  prove is_each_free_alone(graph)
-  prove every group in kept {
-    every variable in group {
-      if variable < graph.needs.size {
-        every need in graph.needs[variable] {
-          must_lock(design, group, need.use.routine, need.use.mode)
-        }
-      }
-    }
-  }
 }
 
 proof fn hold_has_a_need(
