@@ -100,3 +100,37 @@ for description in simple mixed; do
   check_plan $description "$count"
   "$PROGRAM" $description --budget "$count" --no-trial | cmp - out
 done
+
+# Prints each variable in a report, with its lock.
+guards() {
+  tr -d ',' < "$1" | awk '$2 == "guards" { for (i = 3; i <= NF; i++) print $i, $1 }' | sort
+}
+
+# 200 more routines use old variables and new ones.
+{ cat mixed; awk 'BEGIN {
+  srand(4)
+  for (r = 2000; r < 2200; r++) {
+    print "routine r" r "\nwrites n" int(rand() * 300)
+    print "reads n" int(rand() * 300) "\nreads v" int(rand() * 3000)
+  }
+  for (r = 2000; r < 2200; r++) print "thread u" r "\ncalls r" r, "every 500ms"
+}'; } > extended
+
+for budget in '--budget 16' ''; do
+  "$PROGRAM" mixed $budget --no-trial > saved
+  guards saved > before
+  count=$(grep -c ' guards ' saved)
+
+  # Keeping a report with its own description changes nothing.
+  "$PROGRAM" mixed --keep saved --no-trial > out
+  { sed 's/^What the budget costs/What sharing locks costs/; /cut short/d' saved
+    printf '\nWhat to change\n  nothing\n'; } | cmp - out
+
+  # Every variable keeps its lock as the design grows, with room for no new lock, a few or any.
+  for limit in "$count" $((count + 4)) 5000; do
+    "$PROGRAM" extended --keep saved --budget "$limit" --no-trial > out
+    check_plan extended "$limit"
+    grep -q ' can collide on ' out
+    [ -z "$(guards out | comm -23 before -)" ]
+  done
+done
