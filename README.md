@@ -13,14 +13,15 @@ real threads and measures the waiting.
 | Option | Meaning |
 |-|-|
 | `-b`, `--budget N` | Use at most N locks in the whole plan. Without it, the plan has the fewest locks that lose nothing |
+| `--keep FILE` | Keep the locks in a saved report, and check its routines' lists. See "Extending a controller" |
 | `-t`, `--trial TIME` | How long the trial runs. It's `1s` if you don't say |
 | `--no-trial` | Only print the plan |
 | `--compare` | Also try the same calls with one reader-writer lock, and with no locks |
 
-The file `-` is standard input. The exit code is 1 for a mistake in the description, 2 for a bad
-option, an unreadable file or a trial that's refused, 3 if output was lost, and 4 if routines
-collided under the plan, which would be a bug in this tool. It's 141 if the output's reader goes
-away, as `head` does.
+Either file may be `-`, for standard input. The exit code is 1 for a mistake in a file, 2 for a bad
+option, an unreadable file, a budget below the number of kept locks or a trial that's refused, 3 if
+output was lost, and 4 if routines collided under the plan, which would be a bug in this tool. It's
+141 if the output's reader goes away, as `head` does.
 
 ## The description
 One statement goes on each line. Indentation is free, commas count as spaces, and `#` begins a
@@ -109,11 +110,83 @@ A trial is refused, after the plan is printed, if it has more than 256 threads, 
 some thread calls takes longer than the whole trial. A call that has begun still finishes, so calls
 that queue for a lock can overrun a trial: ten threads that each hold one for 1s can take 10s.
 
+## Extending a controller
+A new plan may number and group every lock afresh. To keep the locks that your controller has, save
+its report:
+
+    cp examples/junction.txt junction.txt
+    tmp/locks junction.txt > plan.txt
+
+Then change the description. For a bus sensor, add `reads bus_priority` to `advance_phase`, and:
+
+```
+routine sense_bus
+  writes bus_priority
+
+thread bus_radio
+  calls sense_bus every 100ms
+```
+
+Plan again, into another file, since `> plan.txt` would empty that one before it's read:
+
+    tmp/locks junction.txt --keep plan.txt > new_plan.txt
+
+L1 to L7 stay as they were, and two sections follow the plan:
+
+```
+Dangers in the locking that you have
+  advance_phase and sense_bus can collide on bus_priority
+
+What to change
+  add L8
+  advance_phase: was read L1, write L2, write L4, write L5; now read L1, write L2, write L4, write L5, read L8
+  sense_bus: was no locks; now write L8
+```
+
+Make those changes, and keep new_plan.txt for next time.
+
+**The plan.** A kept lock keeps its name, its place in the order, and each of its variables that
+still needs a lock. One left with none is retired, and kept locks are never merged or split. Any
+other variable joins a kept lock or a new one. New locks come last, quietest first, and are numbered
+on from the file's highest `L` number.
+
+Kept locks may already hold up routines that don't conflict. With no budget, the plan holds up no
+other pair, and adds the fewest locks that allow that. A budget counts kept and new locks, and holds
+up other pairs only if it has to. Both "cut short" lines apply. The loss that's reported counts every
+pair, under `What sharing locks costs`.
+
+**The dangers** are in the file's lists, under today's description, and not in the new plan. They
+are the pairs that conflict with no lock to keep them apart, and then each routine that `takes its
+locks out of order`, which risks a deadlock. The section is left out if there are none, and doesn't
+change the exit code. Only routines that are described and called are judged. Any other that has
+locks in the file is `not checked` under `What to change`.
+
+**The file** can also be written by hand, to check locking of your own:
+
+```
+Locks, in the order that they are taken
+  phase_lock guards phase
+  count_lock guards counts, total
+
+Routines, with the locks to take from left to right
+  count_cars: write count_lock
+  advance_phase: write phase_lock, read count_lock
+  send_status: no locks
+```
+
+Only these two sections count, each from its heading to the next blank line, and only the second is
+required. Indentation, commas, line ends and names are as in a description, but there are no
+comments. A report's reasons are skipped, and a routine that's left out or `NOT PLANNED` has no
+locks. Any other line in a section is a mistake. So is a heading, lock, variable or routine that's
+listed twice, and a routine that takes an unlisted lock, or one lock twice.
+
 ## What's proved, and what's tested
 The proofs are about runs that finish. That the command doesn't crash or hang is only tested.
 
-**Proved of the plan,** for every description once it's been read (src/plan.stet, src/planner.stet).
-These stop where the plan is handed to the code that prints it.
+**Proved of the plan,** for every description and `--keep` file once they've been read
+(src/plan.stet, src/planner.stet, src/kept.stet). These stop where the plan is handed to the code
+that prints it. With `--keep`, a "way" is one that keeps your locks, and the pairs that those hold up
+with just their own variables aren't counted as kept apart or held up.
 - Any two routines that can run together and conflict on a variable share a lock, and at least one
   of them takes it for writing. That includes a routine that two threads call.
 - Every routine takes its locks in one common order. So there's never a circle of threads in which
@@ -122,7 +195,10 @@ These stop where the plan is handed to the code that prints it.
 - A routine only takes locks that guard variables on which it has a conflict, and takes one for
   writing only if it writes such a variable. So a routine that's never called takes none, and a read
   on the only thread that writes the variable adds none.
-- The plan has no more locks than your budget.
+- The plan has no more locks than your budget. The check of a budget refuses it only if it's below
+  the number of kept locks (src/main.stet).
+- Each variable in your file that still needs a lock has one of the same name. Two of them share a
+  lock just if they did in the file, and otherwise their locks are in the file's order.
 - If any way of giving each variable one lock, which its writers take for writing, meets your budget
   and keeps apart only routines that conflict, then so does this plan, unless it's marked that a
   plan that loses nothing may still fit.
@@ -130,11 +206,16 @@ These stop where the plan is handed to the code that prints it.
   unless the plan is marked that a search was cut short. So it has no spare lock.
 - The conflict graph has just the pairs of routines that conflict (src/conflicts.stet).
 
-**Proved of reading** (src/parser.stet). These start from the words of each line.
+**Proved of the dangers,** once both files have been read (src/dangers.stet, src/changes.stet). Their
+section is empty just if, under the file's lists, every two routines that conflict share a lock that
+one takes for writing, and every routine that's called takes its locks in the file's order. That's
+the order that rules out a circle of waiting threads, as above.
+
+**Proved of reading** a description (src/parser.stet). These start from the words of each line.
 - Every read, write and call that an accepted description lists is kept, for the right routine and
   threads, and one name is never taken for two variables or two routines.
 - Each line of an accepted description is one statement, and none of the six words is a name.
-- A description that's refused gets no plan and no trial (src/main.stet).
+- A description or a `--keep` file that's refused gets no plan and no trial (src/main.stet).
 
 **Proved of the trial** (src/rw_lock.stet, src/trial.stet).
 - It's given the plan that was handed to the code that prints it (src/main.stet).
@@ -149,8 +230,8 @@ These stop where the plan is handed to the code that prints it.
   that run together.
 
 **Checked on every run.**
-- A plan with no budget keeps apart only routines that conflict. The command would crash before it
-  printed one that didn't.
+- A plan with no budget keeps apart only routines that conflict, or that your kept locks hold up
+  already. The command would crash before it printed one that didn't.
 - Every trial watches each variable for collisions, without relying on the plan.
 
 **Only tested.**
@@ -159,7 +240,10 @@ These stop where the plan is handed to the code that prints it.
   with what they were written to mean, and have bad lines put in and statements run together.
 - Printing. Each line of the plan's report is checked against a slow model, for random descriptions
   under several budgets. A script checks the printed locks of two designs of 2,000 routines.
-- The estimate of what's lost, and that locks are numbered from the quietest to the busiest.
+- Reading a `--keep` file, and its mistakes. Random reports and files are read back.
+- Which dangers are named, the names of new locks, and each line of `What to change`, against a slow
+  model, and that keeping a report with its own description changes nothing.
+- The estimate of what's lost, and that new locks are numbered from the quietest to the busiest.
 - That the searches aren't cut short on small designs, and that the report has the right line when
   one is.
 - That a budget with room for the plan with no budget gives that same plan.
