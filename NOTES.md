@@ -48,7 +48,7 @@
   number, so that it adds about a second at most. It starts from the plan that merging free pairs
   of locks gives, and keeps that plan unless it finds a smaller one.
 - If that search is cut short, a budget below its plan's size may still get a plan that loses
-  nothing. That report also says that fewer locks may lose nothing.
+  nothing. That report also says that fewer locks may lose nothing, unless all its locks are kept.
 - What that search learns never changes a plan that loses something, or its "cut short" line.
 - The search for the plan that loses least has a fixed limit too, which the report doesn't mention.
   It isn't tried with over 40 locked variables that aren't kept, or when the first search was cut

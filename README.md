@@ -209,7 +209,8 @@ with just their own variables aren't counted as kept apart or held up.
 **Proved of the dangers,** once both files have been read (src/dangers.stet, src/changes.stet). Their
 section is empty just if, under the file's lists, every two routines that conflict share a lock that
 one takes for writing, and every routine that's called takes its locks in the file's order. That's
-the order that rules out a circle of waiting threads, as above.
+the order that rules out a circle of waiting threads, as above. That the section is then printed is
+only tested.
 
 **Proved of reading** a description (src/parser.stet). These start from the words of each line.
 - Every read, write and call that an accepted description lists is kept, for the right routine and

@@ -23,7 +23,7 @@ import ./trial_report
 data Options {
   file: cli.FileOrDash,     // the description, or - for standard input
   budget: planner.Budget?,  // use at most N locks, even if that loses parallelism
-  keep: cli.FileOrDash?,    // a saved report whose locks to keep, or - for standard input
+  keep: cli.FileOrDash?,    // keep the locks in a saved report, and check its routines' lists
   trial: Span = 1s,         // how long to try the plan on real threads
   no_trial: Bool,           // only print the plan
   compare: Bool,            // also try one reader-writer lock for everything, and no locks at all
