@@ -1,16 +1,16 @@
 # Notes
 
 ## Open questions
-1. Should a `--keep` file allow `#` comments in its two sections? The ticket doesn't list them among
-   what's as in a description, so for now one is a mistake. Outside the sections anything may stand.
-2. Which pairs do kept locks "already hold up"? For now, those that they'd keep apart under today's
-   description if they guarded just the variables that they keep. The file's routine lists don't
-   count, so a lock that a routine takes for no reason never excuses a loss in the new plan.
+1. What should `your locks` show if the file's lists deadlock? Taken as they're written they can,
+   and rule 6 says that nobody waits forever. For now every file is tried as it's written. If its
+   threads do deadlock, that trial is stopped, the row has dashes for figures, a line below the
+   table says why, and the exit code doesn't change. Lists that risk a deadlock may get through one
+   run and not the next.
 
 ## Rules that must always hold
 1. Two routines that can run together, where one writes a variable that the other uses, share a
    lock that keeps them apart. That includes one routine that two threads call.
-2. Every routine takes its locks in the same order, so the threads can't deadlock.
+2. In the plan, every routine takes its locks in the same order, so the threads can't deadlock.
 3. A variable that's never written, or that only one thread uses, gets no lock.
 4. The whole plan never has more locks than my budget, counting those that I keep.
 5. Routines that don't conflict only wait for each other if my budget forces a merge, or the locks
@@ -29,6 +29,8 @@
 12. Keeping any report with its own description changes nothing.
 13. Rules 1 to 4 hold whatever the `--keep` file says.
 14. If no danger is listed, my called routines can't collide or deadlock under the file's lists.
+15. Any figures in `your locks` were measured under my file's lists, and not the plan's.
+16. Asking for the comparison never changes the plan, the dangers or what to change.
 
 ## Other rules
 - A read on the only thread that writes the variable takes no lock, and the report says so.
@@ -55,9 +57,11 @@
   short.
 - With `--keep`, "loses nothing" in either "cut short" line means nothing beyond what the kept locks
   lose. Each kept lock counts as one variable toward the searches' limits.
+- Kept locks "already hold up" the pairs that they'd keep apart under today's description if they
+  guarded just the variables that they keep. The file's routine lists don't count.
 - Only the ten pairs that lose most to the budget are named. The rest are added up.
 - A bare carriage return ends a comment, so a statement after one is reported as run together with
-  the statement before the comment.
+  the statement before the comment. It ends one in a `--keep` file too.
 - Only the first mistake in a description is reported. A routine may be called before it's
   described, and a thread may have several `calls` lines for one routine. So a call to a missing
   routine is found last, and a mistake on a later line is reported ahead of it.
@@ -69,6 +73,7 @@
   The description is read first, so its mistake also comes ahead of a file that can't be read.
 - The file's two sections may come in either order. A heading with no blank line between it and the
   other section is a line of that section, and so a mistake. A line of only commas is blank.
+  A line with only a comment isn't, so it neither ends a section nor sets a heading apart.
 - A reason is a line of the Routines section that begins `it reads` or `it writes`, perhaps after a
   name and a colon, and has no other colon. `NOT PLANNED` may stand with or without the report's
   `since no thread calls it`.
@@ -84,4 +89,7 @@
   routine whose period is longer than the trial is scheduled once. Otherwise only whole periods
   count, so `every 600ms` is called once in a trial of 1s.
 - A thread that falls behind starts no call later than 100ms after the trial's end, and the report
-  counts the calls that it missed. A call that has begun always finishes, however long it takes.
+  counts the calls that it missed. A call that has begun always finishes, however long it takes,
+  unless it's deadlocked.
+- A deadlock under `your locks` is noticed once no thread can go on, so threads that aren't caught
+  in it first make the rest of their calls. A long wait is never taken for a deadlock.
