@@ -175,10 +175,11 @@ Routines, with the locks to take from left to right
 ```
 
 Only these two sections count, each from its heading to the next blank line, and only the second is
-required. Indentation, commas, line ends and names are as in a description, but there are no
-comments. A report's reasons are skipped, and a routine that's left out or `NOT PLANNED` has no
-locks. Any other line in a section is a mistake. So is a heading, lock, variable or routine that's
-listed twice, and a routine that takes an unlisted lock, or one lock twice.
+required. Indentation, commas, comments, line ends and names are as in a description. A line with
+only a comment is skipped, and doesn't end its section. A report's reasons are skipped too, and a
+routine that's left out or `NOT PLANNED` has no locks. Any other line in a section is a mistake. So
+is a heading, lock, variable or routine that's listed twice, and a routine that takes an unlisted
+lock, or one lock twice.
 
 ## What's proved, and what's tested
 The proofs are about runs that finish. That the command doesn't crash or hang is only tested.

@@ -21,7 +21,7 @@ pub fn Locking.list_of(self, routine: Str) -> [Hold] {
 data Line { number: Int, words: List<Str> }
 
 pub fn parse(text: Str) -> Locking {
-  lines = text.lines().map(line => words_of(line))
+  lines = lines_of(text)
   lock_lines = section(lines, locks_heading)
   routine_lines = section(lines, routines_heading)
 
@@ -38,23 +38,28 @@ pub fn parse(text: Str) -> Locking {
   locking
 }
 
-// Unlike a description, this file has no comments.
-fn words_of(line: Str) -> List<Str> {
-  line.split('\r').list().flat_map(piece => {
-    piece.split_in(parser.separators).filter(word => not word.is_empty())
-  })
+// A line with only a comment is left out, so that it doesn't end its section as a blank one does.
+fn lines_of(text: Str) -> List<Line> {
+  var lines = List<Line>()
+  for at, line in text.lines() {
+    words = parser.words_of(line)
+    if words.is_empty() and line.has('#') { continue }
+    lines.push(Line { number: at + 1, words })
+  }
+
+  lines
 }
 
 // Returns the lines between a heading and the next blank line, if the file has that heading.
-fn section(lines: [List<Str>], heading: Str) -> List<Line>? {
-  title = words_of(heading)
-  start = 1 + try lines.find(title)
-  if lines[start..].find(title) is some(again) {
-    fail Mistake { line: start + again + 1, message: "there's already a heading `{heading}`" }
+fn section(lines: [Line], heading: Str) -> [Line]? {
+  title = parser.words_of(heading)
+  start = 1 + try lines.find_where(line => line.words == title)
+  rest = lines[start..]
+  if rest.first_where(line => line.words == title) is some(again) {
+    fail again.mistake("there's already a heading `{heading}`")
   }
 
-  size = lines[start..].find_where(words => words.is_empty()) else lines.size - start
-  List.filled_by(size, at => Line { number: start + at + 1, words: lines[start + at] })
+  rest[..rest.find_where(line => line.words.is_empty()) else rest.size]
 }
 
 fn Locking.add_lock(edit self, line: Line, edit numbers: Map<Text, Size>) {

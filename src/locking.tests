@@ -1,3 +1,4 @@
+import random
 import ./conflicts { Graph }
 import ./drawn
 import ./drawn_locking
@@ -50,6 +51,24 @@ test "what's read from a drawn file is just what it says" (seed: u64) {
   expect parse(drawn_locking.file_of(locking)) == locking
 }
 
+test "comments change nothing in a drawn file, wherever they stand" (seed: u64) {
+  locking = drawn_locking.draw(seed, drawn.draw(seed).design)
+  comments = ["#", " # b: read L1", ",#L9 guards z\r", "\t# {routines_heading}"]
+  var rng = random.new(seed), text = ""
+  for line in drawn_locking.file_of(locking).lines() {
+    if rng.chance(0.3) { text.add("{comments[rng.below(comments.size)]}\n") }
+    text.add(line)
+    if not line.is_empty() and rng.chance(0.5) { text.add(comments[rng.below(comments.size)]) }
+    text.add("\n")
+  }
+
+  expect parse(text) == locking
+}
+
+test "a bare carriage return ends a comment" {
+  expect parse(with_routine("# new\rb: write L1")).list_of("b") == [Hold { lock: 0, mode: :write }]
+}
+
 fn complaint(text: Str) -> Text {
   _ = parse(text) catch mistake { return "{mistake.line}: {mistake.message}" }
   "accepted"
@@ -83,12 +102,20 @@ test "only the Routines heading is required, and a lock that's taken has to be l
   expect complaint("{routines_heading}\na: read L1") == "2: there's no lock named `L1`"
 }
 
+test "a line with only a comment is counted, but is neither a heading nor blank" {
+  expect complaint("# {routines_heading}") == "1: there's no heading `{routines_heading}`"
+  expect complaint(with_lock("# spare\nL1 guards y")) == "4: there's already a lock named `L1`"
+  expect complaint(with_lock("# spare\n{locks_heading} # again"))
+    == "4: there's already a heading `{locks_heading}`"
+  expect complaint("{locks_heading}\n#\n{routines_heading}").starts_with("3: expected")
+}
+
 test "any other line among the locks is a mistake" {
-  for line in ["L2", "L2 guards", "L2 holds y", "a: read L1", "# spare", "L1: it reads x"] {
+  for line in ["L2", "L2 guards", "L2 holds y", "a: read L1", "L2 guards # y", "L1: it reads x"] {
     expect complaint(with_lock(line)).starts_with("3: expected `LOCK guards VARIABLE...`")
   }
 
-  for line in ["L-2 guards y", "L2 guards y[1]", "L2 guards y # z", "L2 guards calls"] {
+  for line in ["L-2 guards y", "L2 guards y[1]", "L2 guards y // z", "L2 guards calls"] {
     expect complaint(with_lock(line)).starts_with("3: `")
   }
 
@@ -107,7 +134,8 @@ test "any other line among the routines is a mistake" {
     "b: no locks read L1",
     "b: NOT PLANNED, write L1",
     "L2 guards y",
-    "# spare",
+    "b: # read L1",
+    "b: read L1 # for now\rc: read L1",
     "L1: it matters",
     "it reads",
     "b: read L1\rc: read L1",

@@ -931,3 +931,89 @@ test "the plan and the changes are true of a drawn description and file" (seed: 
     }
   })
 }
+
+const monitored_junction = """
+  routine advance_phase
+    writes phase
+  routine drive_lamps
+    reads phase
+    writes lamps
+  routine check_lamps
+    reads lamps
+  thread sequencer
+    calls advance_phase every 10ms
+  thread outputs
+    calls drive_lamps every 2ms
+  thread monitor
+    calls check_lamps every 2ms
+
+  """
+
+test "the kept file may have comments" with scenarios {
+  saved = """
+    # The locking in the cabinet today
+    Locks, in the order that they are taken  # outermost first
+      phase_lock guards phase  # not lamps
+      # added for the monitor
+      lamp_lock guards lamps
+
+    Routines, with the locks to take from left to right
+      advance_phase: write phase_lock#for the whole call
+    # the output side
+      drive_lamps: read phase_lock, write lamp_lock
+      # check_lamps: read lamp_lock
+
+    """
+
+  stdout = """
+    3 routines, 3 threads, 2 variables.
+    The plan has 2 locks, and loses no parallelism.
+
+    Conflicts: the routines that each one must not overlap
+      advance_phase: drive_lamps
+      drive_lamps: advance_phase, check_lamps
+      check_lamps: drive_lamps
+
+    Locks, in the order that they are taken
+      phase_lock guards phase
+      lamp_lock guards lamps
+
+    Routines, with the locks to take from left to right
+      advance_phase: write phase_lock
+        phase_lock: it writes phase, which drive_lamps reads on another thread
+      drive_lamps: read phase_lock, write lamp_lock
+        phase_lock: it reads phase, which advance_phase writes on another thread
+        lamp_lock: it writes lamps, which check_lamps reads on another thread
+      check_lamps: read lamp_lock
+        lamp_lock: it reads lamps, which drive_lamps writes on another thread
+
+    Dangers in the locking that you have
+      drive_lamps and check_lamps can collide on lamps
+
+    What to change
+      check_lamps: was no locks; now read lamp_lock
+
+    """
+
+  with_tool(() => {
+    expect run_keeping(monitored_junction, saved) == CommandResult { stdout }
+  })
+}
+
+test "a lock that's in a comment isn't listed" with scenarios {
+  saved = """
+    Locks, in the order that they are taken
+      phase_lock guards phase
+      # lamp_lock guards lamps
+
+    Routines, with the locks to take from left to right
+      # the output side
+      drive_lamps: read phase_lock, write lamp_lock
+
+    """
+
+  with_tool(() => {
+    stderr = "locks: plan.txt:7: there's no lock named `lamp_lock`\n"
+    expect run_keeping(monitored_junction, saved) == CommandResult { exit_code: 1, stderr }
+  })
+}

@@ -5,7 +5,7 @@ import time
 import ./design { Caller, Design, Mode, Routine, Span, Use, Variable }
 
 const default_takes = 50us
-pub const separators = ascii_set(" \t,")
+const separators = ascii_set(" \t,")
 
 pub data Mistake { line: Int, message: Text }
 
@@ -116,7 +116,7 @@ pub fn parse(text: Str) -> Design {
 }
 
 // Editors show a carriage return as a new line, so a comment mustn't swallow what follows one.
-fn words_of(line: Str) -> Words {
+pub fn words_of(line: Str) -> Words {
   line.split('\r').list().flat_map(piece => {
     (content, _) = piece.cut('#')
     content.split_in(separators).filter(word => not word.is_empty())
