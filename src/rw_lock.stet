@@ -1,13 +1,14 @@
 // Reader-writer locks for real threads. Requests are served in the order that they came, so neither
 // readers nor writers can starve.
 import tasks
+import ./deadlock { Deadlock, Request, Stalls }
 import ./design { Mode }
 
 // How many requests of each mode have been made, or have been released.
 data Counts { reads: Int = 0, writes: Int = 0 }
 
 // A place in a lock's line.
-data Ticket { mode: Mode, ahead: Counts }
+pub data Ticket { mode: Mode, ahead: Counts }
 
 // The first argument of each operation picks the lock from a list of them.
 pub port Locks {
@@ -81,9 +82,10 @@ fn Counts.add(edit self, mode: Mode) {
   }
 }
 
-// A reader waits for the writers that came before it, and a writer for everyone who did.
+// A reader waits for the writers that came before it, and a writer for everyone who did. A
+// ticket is still due after it's released, which the search for a deadlock relies on.
 fn Ticket.is_due(self, released: Counts) -> Bool {
-  released.writes == @ahead.writes and (@mode == :read or released.reads == @ahead.reads)
+  released.writes >= @ahead.writes and (@mode == :read or released.reads >= @ahead.reads)
 }
 
 // The bell that a waiter listens for. Reads that wait for the same writes share one, and each write
@@ -157,19 +159,34 @@ pub RwLock is Locks {
   }
 }
 
-// Takes the lock. Returns how long that took if it wasn't free, and none if it was.
-pub fn acquire(lock: Size, mode: Mode) -> Duration? {
+// Takes the lock. Returns how long that took if it wasn't free, and none if it was. While it waits,
+// it looks for a deadlock each time that its `patience` runs out, and fails if there is one.
+pub fn acquire(lock: Size, mode: Mode, patience: Duration = forever) -> Duration? {
   // It makes one request, and only returns once the lock has granted it.
   claim Locks.request.calls.size == 1 and Locks.release never called
-  claim Locks.request(lock, mode) returned :now
-    or any Locks.request(asked, wanted) returned :later(ticket, _) {
-      asked == lock and wanted == mode and Locks.is_granted(lock, ticket) returned true
-    }
+  claim if succeeds {
+    Locks.request(lock, mode) returned :now
+      or any Locks.request(asked, wanted) returned :later(ticket, _) {
+        asked == lock and wanted == mode and Locks.is_granted(lock, ticket) returned true
+      }
+  }
+
+  claim if fails { deadlock.has_happened returned true }
 
   :later(ticket, bell) = Locks.request(lock, mode) else return none
   start = Clock.monotonic()
-  if not bell.wait_until(forever, () => Locks.is_granted(lock, ticket)) {
-    panic("nothing cancels a thread that waits for a lock")
+  if not bell.wait_until(patience, () => Locks.is_granted(lock, ticket)) {
+    Stalls.add(Request { lock, ticket })
+    loop {
+      if deadlock.has_happened() { fail Deadlock {} }
+      if tasks.is_canceled() {
+        panic("only a deadlock cancels a thread that waits for a lock")
+      }
+
+      if bell.wait_until(patience, () => Locks.is_granted(lock, ticket)) { break }
+    }
+
+    Stalls.remove(Request { lock, ticket })
   }
 
   Clock.monotonic() - start

@@ -1,4 +1,8 @@
 import cores
+import ./deadlock { StallList }
+
+// These threads wait with no limit on their patience, so they never stall.
+with Stalls = StallList.new(0)
 
 locked port Room = Occupants
 
@@ -69,6 +73,18 @@ test "in any order of threads, nobody is left waiting after many turns" (modes: 
     })
 
     expect Room.visit_count() == 9
+  }
+}
+
+test "a ticket is still granted after its release" (first: Mode, second: Mode) {
+  with Locks = RwLock.new() {
+    _ = Locks.request(0, :write)
+    :later(ticket, _) = Locks.request(0, first) else panic("a writer has the lock")
+    _ = Locks.request(0, second)
+    for mode in [Mode.write, first, second] {
+      Locks.release(0, mode)
+      expect Locks.is_granted(0, ticket)
+    }
   }
 }
 

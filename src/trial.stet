@@ -1,8 +1,9 @@
 // Tries lock lists on real threads, one for each thread of the design, and measures the waiting.
 import cores
 import tasks
+import ./deadlock { StallList, Stalls }
 import ./design { Design, Mode, Span }
-import ./plan { LockList }
+import ./plan { Hold, LockList }
 import ./rw_lock { Locks, RwLock }
 import ./schedule { Schedule }
 import ./watch { Watch, Watcher }
@@ -11,6 +12,9 @@ pub const max_threads = 256  // The runtime can't start more.
 
 // A thread that has fallen behind gives up this long after the trial should have ended.
 const grace = 100ms
+
+// How often a waiting thread looks for a deadlock, under lists that could have one.
+const deadlock_interval = 100ms
 
 // A sleep may run over by about this much, so the last of a routine's time is spent spinning.
 const sleep_error = 200us
@@ -76,10 +80,31 @@ pub fn run(
   length: Span,
   work: concurrent fn(Duration),
 ) -> Outcome {
+  measure(design, lists.map(list => list.holds), length, forever, work) catch _ {
+    panic("locks that are taken in one order can't deadlock")
+  }
+}
+
+// These lists may take their locks in any order. Returns none if the threads deadlocked.
+pub fn run_as_written(
+  design: Design,
+  lists: [List<Hold>],
+  length: Span,
+  work: concurrent fn(Duration),
+) -> Outcome? {
+  measure(design, lists, length, deadlock_interval, work) catch _ { none }
+}
+
+fn measure(
+  design: Design,
+  lists: [List<Hold>],
+  length: Span,
+  patience: Duration,
+  work: concurrent fn(Duration),
+) -> Outcome {
   require design.threads.size <= max_threads, lists.size == design.routines.size
 
-  lock_count: Size =
-    lists.filter_map(list => list.holds.last().map(hold => hold.lock + 1)).max() else 0
+  lock_count: Size = lists.flat_map(list => list.map(hold => hold.lock + 1)).max() else 0
   blank = Outcome {
     routines: List.filled(design.routines.size, Waits {}),
     locks: List.filled(lock_count, Waits {}),
@@ -96,6 +121,7 @@ pub fn run(
   all_here = tasks.Notify.new()
   with Locks = edit locks,
       Watch = edit watchers,
+      Stalls = StallList.new(design.threads.size),
       Meeting = MeetingPoint { absent: design.threads.size, start: none, all_here, sum: blank } {
     cores.each(design.threads.size, thread => {
       var outcome = copy blank, calls = Schedule.new(design, thread, length)
@@ -106,9 +132,16 @@ pub fn run(
         if elapsed < call.due { _ = Timer.sleep(call.due - elapsed) }
 
         at = call.routine
-        outcome.make_call(at, lists[at], touches[at], () => work(design.routines[at].takes))
+        outcome.make_call(
+          at,
+          lists[at],
+          touches[at],
+          patience,
+          () => work(design.routines[at].takes),
+        )
       }
 
+      Stalls.end_thread()
       Meeting.hand_in(outcome)
     })
 
@@ -126,42 +159,45 @@ fn start_together(all_here: tasks.Notify) -> MonotonicTime {
 fn Outcome.make_call(
   edit self,
   routine: Size,
-  list: LockList,
+  holds: [Hold],
   touches: [(Size, Mode)],
+  patience: Duration,
   work: fn(),
 ) {
   // It asks for the list's locks from left to right, works while it has them all, and then gives
-  // each one back.
+  // each one back. It only fails if it's deadlocked.
   claim before Locks.request(lock, mode) {
-    list.holds.get(Locks.request.calls.size) is some(hold)
-      and hold.lock == lock
-      and hold.mode == mode
+    holds.get(Locks.request.calls.size) is some(hold) and hold.lock == lock and hold.mode == mode
   }
 
   claim before use_variables(_, _) {
-    Locks.request.calls.size == list.holds.size and Locks.release never called
+    Locks.request.calls.size == holds.size and Locks.release never called
   }
 
   // Asking for a lock isn't having it. Only `acquire` waits until a request is granted.
   claim never uses Locks.request except [rw_lock.acquire]
 
   claim before Locks.release(lock, mode) {
-    list.holds.get(list.holds.size - 1 - Locks.release.calls.size) is some(hold)
+    holds.get(holds.size - 1 - Locks.release.calls.size) is some(hold)
       and hold.lock == lock
       and hold.mode == mode
   }
 
-  claim use_variables called and Locks.release.calls.size == list.holds.size
+  claim if succeeds {
+    use_variables called and Locks.release.calls.size == holds.size
+  }
+
+  claim if fails { deadlock.has_happened returned true }
 
   var wait: Duration? = none
-  for hold in list.holds {
-    lock_wait = rw_lock.acquire(hold.lock, hold.mode)
+  for hold in holds {
+    lock_wait = rw_lock.acquire(hold.lock, hold.mode, patience)
     @locks[hold.lock].record(lock_wait)
     if lock_wait is some(time) { wait = (wait else 0s) + time }
   }
 
   @collisions += use_variables(touches, work)
-  for hold in reverse list.holds { Locks.release(hold.lock, hold.mode) }
+  for hold in reverse holds { Locks.release(hold.lock, hold.mode) }
   @routines[routine].record(wait)
 }
 

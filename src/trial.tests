@@ -1,5 +1,7 @@
+import random
 import sim
 import ./conflicts { Graph }
+import ./drawn_locking
 import ./model
 import ./overlap { Overlaps }
 import ./parser
@@ -60,5 +62,76 @@ test "in any order of threads, every call ends and none collides" (seed: u8, is_
     if is_prompt {
       expect outcome.routines.sum(waits => waits.count) == schedule.total_calls(design, 2ms)
     }
+  })
+}
+
+// Each list is written like "w0 r1". Its routine writes x, and has a thread that calls it once. The
+// calls all begin within 1ms, in the order of their lists.
+fn try_lists(lists: [Str], takes: Str = "10ms") -> Outcome? {
+  threads = List.filled_by(lists.size, at => at)
+  design = parser.parse(
+    threads
+      .map(at => {
+        "routine r{at}\nwrites x\ntakes {takes}\nthread t{at}\ncalls r{at} every 1s\n"
+      })
+      .join("")
+  )
+
+  var holds = List.filled(lists.size, List<Hold>())
+  for at, thread in threads.sorted_by(thread => first_call(design, thread)) {
+    holds[thread] = lists[at].words().map(word => hold_of(word))
+  }
+
+  run_as_written(design, holds, 1ms, sleep_for)
+}
+
+fn first_call(design: Design, thread: Size) -> Duration {
+  var calls = Schedule.new(design, thread, 1ms)
+  calls.next()?.due else panic("each thread makes a call")
+}
+
+fn hold_of(word: Str) -> Hold {
+  lock = word[1..].to_int() else panic("a lock's number follows its mode")
+  Hold { lock, mode: if word.starts_with("w") { :write } else { :read } }
+}
+
+test "lists are taken as they're written, in any order and either mode" {
+  outcome = try_lists(["w2 w0", "w2 w0"]) else panic("these share an order")
+  expect outcome.locks.map(waits => (waits.count, waits.blocked)) == [(2, 0), (0, 0), (2, 1)]
+  expect outcome.collisions == 0
+  expect try_lists(["r1 r0", "r0 r1"])?.collisions == 1
+}
+
+// In each, the first thread holds the others up until they've all taken their first lock.
+test "a deadlock ends the trial, with no outcome" {
+  expect try_lists(["w0 w1", "w0 w1", "w1 w0"]) is none
+  expect try_lists(["w0 w1 w2", "w0 w1", "w1 w2", "w2 w0"]) is none
+
+  // A thread that isn't caught in it may still be at work when the others first look.
+  expect try_lists(["w0 w1", "w0 w1", "w1 w0", "w2", "w2"], takes: "1s") is none
+
+  // These two only read, but each is behind a writer that waits for the other.
+  expect try_lists(["w0 w1", "r0 r1", "r1 r0", "w0", "w1"]) is none
+}
+
+test "neither a long wait nor opposite orders are taken for a deadlock" {
+  lists = ["w2 w0 w1", "w2 w1 w0", "w2 w0 w1"]
+  waits = try_lists(lists, takes: "1m")?.all_calls() else panic("lock 2 lets in one at a time")
+  expect waits.count == 3 and waits.blocked == 2 and 2m - 1ms < waits.longest <= 2m
+}
+
+test "in any order of threads, a trial of any lists ends" (seed: u8, is_sorted: Bool) {
+  design = model.random_design(u64(seed), 6, 6)
+  locking = drawn_locking.draw(u64(seed), design)
+  var rng = random.new(u64(seed))
+  var lists = design.routines.map(routine => copy locking.list_of(routine.name))
+  for edit list in lists {
+    if is_sorted { list.sort_by(hold => -hold.lock) } else { rng.shuffle(edit list) }
+  }
+
+  // The calls are slow enough for the threads to stall, and to look while others are moving.
+  simulate(only: [], () => {
+    outcome = run_as_written(design, lists, 2ms, _ => sleep_for(deadlock_interval))
+    if is_sorted { expect outcome is not none }
   })
 }
