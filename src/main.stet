@@ -21,12 +21,12 @@ import ./trial_report
 
 // Works out which locks each routine needs, from what it reads and writes.
 data Options {
-  file: cli.FileOrDash,     // the description, or - for standard input
+  file: cli.FileOrDash,  // the description, or - for standard input
   budget: planner.Budget?,  // use at most N locks, even if that loses parallelism
-  keep: cli.FileOrDash?,    // keep the locks in a saved report, and check its routines' lists
-  trial: Span = 1s,         // how long to try the plan on real threads
-  no_trial: Bool,           // only print the plan
-  compare: Bool,            // also try one reader-writer lock for everything, and no locks at all
+  keep: cli.FileOrDash?,  // keep the locks in a saved report, and check its routines' lists
+  trial: Span = 1s,  // how long to try the plan on real threads
+  no_trial: Bool,  // only print the plan
+  compare: Bool,  // also try the --keep file's lists, one reader-writer lock, and no locks
 }
   where not (no_trial and compare), "--compare needs a trial",
     not (file.text() == "-" and keep?.text() == "-"), "only one file can be standard input"
@@ -121,15 +121,17 @@ fn try_plan(design: Design, plan: Plan, lock_names: [Text], length: Span) -> tri
   outcome
 }
 
-fn compare(design: Design, planned: trial.Outcome, length: Span) {
+fn compare(design: Design, planned: trial.Outcome, existing: Locking?, length: Span) {
+  var trials: List<(Str, trial.Outcome?)> = [("this plan", planned)]
+  if existing is some(file) {
+    lists = design.routines.map(routine => copy file.list_of(routine.name))
+    trials.push(("your locks", trial.run_as_written(design, lists, length, trial.keep_busy)))
+  }
+
   one_lock = Plan.new(design, List<Size?>.filled(design.variables.size, 0)).lists
   no_locks = List.filled(design.routines.size, LockList.new())
-  trials: List<(Str, trial.Outcome)> = [
-    ("this plan", planned),
-    ("one lock", trial.run(design, one_lock, length, trial.keep_busy)),
-    ("no locks", trial.run(design, no_locks, length, trial.keep_busy)),
-  ]
-
+  trials.push(("one lock", trial.run(design, one_lock, length, trial.keep_busy)))
+  trials.push(("no locks", trial.run(design, no_locks, length, trial.keep_busy)))
   print(trial_report.compare(design, trials, length))
 }
 
@@ -220,7 +222,9 @@ fn run(options: Options) {
 
   check_trial(design, options.trial)
   outcome = try_plan(design, planned.plan, names, options.trial)
-  if options.compare { compare(design, outcome, options.trial) }
+  if options.compare {
+    compare(design, outcome, if options.keep is none { none } else { existing }, options.trial)
+  }
 }
 
 fn main() -> u8 {

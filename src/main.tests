@@ -1,5 +1,5 @@
 // These tests run the real main on a simulated machine. Its clock doesn't move while a thread
-// spins, so the whole command's trials are in test/run.sh.
+// spins, so the whole command's trials are in test/run.sh and test/compare.sh.
 import server/scenarios { CommandResult, run_command, start_command, write_file }
 import ./drawn
 import ./drawn_locking
@@ -1015,5 +1015,61 @@ test "a lock that's in a comment isn't listed" with scenarios {
   with_tool(() => {
     stderr = "locks: plan.txt:7: there's no lock named `lamp_lock`\n"
     expect run_keeping(monitored_junction, saved) == CommandResult { exit_code: 1, stderr }
+  })
+}
+
+test "a trial that's refused is refused for the kept locks too" with scenarios {
+  description = """
+    routine advance_phase
+      writes phase
+    routine drive_lamps
+      reads phase
+      takes 300ms
+    thread sequencer
+      calls advance_phase every 10ms
+    thread outputs
+      calls drive_lamps every 1s
+
+    """
+
+  saved = """
+    Locks, in the order that they are taken
+      phase_lock guards phase
+
+    Routines, with the locks to take from left to right
+      advance_phase: write phase_lock
+
+    """
+
+  stdout = """
+    2 routines, 2 threads, 1 variable.
+    The plan has 1 lock, and loses no parallelism.
+
+    Conflicts: the routines that each one must not overlap
+      advance_phase: drive_lamps
+      drive_lamps: advance_phase
+
+    Locks, in the order that they are taken
+      phase_lock guards phase
+
+    Routines, with the locks to take from left to right
+      advance_phase: write phase_lock
+        phase_lock: it writes phase, which drive_lamps reads on another thread
+      drive_lamps: read phase_lock
+        phase_lock: it reads phase, which advance_phase writes on another thread
+
+    Dangers in the locking that you have
+      advance_phase and drive_lamps can collide on phase
+
+    What to change
+      drive_lamps: was no locks; now read phase_lock
+
+    """
+
+  with_tool(() => {
+    write_file("plan.txt", saved)
+    stderr = too_long("drive_lamps", "300ms", "200ms")
+    expect run_command("- --keep plan.txt --compare --trial 200ms", input: description)
+      == CommandResult { exit_code: 2, stdout, stderr }
   })
 }

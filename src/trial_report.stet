@@ -33,17 +33,24 @@ pub fn describe(design: Design, outcome: Outcome, length: Span, lock_names: [Tex
   out
 }
 
-// Sets whole trials side by side, each under the name of the locking that it tried.
-pub fn compare(design: Design, trials: [(Str, Outcome)], length: Span) -> Text {
+// Sets whole trials side by side, each under the name of the locking that it tried. One that
+// deadlocked has no outcome.
+pub fn compare(design: Design, trials: [(Str, Outcome?)], length: Span) -> Text {
   var rows: List<List<Text>> = [heading("locking", "calls") + ["missed", "collisions"]]
-  for (name, outcome) in trials {
-    missed = missed_calls(design, outcome, length)
-    rows.push(
-      row(name, outcome.all_calls()) + [missed.with_commas(), outcome.collisions.with_commas()]
-    )
+  var notes = ""
+  for (name, tried) in trials {
+    if tried is some(outcome) {
+      missed = missed_calls(design, outcome, length)
+      rows.push(
+        row(name, outcome.all_calls()) + [missed.with_commas(), outcome.collisions.with_commas()]
+      )
+    } else {
+      rows.push([name, "-", "-", "-", "-", "-", "-"])
+      notes.add("\n  The threads deadlocked under {name}, so that trial was stopped.\n")
+    }
   }
 
-  "\nThe same calls under other locking\n{aligned(rows)}"
+  "\nThe same calls under other locking\n{aligned(rows)}{notes}"
 }
 
 fn missed_calls(design: Design, outcome: Outcome, length: Span) -> Int {

@@ -29,7 +29,7 @@ test "it owns up to collisions and missed calls" {
 }
 
 test "it sets trials side by side" {
-  trials: List<(Str, Outcome)> = [
+  trials: List<(Str, Outcome?)> = [
     ("this plan", outcome_of(1990, 0)),
     ("none", outcome_of(2000, 31)),
   ]
@@ -39,6 +39,20 @@ test "it sets trials side by side" {
       locking    calls  waited  total wait  longest  missed  collisions
       this plan  1,990       7     1.500ms  0.420ms      10           0
       none       2,000       7     1.500ms  0.420ms       0          31
+
+    """
+}
+
+test "a trial that deadlocked has no figures" {
+  trials: List<(Str, Outcome?)> = [("your locks", none), ("one lock", outcome_of(2000, 0))]
+  expect compare(parser.parse(two_threads), trials, 1s) == """
+
+    The same calls under other locking
+      locking     calls  waited  total wait  longest  missed  collisions
+      your locks      -       -           -        -       -           -
+      one lock    2,000       7     1.500ms  0.420ms       0           0
+
+      The threads deadlocked under your locks, so that trial was stopped.
 
     """
 }
