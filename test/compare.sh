@@ -210,3 +210,85 @@ The same calls under other locking
   one lock        3       0     0.000ms  0.000ms       0           0
   no locks        3       0     0.000ms  0.000ms       0           0
 END
+
+# Compares a description's plan with a file, and leaves the report in out. Whatever happens under
+# the file's lists, it has to end, succeed and begin with the report that has no trial.
+compare() {
+  "$PROGRAM" "$1" --keep "$2" --no-trial > plain
+  timeout 30 "$PROGRAM" "$1" --keep "$2" --compare --trial "$3" > out
+  sed '/^Trial: /,$d' out | sed '$d' | diff plain -
+}
+
+# Checks an awk condition on the figures in out.
+expect_row() {
+  tr -d , < out | awk '
+    /^  this plan / { plan_calls = $3 + $7; plan_waited = $4; plan_wait = $5 + 0 }
+    /^  your locks / { calls = $3 + $7; waited = $4; wait = $5 + 0; collisions = $8 }
+    END { exit !(calls > 0 && calls == plan_calls && ('"$1"')) }' \
+    || { echo "expected $1, but got: $(tail -n 8 out)"; exit 1; }
+}
+
+expect_deadlock() {
+  grep -q '^  your locks  *-  *-  *-  *-  *-  *-$' out
+  grep -q '^  no locks  *[1-9]' out
+  tail -n 1 out | grep -qx '  The threads deadlocked under your locks, so that trial was stopped.'
+}
+
+# Prints a file with the locks A, B and C, and these lists. The plan retires all three.
+lists() {
+  printf 'Locks, in the order that they are taken\nA guards a\nB guards b\nC guards c\n\n'
+  printf '%s\n' 'Routines, with the locks to take from left to right' "$@"
+}
+
+# On the example junction, no locks let routines collide, and one write lock makes them wait more.
+cp "$(dirname "$0")/../examples/junction.txt" junction
+compare junction empty 1s
+expect_row 'collisions > 0 && waited == 0'
+
+{ lists; awk '$1 == "routine" { print $2 ": write B" }' junction; } > one_lock
+compare junction one_lock 1s
+expect_row 'collisions == 0 && waited > plan_waited && wait > plan_wait'
+
+# These threads always have a call to make, so one waits whenever the other has a lock.
+cat > busy <<END
+routine left
+  writes x
+  takes 2ms
+routine right
+  writes x
+  takes 2ms
+thread t
+  calls left every 1ms
+thread u
+  calls right every 1ms
+END
+
+lists 'left: write A, write B' 'right: write B, write A' > crossed
+compare busy crossed 500ms
+expect_deadlock
+
+# Lists that are out of order but can't deadlock are measured: those that share another order, that
+# only read, that are behind one lock, or that are on one thread.
+lists 'left: write C, write A' 'right: write C, write A' > backward
+compare busy backward 100ms
+expect_row 'collisions == 0 && waited > 0'
+
+lists 'left: read A, read B' 'right: read B, read A' > reading
+compare busy reading 100ms
+expect_row 'collisions > 0 && waited == 0'
+
+lists 'left: write C, write A, write B' 'right: write C, write B, write A' > gated
+compare busy gated 100ms
+expect_row 'collisions == 0 && waited > 0'
+
+grep -v '^thread u' busy > alone
+compare alone crossed 100ms
+expect_row 'collisions == 0 && waited == 0'
+
+# The most threads that a trial can have, in a line that's long enough for them to look for a
+# deadlock. They only find one if there is one.
+sed "s/^thread t/thread $(seq -s ' ' -f 't%g' 255)/" busy > crowd
+compare crowd gated 500ms
+expect_row 'collisions == 0 && waited > 255'
+compare crowd crossed 500ms
+expect_deadlock

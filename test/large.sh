@@ -134,3 +134,7 @@ for budget in '--budget 16' ''; do
     [ -z "$(guards out | comm -23 before -)" ]
   done
 done
+
+# The saved report is tried as a controller's own locking, and nothing collides under it.
+"$PROGRAM" mixed --keep saved --compare --trial 300ms > out
+grep -q '^  your locks  *[1-9].* 0$' out
