@@ -11,7 +11,7 @@ import ./locking { Locking }
 import ./overlap { Overlaps }
 import ./parser { Mistake }
 import ./plan {
-  LockList, Plan, guards_every_conflict, is_lossless, is_within, locks_only_shared_variables,
+  Hold, LockList, Plan, guards_every_conflict, is_lossless, is_within, locks_only_shared_variables,
   takes_only_needed_locks,
 }
 import ./planner
@@ -45,6 +45,18 @@ spec fn do_calls_fit(design: Design, length: Span) -> Bool {
 
 // No trial starts with a call that's longer than the trial, wherever it's started from.
 claim before trial.run(design, _, length, _) { do_calls_fit(design, length) }
+claim before trial.run_as_written(design, _, length, _) { do_calls_fit(design, length) }
+
+// Each routine has just the locks that the file lists for it, in the file's modes and order.
+spec fn are_as_written(design: Design, file: Locking, lists: [List<Hold>]) -> Bool {
+  lists.size == design.routines.size and every at, routine in design.routines {
+    if file.lists.get(routine.name) is some(list) {
+      lists[at] == list
+    } else {
+      lists[at].is_empty()
+    }
+  }
+}
 
 // Bytes that aren't UTF-8 do no harm in what's skipped, and the parsers refuse them anywhere else.
 fn read_text(file: cli.FileOrDash) -> Text {
@@ -122,6 +134,21 @@ fn try_plan(design: Design, plan: Plan, lock_names: [Text], length: Span) -> tri
 }
 
 fn compare(design: Design, planned: trial.Outcome, existing: Locking?, length: Span) {
+  // With a file, the second row is what came of a trial of its lists. No other row has that name.
+  claim before trial_report.compare(_, rows, _) {
+    (every at, row in rows {
+      (row.0 == "your locks") == (at == 1 and existing is not none)
+    })
+      and if existing is some(file) {
+        rows.size > 1 and any trial.run_as_written(tried, lists, time, _) returned outcome {
+          identical(tried, design)
+            and are_as_written(design, file, lists)
+            and time == length
+            and rows[1].1 == outcome
+        }
+      }
+  }
+
   var trials: List<(Str, trial.Outcome?)> = [("this plan", planned)]
   if existing is some(file) {
     lists = design.routines.map(routine => copy file.list_of(routine.name))
@@ -198,9 +225,19 @@ fn run(options: Options) {
     }
   }
 
+  // What's compared with it is the file that was read, if there is one, in a trial that's as long.
+  claim before compare(compared, _, file, length) {
+    (any try_plan(tried, _, _, time) returned _ { identical(tried, compared) and time == length })
+      and (file is none) == (options.keep is none)
+      and if file is some(given) {
+        any locking.parse(_) returned parsed { identical(parsed, given) }
+      }
+  }
+
   // A mistake in either file gets no plan and no trial.
-  claim if parser.parse failed _ { print never called and trial.run never called }
-  claim if locking.parse failed _ { print never called and trial.run never called }
+  claim if parser.parse failed _ or locking.parse failed _ {
+    print never called and trial.run never called and trial.run_as_written never called
+  }
 
   design = read_design(options.file)
   existing = read_locking(options.keep)

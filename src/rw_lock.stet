@@ -135,6 +135,11 @@ pub RwLock is Locks {
       }
     }
 
+    // A request that has been granted stays granted.
+    claim every ticket: Ticket {
+      if ticket.is_due(old @released) { ticket.is_due(@released) }
+    }
+
     // It rings for each request whose turn this release brings.
     claim every line: List<Ticket> {
       every at, ticket in line {

@@ -80,6 +80,8 @@ pub fn run(
   length: Span,
   work: concurrent fn(Duration),
 ) -> Outcome {
+  claim before measure(_, tried, _, _, _) { tried == lists.map(list => list.holds) }
+
   measure(design, lists.map(list => list.holds), length, forever, work) catch _ {
     panic("locks that are taken in one order can't deadlock")
   }
@@ -92,6 +94,9 @@ pub fn run_as_written(
   length: Span,
   work: concurrent fn(Duration),
 ) -> Outcome? {
+  claim before measure(_, tried, _, _, _) { tried == lists }
+  claim if result is some(outcome) { measure returned outcome } else { measure failed _ }
+
   measure(design, lists, length, deadlock_interval, work) catch _ { none }
 }
 
@@ -171,7 +176,9 @@ fn Outcome.make_call(
   }
 
   claim before use_variables(_, _) {
-    Locks.request.calls.size == holds.size and Locks.release never called
+    Locks.request.calls.size == holds.size
+      and not rw_lock.acquire failed _
+      and Locks.release never called
   }
 
   // Asking for a lock isn't having it. Only `acquire` waits until a request is granted.
