@@ -16,7 +16,7 @@ real threads and measures the waiting.
 | `--keep FILE` | Keep the locks in a saved report, and check its routines' lists. See "Extending a controller" |
 | `-t`, `--trial TIME` | How long the trial runs. It's `1s` if you don't say |
 | `--no-trial` | Only print the plan |
-| `--compare` | Also try the same calls with one reader-writer lock, and with no locks |
+| `--compare` | Also try the same calls with one reader-writer lock, and with no locks. With `--keep`, try your file's lists too |
 
 Either file may be `-`, for standard input. The exit code is 1 for a mistake in a file, 2 for a bad
 option, an unreadable file, a budget below the number of kept locks or a trial that's refused, 3 if
@@ -161,6 +161,24 @@ locks out of order`, which risks a deadlock. The section is left out if there ar
 change the exit code. Only routines that are described and called are judged. Any other that has
 locks in the file is `not checked` under `What to change`.
 
+**What you'd gain.** With `--compare` as well, the same calls are tried once more, in the row `your
+locks`. Each routine takes the locks that the file lists for it, as they're written there, even
+those that the plan retires. A routine that's left out takes none. This is the example junction,
+with a file in which every routine takes the same write lock:
+
+```
+The same calls under other locking
+  locking     calls  waited  total wait  longest  missed  collisions
+  this plan   2,421     211    50.404ms  2.183ms       0           0
+  your locks  2,421     686   189.999ms  3.425ms       0           0
+  one lock    2,421     681   180.375ms  2.475ms       0           0
+  no locks    2,421       0     0.000ms  0.000ms       0         235
+```
+
+Lists that take their locks in different orders may deadlock. If they do, that trial is stopped, the
+row has dashes for figures, and a line below the table says so. Neither that nor a collision in the
+row changes the exit code. A trial can be lucky, so go by the dangers for what's safe.
+
 **The file** can also be written by hand, to check locking of your own:
 
 ```
@@ -221,6 +239,9 @@ only tested.
 
 **Proved of the trial** (src/rw_lock.stet, src/trial.stet).
 - It's given the plan that was handed to the code that prints it (src/main.stet).
+- The comparison is handed a row `your locks` just if there's a `--keep` file. That row is the
+  outcome of a trial, as long as the plan's, that was given each routine's list from the file that
+  was read (src/main.stet).
 - No trial starts if a routine that some thread calls takes longer than it does. The check before a
   trial refuses it only for that, or for too many threads (src/main.stet).
 - So long as each holder releases a lock once, the lock is granted to the first request in its line,
@@ -228,8 +249,8 @@ only tested.
   each release moves every waiting request up the line. A release also signals each request whose
   turn it brings.
 - A call asks for the locks on its list from left to right, uses its variables only once they're all
-  granted, and then releases each one once. This and the lock are proved apart, and not as threads
-  that run together.
+  granted, and then releases each one once. It only stops short if the check for a deadlock finds
+  one. This and the lock are proved apart, and not as threads that run together.
 
 **Checked on every run.**
 - A plan with no budget keeps apart only routines that conflict, or that your kept locks hold up
@@ -251,5 +272,9 @@ only tested.
 - That a budget with room for the plan with no budget gives that same plan.
 - That when something has to be lost, the plan of a small design loses the least.
 - The message for a trial that's refused, and which routine it names.
+- That the check for a deadlock finds one just when there is one, in simulated orders of threads and
+  on real ones.
+- That `--compare` changes neither the plan, the dangers nor `What to change`, and that what happens
+  under `your locks` doesn't change the exit code.
 - That a signal wakes the thread that it's for, and no other, and the trial's schedule and
   measurements, in simulated orders of threads and on real ones.
