@@ -204,12 +204,11 @@ The proofs are about runs that finish. That the command doesn't crash or hang is
 
 **Proved of the plan,** for every description and `--keep` file once they've been read
 (src/plan.stet, src/planner.stet, src/kept.stet). These stop where the plan is handed to the code
-that prints it. With `--keep`, a "way" is one that keeps your locks, and the pairs that those hold up
-with just their own variables aren't counted as kept apart or held up.
+that prints it.
 - Any two routines that can run together and conflict on a variable share a lock, and at least one
   of them takes it for writing. That includes a routine that two threads call.
-- Every routine takes its locks in one common order. So there's never a circle of threads in which
-  each waits for a lock that the next one holds, or is in line for ahead of it.
+- Every routine takes its locks in one common order. So threads that follow the plan can't deadlock
+  on its locks, by waiting for each other in a circle.
 - A variable gets no lock if only one thread uses it, or if no routine that's called writes it.
 - A routine only takes locks that guard variables on which it has a conflict, and takes one for
   writing only if it writes such a variable. So a routine that's never called takes none, and a read
@@ -218,12 +217,14 @@ with just their own variables aren't counted as kept apart or held up.
   the number of kept locks (src/main.stet).
 - Each variable in your file that still needs a lock has one of the same name. Two of them share a
   lock just if they did in the file, and otherwise their locks are in the file's order.
-- If any way of giving each variable one lock, which its writers take for writing, meets your budget
-  and keeps apart only routines that conflict, then so does this plan, unless it's marked that a
-  plan that loses nothing may still fit.
-- Every such way that has fewer locks than this plan holds up some routines that don't conflict,
-  unless the plan is marked that a search was cut short. So it has no spare lock.
 - The conflict graph has just the pairs of routines that conflict (src/conflicts.stet).
+- If any plan can meet your budget and lose nothing, yours loses nothing.
+- Any plan with fewer locks than yours loses something.
+
+The last two hold unless your plan is marked to say that a search was cut short. They compare it with
+plans that give each variable one lock, which its writers take for writing. A plan "loses nothing"
+if it never keeps apart two routines that could safely run together. With `--keep`, only plans that
+keep your locks are compared, and what those locks already lose isn't counted.
 
 **Proved of the dangers,** once both files have been read (src/dangers.stet, src/changes.stet). Their
 section is empty just if, under the file's lists, every two routines that conflict share a lock that
@@ -238,21 +239,24 @@ only tested.
 - A description or a `--keep` file that's refused gets no plan and no trial (src/main.stet).
 
 **Proved of the trial** (src/rw_lock.stet, src/trial.stet).
-- It's given the plan that was handed to the code that prints it (src/main.stet).
-- The comparison is handed a row `your locks` just if there's a `--keep` file. That row is the
-  outcome of a trial, as long as the plan's, that was given each routine's list from the file that
-  was read (src/main.stet).
-- No trial starts if a routine that some thread calls takes longer than it does. The check before a
-  trial refuses it only for that, or for too many threads (src/main.stet).
-- So long as each holder releases a lock once, the lock is granted to the first request in its line,
-  to the reads that have only reads ahead of them, and to nobody else. So a writer is alone, and
-  each release moves every waiting request up the line. A release also signals each request whose
-  turn it brings.
-- A call asks for the locks on its list from left to right, uses its variables only once they're all
-  granted, and then releases each one once. It only stops short if the check for a deadlock finds
-  one. This and the lock are proved apart, and not as threads that run together.
+- It's given the same plan as the code that prints the report (src/main.stet).
+- A comparison has the row `your locks` just if there's a `--keep` file. That row comes from a trial
+  that's as long as the plan's, and that was given your file's lists (src/main.stet).
+- No trial starts if a routine that some thread calls takes longer than the whole trial. The check
+  before a trial refuses it only for that, or for too many threads (src/main.stet).
+- A lock serves requests in the order that they came, and only reads share it, so long as each holder
+  releases it once. Each release moves every waiting request up the line, and signals those whose
+  turn has come.
+- Given a list of locks, a call asks for them from left to right, uses its variables only once it
+  has them all, and then releases each one once. It only stops short if the check for a deadlock
+  finds one.
+
+These parts are proved one at a time. That they work together on threads is only tested. That
+includes giving each call its own routine's list, and printing the figures that were measured.
 
 **Checked on every run.**
+- The search gave a lock to every variable that needs one, or else the command would crash. The
+  proof that conflicting routines share a lock rests on this check.
 - A plan with no budget keeps apart only routines that conflict, or that your kept locks hold up
   already. The command would crash before it printed one that didn't.
 - Every trial watches each variable for collisions, without relying on the plan.
