@@ -1073,3 +1073,162 @@ test "a trial that's refused is refused for the kept locks too" with scenarios {
       == CommandResult { exit_code: 2, stdout, stderr }
   })
 }
+
+test "a list after a blank line is checked" with scenarios {
+  description = """
+    routine advance_phase
+      writes phase lamps
+    routine flash_amber
+      writes phase lamps
+    routine send_status
+    thread sequencer
+      calls advance_phase every 10ms
+    thread monitor
+      calls flash_amber every 10ms
+    thread office_link
+      calls send_status every 100ms
+
+    """
+
+  saved = """
+    Locks, in the order that they are taken
+      phase_lock guards phase
+      lamp_lock guards lamps
+
+    Routines, with the locks to take from left to right
+      advance_phase: write phase_lock, write lamp_lock
+      flash_amber: write phase_lock, write lamp_lock
+
+      send_status: write lamp_lock, write phase_lock
+
+    """
+
+  stdout = """
+    3 routines, 3 threads, 2 variables.
+    The plan has 2 locks, and loses no parallelism.
+
+    Conflicts: the routines that each one must not overlap
+      advance_phase: flash_amber
+      flash_amber: advance_phase
+
+    Locks, in the order that they are taken
+      phase_lock guards phase
+      lamp_lock guards lamps
+
+    Routines, with the locks to take from left to right
+      advance_phase: write phase_lock, write lamp_lock
+        phase_lock: it writes phase, which flash_amber writes on another thread
+        lamp_lock: it writes lamps, which flash_amber writes on another thread
+      flash_amber: write phase_lock, write lamp_lock
+        phase_lock: it writes phase, which advance_phase writes on another thread
+        lamp_lock: it writes lamps, which advance_phase writes on another thread
+      send_status: no locks
+
+    Dangers in the locking that you have
+      send_status takes its locks out of order
+
+    What to change
+      send_status: was write lamp_lock, write phase_lock; now no locks
+
+    """
+
+  with_tool(() => {
+    expect run_keeping(description, saved) == CommandResult { stdout }
+  })
+}
+
+test "only a heading ends a section, and a routine may be named Trial" with scenarios {
+  description = """
+    routine advance_phase
+      writes phase
+    routine Trial
+      reads phase
+      writes faults
+    thread sequencer
+      calls advance_phase every 10ms
+    thread monitor spare_monitor
+      calls Trial every 100ms
+
+    """
+
+  saved = """
+    Cabinet 12, as wired today
+
+    Locks, in the order that they are taken
+
+      phase_lock guards phase
+
+
+      # added for the self test
+      fault_lock guards faults
+
+    Routines, with the locks to take from left to right
+      advance_phase: write phase_lock
+
+      Trial: read phase_lock, write fault_lock
+
+    Trial: 3 threads for 1s
+      advance_phase: no locks
+
+    """
+
+  stdout = """
+    2 routines, 3 threads, 2 variables.
+    The plan has 2 locks, and loses no parallelism.
+
+    Conflicts: the routines that each one must not overlap
+      advance_phase: Trial
+      Trial: advance_phase, (itself)
+
+    Locks, in the order that they are taken
+      phase_lock guards phase
+      fault_lock guards faults
+
+    Routines, with the locks to take from left to right
+      advance_phase: write phase_lock
+        phase_lock: it writes phase, which Trial reads on another thread
+      Trial: read phase_lock, write fault_lock
+        phase_lock: it reads phase, which advance_phase writes on another thread
+        fault_lock: it writes faults, and more than one thread calls it
+
+    What to change
+      nothing
+
+    """
+
+  with_tool(() => {
+    expect run_keeping(description, saved) == CommandResult { stdout }
+  })
+}
+
+test "a note after a blank line is a mistake" with scenarios {
+  description = """
+    routine advance_phase
+      writes phase
+    routine drive_lamps
+      reads phase
+    thread sequencer
+      calls advance_phase every 10ms
+    thread outputs
+      calls drive_lamps every 2ms
+
+    """
+
+  saved = """
+    Locks, in the order that they are taken
+      phase_lock guards phase
+
+    Routines, with the locks to take from left to right
+      advance_phase: write phase_lock
+
+    The output side
+      drive_lamps: read phase_lock
+
+    """
+
+  with_tool(() => {
+    result = run_keeping(description, saved)
+    expect result.exit_code == 1 and result.stdout == ""
+    expect result.stderr.starts_with("locks: plan.txt:7: expected `ROUTINE: ")
+  })
+}
