@@ -65,6 +65,78 @@ test "comments change nothing in a drawn file, wherever they stand" (seed: u64) 
   expect parse(text) == locking
 }
 
+// Every heading that a report can have, apart from the two that are read.
+const other_headings: List<Text> = [
+  "Conflicts: the routines that each one must not overlap",
+  "Variables with no lock",
+  "What the budget costs: pairs that wait though they don't conflict",
+  "What sharing locks costs: pairs that wait though they don't conflict",
+  "Dangers in the locking that you have",
+  "What to change",
+  "Trial: 1 thread for 200ms",
+  "Trial: 16 threads for 1m30s",
+  "The same calls under other locking",
+]
+
+fn pick(edit rng: random.Rng, choices: [Text]) -> Text { choices[rng.below(choices.size)] }
+
+// The lines of a file that says just what `locking` does. Its two sections are in either order,
+// among the report's others, and it has blank lines and comments anywhere.
+fn scattered(edit rng: random.Rng, locking: Locking) -> List<Text> {
+  var sections = drawn_locking.file_of(locking).split_text("\n\n").map(section => Text(section))
+  for heading in other_headings {
+    if rng.chance(0.3) {
+      sections.push("{heading}\n  L99 guards z\n\n  z: read L99\nnotes")
+    }
+  }
+
+  rng.shuffle(edit sections)
+  var lines: List<Text> = ["Cabinet 12", "z: no locks"]
+  for section in sections {
+    lines.push("")
+    for line in section.lines() {
+      while rng.chance(0.3) { lines.push(pick(edit rng, ["", " ,\t", "\r", "# a note"])) }
+      lines.push(line)
+    }
+  }
+
+  lines
+}
+
+test "every lock and list is read, however a drawn file is laid out" (seed: u64) {
+  locking = drawn_locking.draw(seed, drawn.draw(seed).design)
+  var rng = random.new(seed)
+  expect parse(scattered(edit rng, locking).join("\n")) == locking
+}
+
+test "a stray line is refused, or else it hides no lock or list" (seed: u64) {
+  locking = drawn_locking.draw(seed, drawn.draw(seed).design)
+  var rng = random.new(seed)
+  lines = scattered(edit rng, locking)
+
+  // A heading only counts if it's whole, and follows a blank line.
+  heading = pick(edit rng, other_headings)
+  strays: List<Text> = [
+    "\nThe output side",
+    "\n{heading.cut_last(' ').0}",
+    "\n{heading}:",
+    "\n{heading} and more",
+    "\n{heading}\rz: no locks",
+    "\n{heading.lower_ascii()}",
+    "\nTrial: some threads for 1s",
+    "\nTrial: 2 routines for 1s",
+    "\nTrial: 2 threads every 1s",
+    "\nit reads x\n{heading}",
+  ]
+
+  for stray in strays {
+    at = rng.below(lines.size + 1)
+    text = (lines[..at] + [stray] + lines[at..]).join("\n")
+    read = parse(text) catch _ { continue }
+    expect read == locking
+  }
+}
+
 test "a bare carriage return ends a comment" {
   expect parse(with_routine("# new\rb: write L1")).list_of("b") == [Hold { lock: 0, mode: :write }]
 }
