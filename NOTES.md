@@ -31,6 +31,7 @@
 14. If no danger is listed, my called routines can't collide or deadlock under the file's lists.
 15. Any figures in `your locks` were measured under my file's lists, and not the plan's.
 16. Asking for the comparison never changes the plan, the dangers or what to change.
+17. No lock or list in either section of my `--keep` file is ever dropped without a word.
 
 ## Other rules
 - A read on the only thread that writes the variable takes no lock, and the report says so.
@@ -71,9 +72,11 @@
 - Only one mistake in a `--keep` file is reported. A repeated heading is found first, then the lines
   of the Locks section, then those of the Routines section, and a missing Routines heading last.
   The description is read first, so its mistake also comes ahead of a file that can't be read.
-- The file's two sections may come in either order. A heading with no blank line between it and the
-  other section is a line of that section, and so a mistake. A line of only commas is blank.
-  A line with only a comment isn't, so it neither ends a section nor sets a heading apart.
+- The file's two sections may come in either order. A heading that follows a line of either, with no
+  blank line between, is a line of that section, and so a mistake. A line of only commas is blank. A
+  line with only a comment isn't, but may stand between a blank line and a heading.
+- A heading has to have all of its words, and no others. A trial's is `Trial: N threads for TIME`,
+  with any count and time, and with `thread` or `threads`.
 - A reason is a line of the Routines section that begins `it reads` or `it writes`, perhaps after a
   name and a colon, and has no other colon. `NOT PLANNED` may stand with or without the report's
   `since no thread calls it`.

@@ -192,12 +192,14 @@ Routines, with the locks to take from left to right
   send_status: no locks
 ```
 
-Only these two sections count, each from its heading to the next blank line, and only the second is
-required. Indentation, commas, comments, line ends and names are as in a description. A line with
-only a comment is skipped, and doesn't end its section. A report's reasons are skipped too, and a
-routine that's left out or `NOT PLANNED` has no locks. Any other line in a section is a mistake. So
-is a heading, lock, variable or routine that's listed twice, and a routine that takes an unlisted
-lock, or one lock twice.
+Only these two sections count, and only the second is required. Each goes on past blank lines, and
+ends only at the file's end, or at a blank line followed by any heading that a report can have.
+Lines before the first heading, or under the report's other headings, are skipped.
+
+Indentation, commas, comments, line ends and names are as in a description. A report's reasons are
+skipped, and a routine that's left out or `NOT PLANNED` has no locks. Any other line in the two
+sections is a mistake, so a note needs `#`. So is a heading, lock, variable or routine that's listed
+twice, and a routine that takes an unlisted lock, or one lock twice.
 
 ## What's proved, and what's tested
 The proofs are about runs that finish. That the command doesn't crash or hang is only tested.
@@ -267,7 +269,8 @@ includes giving each call its own routine's list, and printing the figures that 
   with what they were written to mean, and have bad lines put in and statements run together.
 - Printing. Each line of the plan's report is checked against a slow model, for random descriptions
   under several budgets. A script checks the printed locks of two designs of 2,000 routines.
-- Reading a `--keep` file, and its mistakes. Random reports and files are read back.
+- Reading a `--keep` file, its mistakes, and that no lock or list in its two sections is dropped.
+  Random reports and files are read back, with blank lines, stray lines and other sections put in.
 - Which dangers are named, the names of new locks, and each line of `What to change`, against a slow
   model, and that keeping a report with its own description changes nothing.
 - The estimate of what's lost, and that new locks are numbered from the quietest to the busiest.

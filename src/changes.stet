@@ -20,7 +20,7 @@ pub fn describe_dangers(design: Design, dangers: Dangers) -> Text {
     out.add("  {design.routines[at].name} takes its locks out of order\n")
   }
 
-  section("Dangers in the locking that you have", out)
+  section(:dangers, out)
 }
 
 // A kept lock has the same name in the plan, and no new lock has the name of one in the file.
@@ -49,5 +49,5 @@ pub fn describe(design: Design, locking: Locking, plan: Plan, lock_names: [Text]
     if not list.is_empty() and not called.has(routine) { out.add("  {routine}: not checked\n") }
   }
 
-  section("What to change", if out.is_empty() { "  nothing\n" } else { out[..] })
+  section(:changes, if out.is_empty() { "  nothing\n" } else { out[..] })
 }

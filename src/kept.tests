@@ -14,12 +14,12 @@ test "new locks are numbered on from the highest L number" {
 test "a lock keeps the variables that need one, and is retired if it has none" {
   design = parser.parse("routine a\nreads limit\nwrites x y z\nthread t u\ncalls a every 1s")
   locking = reader.parse("""
-    {reader.locks_heading}
+    Locks, in the order that they are taken
     gone guards old
     second guards z, limit, x
     first guards y
 
-    {reader.routines_heading}
+    Routines, with the locks to take from left to right
     """)
 
   kept = Kept.new(design, Graph.new(design), locking)

@@ -1,10 +1,8 @@
 // Reads the locking that a controller already has, from a saved report or a file that's like one.
 import ./design { Mode }
+import ./headings { Heading, is_heading }
 import ./parser { Mistake }
 import ./plan { Hold }
-
-pub const locks_heading = "Locks, in the order that they are taken"
-pub const routines_heading = "Routines, with the locks to take from left to right"
 
 // A lock's number here is its position in `locks`. Everything is in the file's order.
 pub data Locking {
@@ -22,13 +20,13 @@ data Line { number: Int, words: List<Str> }
 
 pub fn parse(text: Str) -> Locking {
   lines = lines_of(text)
-  lock_lines = section(lines, locks_heading)
-  routine_lines = section(lines, routines_heading)
+  lock_lines = section(lines, :locks)
+  routine_lines = section(lines, :routines)
 
   var locking = Locking {}, numbers = Map<Text, Size>()
   for line in lock_lines else [] { locking.add_lock(line, edit numbers) }
   if routine_lines is none {
-    fail Mistake { line: 1, message: "there's no heading `{routines_heading}`" }
+    fail Mistake { line: 1, message: "there's no heading `{Heading.routines.title}`" }
   }
 
   for line in routine_lines else [] {
@@ -38,7 +36,7 @@ pub fn parse(text: Str) -> Locking {
   locking
 }
 
-// A line with only a comment is left out, so that it doesn't end its section as a blank one does.
+// A line with only a comment is left out, so that it doesn't set a heading apart as a blank does.
 fn lines_of(text: Str) -> List<Line> {
   var lines = List<Line>()
   for at, line in text.lines() {
@@ -50,21 +48,28 @@ fn lines_of(text: Str) -> List<Line> {
   lines
 }
 
-// Returns the lines between a heading and the next blank line, if the file has that heading.
-fn section(lines: [Line], heading: Str) -> [Line]? {
-  title = parser.words_of(heading)
+// Returns a section's lines, other than blank ones, if the file has its heading. Only a blank line
+// and then another heading can end it early.
+fn section(lines: [Line], heading: Heading) -> List<Line>? {
+  title = parser.words_of(heading.title)
   start = 1 + try lines.find_where(line => line.words == title)
   rest = lines[start..]
   if rest.first_where(line => line.words == title) is some(again) {
-    fail again.mistake("there's already a heading `{heading}`")
+    fail again.mistake("there's already a heading `{heading.title}`")
   }
 
-  rest[..rest.find_where(line => line.words.is_empty()) else rest.size]
+  var body = List<Line>()
+  for at, line in rest {
+    if line.words.is_empty() { continue }
+    if at > 0 and rest[at - 1].words.is_empty() and is_heading(line.words) { break }
+    body.push(line)
+  }
+
+  body
 }
 
 fn Locking.add_lock(edit self, line: Line, edit numbers: Map<Text, Size>) {
-  [lock, "guards", _, ..] = line.words
-    else fail line.mistake("expected `LOCK guards VARIABLE...`, or a blank line to end the section")
+  [lock, "guards", _, ..] = line.words else fail line.expected("`LOCK guards VARIABLE...`")
 
   line.check_name(lock)
   if numbers.has(lock) { fail line.mistake("there's already a lock named `{lock}`") }
@@ -120,10 +125,11 @@ fn Line.holds(self, numbers: Map<Text, Size>) -> List<Hold> {
 }
 
 fn Line.not_a_list(self) -> Mistake {
-  @mistake(
-    "expected `ROUTINE: read LOCK, write LOCK...`, `ROUTINE: no locks`, a reason, "
-      + "or a blank line to end the section"
-  )
+  @expected("`ROUTINE: read LOCK, write LOCK...`, `ROUTINE: no locks`, a reason")
+}
+
+fn Line.expected(self, shapes: Str) -> Mistake {
+  @mistake("expected {shapes}, a note that begins with `#`, or a blank line and then a heading")
 }
 
 fn Line.check_name(self, name: Str) {

@@ -1,10 +1,16 @@
 import random
 import ./conflicts { Graph }
+import ./design { Design, Span }
 import ./drawn
 import ./drawn_locking
 import ./overlap { Overlaps }
 import ./planner
 import ./report
+import ./trial
+import ./trial_report
+
+const locks_heading = "Locks, in the order that they are taken"
+const routines_heading = "Routines, with the locks to take from left to right"
 
 test "a file is read whatever its order, spacing and other lines" {
   locking = parse("""
@@ -17,7 +23,8 @@ test "a file is read whatever its order, spacing and other lines" {
       spare: NOT PLANNED
       no: no locks
      ,\t
-    L9 guards nothing, since it's in no section
+    Variables with no lock
+    L9 guards nothing, since it's in another section
       Locks, in the order that they are taken
     it guards y
     read guards x, guards
@@ -44,6 +51,14 @@ test "a report is read back as the plan that it gives" (seed: u64, budget: plann
   expect design.variables.map(variable => locking.lock_of.get(variable.name)) == plan.lock_of
   expect locking.lists.keys() == design.routines.map(routine => routine.name)
   expect locking.lists.values() == plan.lists.map(list => list.holds)
+}
+
+test "any trial's report ends the section before it" (threads: u8, length: Span) {
+  names = List.filled_by(Int(threads), at => "t{at}")
+  design = Design { threads: names, routines: [], variables: [] }
+  outcome = trial.Outcome { routines: [], locks: [] }
+  saved = with_routine(trial_report.describe(design, outcome, length, []))
+  expect parse(saved).lists.keys() == ["a"]
 }
 
 test "what's read from a drawn file is just what it says" (seed: u64) {
@@ -180,11 +195,13 @@ test "a line with only a comment is counted, but is neither a heading nor blank"
   expect complaint(with_lock("# spare\n{locks_heading} # again"))
     == "4: there's already a heading `{locks_heading}`"
   expect complaint("{locks_heading}\n#\n{routines_heading}").starts_with("3: expected")
+  expect complaint("{locks_heading}\n\n#\n{routines_heading}") == "accepted"
 }
 
 test "any other line among the locks is a mistake" {
   for line in ["L2", "L2 guards", "L2 holds y", "a: read L1", "L2 guards # y", "L1: it reads x"] {
     expect complaint(with_lock(line)).starts_with("3: expected `LOCK guards VARIABLE...`")
+    expect complaint(with_lock("\n{line}")).starts_with("4: expected `LOCK guards VARIABLE...`")
   }
 
   for line in ["L-2 guards y", "L2 guards y[1]", "L2 guards y // z", "L2 guards calls"] {
@@ -216,6 +233,7 @@ test "any other line among the routines is a mistake" {
 
   for line in shapes {
     expect complaint(with_routine(line)).starts_with("6: expected `ROUTINE: ")
+    expect complaint(with_routine("\n{line}")).starts_with("7: expected `ROUTINE: ")
   }
 
   for line in [": read L1", "b.c: read L1", "thread: no locks", "b:: it reads x"] {

@@ -1,7 +1,7 @@
 // Writes a plan and the reasons for it.
 import ./conflicts { Graph, Need }
 import ./design { Design, Mode, Use, Variable }
-import ./locking { locks_heading, routines_heading }
+import ./headings { Heading }
 import ./overlap { Loss }
 import ./plan { Hold, Plan }
 import ./planner { Doubt, Planned }
@@ -20,22 +20,19 @@ pub fn describe(
   is_keeping: Bool = false,
 ) -> Text {
   plan = planned.plan
-  cause = if is_keeping { "sharing locks" } else { "the budget" }
+  costs_heading: Heading = if is_keeping { :sharing_costs } else { :budget_costs }
   summary(design, plan, losses)
     + notice(planned.doubt)
-    + section("Conflicts: the routines that each one must not overlap", conflicts(design, graph))
-    + section(locks_heading, locks(design, plan, lock_names))
-    + section("Variables with no lock", unlocked_variables(design, plan))
-    + section(routines_heading, routines(design, graph, plan, lock_names))
-    + section(
-      "What {cause} costs: pairs that wait though they don't conflict",
-      costs(design, losses, lock_names),
-    )
+    + section(:conflicts, conflicts(design, graph))
+    + section(:locks, locks(design, plan, lock_names))
+    + section(:unlocked, unlocked_variables(design, plan))
+    + section(:routines, routines(design, graph, plan, lock_names))
+    + section(costs_heading, costs(design, losses, lock_names))
 }
 
 // A section with nothing to say is left out.
-pub fn section(title: Str, body: Str) -> Text {
-  if body.is_empty() { "" } else { "\n{title}\n{body}" }
+pub fn section(heading: Heading, body: Str) -> Text {
+  if body.is_empty() { "" } else { "\n{heading.title}\n{body}" }
 }
 
 fn summary(design: Design, plan: Plan, losses: [Loss]) -> Text {

@@ -1,7 +1,7 @@
 // Writes what a trial measured.
-import time
 import unicode
 import ./design { Design, Span }
+import ./headings { Heading, trial_title }
 import ./schedule
 import ./trial { Outcome, Waits }
 
@@ -17,8 +17,7 @@ pub fn describe(design: Design, outcome: Outcome, length: Span, lock_names: [Tex
   var locks: List<List<Text>> = [heading("lock", "requests")]
   for at, waits in outcome.locks { locks.push(row(lock_names[at], waits)) }
 
-  threads = design.threads.size.with_noun("thread", "threads")
-  var out = "\nTrial: {threads} for {time.format_duration(length)}\n{aligned(routines)}"
+  var out = "\n{trial_title(design.threads.size, length)}\n{aligned(routines)}"
   if not outcome.locks.is_empty() { out.add("\n{aligned(locks)}") }
 
   collisions = outcome.collisions.with_noun("collision", "collisions")
@@ -50,7 +49,7 @@ pub fn compare(design: Design, trials: [(Str, Outcome?)], length: Span) -> Text 
     }
   }
 
-  "\nThe same calls under other locking\n{aligned(rows)}{notes}"
+  "\n{Heading.comparison.title}\n{aligned(rows)}{notes}"
 }
 
 fn missed_calls(design: Design, outcome: Outcome, length: Span) -> Int {
