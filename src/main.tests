@@ -790,6 +790,7 @@ test "a lock that guards nothing now is retired, and its number isn't used again
 
     What to change
       retire L7
+        timing_plan: never written
       add L8
       advance_phase: was read L7, write L2; now write L2, read L8
       sense_button: was no locks; now write L8
@@ -1230,5 +1231,129 @@ test "a note after a blank line is a mistake" with scenarios {
     result = run_keeping(description, saved)
     expect result.exit_code == 1 and result.stdout == ""
     expect result.stderr.starts_with("locks: plan.txt:7: expected `ROUTINE: ")
+  })
+}
+
+test "a lock that's retired for a misspelled variable says why" with scenarios {
+  description = """
+    routine advance_phase
+      writes phase
+    routine drive_lamps
+      reads Phase
+    thread sequencer
+      calls advance_phase every 10ms
+    thread outputs
+      calls drive_lamps every 2ms
+
+    """
+
+  saved = """
+    2 routines, 2 threads, 1 variable.
+    The plan has 1 lock, and loses no parallelism.
+
+    Conflicts: the routines that each one must not overlap
+      advance_phase: drive_lamps
+      drive_lamps: advance_phase
+
+    Locks, in the order that they are taken
+      L1 guards phase
+
+    Routines, with the locks to take from left to right
+      advance_phase: write L1
+        L1: it writes phase, which drive_lamps reads on another thread
+      drive_lamps: read L1
+        L1: it reads phase, which advance_phase writes on another thread
+
+    """
+
+  stdout = """
+    2 routines, 2 threads, 2 variables.
+    The plan has 0 locks, and loses no parallelism.
+
+    Variables with no lock
+      phase: only thread sequencer uses it
+      Phase: never written
+
+    Routines, with the locks to take from left to right
+      advance_phase: no locks
+      drive_lamps: no locks
+
+    What to change
+      retire L1
+        phase: only thread sequencer uses it
+      advance_phase: was write L1; now no locks
+      drive_lamps: was read L1; now no locks
+
+    """
+
+  with_tool(() => {
+    expect run_keeping(description, saved) == CommandResult { stdout }
+  })
+}
+
+test "a retired lock's variables are in the file's order, and its report can be kept"
+    with scenarios {
+  description = """
+    routine advance_phase
+      reads timing_plan safe_pairs
+      writes phase
+    routine drive_lamps
+      reads phase
+    routine load_timing
+      writes timing_plan
+    thread sequencer
+      calls advance_phase every 10ms
+    thread outputs
+      calls drive_lamps every 2ms
+
+    """
+
+  saved = """
+    Locks, in the order that they are taken
+      setup_lock guards safe_pairs, old_plan, timing_plan
+      phase_lock guards phase, old_phase
+
+    Routines, with the locks to take from left to right
+      advance_phase: read setup_lock, write phase_lock
+      drive_lamps: read phase_lock
+      load_timing: write setup_lock
+
+    """
+
+  stdout = """
+    3 routines, 2 threads, 3 variables.
+    The plan has 1 lock, and loses no parallelism.
+
+    Conflicts: the routines that each one must not overlap
+      advance_phase: drive_lamps
+      drive_lamps: advance_phase
+
+    Locks, in the order that they are taken
+      phase_lock guards phase
+
+    Variables with no lock
+      timing_plan: never written, since no thread calls a routine that writes it
+      safe_pairs: never written
+
+    Routines, with the locks to take from left to right
+      advance_phase: write phase_lock
+        phase_lock: it writes phase, which drive_lamps reads on another thread
+      drive_lamps: read phase_lock
+        phase_lock: it reads phase, which advance_phase writes on another thread
+      load_timing: NOT PLANNED, since no thread calls it
+
+    What to change
+      retire setup_lock
+        safe_pairs: never written
+        old_plan: not in the description
+        timing_plan: never written, since no thread calls a routine that writes it
+      advance_phase: was read setup_lock, write phase_lock; now write phase_lock
+      load_timing: not checked
+
+    """
+
+  with_tool(() => {
+    expect run_keeping(description, saved) == CommandResult { stdout }
+    expect run_keeping(description, stdout).stdout == stdout.cut_text("  retire").0 + "  nothing\n"
   })
 }

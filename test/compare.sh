@@ -42,6 +42,7 @@ Routines, with the locks to take from left to right
 
 What to change
   retire phase_lock
+    phase: only thread sequencer uses it
   advance_phase: was write phase_lock; now no locks
   drive_lamps: was read phase_lock; now no locks
 
@@ -75,6 +76,7 @@ Routines, with the locks to take from left to right
 
 What to change
   retire phase_lock
+    phase: only thread sequencer uses it
   advance_phase: was write phase_lock; now no locks
   drive_lamps: was read phase_lock; now no locks
 
@@ -189,8 +191,11 @@ Routines, with the locks to take from left to right
 
 What to change
   retire L1
+    safe_pairs: never written
   retire L2
+    timing_plan: never written, since no thread calls a routine that writes it
   retire L3
+    faults: not in the description
   check_lamps: was read L1, read L2; now no locks
   load_timing: not checked
   save_faults: not checked
