@@ -13,12 +13,13 @@ pub fn draw(seed: u64, design: Design) -> Locking {
   locks.truncate(rng.below(5))
 
   // Each lock has a variable that's no longer described, and perhaps nothing else.
-  var lock_of = Map<Text, Size>()
-  for lock in 0..locks.size { lock_of["old{lock}"] = lock }
+  var guards = List<(Text, Size)>.filled_by(locks.size, lock => ("old{lock}", lock))
   for variable in design.variables {
     lock = rng.below(locks.size + 2)
-    if lock < locks.size { lock_of[variable.name] = lock }
+    if lock < locks.size { guards.push((variable.name, lock)) }
   }
+
+  rng.shuffle(edit guards)
 
   var routines = design.routines.map(routine => routine.name) + ["gone", "also_gone"]
   rng.shuffle(edit routines)
@@ -27,7 +28,7 @@ pub fn draw(seed: u64, design: Design) -> Locking {
     if rng.chance(0.9) { lists[routine] = draw_list(edit rng, locks.size) }
   }
 
-  Locking { locks, lock_of, lists }
+  Locking { locks, lock_of: Map.of_pairs(guards), lists }
 }
 
 fn draw_list(edit rng: Rng, lock_count: Size) -> List<Hold> {

@@ -875,7 +875,20 @@ fn expected_changes(
   names: [Text],
   kept: [Text],
 ) -> Text {
-  var lines = file.locks.filter(name => not kept.has(name)).map(name => "  retire {name}\n")
+  var lines = List<Text>()
+  for lock, name in file.locks {
+    if kept.has(name) { continue }
+    lines.push("  retire {name}\n")
+    for variable, guard in file.lock_of {
+      if guard != lock { continue }
+      unlocked =
+        printed.unlocked_lines(design).first_where(line => { line.starts_with("  {variable}: ") })
+
+      expect (unlocked is none) == design.variables.all(each => each.name != variable)
+      lines.push("  {unlocked else "  {variable}: not in the description"}\n")
+    }
+  }
+
   lines.append(names[kept.size..plan.lock_count()].map(name => "  add {name}\n"))
   for at, routine in design.routines {
     was = drawn_locking.list_text(file.lists.get(routine.name) else [], file.locks)

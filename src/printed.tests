@@ -97,7 +97,7 @@ fn read_locks(design: Design, lock_names: [Text], lines: [Str]) -> List<Size?> {
   lock_of
 }
 
-fn unlocked_lines(design: Design) -> List<Text> {
+pub fn unlocked_lines(design: Design) -> List<Text> {
   design.variables.filter(variable => not model.is_shared(design, variable)).map(variable => {
     writes = variable.uses.filter(use => use.mode == :write)
     callers = writes.flat_map(use => copy design.routines[use.routine].callers)
