@@ -81,7 +81,8 @@
   name and a colon, and has no other colon. `NOT PLANNED` may stand with or without the report's
   `since no thread calls it`.
 - A lock has to list a variable, and its name can't be one of the six words either. The file may
-  name variables that the description doesn't have, and they're dropped without a word.
+  name variables that the description doesn't have. They're dropped, and only named if their lock is
+  retired.
 - An `L` number is that of a listed lock, even a retired one, whose name is `L` and digits. It may
   be of any size, and `L007` counts as 7. A retired lock doesn't count toward the budget.
 - A trial that's refused for a long call names the first such routine in the description, with its

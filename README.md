@@ -150,6 +150,16 @@ still needs a lock. One left with none is retired, and kept locks are never merg
 other variable joins a kept lock or a new one. New locks come last, quietest first, and are numbered
 on from the file's highest `L` number.
 
+Under each `retire` are the variables that the file gives that lock, with the reason that each needs
+none. Read them before you remove a lock, since a slip in the description can retire one that you
+need:
+
+```
+  retire setup_lock
+    safe_pairs: never written
+    old_plan: not in the description
+```
+
 Kept locks may already hold up routines that don't conflict. With no budget, the plan holds up no
 other pair, and adds the fewest locks that allow that. A budget counts kept and new locks, and holds
 up other pairs only if it has to. Both "cut short" lines apply. The loss that's reported counts every

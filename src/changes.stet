@@ -28,8 +28,14 @@ pub fn describe(design: Design, locking: Locking, plan: Plan, lock_names: [Text]
   var out = ""
   before = Set.of(locking.locks)
   after = Set.of(lock_names)
-  for name in locking.locks {
-    if not after.has(name) { out.add("  retire {name}\n") }
+  described = Map.of(design.variables, variable => (variable.name, variable))
+  for lock, variables in locking.variables_by_lock() {
+    if after.has(locking.locks[lock]) { continue }
+    out.add("  retire {locking.locks[lock]}\n")
+    for name in variables {
+      reason = described.get(name).map(variable => report.why_unlocked(design, variable))
+      out.add("    {name}: {reason else "not in the description"}\n")
+    }
   }
 
   for name in lock_names {

@@ -16,6 +16,12 @@ pub fn Locking.list_of(self, routine: Str) -> [Hold] {
   if @lists.get(routine) is some(list) { list } else { [] }
 }
 
+pub fn Locking.variables_by_lock(self) -> List<List<Text>> {
+  var guarded = List.filled(@locks.size, List<Text>())
+  for variable, lock in @lock_of { guarded[lock].push(variable) }
+  guarded
+}
+
 data Line { number: Int, words: List<Str> }
 
 pub fn parse(text: Str) -> Locking {

@@ -96,7 +96,7 @@ fn unlocked_variables(design: Design, plan: Plan) -> Text {
   out
 }
 
-fn why_unlocked(design: Design, variable: Variable) -> Text {
+pub fn why_unlocked(design: Design, variable: Variable) -> Text {
   writers = variable.uses.filter(use => use.mode == :write)
   if writers.is_empty() { return "never written" }
 
