@@ -118,6 +118,40 @@ test "a budget that a plan can meet for free costs nothing" with scenarios {
   })
 }
 
+// Merges and moves do worse here with three locks than with two.
+fn ring_of_sixty() -> Text {
+  routines = List.filled_by(60, at => {
+    "routine r{at}\nwrites v{at}\nreads v{(at + 2) % 60} v{10 * at % 60}\n"
+      + "thread t{at}\ncalls r{at} every 10ms\n"
+  })
+
+  routines.join("")
+}
+
+test "a plan that isn't known to lose least says so, with or without kept locks" with scenarios {
+  notice = "The search was cut short, so another plan may lose less."
+  saved = "Locks, in the order that they are taken\nL1 guards v0\n\n"
+    + "Routines, with the locks to take from left to right"
+  with_tool(() => {
+    expect saved_report(ring_of_sixty(), " --budget 3").lines()[1..4]
+      == ["The plan has 3 locks, and loses 59.10% of the safe parallelism.", notice, ""]
+    expect saved_report(ring_of_sixty(), " --budget 2").lines()[1..4]
+      == ["The plan has 2 locks, and loses 56.44% of the safe parallelism.", notice, ""]
+    expect run_keeping(ring_of_sixty(), saved, " --budget 3").stdout.lines()[2] == notice
+    expect run_keeping(ring_of_sixty(), saved, " --budget 1").stdout.lines()[2] == ""
+  })
+}
+
+test "a budget that leaves only one plan gets no doubt, however many variables" with scenarios {
+  counts = List.filled_by(41, at => "c{at + 1}").join(" ")
+  description = "routine count_cars\nwrites {counts}\nroutine log_fault\nwrites faults\n"
+    + "thread north south\ncalls count_cars every 10ms\ncalls log_fault every 100ms\n"
+  with_tool(() => {
+    expect saved_report(description, " --budget 1").lines()[1..3]
+      == ["The plan has 1 lock, and loses 100.00% of the safe parallelism.", ""]
+  })
+}
+
 const four_routines = """
   routine reset_junction
     writes faults, phase, timing_plan
