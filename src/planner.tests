@@ -1,3 +1,4 @@
+import ./design { Variable }
 import ./model
 import ./parser
 
@@ -296,6 +297,30 @@ test "whatever the work, the doubts of a plan that keeps locks are true" (seed: 
       expect plan.lock_count() > kept.size
     } else {
       expect doubt is none and plan.lock_count() == fewest
+    }
+  }
+}
+
+// Copies of a variable can follow it for free, so they make the search harder without changing the
+// least that a plan can lose.
+fn with_copies(design: Design, count: Size) -> Design {
+  copies = List.filled_by(count, at => {
+    Variable { ..design.variables[at % design.variables.size], name: "copy{at}" }
+  })
+
+  Design { ..design, variables: design.variables + copies }
+}
+
+test "a plan of any size loses the least, or else it owns up" (seed: u64, is_keeping: Bool) {
+  small = model.busy_design(seed, 8, 7)
+  kept: Groups = if is_keeping { model.random_kept(seed, small) } else { [] }
+  for budget in max(kept.size, 1)..=3 {
+    least = model.least_loss(small, budget, kept)
+    for copies in [0, 14, 50] {
+      design = with_copies(small, copies)
+      Planned { plan, doubt } = keeping(design, kept, budget)
+      expect doubt is not none or model.lost_share(design, plan) < least + 1e-6
+      if budget == 1 or copies == 0 { expect doubt is none }
     }
   }
 }
