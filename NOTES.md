@@ -32,6 +32,8 @@
 15. Any figures in `your locks` were measured under my file's lists, and not the plan's.
 16. Asking for the comparison never changes the plan, the dangers or what to change.
 17. No lock or list in either section of my `--keep` file is ever dropped without a word.
+18. Unless the report says that a search was cut short, no plan that fits my budget, keeps my locks
+    and gives each variable one lock loses less, rounding aside.
 
 ## Other rules
 - A read on the only thread that writes the variable takes no lock, and the report says so.
@@ -53,10 +55,11 @@
 - If that search is cut short, a budget below its plan's size may still get a plan that loses
   nothing. That report also says that fewer locks may lose nothing, unless all its locks are kept.
 - What that search learns never changes a plan that loses something, or its "cut short" line.
-- The search for the plan that loses least has a fixed limit too, which the report doesn't mention.
-  It isn't tried with over 40 locked variables that aren't kept, or when the first search was cut
-  short.
-- With `--keep`, "loses nothing" in either "cut short" line means nothing beyond what the kept locks
+- The search for the plan that loses least has a fixed limit too, and isn't tried with over 40 locked
+  variables that aren't kept. Either way the report says that another plan may lose less, even if
+  none does, unless the budget is 1. Nor is it tried when the first search was cut short, whose line
+  then stands alone. "Rounding" is a millionth of the loss.
+- With `--keep`, "loses nothing" in a "cut short" line means nothing beyond what the kept locks
   lose. Each kept lock counts as one variable toward the searches' limits.
 - Kept locks "already hold up" the pairs that they'd keep apart under today's description if they
   guarded just the variables that they keep. The file's routine lists don't count.

@@ -94,8 +94,10 @@ the report's third line is `The search was cut short, so fewer locks may also lo
 If such a plan can meet your budget and lose nothing, yours loses nothing. That too can be too hard
 to settle, and then the third line is `The search was cut short, so a plan that loses nothing may
 still fit.` When something has to be lost, a small design, such as a dozen routines and ten
-variables, gets the plan that loses least. For a larger one the choice is a heuristic, and may miss
-the best plan.
+variables, gets the plan that loses least. For a larger one the choice may be a heuristic, which can
+even do worse than it does with a smaller budget. Then the third line is `The search was cut short,
+so another plan may lose less.` A report has at most one of these three lines. If it has none, no
+plan that fits your budget loses less, rounding aside.
 
 With a budget of 16, it plans 2,000 routines that each use 8 of 3,000 variables in two or three
 seconds. Time and memory grow with about the square of the design's size.
@@ -162,8 +164,8 @@ need:
 
 Kept locks may already hold up routines that don't conflict. With no budget, the plan holds up no
 other pair, and adds the fewest locks that allow that. A budget counts kept and new locks, and holds
-up other pairs only if it has to. Both "cut short" lines apply. The loss that's reported counts every
-pair, under `What sharing locks costs`.
+up other pairs only if it has to. All three "cut short" lines apply. The loss that's reported counts
+every pair, under `What sharing locks costs`.
 
 **The dangers** are in the file's lists, under today's description, and not in the new plan. They
 are the pairs that conflict with no lock to keep them apart, and then each routine that `takes its
@@ -230,13 +232,17 @@ that prints it.
 - Each variable in your file that still needs a lock has one of the same name. Two of them share a
   lock just if they did in the file, and otherwise their locks are in the file's order.
 - The conflict graph has just the pairs of routines that conflict (src/conflicts.stet).
-- If any plan can meet your budget and lose nothing, yours loses nothing.
-- Any plan with fewer locks than yours loses something.
+- If any plan can meet your budget and lose nothing, yours loses nothing, unless it's marked to say
+  that such a plan may still fit.
+- Any plan with fewer locks than yours loses something, unless yours has that mark, or the one that
+  says fewer locks may also lose nothing.
+- It's only marked to say that another plan may lose less if your budget is over 1, and every plan
+  that meets it loses something.
 
-The last two hold unless your plan is marked to say that a search was cut short. They compare it with
-plans that give each variable one lock, which its writers take for writing. A plan "loses nothing"
-if it never keeps apart two routines that could safely run together. With `--keep`, only plans that
-keep your locks are compared, and what those locks already lose isn't counted.
+The last three compare it with plans that give each variable one lock, which its writers take for
+writing. A plan "loses nothing" if it never keeps apart two routines that could safely run together.
+With `--keep`, only plans that keep your locks are compared, and what those locks already lose isn't
+counted.
 
 **Proved of the dangers,** once both files have been read (src/dangers.stet, src/changes.stet). Their
 section is empty just if, under the file's lists, every two routines that conflict share a lock that
@@ -287,7 +293,7 @@ includes giving each call its own routine's list, and printing the figures that 
 - That the searches aren't cut short on small designs, and that the report has the right line when
   one is.
 - That a budget with room for the plan with no budget gives that same plan.
-- That when something has to be lost, the plan of a small design loses the least.
+- That when something has to be lost, the plan loses the least or the report says that it may not.
 - The message for a trial that's refused, and which routine it names.
 - That the check for a deadlock finds one just when there is one, in simulated orders of threads and
   on real ones.

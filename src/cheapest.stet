@@ -12,6 +12,9 @@ const max_variables = 40
 // A unit of work is pricing one pair of routines.
 const max_work = 25_000_000
 
+// `is_settled` says that no groups within the budget lose less, rounding aside.
+pub data Cheapest { groups: Groups, is_settled: Bool }
+
 // A variable that hasn't been placed yet has a lock to itself, which loses nothing.
 type Search {
   layout: Layout,
@@ -20,7 +23,8 @@ type Search {
   variables: List<Size>,  // those with no kept lock, in the order that they're placed
   best: Groups,
   to_beat: F64,
-  work_left: Int = max_work,
+  work_left: Int,
+  is_cut_short: Bool = false,
 }
   claim @best.size <= @budget and extends(@best, @layout.kept)
 
@@ -32,14 +36,19 @@ pub fn find(
   budget: Int,
   take known: Groups,
   kept: [List<Size>] = [],
-) -> Groups {
+  work: Int = max_work,
+) -> Cheapest {
   require known.size <= budget
   proved require extends(known, kept)
-  claim result.size <= budget and extends(result, kept)
+  claim result.groups.size <= budget and extends(result.groups, kept)
+  claim if budget == 1 { result.is_settled }
+
+  // One lock leaves nothing to choose.
+  if budget == 1 { return Cheapest { groups: known, is_settled: true } }
 
   fixed = Set.of(kept.flatten())
   variables = known.flatten().filter(variable => not fixed.has(variable))
-  if variables.size > max_variables { return known }
+  if variables.size > max_variables { return Cheapest { groups: known, is_settled: false } }
 
   layout = Layout.new(design, graph, overlaps, kept)
   to_beat = loss_of(layout, known) * max_cost_ratio
@@ -50,10 +59,11 @@ pub fn find(
     variables,
     best: known,
     to_beat,
+    work_left: work,
   }
 
   search.place_from(0, [], 0.0)
-  search.best
+  Cheapest { groups: search.best, is_settled: not search.is_cut_short }
 }
 
 // What these groups lose, beyond what the kept locks do.
@@ -86,7 +96,11 @@ fn Search.place_from(edit self, next: Size, added: [Size], lost: F64) {
     return
   }
 
-  if @work_left <= 0 { return }
+  if @work_left <= 0 {
+    @is_cut_short = true
+    return
+  }
+
   locks = @layout.kept_locks() + added
   members = @layout.locks[variable].members
   @work_left -= (members.users.count() + locks.size) * @routine_count

@@ -9,10 +9,29 @@ test "it finds the way to add to kept locks that loses least" (seed: u64, extra:
   var known = copy kept
   known[0].append(model.shared_variables(design).filter(each => not kept.flatten().has(each)))
   budget = kept.size + Int(extra)
-  groups = find(design, Graph.new(design), Overlaps.new(design), budget, known, kept)
+  Cheapest { groups, is_settled } =
+    find(design, Graph.new(design), Overlaps.new(design), budget, known, kept)
 
+  expect is_settled
   model.expect_extension(design, groups, kept)
   expect groups.size <= budget
   expect model.lost_share(design, model.plan_of(design, groups))
     < model.least_loss(design, budget, kept) + 1e-6
+}
+
+test "whatever the work, a search that's settled has found the least loss" (seed: u64) {
+  design = model.busy_design(seed, 8, 6)
+  graph = Graph.new(design)
+  overlaps = Overlaps.new(design)
+  least = model.least_loss(design, 2)
+  for work in 0..1000 by 40 {
+    found = find(design, graph, overlaps, 2, [model.shared_variables(design)], work: work)
+    lost = model.lost_share(design, model.plan_of(design, found.groups))
+    expect not found.is_settled or lost < least + 1e-6
+  }
+}
+
+// The search prices each way to group fewer than ten variables at most once, and there are 26,443.
+test "the work is enough for a dozen routines and ten variables, even if no choice is dropped" {
+  expect 26_443 * (12 + 10) * 12 < max_work
 }

@@ -209,7 +209,8 @@ fn run(options: Options) {
   // It has no more locks than it needs, or else it owns up.
   claim before report.describe(described, _, shown, _, _, _) {
     every Kept.new(_, _, _) returned kept {
-      shown.doubt is not none or planner.has_no_spare_lock(described, kept.groups, shown.plan)
+      shown.doubt is some(:needless_loss | :spare_locks)
+        or planner.has_no_spare_lock(described, kept.groups, shown.plan)
     }
   }
 

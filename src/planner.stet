@@ -33,6 +33,7 @@ const any_cost = F64.infinity()
 // What a search left open when it ran out of work. What the kept locks lose doesn't count.
 pub type Doubt =
   | needless_loss  // the plan loses parallelism, and one that doesn't may fit the budget
+  | excess_loss    // every plan that fits the budget loses parallelism, but another may lose less
   | spare_locks    // the plan loses nothing, but may have more locks than it needs
 
 pub data Planned { plan: Plan, doubt: Doubt? }
@@ -97,7 +98,14 @@ pub fn make_plan(
   }
 
   // It has no more locks than it needs, or else it owns up.
-  claim if result.doubt is none { has_no_spare_lock(design, kept, result.plan) }
+  claim if result.doubt is none | some(:excess_loss) {
+    has_no_spare_lock(design, kept, result.plan)
+  }
+
+  // It only says that another plan may lose less if the budget costs something and leaves a choice.
+  claim if result.doubt == :excess_loss {
+    budget is some(limit) and limit > 1 and is_loss_forced(design, kept, limit)
+  }
 
   beyond = graph.beyond(design, kept)
   proof kept_locks_lose_nothing_more(design, kept, beyond)
@@ -124,8 +132,10 @@ spec fn is_honest(graph: Graph, kept: [List<Size>], choice: Choice, budget: Budg
     and (are_lossless(graph, choice.groups)
       or (budget is some(limit)
         and (choice.doubt == :needless_loss or has_no_solution(graph, kept, limit))))
-    and (choice.doubt is not none
+    and (choice.doubt is some(:needless_loss | :spare_locks)
       or every fewer in 0..choice.groups.size { has_no_solution(graph, kept, fewer) })
+    and (choice.doubt != :excess_loss
+      or (budget is some(limit) and limit > 1 and has_no_solution(graph, kept, limit)))
 }
 
 fn choose(
@@ -150,8 +160,9 @@ fn choose(
     match lossless.find(graph, limit, work, kept) {
       :found(better) => fitted.groups = better
       :impossible => {
-        groups = cheapest.find(design, graph, overlaps, limit, fitted.groups, kept)
-        return Choice { groups, doubt: none }
+        found = cheapest.find(design, graph, overlaps, limit, fitted.groups, kept)
+        doubt: Doubt? = if found.is_settled { none } else { :excess_loss }
+        return Choice { groups: found.groups, doubt }
       }
       :cut_short => fitted.doubt = :needless_loss
     }

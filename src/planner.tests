@@ -192,9 +192,9 @@ test "a small design doesn't give up a busy pair of routines to spare a quiet on
 }
 
 fn expect_least_loss(design: Design, budget: Budget) {
-  plan = planned(design, budget)
+  Planned { plan, doubt } = make_plan(design, Graph.new(design), Overlaps.new(design), budget)
   model.expect_sound(design, plan)
-  expect plan.lock_count() <= budget
+  expect doubt is none and plan.lock_count() <= budget
   expect model.lost_share(design, plan) < model.least_loss(design, budget) + 1e-9
 }
 
@@ -205,6 +205,12 @@ test "the plan of a small design loses the least that any plan can" (seed: u64) 
 
 test "so does the plan of one with fewer variables and more routines" {
   for seed in 0..60 { expect_least_loss(model.random_design(u64(seed), 14, 6), 2) }
+}
+
+test "a dozen routines and ten variables leave no doubt, whatever the budget" (seed: u64) {
+  design = model.busy_design(seed, 12, 10)
+  kept: Groups = if each(false, true) { model.random_kept(seed, design) } else { [] }
+  for budget in max(kept.size, 1)..=10 { expect keeping(design, kept, budget).doubt is none }
 }
 
 // A large design has to make do with this plan, but in a small one the searches would hide its

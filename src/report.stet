@@ -52,6 +52,7 @@ fn summary(design: Design, plan: Plan, losses: [Loss]) -> Text {
 table notice(doubt: Doubt?) -> Str {
   none                 => ""
   some(:needless_loss) => "The search was cut short, so a plan that loses nothing may still fit.\n"
+  some(:excess_loss)   => "The search was cut short, so another plan may lose less.\n"
   some(:spare_locks)   => "The search was cut short, so fewer locks may also lose nothing.\n"
 }
 
