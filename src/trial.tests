@@ -1,11 +1,13 @@
 import random
 import sim
 import ./conflicts { Graph }
+import ./design { Caller }
 import ./drawn_locking
 import ./model
 import ./overlap { Overlaps }
 import ./parser
 import ./planner
+import ./schedule { Call }
 
 fn sleep_for(time: Duration) { _ = Timer.sleep(time) }
 
@@ -40,6 +42,45 @@ test "it measures the waiting of calls that meet" {
 test "without locks, the same calls collide" {
   outcome = run(parser.parse(rush), [LockList.new(), LockList.new()], 1us, sleep_for)
   expect outcome.collisions == 2 and outcome.routines.all(waits => waits.blocked == 0)
+}
+
+// Goes by README.md, a variable at a time, for threads that each make one call and take no locks.
+fn expected_collisions(design: Design, calls: [Call]) -> Int {
+  var count = 0
+  for call in calls {
+    under_way = calls.filter(other => {
+      other.due < call.due < other.due + design.routines[other.routine].takes
+    })
+
+    for variable in design.variables {
+      own = variable.uses.first_where(use => use.routine == call.routine) else continue
+      others = variable.uses.filter(use => under_way.any(other => other.routine == use.routine))
+      if others.any(other => own.mode == :write or other.mode == :write) { count += 1 }
+    }
+  }
+
+  count
+}
+
+test "each use that overlaps another thread's is one collision, if either is a write" (seed: u64) {
+  var design = model.random_design(seed, 5, 70), rng = random.new(seed)
+  for edit routine in design.routines {
+    routine.callers.clear()
+    routine.takes = 1s * rng.between(1, 900)
+  }
+
+  design.threads = List.filled_by(8, at => "t{at}")
+  for thread in 0..8 {
+    design.routines[rng.below(5)].callers.push(Caller { thread, period: 1000s })
+  }
+
+  calls = List.filled_by(8, thread => first_call(design, thread, 1000s))
+
+  // Simulated sleeps end on a whole millisecond, and no call may begin as another begins or ends.
+  expect Set.of(calls.map(call => call.due.micros().ceil_div(1000) % 1000)).size == calls.size
+
+  outcome = run(design, List.filled(5, LockList.new()), 1000s, sleep_for)
+  expect outcome.collisions == expected_collisions(design, calls)
 }
 
 test "a thread that can't keep up stops soon after the trial's end" {
@@ -78,16 +119,16 @@ fn try_lists(lists: [Str], takes: Str = "10ms") -> Outcome? {
   )
 
   var holds = List.filled(lists.size, List<Hold>())
-  for at, thread in threads.sorted_by(thread => first_call(design, thread)) {
+  for at, thread in threads.sorted_by(thread => first_call(design, thread, 1ms).due) {
     holds[thread] = lists[at].words().map(word => hold_of(word))
   }
 
   run_as_written(design, holds, 1ms, sleep_for)
 }
 
-fn first_call(design: Design, thread: Size) -> Duration {
-  var calls = Schedule.new(design, thread, 1ms)
-  calls.next()?.due else panic("each thread makes a call")
+fn first_call(design: Design, thread: Size, length: Span) -> Call {
+  var calls = Schedule.new(design, thread, length)
+  calls.next() else panic("each thread makes a call")
 }
 
 fn hold_of(word: Str) -> Hold {

@@ -34,3 +34,42 @@ snapshot "reads $(names setting 3000)" > reads_3000
 snapshot "writes $(names count 3000)" > writes_3000
 snapshot "reads $(names setting 20000)" > reads_20000
 for many in reads_3000 writes_3000 reads_20000; do expect_like plain $many; done
+
+# It's the same for any kind of variable, so none can be left to be watched one at a time. These are
+# read under the lock, and written by a rare call.
+rare='thread c
+calls load every 1s'
+snapshot "reads $(names plan 100000)" 'routine load' "writes $(names plan 100000)" "$rare" > shared
+expect_like plain shared
+
+# No two of these have the same users, since routines tell them apart by the bits of their numbers.
+readers=$(awk 'BEGIN {
+  for (bit = 1; bit < 8000; bit *= 2) {
+    print "routine idle" bit
+    for (v = 1; v <= 8000; v++) if (int(v / bit) % 2) print "reads count" v
+  }
+}')
+snapshot "writes $(names count 8000)" "$readers" > unalike
+expect_like plain unalike
+
+# These are used by only one thread.
+owners() {
+  for thread in a b; do
+    printf '%s\n' "routine $thread" "writes status $(names $thread "$1")" \
+      "thread $thread" "calls $thread every 1ms"
+  done
+}
+
+owners 1 > few_owned
+owners 20000 > many_owned
+expect_like few_owned many_owned
+
+# Counting collisions doesn't make the threads fall behind either, and each variable counts.
+snapshot "writes $(names count 19999)" > writes_20000
+for _ in 1 2 3 4 5 6; do
+  "$PROGRAM" writes_20000 --compare | tail -n 1 | tr -d , > row
+  if awk '{ exit !($7 == 0 && $8 > 0 && $8 % 20000 == 0) }' row; then exit 0; fi
+done
+
+echo "expected no missed calls, and 20,000 collisions for each overlap, but got: $(cat row)"
+exit 1
