@@ -91,6 +91,8 @@
 - A trial that's refused for a long call names the first such routine in the description, with its
   time and the trial's. Too many threads is reported ahead of that. A routine with no `takes` line
   counts as 50us.
+- A call uses all of its variables for the whole of its `takes`. It counts one collision for each
+  variable on which it conflicts with any call that's under way as it begins.
 - The trial's locks serve requests in the order that they came.
 - In a trial, each call falls at a random time in its period, which is the same in every run. A
   routine whose period is longer than the trial is scheduled once. Otherwise only whole periods

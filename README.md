@@ -103,10 +103,10 @@ With a budget of 16, it plans 2,000 routines that each use 8 of 3,000 variables 
 seconds. Time and memory grow with about the square of the design's size.
 
 **The trial** starts a real thread for each of yours. Each call takes its locks, stays busy for its
-`takes`, and releases them. `waited` counts the calls or requests that weren't let in at once. A
-collision is a use of a variable that overlaps another thread's, where either is a write. The times
-include the operating system's delays, so they vary from run to run, most of all on a machine that
-has too few free processors.
+`takes`, and releases them, however many variables it uses. `waited` counts the calls or requests
+that weren't let in at once. A collision is a use of a variable that overlaps another thread's, where
+either is a write. The times include the operating system's delays, so they vary from run to run,
+most of all on a machine that has too few free processors.
 
 A trial is refused, after the plan is printed, if it has more than 256 threads, or if a routine that
 some thread calls takes longer than the whole trial. A call that has begun still finishes, so calls
@@ -277,7 +277,7 @@ includes giving each call its own routine's list, and printing the figures that 
   proof that conflicting routines share a lock rests on this check.
 - A plan with no budget keeps apart only routines that conflict, or that your kept locks hold up
   already. The command would crash before it printed one that didn't.
-- Every trial watches each variable for collisions, without relying on the plan.
+- Every trial watches for collisions on every variable, without relying on the plan.
 
 **Only tested.**
 - The rest of reading: splitting lines into words, the times, that nothing is added, that a correct
@@ -295,6 +295,8 @@ includes giving each call its own routine's list, and printing the figures that 
 - That a budget with room for the plan with no budget gives that same plan.
 - That when something has to be lost, the plan loses the least or the report says that it may not.
 - The message for a trial that's refused, and which routine it names.
+- That collisions are counted rightly, against a slow model, and that thousands of variables don't
+  add to the waiting, on real threads.
 - That the check for a deadlock finds one just when there is one, in simulated orders of threads and
   on real ones.
 - That `--compare` changes neither the plan, the dangers nor `What to change`, and that what happens

@@ -1,9 +1,9 @@
 // Judges the lock lists that a controller already has against today's description.
-import bitset { BitSet }
 import ./conflicts { Graph, Members, are_in_conflict, has_conflicts_of }
 import ./design { Design }
 import ./locking { Locking }
 import ./plan { Hold, are_in_order, share_a_write_lock }
+import ./reach { reaches_of }
 
 // Two routines that nothing keeps apart, and all that they conflict on. They may be one routine.
 pub data Collision { first: Size, second: Size, variables: List<Size> }
@@ -41,7 +41,7 @@ pub fn find(design: Design, graph: Graph, locking: Locking) -> Dangers {
 
   reaches = reaches_of(design)
   collisions = unguarded_pairs(graph, lists, locking.locks.size).map(((first, second)) => {
-    Collision { first, second, variables: reaches[first].contested_with(reaches[second]) }
+    Collision { first, second, variables: reaches[first].contested_with(reaches[second]).list() }
   })
 
   Dangers { collisions, out_of_order }
@@ -134,28 +134,4 @@ fn add_holder(edit holders: [Members], routine: Size, list: [Hold]) {
   }
 
   for hold in list { holders[hold.lock].add(routine, hold.mode) }
-}
-
-// The variables that a routine uses, and those of them that it writes.
-data Reach { used: BitSet = BitSet.new(), written: BitSet = BitSet.new() }
-
-fn reaches_of(design: Design) -> List<Reach> {
-  var reaches = List.filled(design.routines.size, Reach {})
-  for at, variable in design.variables {
-    for use in variable.uses {
-      reaches[use.routine].used.add(at)
-      if use.mode == :write { reaches[use.routine].written.add(at) }
-    }
-  }
-
-  reaches
-}
-
-// The variables that both routines use, and that either of them writes.
-fn Reach.contested_with(self, other: Reach) -> List<Size> {
-  var contested = copy @written
-  contested.add_all(other.written)
-  contested.retain_all(@used)
-  contested.retain_all(other.used)
-  contested.list()
 }

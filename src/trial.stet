@@ -1,12 +1,13 @@
 // Tries lock lists on real threads, one for each thread of the design, and measures the waiting.
+import bitset { BitSet }
 import cores
 import tasks
 import ./deadlock { StallList, Stalls }
-import ./design { Design, Mode, Span }
+import ./design { Design, Span }
 import ./plan { Hold, LockList }
 import ./rw_lock { Locks, RwLock }
 import ./schedule { Schedule }
-import ./watch { Watch, Watcher }
+import ./watch { Hazards, Watch, Watcher }
 
 pub const max_threads = 256  // The runtime can't start more.
 
@@ -115,17 +116,13 @@ fn measure(
     locks: List.filled(lock_count, Waits {}),
   }
 
-  var touches = List.filled(design.routines.size, List<(Size, Mode)>())
-  for at, variable in design.variables {
-    for use in variable.uses { touches[use.routine].push((at, use.mode)) }
-  }
+  hazards = Hazards.new(design)
 
   // A list of providers can't be empty.
   var locks = List.filled_by(max(lock_count, 1), _ => RwLock.new())
-  var watchers = List.filled_by(max(design.variables.size, 1), _ => Watcher.new())
   all_here = tasks.Notify.new()
   with Locks = edit locks,
-      Watch = edit watchers,
+      Watch = Watcher.new(),
       Stalls = StallList.new(design.threads.size),
       Meeting = MeetingPoint { absent: design.threads.size, start: none, all_here, sum: blank } {
     cores.each(design.threads.size, thread => {
@@ -137,13 +134,7 @@ fn measure(
         if elapsed < call.due { _ = Timer.sleep(call.due - elapsed) }
 
         at = call.routine
-        outcome.make_call(
-          at,
-          lists[at],
-          touches[at],
-          patience,
-          () => work(design.routines[at].takes),
-        )
+        outcome.make_call(at, lists[at], hazards, patience, () => work(design.routines[at].takes))
       }
 
       Stalls.end_thread()
@@ -165,7 +156,7 @@ fn Outcome.make_call(
   edit self,
   routine: Size,
   holds: [Hold],
-  touches: [(Size, Mode)],
+  hazards: Hazards,
   patience: Duration,
   work: fn(),
 ) {
@@ -175,7 +166,7 @@ fn Outcome.make_call(
     holds.get(Locks.request.calls.size) is some(hold) and hold.lock == lock and hold.mode == mode
   }
 
-  claim before use_variables(_, _) {
+  claim before use_variables(_, _, _) {
     Locks.request.calls.size == holds.size
       and not rw_lock.acquire failed _
       and Locks.release never called
@@ -194,6 +185,9 @@ fn Outcome.make_call(
     use_variables called and Locks.release.calls.size == holds.size
   }
 
+  // Counting collisions takes longer with more variables, so no lock is held for it.
+  claim before Hazards.collisions(_, _, _) { Locks.release.calls.size == holds.size }
+
   claim if fails { deadlock.has_happened returned true }
 
   var wait: Duration? = none
@@ -203,19 +197,16 @@ fn Outcome.make_call(
     if lock_wait is some(time) { wait = (wait else 0s) + time }
   }
 
-  @collisions += use_variables(touches, work)
+  met = use_variables(routine, hazards.rivals[routine], work)
   for hold in reverse holds { Locks.release(hold.lock, hold.mode) }
+  @collisions += hazards.collisions(routine, met)
   @routines[routine].record(wait)
 }
 
-// Does a routine's work, and returns how many collisions it met on its variables.
-fn use_variables(touches: [(Size, Mode)], work: fn()) -> Int {
-  var collisions = 0
-  for (variable, mode) in touches {
-    if Watch.enter(variable, mode) { collisions += 1 }
-  }
-
+// Does a routine's work, and returns the rivals that were at work when it began.
+fn use_variables(routine: Size, rivals: BitSet, work: fn()) -> List<Size> {
+  met = Watch.enter(routine, rivals)
   work()
-  for (variable, mode) in touches { Watch.leave(variable, mode) }
-  collisions
+  Watch.leave(routine)
+  met
 }

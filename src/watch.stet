@@ -1,38 +1,55 @@
 // Notices when two threads really are on one variable at once. It knows nothing of locks or of the
 // conflict graph, so it can catch a mistake in either.
-import ./design { Mode }
+//
+// A call is on all of its variables from start to end, so it's enough to watch whole calls. That
+// happens under the call's locks, and mustn't take longer with more variables. Which variables
+// collided can be worked out after the locks are released.
+import bitset { BitSet }
+import ./design { Design }
+import ./reach { Reach, reaches_of }
 
-// The first argument of each operation picks the variable from a list of watchers.
-pub port Watch {
-  // Returns true if this use collides with one that's under way.
-  enter(variable: Int, mode: Mode) -> Bool
-  leave(variable: Int, mode: Mode)
-}
+pub locked port Watch = Watcher
 
-pub locked type Watcher { users: Size = 0, writers: Size = 0 }
+// How many calls of each routine are under way, if any are.
+pub port type Watcher { calls: Map<Size, Size> = Map() }
 
 pub fn Watcher.new() -> Watcher { Watcher {} }
 
-pub Watcher is Watch {
-  fn enter(edit self, _variable: Int, mode: Mode) -> Bool {
-    collides = if mode == :write { @users > 0 } else { @writers > 0 }
-    @users += 1
-    if mode == :write { @writers += 1 }
-    collides
-  }
-
-  fn leave(edit self, _variable: Int, mode: Mode) {
-    @users -= 1
-    if mode == :write { @writers -= 1 }
-  }
+// Returns those of the routine's rivals that already have a call under way.
+pub fn Watcher.enter(edit self, routine: Size, rivals: BitSet) -> List<Size> {
+  met = @calls.filter_map((other, _) => if rivals.has(other) { other } else { none })
+  @calls.get_or_insert(routine, 0) += 1
+  met
 }
 
-test "only a use that overlaps a write collides" (first: Mode, second: Mode) {
-  with Watch = Watcher.new() {
-    expect not Watch.enter(0, first)
-    expect Watch.enter(0, second) == (first == :write or second == :write)
-    Watch.leave(0, first)
-    Watch.leave(0, second)
-    expect not Watch.enter(0, :write)
+pub fn Watcher.leave(edit self, routine: Size) {
+  edit count = @calls.get(routine) else panic("a call enters before it leaves")
+  count -= 1
+  if count == 0 { @calls.swap_remove(routine) }
+}
+
+// A routine's rivals are those that share a variable with it, where either of the two writes it.
+pub type Hazards { pub readonly rivals: List<BitSet>, reaches: List<Reach> }
+
+pub fn Hazards.new(design: Design) -> Hazards {
+  var rivals = List.filled(design.routines.size, BitSet.new())
+  for variable in design.variables {
+    users = BitSet.of(variable.uses.map(use => use.routine))
+    writers = BitSet.of(variable.uses.filter(use => use.mode == :write).map(use => use.routine))
+    for use in variable.uses {
+      rivals[use.routine].add_all(if use.mode == :write { users } else { writers })
+    }
   }
+
+  Hazards { rivals, reaches: reaches_of(design) }
+}
+
+// On how many of its variables a call collided, if it met these rivals.
+pub fn Hazards.collisions(self, routine: Size, met: [Size]) -> Size {
+  var variables = BitSet.new()
+  for rival in met {
+    variables.add_all(@reaches[routine].contested_with(@reaches[rival]))
+  }
+
+  variables.count()
 }

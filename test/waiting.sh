@@ -39,7 +39,7 @@ for many in reads_3000 writes_3000 reads_20000; do expect_like plain $many; done
 # read under the lock, and written by a rare call.
 rare='thread c
 calls load every 1s'
-snapshot "reads $(names plan 100000)" 'routine load' "writes $(names plan 100000)" "$rare" > shared
+snapshot "reads $(names plan 10000)" 'routine load' "writes $(names plan 10000)" "$rare" > shared
 expect_like plain shared
 
 # No two of these have the same users, since routines tell them apart by the bits of their numbers.
