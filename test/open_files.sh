@@ -47,3 +47,26 @@ run_after 'ulimit -n 256' crowd257
 crowd 200 2m > slow200
 run_after 'ulimit -n 256' slow200
 [ "$code" = 2 ] && grep -q 'longer than the trial' err || fail 'expected too long a call'
+
+# Whatever the limit, a trial runs or is refused. That includes when the program inherits open
+# files, and when planning is slow, since the runtime opens more of its own after a moment.
+crowd 20 > quick
+{ cat quick; echo "routine b
+writes $(seq -s ' ' -f 'y%g' 10000)
+thread t21 t22
+calls b every 1s"; } > slow
+
+inherit='exec 3< quick 4< quick 5< quick 6< quick 7< quick 8< quick 9< quick'
+for limit in $(seq 40 60) 80; do
+  for setting in "quick:true" "quick:$inherit" "slow:true"; do
+    run_after "${setting#*:} && ulimit -n $limit" "${setting%%:*}" --trial 20ms --compare
+    has_run || { [ "$limit" != 80 ] && is_refused "$limit"; } \
+      || fail "expected a trial or a refusal under a limit of $limit, for $setting"
+  done
+done
+
+# A refusal says how many files the trial needs, and that many are enough.
+run_after 'ulimit -n 40' slow --trial 400ms
+needed=$(sed 's/.* needs \([0-9]*\) .*/\1/' err)
+run_after "ulimit -n $needed" slow --trial 400ms
+has_run || fail "expected a limit of $needed to be enough"
