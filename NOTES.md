@@ -91,6 +91,9 @@
 - A trial that's refused for a long call names the first such routine in the description, with its
   time and the trial's. Too many threads is reported ahead of that. A routine with no `takes` line
   counts as 50us.
+- A trial that's refused for open files says how many it needs, and the limit. Those that are open
+  already count, as do three that the runtime may or may not open in time to matter. So a trial that
+  might just have fitted is refused. One thread needs no more files.
 - A call uses all of its variables for the whole of its `takes`. It counts one collision for each
   variable on which it conflicts with any call that's under way as it begins.
 - The trial's locks serve requests in the order that they came.

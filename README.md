@@ -108,9 +108,12 @@ that weren't let in at once. A collision is a use of a variable that overlaps an
 either is a write. The times include the operating system's delays, so they vary from run to run,
 most of all on a machine that has too few free processors.
 
-A trial is refused, after the plan is printed, if it has more than 256 threads, or if a routine that
-some thread calls takes longer than the whole trial. A call that has begun still finishes, so calls
-that queue for a lock can overrun a trial: ten threads that each hold one for 1s can take 10s.
+A trial is refused, after the plan is printed, if it has more than 256 threads, if a routine that
+some thread calls takes longer than the whole trial, or else if the hard limit on open files is too
+low. It needs two for each thread and a few more, so `ulimit -n 256` allows about 125 threads.
+
+A call that has begun still finishes, so calls that queue for a lock can overrun a trial: ten threads
+that each hold one for 1s can take 10s.
 
 ## Extending a controller
 A new plan may number and group every lock afresh. To keep the locks that your controller has, save
@@ -261,7 +264,7 @@ only tested.
 - A comparison has the row `your locks` just if there's a `--keep` file. That row comes from a trial
   that's as long as the plan's, and that was given your file's lists (src/main.stet).
 - No trial starts if a routine that some thread calls takes longer than the whole trial. The check
-  before a trial refuses it only for that, or for too many threads (src/main.stet).
+  of the description refuses a trial only for that, or for too many threads (src/main.stet).
 - A lock serves requests in the order that they came, and only reads share it, so long as each holder
   releases it once. Each release moves every waiting request up the line, and signals those whose
   turn has come.
@@ -295,6 +298,7 @@ includes giving each call its own routine's list, and printing the figures that 
 - That a budget with room for the plan with no budget gives that same plan.
 - That when something has to be lost, the plan loses the least or the report says that it may not.
 - The message for a trial that's refused, and which routine it names.
+- That a trial either runs or is refused, under each limit on open files near what it needs.
 - That collisions are counted rightly, against a slow model, and that thousands of variables don't
   add to the waiting, on real threads.
 - That the check for a deadlock finds one just when there is one, in simulated orders of threads and

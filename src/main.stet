@@ -1,5 +1,6 @@
 import cli
 import io
+import runtime
 import system
 import time
 import ./changes
@@ -112,6 +113,18 @@ fn check_trial(design: Design, length: Span) {
     message = "`{routine.name}` takes {time.format_duration(routine.takes)}, which is longer than "
       + "the trial of {time.format_duration(length)}, so correct its `takes`, lengthen --trial or "
       + "use --no-trial"
+    fail Stop { exit_code: 2, message }
+  }
+}
+
+// Where the runtime can't tell the limit or what's open, the trial goes ahead.
+fn check_open_files(thread_count: Size) {
+  limit = runtime.read(:handles) else return
+  open = runtime.read(:handles_open) else return
+  more = trial.files_to_open(thread_count)
+  if more > 0 and open + more > limit {
+    message = "a trial of {thread_count} threads needs {open + more} open files, but the limit on "
+      + "open files is {limit}, so raise it with `ulimit -n` or use --no-trial"
     fail Stop { exit_code: 2, message }
   }
 }
@@ -259,6 +272,7 @@ fn run(options: Options) {
   if options.no_trial { return }
 
   check_trial(design, options.trial)
+  check_open_files(design.threads.size)
   outcome = try_plan(design, planned.plan, names, options.trial)
   if options.compare {
     compare(design, outcome, if options.keep is none { none } else { existing }, options.trial)

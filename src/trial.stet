@@ -11,6 +11,11 @@ import ./watch { Hazards, Watch, Watcher }
 
 pub const max_threads = 256  // The runtime can't start more.
 
+// The runtime opens these for each thread that it starts, and ends the program if it can't. It also
+// starts a thread of its own, which has one more and may get to them first.
+const files_per_thread = 2
+const runtime_files = files_per_thread + 1
+
 // A thread that has fallen behind gives up this long after the trial should have ended.
 const grace = 100ms
 
@@ -65,6 +70,11 @@ pub fn MeetingPoint.hand_in(edit self, outcome: Outcome) {
 }
 
 pub fn MeetingPoint.outcome(self) -> Outcome { @sum }
+
+// How many more files may be open during a trial. Its first thread is the one that's running.
+pub fn files_to_open(thread_count: Size) -> Int {
+  if thread_count <= 1 { 0 } else { files_per_thread * (thread_count - 1) + runtime_files }
+}
 
 // Stands for a routine's work. It sleeps for most of a long one, which leaves the processor to the
 // other threads, as if each had its own.
