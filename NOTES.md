@@ -1,11 +1,7 @@
 # Notes
 
 ## Open questions
-1. What should `your locks` show if the file's lists deadlock? Taken as they're written they can,
-   and rule 6 says that nobody waits forever. For now every file is tried as it's written. If its
-   threads do deadlock, that trial is stopped, the row has dashes for figures, a line below the
-   table says why, and the exit code doesn't change. Lists that risk a deadlock may get through one
-   run and not the next.
+None.
 
 ## Rules that must always hold
 1. Two routines that can run together, where one writes a variable that the other uses, share a
@@ -17,7 +13,8 @@
    that I keep already hold them up. If some way of giving each variable a lock keeps those, meets
    the budget and loses nothing more, my plan loses nothing more. The one exception is a search
    that's cut short, and then the report says so.
-6. In the trial, a writer never shares a lock with anyone, and nobody waits forever.
+6. In the trial, a writer never shares a lock with anyone, and nobody waits forever. If my own
+   lists deadlock, their trial is stopped.
 7. A mistake in my description is reported with its line, and never turned into a plan. That
    includes a line that runs two statements together. Nor is a mistake in a `--keep` file.
 8. The six words that begin a statement are never the name of a variable, a thread or a routine.
@@ -55,10 +52,10 @@
 - If that search is cut short, a budget below its plan's size may still get a plan that loses
   nothing. That report also says that fewer locks may lose nothing, unless all its locks are kept.
 - What that search learns never changes a plan that loses something, or its "cut short" line.
-- The search for the plan that loses least has a fixed limit too, and isn't tried with over 40 locked
-  variables that aren't kept. Either way the report says that another plan may lose less, even if
-  none does, unless the budget is 1. Nor is it tried when the first search was cut short, whose line
-  then stands alone. "Rounding" is a millionth of the loss.
+- The search for the plan that loses least has a fixed limit too, and isn't tried with over 40
+  locked variables that aren't kept. Either way the report says that another plan may lose less,
+  even if none does, unless the budget is 1. Nor is it tried when the first search was cut short,
+  whose line then stands alone. "Rounding" is a millionth of the loss.
 - With `--keep`, "loses nothing" in a "cut short" line means nothing beyond what the kept locks
   lose. Each kept lock counts as one variable toward the searches' limits.
 - Kept locks "already hold up" the pairs that they'd keep apart under today's description if they
@@ -97,9 +94,8 @@
 - A call uses all of its variables for the whole of its `takes`. It counts one collision for each
   variable on which it conflicts with any call that's under way as it begins.
 - The trial's locks serve requests in the order that they came.
-- In a trial, each call falls at a random time in its period, which is the same in every run. A
-  routine whose period is longer than the trial is scheduled once. Otherwise only whole periods
-  count, so `every 600ms` is called once in a trial of 1s.
+- In a trial, each call falls at a random time in its period, which is the same in every run. After
+  the first, only whole periods count, so `every 600ms` is called once in a trial of 1s.
 - A thread that falls behind starts no call later than 100ms after the trial's end, and the report
   counts the calls that it missed. A call that has begun always finishes, however long it takes,
   unless it's deadlocked.

@@ -97,23 +97,27 @@ still fit.` When something has to be lost, a small design, such as a dozen routi
 variables, gets the plan that loses least. For a larger one the choice may be a heuristic, which can
 even do worse than it does with a smaller budget. Then the third line is `The search was cut short,
 so another plan may lose less.` A report has at most one of these three lines. If it has none, no
-plan that fits your budget loses less, rounding aside.
+such plan that fits your budget loses less, rounding aside.
 
 With a budget of 16, it plans 2,000 routines that each use 8 of 3,000 variables in two or three
 seconds. Time and memory grow with about the square of the design's size.
 
 **The trial** starts a real thread for each of yours. Each call takes its locks, stays busy for its
 `takes`, and releases them, however many variables it uses. `waited` counts the calls or requests
-that weren't let in at once. A collision is a use of a variable that overlaps another thread's, where
-either is a write. The times include the operating system's delays, so they vary from run to run,
-most of all on a machine that has too few free processors.
+that weren't let in at once. A collision is a use of a variable that overlaps another thread's,
+where either is a write. The times include the operating system's delays, so they vary from run to
+run, most of all on a machine that has too few free processors. With far more threads than
+processors, the waiting can be mostly noise.
+
+A routine whose period is longer than the trial is still called once, so that it's tried. A rare,
+slow call can therefore hold others up far more in a trial than it does in your program.
 
 A trial is refused, after the plan is printed, if it has more than 256 threads, if a routine that
 some thread calls takes longer than the whole trial, or else if the hard limit on open files is too
 low. It needs two for each thread and a few more, so `ulimit -n 256` allows about 125 threads.
 
-A call that has begun still finishes, so calls that queue for a lock can overrun a trial: ten threads
-that each hold one for 1s can take 10s.
+A call that has begun still finishes, so calls that queue for a lock can overrun a trial: ten
+threads that each hold one for 1s can take 10s.
 
 ## Extending a controller
 A new plan may number and group every lock afresh. To keep the locks that your controller has, save
