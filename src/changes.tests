@@ -3,7 +3,7 @@ import ./drawn_locking
 import ./locking { Locking }
 import ./model
 
-// The ticket's words, a pair at a time.
+// The dangers as README.md defines them, worked out for one pair of routines at a time.
 fn expected_dangers(design: Design, locking: Locking) -> List<Text> {
   lists = design.routines.map(routine => copy locking.lists.get(routine.name) else [])
   var lines = List<Text>()

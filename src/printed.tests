@@ -1,5 +1,7 @@
 // Reads a printed report, as a technician would, and checks each of its lines against the model.
 import ./design { Design, Use, Variable }
+import ./drawn_locking
+import ./locking { Locking }
 import ./model
 import ./plan { Plan }
 
@@ -190,4 +192,43 @@ fn expect_costs(design: Design, plan: Plan, lock_names: [Text], lines: [Str]) {
   (count, shown) = lines[10].cut_text(": ")
   expect count == "  {unnamed.size} more {if unnamed.size == 1 { "pair" } else { "pairs" }}"
   expect is_percent(shown else "", unnamed.values().sum(pair => pair.2))
+}
+
+// The lines that README.md calls for under "What to change". `kept` has the names of the file's
+// locks that still guard something.
+pub fn expected_changes(
+  design: Design,
+  file: Locking,
+  plan: Plan,
+  names: [Text],
+  kept: [Text],
+) -> Text {
+  var lines = List<Text>()
+  for lock, name in file.locks {
+    if kept.has(name) { continue }
+    lines.push("  retire {name}\n")
+    for variable, guard in file.lock_of {
+      if guard != lock { continue }
+      unlocked = unlocked_lines(design).first_where(line => { line.starts_with("  {variable}: ") })
+
+      expect (unlocked is none) == design.variables.all(each => each.name != variable)
+      lines.push("  {unlocked else "  {variable}: not in the description"}\n")
+    }
+  }
+
+  lines.append(names[kept.size..plan.lock_count()].map(name => "  add {name}\n"))
+  for at, routine in design.routines {
+    was = drawn_locking.list_text(file.lists.get(routine.name) else [], file.locks)
+    now = drawn_locking.list_text(plan.lists[at].holds, names)
+    if routine.callers.size > 0 and was != now {
+      lines.push("  {routine.name}: was {was}; now {now}\n")
+    }
+  }
+
+  for name, list in file.lists {
+    is_called = design.routines.any(routine => routine.name == name and routine.callers.size > 0)
+    if list.size > 0 and not is_called { lines.push("  {name}: not checked\n") }
+  }
+
+  if lines.is_empty() { "  nothing\n" } else { lines.join("") }
 }

@@ -1,0 +1,117 @@
+// How many locks a plan has, what a budget costs, and when the report owns up to a doubt.
+import server/scenarios { CommandResult, run_command }
+import ../main { run_keeping, saved_report, with_tool }
+import ../model
+
+const four_routines = """
+  routine reset_junction
+    writes faults, phase, timing_plan
+  routine log_faults
+    reads faults
+    writes log
+  routine advance_phase
+    reads timing_plan
+    writes phase
+  routine log_phase
+    reads phase
+    writes log
+  thread monitor
+    calls log_faults every 5ms
+  thread office_link
+    calls reset_junction every 10ms
+  thread sequencer
+    calls advance_phase every 2ms
+    calls log_phase every 2ms
+  """
+
+const four_routines_report = """
+  4 routines, 3 threads, 4 variables.
+  The plan has 2 locks, and loses no parallelism.
+
+  Conflicts: the routines that each one must not overlap
+    reset_junction: log_faults, advance_phase, log_phase
+    log_faults: reset_junction, log_phase
+    advance_phase: reset_junction
+    log_phase: reset_junction, log_faults
+
+  Locks, in the order that they are taken
+    L1 guards faults, log
+    L2 guards phase, timing_plan
+
+  Routines, with the locks to take from left to right
+    reset_junction: write L1, write L2
+      L1: it writes faults, which log_faults reads on another thread
+      L2: it writes phase, which advance_phase writes on another thread
+      L2: it writes timing_plan, which advance_phase reads on another thread
+    log_faults: write L1
+      L1: it reads faults, which reset_junction writes on another thread
+      L1: it writes log, which log_phase writes on another thread
+    advance_phase: write L2
+      L2: it writes phase, which reset_junction writes on another thread
+      L2: it reads timing_plan, which reset_junction writes on another thread
+    log_phase: write L1, read L2
+      L1: it writes log, which log_faults writes on another thread
+      L2: it reads phase, which reset_junction writes on another thread
+
+  """
+
+test "the plan has no spare lock, with no budget or with one that's large enough" with scenarios {
+  with_tool(() => {
+    for option in ["", " --budget 2", " --budget 3", " --budget 4"] {
+      expect run_command("- --no-trial{option}", input: four_routines)
+        == CommandResult { stdout: four_routines_report }
+    }
+  })
+}
+
+// In millionths of the time, the safe overlaps are 50 for sense and show, 1 for log_phase and
+// sense, and 0.125 for log_phase and show. One lock loses the first, which is 50 of 51.125.
+test "it says what a budget costs" with scenarios {
+  with_tool(() => {
+    report = run_command("crossing --budget 1 --no-trial").stdout
+    expect report.contains("\nThe plan has 1 lock, and loses 97.80% of the safe parallelism.\n")
+    expect report.ends_with("don't conflict\n  sense and show share L1: 97.80%\n")
+    expect run_command("crossing --budget 0").exit_code == 2
+  })
+}
+
+test "a budget that a plan can meet for free costs nothing" with scenarios {
+  with_tool(() => {
+    report = run_command("- --budget 2 --no-trial", input: model.misleading).stdout
+    expect report.contains("\nThe plan has 2 locks, and loses no parallelism.\n\n")
+  })
+}
+
+// Merges and moves do worse here with three locks than with two.
+fn ring_of_sixty() -> Text {
+  routines = List.filled_by(60, at => {
+    "routine r{at}\nwrites v{at}\nreads v{(at + 2) % 60} v{10 * at % 60}\n"
+      + "thread t{at}\ncalls r{at} every 10ms\n"
+  })
+
+  routines.join("")
+}
+
+test "a plan that isn't known to lose least says so, with or without kept locks" with scenarios {
+  notice = "The search was cut short, so another plan may lose less."
+  saved = "Locks, in the order that they are taken\nL1 guards v0\n\n"
+    + "Routines, with the locks to take from left to right"
+  with_tool(() => {
+    expect saved_report(ring_of_sixty(), " --budget 3").lines()[1..4]
+      == ["The plan has 3 locks, and loses 59.10% of the safe parallelism.", notice, ""]
+    expect saved_report(ring_of_sixty(), " --budget 2").lines()[1..4]
+      == ["The plan has 2 locks, and loses 56.44% of the safe parallelism.", notice, ""]
+    expect run_keeping(ring_of_sixty(), saved, " --budget 3").stdout.lines()[2] == notice
+    expect run_keeping(ring_of_sixty(), saved, " --budget 1").stdout.lines()[2] == ""
+  })
+}
+
+test "a budget that leaves only one plan gets no doubt, however many variables" with scenarios {
+  counts = List.filled_by(41, at => "c{at + 1}").join(" ")
+  description = "routine count_cars\nwrites {counts}\nroutine log_fault\nwrites faults\n"
+    + "thread north south\ncalls count_cars every 10ms\ncalls log_fault every 100ms\n"
+  with_tool(() => {
+    expect saved_report(description, " --budget 1").lines()[1..3]
+      == ["The plan has 1 lock, and loses 100.00% of the safe parallelism.", ""]
+  })
+}

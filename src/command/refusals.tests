@@ -1,0 +1,218 @@
+// Descriptions and budgets that get no plan, and then those that get a plan but no trial.
+import server/scenarios { CommandResult, run_command, write_file }
+import ../main { run_keeping, saved_report, with_tool }
+import ./samples { small_junction, with_bus_sensor }
+
+test "bad input gets a message and no plan" with scenarios {
+  with_tool(() => {
+    expect run_command("-", input: "routine a\nreads")
+      == CommandResult { exit_code: 1, stderr: "locks: -:2: expected `reads VARIABLE...`\n" }
+    expect run_command("x")
+      == CommandResult { exit_code: 2, stderr: "locks: \"x\": no such file or folder\n" }
+  })
+}
+
+test "two statements on one line get a message, and no plan or trial" with scenarios {
+  junction = """
+    routine advance_phase
+      reads timing_plan, writes phase
+    routine drive_lamps
+      reads phase
+    thread sequencer
+      calls advance_phase every 10ms
+    thread outputs
+      calls drive_lamps every 2ms
+    """
+
+  with_tool(() => {
+    write_file("junction.txt", junction)
+    stderr = "locks: junction.txt:2: `writes` begins a statement, so it can't be a name: "
+      + "put each statement on its own line\n"
+    expect run_command("junction.txt --no-trial") == CommandResult { exit_code: 1, stderr }
+    expect run_command("junction.txt") == CommandResult { exit_code: 1, stderr }
+  })
+}
+
+test "a statement after a comment and a bare carriage return isn't lost" with scenarios {
+  input = "routine a\n  reads plan  # set by the office\r  writes phase\n"
+    + "thread t u\n  calls a every 1ms\n"
+  with_tool(() => {
+    stderr = "locks: -:2: `writes` begins a statement, so it can't be a name: "
+      + "put each statement on its own line\n"
+    expect run_command("- --no-trial", input: input) == CommandResult { exit_code: 1, stderr }
+  })
+}
+
+test "a budget below the number of kept locks gets no plan" with scenarios {
+  with_tool(() => {
+    stderr = "locks: the budget of 1 is below the 2 locks that are kept, "
+      + "so raise --budget or keep fewer\n"
+    expect run_keeping(with_bus_sensor(), saved_report(small_junction), " --budget 1")
+      == CommandResult { exit_code: 2, stderr }
+  })
+}
+
+test "too many threads for a trial still get their plan" with scenarios {
+  with_tool(() => {
+    names = List.filled_by(257, at => "t{at}").join(" ")
+
+    // They're reported ahead of a call that's too long.
+    takes = each("", "takes 2m")
+    input = "routine a\nwrites x\n{takes}\nthread {names}\ncalls a every 1s"
+    result = run_command("-", input: input)
+    expect result.exit_code == 2 and result.stdout.contains("\n  a: write L1\n")
+    expect result.stderr == "locks: a trial can start at most 256 threads, so use --no-trial\n"
+  })
+}
+
+fn too_long(routine: Str, takes: Str, length: Str) -> Text {
+  "locks: `{routine}` takes {takes}, which is longer than the trial of {length}, "
+    + "so correct its `takes`, lengthen --trial or use --no-trial\n"
+}
+
+test "a call that's longer than the trial gets the plan, and no trial" with scenarios {
+  input = """
+    routine check_lamps
+      writes faults
+      takes 200us
+    routine send_status
+      reads faults
+      takes 2m
+    thread monitor
+      calls check_lamps every 2ms
+    thread office_link
+      calls send_status every 100ms
+    """
+
+  stdout = """
+    2 routines, 2 threads, 1 variable.
+    The plan has 1 lock, and loses no parallelism.
+
+    Conflicts: the routines that each one must not overlap
+      check_lamps: send_status
+      send_status: check_lamps
+
+    Locks, in the order that they are taken
+      L1 guards faults
+
+    Routines, with the locks to take from left to right
+      check_lamps: write L1
+        L1: it writes faults, which send_status reads on another thread
+      send_status: read L1
+        L1: it reads faults, which check_lamps writes on another thread
+
+    """
+
+  with_tool(() => {
+    stderr = too_long("send_status", "2m0s", "1s")
+    expect run_command("-", input: input) == CommandResult { exit_code: 2, stdout, stderr }
+    expect run_command("- --no-trial", input: input) == CommandResult { stdout }
+  })
+}
+
+test "the routine that's named is the first that's called and too long" with scenarios {
+  input = """
+    routine self_test
+      writes faults
+      takes 30s
+    routine check_lamps
+      writes faults
+      takes 5ms
+    routine save_faults
+      reads faults
+      takes 5001us
+    routine send_status
+      reads faults
+      takes 40ms
+    thread office_link
+      calls send_status every 1s
+      calls save_faults every 100ms
+    thread monitor
+      calls check_lamps every 50ms
+    """
+
+  stdout = """
+    4 routines, 2 threads, 1 variable.
+    The plan has 1 lock, and loses no parallelism.
+
+    Conflicts: the routines that each one must not overlap
+      check_lamps: save_faults, send_status
+      save_faults: check_lamps
+      send_status: check_lamps
+
+    Locks, in the order that they are taken
+      L1 guards faults
+
+    Routines, with the locks to take from left to right
+      self_test: NOT PLANNED, since no thread calls it
+      check_lamps: write L1
+        L1: it writes faults, which save_faults reads on another thread
+      save_faults: read L1
+        L1: it reads faults, which check_lamps writes on another thread
+      send_status: read L1
+        L1: it reads faults, which check_lamps writes on another thread
+
+    """
+
+  with_tool(() => {
+    stderr = too_long("save_faults", "5.001ms", "5ms")
+    expect run_command("- --trial 5ms --compare", input: input)
+      == CommandResult { exit_code: 2, stdout, stderr }
+  })
+}
+
+test "a trial that's refused is refused for the kept locks too" with scenarios {
+  description = """
+    routine advance_phase
+      writes phase
+    routine drive_lamps
+      reads phase
+      takes 300ms
+    thread sequencer
+      calls advance_phase every 10ms
+    thread outputs
+      calls drive_lamps every 1s
+
+    """
+
+  saved = """
+    Locks, in the order that they are taken
+      phase_lock guards phase
+
+    Routines, with the locks to take from left to right
+      advance_phase: write phase_lock
+
+    """
+
+  stdout = """
+    2 routines, 2 threads, 1 variable.
+    The plan has 1 lock, and loses no parallelism.
+
+    Conflicts: the routines that each one must not overlap
+      advance_phase: drive_lamps
+      drive_lamps: advance_phase
+
+    Locks, in the order that they are taken
+      phase_lock guards phase
+
+    Routines, with the locks to take from left to right
+      advance_phase: write phase_lock
+        phase_lock: it writes phase, which drive_lamps reads on another thread
+      drive_lamps: read phase_lock
+        phase_lock: it reads phase, which advance_phase writes on another thread
+
+    Dangers in the locking that you have
+      advance_phase and drive_lamps can collide on phase
+
+    What to change
+      drive_lamps: was no locks; now read phase_lock
+
+    """
+
+  with_tool(() => {
+    write_file("plan.txt", saved)
+    stderr = too_long("drive_lamps", "300ms", "200ms")
+    expect run_command("- --keep plan.txt --compare --trial 200ms", input: description)
+      == CommandResult { exit_code: 2, stdout, stderr }
+  })
+}

@@ -1,0 +1,65 @@
+// Descriptions that the tests of the whole command share.
+
+pub const crossing = """
+  routine advance
+    reads timing demand
+    writes phase
+  routine log_phase
+    reads phase
+    writes history
+  routine sense
+    writes demand
+  routine show
+    reads phase timing
+  routine self_test
+    writes timing
+
+  thread sequencer
+    calls advance every 10ms
+    calls log_phase every 1s
+  thread north south
+    calls sense every 5ms
+  thread lamps
+    calls show every 20ms
+  """
+
+pub const small_junction = """
+  routine advance_phase
+    reads timing_plan
+    writes phase
+  routine drive_lamps
+    reads phase
+    takes 150us
+  routine load_timing
+    writes timing_plan
+    takes 1ms
+  thread sequencer
+    calls advance_phase every 10ms
+  thread outputs
+    calls drive_lamps every 2ms
+  thread office_link
+    calls load_timing every 100ms
+
+  """
+
+pub fn with_bus_sensor() -> Text {
+  small_junction.replace("reads timing_plan", "reads timing_plan, bus_priority")
+    + "routine sense_bus\n  writes bus_priority\nthread bus_radio\n  calls sense_bus every 100ms\n"
+}
+
+pub const monitored_junction = """
+  routine advance_phase
+    writes phase
+  routine drive_lamps
+    reads phase
+    writes lamps
+  routine check_lamps
+    reads lamps
+  thread sequencer
+    calls advance_phase every 10ms
+  thread outputs
+    calls drive_lamps every 2ms
+  thread monitor
+    calls check_lamps every 2ms
+
+  """
