@@ -2,6 +2,7 @@
 import server/scenarios { CommandResult, run_command }
 import ../main { run_keeping, saved_report, with_tool }
 import ../model
+import ./reports { lines_under, whole_report }
 
 const four_routines = """
   routine reset_junction
@@ -24,42 +25,13 @@ const four_routines = """
     calls log_phase every 2ms
   """
 
-const four_routines_report = """
-  4 routines, 3 threads, 4 variables.
-  The plan has 2 locks, and loses no parallelism.
-
-  Conflicts: the routines that each one must not overlap
-    reset_junction: log_faults, advance_phase, log_phase
-    log_faults: reset_junction, log_phase
-    advance_phase: reset_junction
-    log_phase: reset_junction, log_faults
-
-  Locks, in the order that they are taken
-    L1 guards faults, log
-    L2 guards phase, timing_plan
-
-  Routines, with the locks to take from left to right
-    reset_junction: write L1, write L2
-      L1: it writes faults, which log_faults reads on another thread
-      L2: it writes phase, which advance_phase writes on another thread
-      L2: it writes timing_plan, which advance_phase reads on another thread
-    log_faults: write L1
-      L1: it reads faults, which reset_junction writes on another thread
-      L1: it writes log, which log_phase writes on another thread
-    advance_phase: write L2
-      L2: it writes phase, which reset_junction writes on another thread
-      L2: it reads timing_plan, which reset_junction writes on another thread
-    log_phase: write L1, read L2
-      L1: it writes log, which log_faults writes on another thread
-      L2: it reads phase, which reset_junction writes on another thread
-
-  """
-
 test "the plan has no spare lock, with no budget or with one that's large enough" with scenarios {
   with_tool(() => {
     for option in ["", " --budget 2", " --budget 3", " --budget 4"] {
-      expect run_command("- --no-trial{option}", input: four_routines)
-        == CommandResult { stdout: four_routines_report }
+      result = run_command("- --no-trial{option}", input: four_routines)
+      expect lines_under(result.stdout, "Locks")
+        == ["L1 guards faults, log", "L2 guards phase, timing_plan"]
+      expect result == CommandResult { stdout: whole_report("four_routines") }
     }
   })
 }

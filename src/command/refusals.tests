@@ -1,7 +1,8 @@
 // Descriptions and budgets that get no plan, and then those that get a plan but no trial.
 import server/scenarios { CommandResult, run_command, write_file }
 import ../main { run_keeping, saved_report, with_tool }
-import ./samples { small_junction, with_bus_sensor }
+import ./reports { whole_report }
+import ./samples { edited, small_junction, two_routines, with_bus_sensor }
 
 test "bad input gets a message and no plan" with scenarios {
   with_tool(() => {
@@ -13,17 +14,7 @@ test "bad input gets a message and no plan" with scenarios {
 }
 
 test "two statements on one line get a message, and no plan or trial" with scenarios {
-  junction = """
-    routine advance_phase
-      reads timing_plan, writes phase
-    routine drive_lamps
-      reads phase
-    thread sequencer
-      calls advance_phase every 10ms
-    thread outputs
-      calls drive_lamps every 2ms
-    """
-
+  junction = edited(two_routines, "writes phase", "reads timing_plan, writes phase")
   with_tool(() => {
     write_file("junction.txt", junction)
     stderr = "locks: junction.txt:2: `writes` begins a statement, so it can't be a name: "
@@ -84,26 +75,8 @@ test "a call that's longer than the trial gets the plan, and no trial" with scen
       calls send_status every 100ms
     """
 
-  stdout = """
-    2 routines, 2 threads, 1 variable.
-    The plan has 1 lock, and loses no parallelism.
-
-    Conflicts: the routines that each one must not overlap
-      check_lamps: send_status
-      send_status: check_lamps
-
-    Locks, in the order that they are taken
-      L1 guards faults
-
-    Routines, with the locks to take from left to right
-      check_lamps: write L1
-        L1: it writes faults, which send_status reads on another thread
-      send_status: read L1
-        L1: it reads faults, which check_lamps writes on another thread
-
-    """
-
   with_tool(() => {
+    stdout = whole_report("long_call")
     stderr = too_long("send_status", "2m0s", "1s")
     expect run_command("-", input: input) == CommandResult { exit_code: 2, stdout, stderr }
     expect run_command("- --no-trial", input: input) == CommandResult { stdout }
@@ -131,50 +104,16 @@ test "the routine that's named is the first that's called and too long" with sce
       calls check_lamps every 50ms
     """
 
-  stdout = """
-    4 routines, 2 threads, 1 variable.
-    The plan has 1 lock, and loses no parallelism.
-
-    Conflicts: the routines that each one must not overlap
-      check_lamps: save_faults, send_status
-      save_faults: check_lamps
-      send_status: check_lamps
-
-    Locks, in the order that they are taken
-      L1 guards faults
-
-    Routines, with the locks to take from left to right
-      self_test: NOT PLANNED, since no thread calls it
-      check_lamps: write L1
-        L1: it writes faults, which save_faults reads on another thread
-      save_faults: read L1
-        L1: it reads faults, which check_lamps writes on another thread
-      send_status: read L1
-        L1: it reads faults, which check_lamps writes on another thread
-
-    """
-
   with_tool(() => {
     stderr = too_long("save_faults", "5.001ms", "5ms")
     expect run_command("- --trial 5ms --compare", input: input)
-      == CommandResult { exit_code: 2, stdout, stderr }
+      == CommandResult { exit_code: 2, stdout: whole_report("several_long_calls"), stderr }
   })
 }
 
 test "a trial that's refused is refused for the kept locks too" with scenarios {
-  description = """
-    routine advance_phase
-      writes phase
-    routine drive_lamps
-      reads phase
-      takes 300ms
-    thread sequencer
-      calls advance_phase every 10ms
-    thread outputs
-      calls drive_lamps every 1s
-
-    """
-
+  slow = edited(two_routines, "reads phase", "reads phase\n  takes 300ms")
+  description = edited(slow, "every 2ms", "every 1s")
   saved = """
     Locks, in the order that they are taken
       phase_lock guards phase
@@ -184,35 +123,10 @@ test "a trial that's refused is refused for the kept locks too" with scenarios {
 
     """
 
-  stdout = """
-    2 routines, 2 threads, 1 variable.
-    The plan has 1 lock, and loses no parallelism.
-
-    Conflicts: the routines that each one must not overlap
-      advance_phase: drive_lamps
-      drive_lamps: advance_phase
-
-    Locks, in the order that they are taken
-      phase_lock guards phase
-
-    Routines, with the locks to take from left to right
-      advance_phase: write phase_lock
-        phase_lock: it writes phase, which drive_lamps reads on another thread
-      drive_lamps: read phase_lock
-        phase_lock: it reads phase, which advance_phase writes on another thread
-
-    Dangers in the locking that you have
-      advance_phase and drive_lamps can collide on phase
-
-    What to change
-      drive_lamps: was no locks; now read phase_lock
-
-    """
-
   with_tool(() => {
     write_file("plan.txt", saved)
     stderr = too_long("drive_lamps", "300ms", "200ms")
     expect run_command("- --keep plan.txt --compare --trial 200ms", input: description)
-      == CommandResult { exit_code: 2, stdout, stderr }
+      == CommandResult { exit_code: 2, stdout: whole_report("long_call_kept"), stderr }
   })
 }

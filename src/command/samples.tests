@@ -23,6 +23,25 @@ pub const crossing = """
     calls show every 20ms
   """
 
+// The smallest design that needs a lock. Many tests add to it, or change a line of it.
+pub const two_routines = """
+  routine advance_phase
+    writes phase
+  routine drive_lamps
+    reads phase
+  thread sequencer
+    calls advance_phase every 10ms
+  thread outputs
+    calls drive_lamps every 2ms
+
+  """
+
+// Replaces some words, which the text has to have just once.
+pub fn edited(text: Str, from: Str, to: Str) -> Text {
+  expect text.count(from) == 1
+  text.replace(from, to)
+}
+
 pub const small_junction = """
   routine advance_phase
     reads timing_plan
