@@ -5,7 +5,8 @@ import ../drawn_locking
 import ../main { run_keeping, saved_report, with_tool }
 import ../model
 import ../printed
-import ./samples { small_junction, with_bus_sensor }
+import ./reports { lines_under, whole_report }
+import ./samples { edited, small_junction, two_routines, with_bus_sensor }
 
 test "kept locks have their names and order, and a new one is numbered on from them"
     with scenarios {
@@ -55,150 +56,42 @@ test "a new variable gets a new lock, and a saved trial is skipped" with scenari
 
     """
 
-  stdout = """
-    4 routines, 4 threads, 3 variables.
-    The plan has 3 locks, and loses no parallelism.
-
-    Conflicts: the routines that each one must not overlap
-      advance_phase: drive_lamps, load_timing, sense_bus
-      drive_lamps: advance_phase
-      load_timing: advance_phase
-      sense_bus: advance_phase
-
-    Locks, in the order that they are taken
-      L1 guards timing_plan
-      L2 guards phase
-      L3 guards bus_priority
-
-    Routines, with the locks to take from left to right
-      advance_phase: read L1, write L2, read L3
-        L1: it reads timing_plan, which load_timing writes on another thread
-        L2: it writes phase, which drive_lamps reads on another thread
-        L3: it reads bus_priority, which sense_bus writes on another thread
-      drive_lamps: read L2
-        L2: it reads phase, which advance_phase writes on another thread
-      load_timing: write L1
-        L1: it writes timing_plan, which advance_phase reads on another thread
-      sense_bus: write L3
-        L3: it writes bus_priority, which advance_phase reads on another thread
-
-    Dangers in the locking that you have
-      advance_phase and sense_bus can collide on bus_priority
-
-    What to change
-      add L3
-      advance_phase: was read L1, write L2; now read L1, write L2, read L3
-      sense_bus: was no locks; now write L3
-
-    """
-
   with_tool(() => {
-    expect run_keeping(with_bus_sensor(), saved_report(small_junction) + trial_text)
-      == CommandResult { stdout }
+    result = run_keeping(with_bus_sensor(), saved_report(small_junction) + trial_text)
+    expect lines_under(result.stdout, "What to change") == [
+      "add L3",
+      "advance_phase: was read L1, write L2; now read L1, write L2, read L3",
+      "sense_bus: was no locks; now write L3",
+    ]
+    expect result == CommandResult { stdout: whole_report("new_lock") }
   })
 }
 
 test "under a budget, a new variable joins the kept lock that costs least" with scenarios {
-  stdout = """
-    4 routines, 4 threads, 3 variables.
-    The plan has 2 locks, and loses 0.63% of the safe parallelism.
-
-    Conflicts: the routines that each one must not overlap
-      advance_phase: drive_lamps, load_timing, sense_bus
-      drive_lamps: advance_phase
-      load_timing: advance_phase
-      sense_bus: advance_phase
-
-    Locks, in the order that they are taken
-      L1 guards timing_plan, bus_priority
-      L2 guards phase
-
-    Routines, with the locks to take from left to right
-      advance_phase: read L1, write L2
-        L1: it reads timing_plan, which load_timing writes on another thread
-        L1: it reads bus_priority, which sense_bus writes on another thread
-        L2: it writes phase, which drive_lamps reads on another thread
-      drive_lamps: read L2
-        L2: it reads phase, which advance_phase writes on another thread
-      load_timing: write L1
-        L1: it writes timing_plan, which advance_phase reads on another thread
-      sense_bus: write L1
-        L1: it writes bus_priority, which advance_phase reads on another thread
-
-    What sharing locks costs: pairs that wait though they don't conflict
-      load_timing and sense_bus share L1: 0.63%
-
-    Dangers in the locking that you have
-      advance_phase and sense_bus can collide on bus_priority
-
-    What to change
-      sense_bus: was no locks; now write L1
-
-    """
-
   with_tool(() => {
-    expect run_keeping(with_bus_sensor(), saved_report(small_junction), " --budget 2")
-      == CommandResult { stdout }
+    result = run_keeping(with_bus_sensor(), saved_report(small_junction), " --budget 2")
+    expect lines_under(result.stdout, "Locks")
+      == ["L1 guards timing_plan, bus_priority", "L2 guards phase"]
+    expect result == CommandResult { stdout: whole_report("joined_lock") }
   })
 }
 
 test "a kept lock isn't split, and what it loses is reported" with scenarios {
-  stdout = """
-    3 routines, 3 threads, 2 variables.
-    The plan has 1 lock, and loses 100.00% of the safe parallelism.
-
-    Conflicts: the routines that each one must not overlap
-      advance_phase: drive_lamps, load_timing
-      drive_lamps: advance_phase
-      load_timing: advance_phase
-
-    Locks, in the order that they are taken
-      L1 guards timing_plan, phase
-
-    Routines, with the locks to take from left to right
-      advance_phase: write L1
-        L1: it reads timing_plan, which load_timing writes on another thread
-        L1: it writes phase, which drive_lamps reads on another thread
-      drive_lamps: read L1
-        L1: it reads phase, which advance_phase writes on another thread
-      load_timing: write L1
-        L1: it writes timing_plan, which advance_phase reads on another thread
-
-    What sharing locks costs: pairs that wait though they don't conflict
-      drive_lamps and load_timing share L1: 100.00%
-
-    What to change
-      nothing
-
-    """
-
   with_tool(() => {
-    expect run_keeping(small_junction, saved_report(small_junction, " --budget 1"))
-      == CommandResult { stdout }
+    result = run_keeping(small_junction, saved_report(small_junction, " --budget 1"))
+    expect lines_under(result.stdout, "Locks") == ["L1 guards timing_plan, phase"]
+    expect lines_under(result.stdout, "What sharing locks costs")
+      == ["drive_lamps and load_timing share L1: 100.00%"]
+    expect result == CommandResult { stdout: whole_report("not_split") }
   })
 }
 
 test "locking that's written by hand is checked" with scenarios {
-  description = """
-    routine count_cars
-      writes counts, total
-    routine advance_phase
-      reads counts
-      writes phase
-    routine drive_lamps
-      reads phase
-    routine send_status
-      reads total, counts
-    thread north south
-      calls count_cars every 2ms
-    thread sequencer
-      calls advance_phase every 10ms
-    thread outputs
-      calls drive_lamps every 2ms
-    thread office_link
-      calls send_status every 100ms
-
-    """
+  description = "routine count_cars\n  writes counts, total\n"
+    + "thread north south\n  calls count_cars every 2ms\n"
+    + edited(two_routines, "writes phase", "reads counts\n  writes phase")
+    + "routine send_status\n  reads total, counts\n"
+    + "thread office_link\n  calls send_status every 100ms\n"
 
   saved = """
     Locks, in the order that they are taken
@@ -213,68 +106,22 @@ test "locking that's written by hand is checked" with scenarios {
 
     """
 
-  stdout = """
-    4 routines, 5 threads, 3 variables.
-    The plan has 2 locks, and loses no parallelism.
-
-    Conflicts: the routines that each one must not overlap
-      count_cars: (itself), advance_phase, send_status
-      advance_phase: count_cars, drive_lamps
-      drive_lamps: advance_phase
-      send_status: count_cars
-
-    Locks, in the order that they are taken
-      phase_lock guards phase
-      count_lock guards counts, total
-
-    Routines, with the locks to take from left to right
-      count_cars: write count_lock
-        count_lock: it writes counts, and more than one thread calls it
-        count_lock: it writes total, and more than one thread calls it
-      advance_phase: write phase_lock, read count_lock
-        phase_lock: it writes phase, which drive_lamps reads on another thread
-        count_lock: it reads counts, which count_cars writes on another thread
-      drive_lamps: read phase_lock
-        phase_lock: it reads phase, which advance_phase writes on another thread
-      send_status: read count_lock
-        count_lock: it reads counts, which count_cars writes on another thread
-        count_lock: it reads total, which count_cars writes on another thread
-
-    Dangers in the locking that you have
-      count_cars and (itself) can collide on counts, total
-      count_cars and advance_phase can collide on counts
-      count_cars and send_status can collide on counts, total
-      advance_phase takes its locks out of order
-
-    What to change
-      count_cars: was read count_lock; now write count_lock
-      advance_phase: was read count_lock, write phase_lock; now write phase_lock, read count_lock
-      send_status: was no locks; now read count_lock
-
-    """
-
   with_tool(() => {
-    expect run_keeping(description, saved) == CommandResult { stdout }
+    result = run_keeping(description, saved)
+    expect lines_under(result.stdout, "Dangers") == [
+      "count_cars and (itself) can collide on counts, total",
+      "count_cars and advance_phase can collide on counts",
+      "count_cars and send_status can collide on counts, total",
+      "advance_phase takes its locks out of order",
+    ]
+    expect result == CommandResult { stdout: whole_report("by_hand") }
   })
 }
 
 test "a lock that guards nothing now is retired, and its number isn't used again" with scenarios {
-  description = """
-    routine advance_phase
-      reads timing_plan, walk_calls
-      writes phase, phase_timer
-    routine drive_lamps
-      reads phase, phase_timer
-    routine sense_button
-      writes walk_calls
-    thread sequencer
-      calls advance_phase every 10ms
-    thread outputs
-      calls drive_lamps every 2ms
-    thread inputs
-      calls sense_button every 20ms
-
-    """
+  timed = two_routines.replace(" phase\n", " phase, phase_timer\n")
+  description = edited(timed, "writes phase", "reads timing_plan, walk_calls\n  writes phase")
+    + "routine sense_button\n  writes walk_calls\nthread inputs\n  calls sense_button every 20ms\n"
 
   saved = """
     Locks, in the order that they are taken
@@ -289,124 +136,28 @@ test "a lock that guards nothing now is retired, and its number isn't used again
 
     """
 
-  stdout = """
-    3 routines, 3 threads, 4 variables.
-    The plan has 2 locks, and loses no parallelism.
-
-    Conflicts: the routines that each one must not overlap
-      advance_phase: drive_lamps, sense_button
-      drive_lamps: advance_phase
-      sense_button: advance_phase
-
-    Locks, in the order that they are taken
-      L2 guards phase, phase_timer
-      L8 guards walk_calls
-
-    Variables with no lock
-      timing_plan: never written
-
-    Routines, with the locks to take from left to right
-      advance_phase: write L2, read L8
-        L2: it writes phase, which drive_lamps reads on another thread
-        L2: it writes phase_timer, which drive_lamps reads on another thread
-        L8: it reads walk_calls, which sense_button writes on another thread
-      drive_lamps: read L2
-        L2: it reads phase, which advance_phase writes on another thread
-        L2: it reads phase_timer, which advance_phase writes on another thread
-      sense_button: write L8
-        L8: it writes walk_calls, which advance_phase reads on another thread
-
-    Dangers in the locking that you have
-      advance_phase and sense_button can collide on walk_calls
-
-    What to change
-      retire L7
-        timing_plan: never written
-      add L8
-      advance_phase: was read L7, write L2; now write L2, read L8
-      sense_button: was no locks; now write L8
-      load_timing: not checked
-
-    """
-
   with_tool(() => {
-    expect run_keeping(description, saved) == CommandResult { stdout }
+    result = run_keeping(description, saved)
+    expect lines_under(result.stdout, "What to change")[..3]
+      == ["retire L7", "timing_plan: never written", "add L8"]
+    expect result == CommandResult { stdout: whole_report("retired") }
   })
 }
 
 test "a lock that's retired for a misspelled variable says why" with scenarios {
-  description = """
-    routine advance_phase
-      writes phase
-    routine drive_lamps
-      reads Phase
-    thread sequencer
-      calls advance_phase every 10ms
-    thread outputs
-      calls drive_lamps every 2ms
-
-    """
-
-  saved = """
-    2 routines, 2 threads, 1 variable.
-    The plan has 1 lock, and loses no parallelism.
-
-    Conflicts: the routines that each one must not overlap
-      advance_phase: drive_lamps
-      drive_lamps: advance_phase
-
-    Locks, in the order that they are taken
-      L1 guards phase
-
-    Routines, with the locks to take from left to right
-      advance_phase: write L1
-        L1: it writes phase, which drive_lamps reads on another thread
-      drive_lamps: read L1
-        L1: it reads phase, which advance_phase writes on another thread
-
-    """
-
-  stdout = """
-    2 routines, 2 threads, 2 variables.
-    The plan has 0 locks, and loses no parallelism.
-
-    Variables with no lock
-      phase: only thread sequencer uses it
-      Phase: never written
-
-    Routines, with the locks to take from left to right
-      advance_phase: no locks
-      drive_lamps: no locks
-
-    What to change
-      retire L1
-        phase: only thread sequencer uses it
-      advance_phase: was write L1; now no locks
-      drive_lamps: was read L1; now no locks
-
-    """
-
+  misspelled = edited(two_routines, "reads phase", "reads Phase")
   with_tool(() => {
-    expect run_keeping(description, saved) == CommandResult { stdout }
+    result = run_keeping(misspelled, saved_report(two_routines))
+    expect lines_under(result.stdout, "What to change")[..2]
+      == ["retire L1", "phase: only thread sequencer uses it"]
+    expect result == CommandResult { stdout: whole_report("misspelled") }
   })
 }
 
 test "a retired lock's variables are in the file's order, and its report can be kept"
     with scenarios {
-  description = """
-    routine advance_phase
-      reads timing_plan safe_pairs
-      writes phase
-    routine drive_lamps
-      reads phase
-    routine load_timing
-      writes timing_plan
-    thread sequencer
-      calls advance_phase every 10ms
-    thread outputs
-      calls drive_lamps every 2ms
-
-    """
+  description = edited(two_routines, "writes phase", "reads timing_plan safe_pairs\n  writes phase")
+    + "routine load_timing\n  writes timing_plan\n"
 
   saved = """
     Locks, in the order that they are taken
@@ -420,40 +171,17 @@ test "a retired lock's variables are in the file's order, and its report can be 
 
     """
 
-  stdout = """
-    3 routines, 2 threads, 3 variables.
-    The plan has 1 lock, and loses no parallelism.
-
-    Conflicts: the routines that each one must not overlap
-      advance_phase: drive_lamps
-      drive_lamps: advance_phase
-
-    Locks, in the order that they are taken
-      phase_lock guards phase
-
-    Variables with no lock
-      timing_plan: never written, since no thread calls a routine that writes it
-      safe_pairs: never written
-
-    Routines, with the locks to take from left to right
-      advance_phase: write phase_lock
-        phase_lock: it writes phase, which drive_lamps reads on another thread
-      drive_lamps: read phase_lock
-        phase_lock: it reads phase, which advance_phase writes on another thread
-      load_timing: NOT PLANNED, since no thread calls it
-
-    What to change
-      retire setup_lock
-        safe_pairs: never written
-        old_plan: not in the description
-        timing_plan: never written, since no thread calls a routine that writes it
-      advance_phase: was read setup_lock, write phase_lock; now write phase_lock
-      load_timing: not checked
-
-    """
-
   with_tool(() => {
-    expect run_keeping(description, saved) == CommandResult { stdout }
+    result = run_keeping(description, saved)
+    expect lines_under(result.stdout, "What to change")[..4] == [
+      "retire setup_lock",
+      "safe_pairs: never written",
+      "old_plan: not in the description",
+      "timing_plan: never written, since no thread calls a routine that writes it",
+    ]
+
+    stdout = whole_report("retired_in_order")
+    expect result == CommandResult { stdout }
     expect run_keeping(description, stdout).stdout == stdout.cut_text("  retire").0 + "  nothing\n"
   })
 }

@@ -1,7 +1,13 @@
 // How the layout of a `--keep` file is read, and its mistakes.
 import server/scenarios { CommandResult, run_command }
 import ../main { run_keeping, with_tool }
-import ./samples { monitored_junction, small_junction }
+import ./reports { lines_under, whole_report }
+import ./samples { edited, phase_locking, small_junction, two_routines }
+
+fn monitored_junction() -> Text {
+  edited(two_routines, "reads phase", "reads phase\n  writes lamps")
+    + "routine check_lamps\n  reads lamps\nthread monitor\n  calls check_lamps every 2ms\n"
+}
 
 test "the kept file may have comments" with scenarios {
   saved = """
@@ -19,38 +25,13 @@ test "the kept file may have comments" with scenarios {
 
     """
 
-  stdout = """
-    3 routines, 3 threads, 2 variables.
-    The plan has 2 locks, and loses no parallelism.
-
-    Conflicts: the routines that each one must not overlap
-      advance_phase: drive_lamps
-      drive_lamps: advance_phase, check_lamps
-      check_lamps: drive_lamps
-
-    Locks, in the order that they are taken
-      phase_lock guards phase
-      lamp_lock guards lamps
-
-    Routines, with the locks to take from left to right
-      advance_phase: write phase_lock
-        phase_lock: it writes phase, which drive_lamps reads on another thread
-      drive_lamps: read phase_lock, write lamp_lock
-        phase_lock: it reads phase, which advance_phase writes on another thread
-        lamp_lock: it writes lamps, which check_lamps reads on another thread
-      check_lamps: read lamp_lock
-        lamp_lock: it reads lamps, which drive_lamps writes on another thread
-
-    Dangers in the locking that you have
-      drive_lamps and check_lamps can collide on lamps
-
-    What to change
-      check_lamps: was no locks; now read lamp_lock
-
-    """
-
   with_tool(() => {
-    expect run_keeping(monitored_junction, saved) == CommandResult { stdout }
+    result = run_keeping(monitored_junction(), saved)
+    expect lines_under(result.stdout, "Locks")
+      == ["phase_lock guards phase", "lamp_lock guards lamps"]
+    expect lines_under(result.stdout, "What to change")
+      == ["check_lamps: was no locks; now read lamp_lock"]
+    expect result == CommandResult { stdout: whole_report("comments") }
   })
 }
 
@@ -83,37 +64,10 @@ test "a list after a blank line is checked" with scenarios {
 
     """
 
-  stdout = """
-    3 routines, 3 threads, 2 variables.
-    The plan has 2 locks, and loses no parallelism.
-
-    Conflicts: the routines that each one must not overlap
-      advance_phase: flash_amber
-      flash_amber: advance_phase
-
-    Locks, in the order that they are taken
-      phase_lock guards phase
-      lamp_lock guards lamps
-
-    Routines, with the locks to take from left to right
-      advance_phase: write phase_lock, write lamp_lock
-        phase_lock: it writes phase, which flash_amber writes on another thread
-        lamp_lock: it writes lamps, which flash_amber writes on another thread
-      flash_amber: write phase_lock, write lamp_lock
-        phase_lock: it writes phase, which advance_phase writes on another thread
-        lamp_lock: it writes lamps, which advance_phase writes on another thread
-      send_status: no locks
-
-    Dangers in the locking that you have
-      send_status takes its locks out of order
-
-    What to change
-      send_status: was write lamp_lock, write phase_lock; now no locks
-
-    """
-
   with_tool(() => {
-    expect run_keeping(description, saved) == CommandResult { stdout }
+    result = run_keeping(description, saved)
+    expect lines_under(result.stdout, "Dangers") == ["send_status takes its locks out of order"]
+    expect result == CommandResult { stdout: whole_report("list_after_blank") }
   })
 }
 
@@ -152,32 +106,10 @@ test "only a heading ends a section, and a routine may be named Trial" with scen
 
     """
 
-  stdout = """
-    2 routines, 3 threads, 2 variables.
-    The plan has 2 locks, and loses no parallelism.
-
-    Conflicts: the routines that each one must not overlap
-      advance_phase: Trial
-      Trial: advance_phase, (itself)
-
-    Locks, in the order that they are taken
-      phase_lock guards phase
-      fault_lock guards faults
-
-    Routines, with the locks to take from left to right
-      advance_phase: write phase_lock
-        phase_lock: it writes phase, which Trial reads on another thread
-      Trial: read phase_lock, write fault_lock
-        phase_lock: it reads phase, which advance_phase writes on another thread
-        fault_lock: it writes faults, and more than one thread calls it
-
-    What to change
-      nothing
-
-    """
-
   with_tool(() => {
-    expect run_keeping(description, saved) == CommandResult { stdout }
+    result = run_keeping(description, saved)
+    expect lines_under(result.stdout, "What to change") == ["nothing"]
+    expect result == CommandResult { stdout: whole_report("named_trial") }
   })
 }
 
@@ -226,37 +158,14 @@ test "a lock that's in a comment isn't listed" with scenarios {
 
   with_tool(() => {
     stderr = "locks: plan.txt:7: there's no lock named `lamp_lock`\n"
-    expect run_keeping(monitored_junction, saved) == CommandResult { exit_code: 1, stderr }
+    expect run_keeping(monitored_junction(), saved) == CommandResult { exit_code: 1, stderr }
   })
 }
 
 test "a note after a blank line is a mistake" with scenarios {
-  description = """
-    routine advance_phase
-      writes phase
-    routine drive_lamps
-      reads phase
-    thread sequencer
-      calls advance_phase every 10ms
-    thread outputs
-      calls drive_lamps every 2ms
-
-    """
-
-  saved = """
-    Locks, in the order that they are taken
-      phase_lock guards phase
-
-    Routines, with the locks to take from left to right
-      advance_phase: write phase_lock
-
-    The output side
-      drive_lamps: read phase_lock
-
-    """
-
+  saved = "{phase_locking}\nThe output side\n  drive_lamps: read phase_lock\n"
   with_tool(() => {
-    result = run_keeping(description, saved)
+    result = run_keeping(two_routines, saved)
     expect result.exit_code == 1 and result.stdout == ""
     expect result.stderr.starts_with("locks: plan.txt:7: expected `ROUTINE: ")
   })

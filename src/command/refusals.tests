@@ -2,7 +2,7 @@
 import server/scenarios { CommandResult, run_command, write_file }
 import ../main { run_keeping, saved_report, with_tool }
 import ./reports { whole_report }
-import ./samples { edited, small_junction, two_routines, with_bus_sensor }
+import ./samples { edited, phase_locking, small_junction, two_routines, with_bus_sensor }
 
 test "bad input gets a message and no plan" with scenarios {
   with_tool(() => {
@@ -114,17 +114,8 @@ test "the routine that's named is the first that's called and too long" with sce
 test "a trial that's refused is refused for the kept locks too" with scenarios {
   slow = edited(two_routines, "reads phase", "reads phase\n  takes 300ms")
   description = edited(slow, "every 2ms", "every 1s")
-  saved = """
-    Locks, in the order that they are taken
-      phase_lock guards phase
-
-    Routines, with the locks to take from left to right
-      advance_phase: write phase_lock
-
-    """
-
   with_tool(() => {
-    write_file("plan.txt", saved)
+    write_file("plan.txt", phase_locking)
     stderr = too_long("drive_lamps", "300ms", "200ms")
     expect run_command("- --keep plan.txt --compare --trial 200ms", input: description)
       == CommandResult { exit_code: 2, stdout: whole_report("long_call_kept"), stderr }

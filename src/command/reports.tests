@@ -7,9 +7,10 @@ pub fn whole_report(name: Str) -> Text {
   bytes.utf8_lossy()
 }
 
-// Returns the lines of the section whose heading begins with these words, or none if it's left out.
-// They lose the section's own indentation.
-pub fn lines_under(report: Str, heading: Str) -> List<Text>? {
-  section = try report.split_text("\n\n").first_where(each => each.starts_with(heading))
-  section.lines()[1..].map(line => Text(line.trim_prefix("  ")))
+// Returns the lines of the section whose heading begins with these words, without their
+// indentation.
+pub fn lines_under(report: Str, heading: Str) -> List<Text> {
+  section = report.split_text("\n\n").first_where(each => each.starts_with(heading))
+    else panic("the report has no section `{heading}`")
+  section.lines()[1..].map(line => Text(line.trim()))
 }

@@ -1,4 +1,10 @@
-// Descriptions that the tests of the whole command share.
+// Descriptions and `--keep` files that the tests of the whole command share.
+
+// Replaces some words, which the text has to have just once.
+pub fn edited(text: Str, from: Str, to: Str) -> Text {
+  expect text.count(from) == 1
+  text.replace(from, to)
+}
 
 pub const crossing = """
   routine advance
@@ -36,11 +42,15 @@ pub const two_routines = """
 
   """
 
-// Replaces some words, which the text has to have just once.
-pub fn edited(text: Str, from: Str, to: Str) -> Text {
-  expect text.count(from) == 1
-  text.replace(from, to)
-}
+// A `--keep` file for those two, whose last section has no list for drive_lamps.
+pub const phase_locking = """
+  Locks, in the order that they are taken
+    phase_lock guards phase
+
+  Routines, with the locks to take from left to right
+    advance_phase: write phase_lock
+
+  """
 
 pub const small_junction = """
   routine advance_phase
@@ -62,23 +72,6 @@ pub const small_junction = """
   """
 
 pub fn with_bus_sensor() -> Text {
-  small_junction.replace("reads timing_plan", "reads timing_plan, bus_priority")
+  edited(small_junction, "reads timing_plan", "reads timing_plan, bus_priority")
     + "routine sense_bus\n  writes bus_priority\nthread bus_radio\n  calls sense_bus every 100ms\n"
 }
-
-pub const monitored_junction = """
-  routine advance_phase
-    writes phase
-  routine drive_lamps
-    reads phase
-    writes lamps
-  routine check_lamps
-    reads lamps
-  thread sequencer
-    calls advance_phase every 10ms
-  thread outputs
-    calls drive_lamps every 2ms
-  thread monitor
-    calls check_lamps every 2ms
-
-  """
