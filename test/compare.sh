@@ -28,100 +28,12 @@ Routines, with the locks to take from left to right
   drive_lamps: read phase_lock
 END
 
-# A lock that the plan retires.
-expect_output one_thread --keep phase_lock --compare --trial 200ms <<END
-2 routines, 1 thread, 1 variable.
-The plan has 0 locks, and loses no parallelism.
-
-Variables with no lock
-  phase: only thread sequencer uses it
-
-Routines, with the locks to take from left to right
-  advance_phase: no locks
-  drive_lamps: no locks
-
-What to change
-  retire phase_lock
-    phase: only thread sequencer uses it
-  advance_phase: was write phase_lock; now no locks
-  drive_lamps: was read phase_lock; now no locks
-
-Trial: 1 thread for 200ms
-  routine        calls  waited  total wait  longest
-  advance_phase      1       0     0.000ms  0.000ms
-  drive_lamps        1       0     0.000ms  0.000ms
-  (all)              2       0     0.000ms  0.000ms
-
-  There were 0 collisions on variables.
-
-The same calls under other locking
-  locking     calls  waited  total wait  longest  missed  collisions
-  this plan       2       0     0.000ms  0.000ms       0           0
-  your locks      2       0     0.000ms  0.000ms       0           0
-  one lock        2       0     0.000ms  0.000ms       0           0
-  no locks        2       0     0.000ms  0.000ms       0           0
-END
-
-# Without both options, there's no such row.
-expect_output one_thread --keep phase_lock --trial 200ms <<END
-2 routines, 1 thread, 1 variable.
-The plan has 0 locks, and loses no parallelism.
-
-Variables with no lock
-  phase: only thread sequencer uses it
-
-Routines, with the locks to take from left to right
-  advance_phase: no locks
-  drive_lamps: no locks
-
-What to change
-  retire phase_lock
-    phase: only thread sequencer uses it
-  advance_phase: was write phase_lock; now no locks
-  drive_lamps: was read phase_lock; now no locks
-
-Trial: 1 thread for 200ms
-  routine        calls  waited  total wait  longest
-  advance_phase      1       0     0.000ms  0.000ms
-  drive_lamps        1       0     0.000ms  0.000ms
-  (all)              2       0     0.000ms  0.000ms
-
-  There were 0 collisions on variables.
-END
-
-expect_output one_thread --compare --trial 200ms <<END
-2 routines, 1 thread, 1 variable.
-The plan has 0 locks, and loses no parallelism.
-
-Variables with no lock
-  phase: only thread sequencer uses it
-
-Routines, with the locks to take from left to right
-  advance_phase: no locks
-  drive_lamps: no locks
-
-Trial: 1 thread for 200ms
-  routine        calls  waited  total wait  longest
-  advance_phase      1       0     0.000ms  0.000ms
-  drive_lamps        1       0     0.000ms  0.000ms
-  (all)              2       0     0.000ms  0.000ms
-
-  There were 0 collisions on variables.
-
-The same calls under other locking
-  locking    calls  waited  total wait  longest  missed  collisions
-  this plan      2       0     0.000ms  0.000ms       0           0
-  one lock       2       0     0.000ms  0.000ms       0           0
-  no locks       2       0     0.000ms  0.000ms       0           0
-END
-
-# A file that lists nothing still gets its row.
 cat > empty <<END
 Routines, with the locks to take from left to right
 END
 
-expect_output one_thread --keep empty --compare --trial 200ms <<END
-2 routines, 1 thread, 1 variable.
+# These are the parts of the reports on one_thread.
+plan='2 routines, 1 thread, 1 variable.
 The plan has 0 locks, and loses no parallelism.
 
 Variables with no lock
@@ -129,26 +41,52 @@ Variables with no lock
 
 Routines, with the locks to take from left to right
   advance_phase: no locks
-  drive_lamps: no locks
+  drive_lamps: no locks'
 
-What to change
-  nothing
+retirement='What to change
+  retire phase_lock
+    phase: only thread sequencer uses it
+  advance_phase: was write phase_lock; now no locks
+  drive_lamps: was read phase_lock; now no locks'
 
-Trial: 1 thread for 200ms
+no_change='What to change
+  nothing'
+
+trial='Trial: 1 thread for 200ms
   routine        calls  waited  total wait  longest
   advance_phase      1       0     0.000ms  0.000ms
   drive_lamps        1       0     0.000ms  0.000ms
   (all)              2       0     0.000ms  0.000ms
 
-  There were 0 collisions on variables.
+  There were 0 collisions on variables.'
 
-The same calls under other locking
+with_your_locks='The same calls under other locking
   locking     calls  waited  total wait  longest  missed  collisions
   this plan       2       0     0.000ms  0.000ms       0           0
   your locks      2       0     0.000ms  0.000ms       0           0
   one lock        2       0     0.000ms  0.000ms       0           0
-  no locks        2       0     0.000ms  0.000ms       0           0
-END
+  no locks        2       0     0.000ms  0.000ms       0           0'
+
+without_your_locks='The same calls under other locking
+  locking    calls  waited  total wait  longest  missed  collisions
+  this plan      2       0     0.000ms  0.000ms       0           0
+  one lock       2       0     0.000ms  0.000ms       0           0
+  no locks       2       0     0.000ms  0.000ms       0           0'
+
+# Prints its arguments, with a blank line between them.
+report() { printf '%s\n\n' "$@" | sed '$d'; }
+
+# A lock is tried even if the plan retires it.
+report "$plan" "$retirement" "$trial" "$with_your_locks" \
+  | expect_output one_thread --keep phase_lock --compare --trial 200ms
+
+# Without both options, there's no such row.
+report "$plan" "$retirement" "$trial" | expect_output one_thread --keep phase_lock --trial 200ms
+report "$plan" "$trial" "$without_your_locks" | expect_output one_thread --compare --trial 200ms
+
+# A file that lists nothing still gets its row.
+report "$plan" "$no_change" "$trial" "$with_your_locks" \
+  | expect_output one_thread --keep empty --compare --trial 200ms
 
 # The file may list routines that aren't called or described, and leave out others.
 cat > readers <<END
