@@ -78,36 +78,7 @@ pub fn expect_extension(design: Design, groups: [List<Size>], kept: [List<Size>]
 }
 
 // Two locks are enough to lose nothing, but merging free pairs of them stops at three.
-pub const misleading = """
-  routine a
-    writes x
-    reads y z
-    takes 222us
-  routine b
-    reads w x z
-    writes y
-    takes 158us
-  routine c
-    reads x
-    writes w
-    takes 404us
-  routine d
-    reads x y
-    writes z
-    takes 157us
-  routine e
-    reads z
-    writes y
-    takes 494us
-  thread t
-    calls c every 4ms
-    calls d every 13ms
-  thread u
-    calls e every 14ms
-  thread v
-    calls a every 1ms
-    calls b every 31ms
-  """
+pub const misleading: Str = embed "../test/misleading.txt"
 
 pub fn run_together(design: Design, a: Size, b: Size) -> Bool {
   for x in design.routines[a].callers {

@@ -1,22 +1,7 @@
 #!/bin/sh
-# Tests the output and exit codes of the built program, $PROGRAM. It runs in an empty folder.
+# Tests the trials and exit codes of the built program, $PROGRAM. It runs in an empty folder.
 set -eu
-
-# Runs a command, saves what it prints in the files out and err, and checks its exit code.
-expect_exit() {
-  expected_code=$1
-  shift
-  code=0
-  "$@" > out 2> err || code=$?
-  if [ "$code" != "$expected_code" ]; then
-    echo "$*: expected exit code $expected_code, but got $code: $(cat err)"
-    exit 1
-  fi
-}
-
-expect_text() {
-  grep -qF -- "$2" "$1" || { echo "expected '$2' in $1, but got: $(cat "$1")"; exit 1; }
-}
+. "$(dirname "$0")/helpers.sh"
 
 # Eight real threads keep three locks busy. Exit code 0 means that no routines collided, and the
 # end of the run means that they didn't deadlock.
@@ -87,112 +72,6 @@ expect_exit 2 "$PROGRAM" exact --trial 19999us
 printf 'routine a\nwrites x\nthread %s\ncalls a every 100ms\n' "$(seq -s ' ' -f 't%g' 256)" > crowd
 expect_exit 0 "$PROGRAM" crowd --trial 200ms
 expect_text out 'Trial: 256 threads'
-
-# With one lock fewer than it has writers, this design is too hard for the search, which says so.
-awk 'function below(n) { seed = seed * 16807 % 2147483647; return seed % n }
-BEGIN {
-  seed = 1
-  for (v = 0; v < 300; v++) {
-    writer = below(40); writes[writer] = writes[writer] " v" v
-    for (k = below(2); k < 2; k++) { reader = below(40); reads[reader] = reads[reader] " v" v }
-  }
-  for (r = 0; r < 40; r++) {
-    print "routine r" r "\nreads settings" reads[r] "\nwrites own" r writes[r]
-    print "thread t" r "\ncalls r" r " every 10ms"
-  }
-}' > hard
-expect_exit 0 "$PROGRAM" hard --budget 39 --no-trial
-expect_text out 'The plan has 39 locks'
-expect_text out 'The search was cut short, so a plan that loses nothing may still fit.'
-expect_exit 0 "$PROGRAM" hard --budget 40 --no-trial
-expect_text out 'The plan has 40 locks, and loses no parallelism.'
-
-# The search for the fewest locks has more work, and settles that it needs those 40.
-mv out with_budget
-expect_exit 0 "$PROGRAM" hard --no-trial
-cmp out with_budget
-if grep 'cut short' out; then exit 1; fi
-
-# It has less beside many more routines, which slow each comparison. Then it can't, and says so.
-{ seq -f 'routine spare%g' 2000; cat hard; } > wide
-for budget in '' '--budget 40' '--budget 300'; do
-  expect_exit 0 "$PROGRAM" wide $budget --no-trial
-  expect_text out 'The plan has 40 locks, and loses no parallelism.'
-  sed -n 3p out > third
-  expect_text third 'The search was cut short, so fewer locks may also lose nothing.'
-done
-
-# Only the search finds that two locks are enough here. The arguments are more variables that are
-# used just as x is, and optionally more routines, and more calls for thread t.
-misleading() {
-  cat <<END
-routine a
-  writes x
-  reads y z
-  writes $1
-  takes 222us
-routine b
-  reads w x $1 z
-  writes y
-  takes 158us
-routine c
-  reads x $1
-  writes w
-  takes 404us
-routine d
-  reads x $1 y
-  writes z
-  takes 157us
-routine e
-  reads z
-  writes y
-  takes 494us
-thread t
-  calls c every 4ms
-  calls d every 13ms
-${3-}
-thread u
-  calls e every 14ms
-thread v
-  calls a every 1ms
-  calls b every 31ms
-${2-}
-END
-}
-
-expect_two_free_locks() {
-  for budget in '--budget 2' ''; do
-    expect_exit 0 "$PROGRAM" "$1" $budget --no-trial
-    expect_text out 'The plan has 2 locks, and loses no parallelism.'
-    if grep 'cut short' out; then exit 1; fi
-  done
-}
-
-# The search takes a level of recursion for each kind of variable, and this adds $1 kinds. These
-# routines are like c, but tell the variables apart by the bits of their numbers.
-deep() {
-  readers=$(awk -v count="$1" 'BEGIN {
-    for (bit = 1; bit < count; bit *= 2) {
-      print "routine c" bit "\nreads x\nwrites w\ntakes 404us"
-      for (v = 1; v <= count; v++) if (int(v / bit) % 2) print "reads x" v
-    }
-  }')
-  callers=$(echo "$readers" | awk '$1 == "routine" { print "calls", $2, "every 4ms" }')
-  misleading "$(seq -s ' ' -f 'x%g' "$1")" "$readers" "$callers"
-}
-
-# The deepest that the search for a budget can go, and then the search for the fewest locks.
-for count in 4990 8520; do
-  deep $count > deep
-  expect_two_free_locks deep
-done
-
-# It's no harder with a large table whose entries are all used alike, or with many constants.
-misleading "$(seq -s ' ' -f 'x%g' 6000)" > table
-expect_two_free_locks table
-misleading "$(seq -s ' ' -f 'x%g' 1000)" "routine f
-reads $(seq -s ' ' -f 'k%g' 25000)" > constants
-expect_two_free_locks constants
 
 expect_exit 2 "$PROGRAM" missing
 expect_text err 'no such file or folder'
