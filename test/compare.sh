@@ -154,6 +154,53 @@ The same calls under other locking
   no locks        3       0     0.000ms  0.000ms       0           0
 END
 
+# With no comparison, the plan's own trial lists the kept lock by its name. These two calls are too
+# short to meet.
+cat > rare <<END
+routine advance_phase
+  writes phase
+  takes 1us
+routine drive_lamps
+  reads phase
+  takes 1us
+thread sequencer
+  calls advance_phase every 1h
+thread outputs
+  calls drive_lamps every 1h
+END
+
+expect_output rare --keep phase_lock -t 500ms <<END
+2 routines, 2 threads, 1 variable.
+The plan has 1 lock, and loses no parallelism.
+
+Conflicts: the routines that each one must not overlap
+  advance_phase: drive_lamps
+  drive_lamps: advance_phase
+
+Locks, in the order that they are taken
+  phase_lock guards phase
+
+Routines, with the locks to take from left to right
+  advance_phase: write phase_lock
+    phase_lock: it writes phase, which drive_lamps reads on another thread
+  drive_lamps: read phase_lock
+    phase_lock: it reads phase, which advance_phase writes on another thread
+
+What to change
+  nothing
+
+Trial: 2 threads for 500ms
+  routine        calls  waited  total wait  longest
+  advance_phase      1       0     0.000ms  0.000ms
+  drive_lamps        1       0     0.000ms  0.000ms
+  (all)              2       0     0.000ms  0.000ms
+
+  lock        requests  waited  total wait  longest
+  phase_lock         2       0     0.000ms  0.000ms
+
+  There were 0 collisions on variables.
+END
+
 # Compares a description's plan with a file, and leaves the report in out. Whatever happens under
 # the file's lists, it has to end, succeed and begin with the report that has no trial.
 compare() {

@@ -47,6 +47,31 @@ test "it says what a budget costs" with scenarios {
   })
 }
 
+test "a tiny loss isn't shown as zero" with scenarios {
+  input = """
+    routine count_cars
+      writes counts
+      takes 500us
+    routine save_faults
+      writes faults
+      takes 20us
+    routine load_timing
+      writes timing_plan
+      takes 10us
+    thread north south
+      calls count_cars every 1ms
+      calls save_faults every 1s
+      calls load_timing every 1s
+    """
+
+  with_tool(() => {
+    result = run_command("- -b 2 --no-trial", input: input)
+    expect lines_under(result.stdout, "What the budget costs")
+      == ["save_faults and load_timing share L1: under 0.01%"]
+    expect result == CommandResult { stdout: whole_report("tiny_loss") }
+  })
+}
+
 test "a budget that a plan can meet for free costs nothing" with scenarios {
   with_tool(() => {
     report = run_command("- --budget 2 --no-trial", input: model.misleading).stdout

@@ -1,5 +1,5 @@
 // How the layout of a `--keep` file is read, and its mistakes.
-import server/scenarios { CommandResult, run_command }
+import server/scenarios { CommandResult, run_command, write_file }
 import ../main { run_keeping, with_tool }
 import ./reports { lines_under, whole_report }
 import ./samples { edited, phase_locking, small_junction, two_routines }
@@ -113,6 +113,29 @@ test "only a heading ends a section, and a routine may be named Trial" with scen
   })
 }
 
+test "the file may be standard input, with CR LF and its sections in either order" with scenarios {
+  description = edited(two_routines, "writes phase", "reads walk_calls\n  writes phase")
+    + "routine sense_button\n  writes walk_calls\nthread inputs\n  calls sense_button every 20ms\n"
+
+  saved = """
+    Routines, with the locks to take from left to right
+      advance_phase: write L007
+      drive_lamps: read L007
+      sense_button: NOT PLANNED
+
+    Locks, in the order that they are taken
+      L007 guards phase
+
+    """
+
+  with_tool(() => {
+    write_file("junction.txt", description)
+    result = run_command("junction.txt --keep - --no-trial", input: saved.replace("\n", "\r\n"))
+    expect lines_under(result.stdout, "Locks") == ["L007 guards phase", "L8 guards walk_calls"]
+    expect result == CommandResult { stdout: whole_report("loose_layout") }
+  })
+}
+
 test "a mistake in the kept file gets its line and no plan, after the description's"
     with scenarios {
   saved = """
@@ -168,5 +191,14 @@ test "a note after a blank line is a mistake" with scenarios {
     result = run_keeping(two_routines, saved)
     expect result.exit_code == 1 and result.stdout == ""
     expect result.stderr.starts_with("locks: plan.txt:7: expected `ROUTINE: ")
+  })
+}
+
+test "a list that has one lock twice is a mistake" with scenarios {
+  saved = edited(phase_locking, "write phase_lock", "read phase_lock, write phase_lock")
+    + "  drive_lamps: read phase_lock\n"
+  with_tool(() => {
+    stderr = "locks: plan.txt:5: the routine takes `phase_lock` twice\n"
+    expect run_keeping(two_routines, saved) == CommandResult { exit_code: 1, stderr }
   })
 }

@@ -51,6 +51,32 @@ test "it explains a constant, and a routine that conflicts only with itself" wit
   })
 }
 
+test "a read on the only thread that writes takes no lock, and says why" with scenarios {
+  input = """
+    routine advance_phase
+      writes phase
+    routine remember_phase
+      reads phase
+      writes phase_history
+    routine drive_lamps
+      reads phase
+    thread sequencer
+      calls advance_phase every 10ms
+      calls remember_phase every 100ms
+    thread outputs
+      calls drive_lamps every 2ms
+    """
+
+  with_tool(() => {
+    result = run_command("- --no-trial", input: input)
+    expect lines_under(result.stdout, "Routines")[2..4] == [
+      "remember_phase: no locks",
+      "it reads phase with no lock, since only its own thread writes that",
+    ]
+    expect result == CommandResult { stdout: whole_report("own_thread") }
+  })
+}
+
 test "a read and a write on their own lines both count" with scenarios {
   input = edited(two_routines, "writes phase", "reads timing_plan\n  writes phase")
   with_tool(() => {

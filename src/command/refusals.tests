@@ -1,4 +1,4 @@
-// Descriptions and budgets that get no plan, and then those that get a plan but no trial.
+// Descriptions and options that get no plan, and then those that get a plan but no trial.
 import server/scenarios { CommandResult, run_command, write_file }
 import ../main { run_keeping, saved_report, with_tool }
 import ./reports { whole_report }
@@ -34,6 +34,22 @@ test "a statement after a comment and a bare carriage return isn't lost" with sc
   })
 }
 
+test "a call to a missing routine is reported after a mistake on a later line" with scenarios {
+  input = "thread outputs\n  calls drive_lamp every 2ms\nroutine drive_lamps\n  reads phase\n  takes 150\n"
+  with_tool(() => {
+    stderr = "locks: -:5: `150` isn't a time of 1us or more, such as 20us, 1.5ms or 2s\n"
+    expect run_command("- --no-trial", input: input) == CommandResult { exit_code: 1, stderr }
+  })
+}
+
+test "a comparison with no trial gets no plan" with scenarios {
+  with_tool(() => {
+    result = run_command("- --no-trial --compare", input: two_routines)
+    expect result.exit_code == 2 and result.stdout == ""
+    expect result.stderr.contains("--compare needs a trial")
+  })
+}
+
 test "a budget below the number of kept locks gets no plan" with scenarios {
   with_tool(() => {
     stderr = "locks: the budget of 1 is below the 2 locks that are kept, "
@@ -45,14 +61,14 @@ test "a budget below the number of kept locks gets no plan" with scenarios {
 
 test "too many threads for a trial still get their plan" with scenarios {
   with_tool(() => {
-    names = List.filled_by(257, at => "t{at}").join(" ")
+    names = List.filled_by(257, at => "loop{at + 1}").join(" ")
 
     // They're reported ahead of a call that's too long.
     takes = each("", "takes 2m")
-    input = "routine a\nwrites x\n{takes}\nthread {names}\ncalls a every 1s"
-    result = run_command("-", input: input)
-    expect result.exit_code == 2 and result.stdout.contains("\n  a: write L1\n")
-    expect result.stderr == "locks: a trial can start at most 256 threads, so use --no-trial\n"
+    input = "routine count_cars\nwrites counts\n{takes}\nthread {names}\ncalls count_cars every 1s"
+    stderr = "locks: a trial can start at most 256 threads, so use --no-trial\n"
+    expect run_command("-", input: input)
+      == CommandResult { exit_code: 2, stdout: whole_report("crowd"), stderr }
   })
 }
 
