@@ -90,6 +90,8 @@ pub fn Layout.groups(self, added: [Size]) -> Groups {
     + added.map(lock => @locks[lock].variables.keys())
 }
 
+pub fn Layout.all_groups(self) -> Groups { @groups(@in_use.keys().sorted()) }
+
 // Has a lock guard a variable that has none.
 pub fn Layout.place(edit self, variable: Size, lock: Size) {
   require @lock_of[variable] is none

@@ -1,4 +1,5 @@
 import ./design { Variable }
+import ./merging { merged_and_moved }
 import ./model
 import ./parser
 
@@ -211,28 +212,6 @@ test "a dozen routines and ten variables leave no doubt, whatever the budget" (s
   design = model.busy_design(seed, 12, 10)
   kept: Groups = if each(false, true) { model.random_kept(seed, design) } else { [] }
   for budget in max(kept.size, 1)..=10 { expect keeping(design, kept, budget).doubt is none }
-}
-
-// A large design has to make do with this plan, but in a small one the searches would hide its
-// faults.
-fn merged_and_moved(design: Design, budget: Budget) -> Plan {
-  graph = Graph.new(design)
-  overlaps = Overlaps.new(design)
-  var layout = Layout.new(design, graph, overlaps)
-  merge_free(edit layout)
-  Plan.new(design, numbered(design.variables.size, cheap_groups(edit layout, budget)))
-}
-
-test "merges and moves alone nearly always find the best plan of a small design" {
-  var best_count = 0
-  for seed in 0..60 {
-    design = model.random_design(u64(seed), 14, 6)
-    lost = model.lost_share(design, merged_and_moved(design, 2))
-    if lost < model.least_loss(design, 2) + 1e-9 { best_count += 1 }
-  }
-
-  // They're a heuristic, and miss one of these.
-  expect best_count >= 59
 }
 
 test "no one variable would be better off in another lock" {
