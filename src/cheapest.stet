@@ -2,8 +2,9 @@
 // stop far from it. This tries every grouping that could do better, until its work runs out.
 import ./conflicts { Graph }
 import ./design { Design }
+import ./groups { Best, Groups }
 import ./layout { Layout, max_cost_ratio }
-import ./lossless { Groups, extends }
+import ./lossless { extends }
 import ./overlap { Overlaps }
 
 // With more variables to place, the work would run out among the choices for the last few.
@@ -11,9 +12,6 @@ const max_variables = 40
 
 // A unit of work is pricing one pair of routines.
 const max_work = 25_000_000
-
-// `is_settled` says that no groups within the budget lose less, rounding aside.
-pub data Cheapest { groups: Groups, is_settled: Bool }
 
 // A variable that hasn't been placed yet has a lock to itself, which loses nothing.
 type Search {
@@ -28,7 +26,8 @@ type Search {
 }
   claim @best.size <= @budget and extends(@best, @layout.kept)
 
-// Returns groups that lose less than the known ones, or else those.
+// Returns groups that lose less than the known ones, or else those. If it's settled, no groups
+// within the budget lose less, rounding aside.
 pub fn find(
   design: Design,
   graph: Graph,
@@ -37,18 +36,18 @@ pub fn find(
   take known: Groups,
   kept: [List<Size>] = [],
   work: Int = max_work,
-) -> Cheapest {
+) -> Best {
   require known.size <= budget
   proved require extends(known, kept)
   claim result.groups.size <= budget and extends(result.groups, kept)
   claim if budget == 1 { result.is_settled }
 
   // One lock leaves nothing to choose.
-  if budget == 1 { return Cheapest { groups: known, is_settled: true } }
+  if budget == 1 { return Best { groups: known, is_settled: true } }
 
   fixed = Set.of(kept.flatten())
   variables = known.flatten().filter(variable => not fixed.has(variable))
-  if variables.size > max_variables { return Cheapest { groups: known, is_settled: false } }
+  if variables.size > max_variables { return Best { groups: known, is_settled: false } }
 
   layout = Layout.new(design, graph, overlaps, kept)
   to_beat = loss_of(layout, known) * max_cost_ratio
@@ -63,7 +62,7 @@ pub fn find(
   }
 
   search.place_from(0, [], 0.0)
-  Cheapest { groups: search.best, is_settled: not search.is_cut_short }
+  Best { groups: search.best, is_settled: not search.is_cut_short }
 }
 
 // What these groups lose, beyond what the kept locks do.

@@ -9,7 +9,7 @@ test "it finds the way to add to kept locks that loses least" (seed: u64, extra:
   var known = copy kept
   known[0].append(model.shared_variables(design).filter(each => not kept.flatten().has(each)))
   budget = kept.size + Int(extra)
-  Cheapest { groups, is_settled } =
+  Best { groups, is_settled } =
     find(design, Graph.new(design), Overlaps.new(design), budget, known, kept)
 
   expect is_settled

@@ -2,8 +2,9 @@
 import big { Nat }
 import ./conflicts { Graph, is_contested, is_graph_of }
 import ./design { Design }
+import ./groups { Groups }
 import ./locking { Locking }
-import ./lossless { Groups, keeps }
+import ./lossless { keeps }
 import ./plan { Plan }
 import ./planner { can_keep }
 

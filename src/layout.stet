@@ -1,7 +1,8 @@
 // A draft of which variables share a lock, which can quickly price a change to itself.
 import ./conflicts { Graph, Members }
 import ./design { Design }
-import ./lossless { Groups, extends }
+import ./groups { Groups }
+import ./lossless { extends }
 import ./overlap { Overlaps }
 
 // A change has to cost less than this part of staying, so that rounding can't pass for a gain.

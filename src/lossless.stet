@@ -5,9 +5,7 @@ part proofs/lossless
 
 import bitset { BitSet }
 import ./conflicts { Graph }
-
-// Each group is the variables of one lock.
-pub type Groups = List<List<Size>>
+import ./groups { Best, Groups }
 
 // The kept locks come first, in their order, and each still has its variables.
 pub spec fn extends(groups: [List<Size>], kept: [List<Size>]) -> Bool {
@@ -17,9 +15,6 @@ pub spec fn extends(groups: [List<Size>], kept: [List<Size>]) -> Bool {
 }
 
 pub type Answer = found(Groups) | impossible | cut_short
-
-// `is_settled` says that any fewer groups would lose something.
-pub data Fewest { groups: Groups, is_settled: Bool }
 
 // About a third of a second. It also keeps the recursion to some 5,000 levels.
 pub const max_work = 25_000_000
@@ -336,13 +331,14 @@ pub fn find(
 // as much time again, so a design that has many gets fewer comparisons.
 fn work_for_fewest(work: Int, routine_count: Size) -> Int { 3 * work * 640 / (640 + routine_count) }
 
-// Starts from groups that lose nothing, and asks for one lock fewer until that can't be done.
+// Starts from groups that lose nothing, and asks for one lock fewer until that can't be done. If
+// it's settled, any fewer groups would lose something.
 pub fn find_fewest(
   graph: Graph,
   take known: Groups,
   work: Int = max_work,
   kept: [List<Size>] = [],
-) -> Fewest {
+) -> Best {
   proved require is_searchable(graph, kept) and are_lossless(graph, known) and extends(known, kept)
   claim result.groups.size <= known.size and are_lossless(graph, result.groups)
   claim extends(result.groups, kept)
@@ -356,11 +352,11 @@ pub fn find_fewest(
     match kinds.find(groups.size - 1, edit work_left) {
       :found(fewer) => groups = fewer
       :impossible => break
-      :cut_short => return Fewest { groups, is_settled: false }
+      :cut_short => return Best { groups, is_settled: false }
     }
   }
 
-  Fewest { groups, is_settled: true }
+  Best { groups, is_settled: true }
 }
 
 // A unit of work is comparing one variable with another. `placed` has each of the first variables

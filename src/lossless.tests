@@ -21,7 +21,7 @@ test "it works down to the fewest locks, or says that it ran out of work" (seed:
   fewest = model.fewest_locks(design)
   one_each = model.shared_variables(design).map(variable => List.filled(1, variable))
   for limit in [Int(work), max_work] {
-    Fewest { groups, is_settled } = find_fewest(graph, one_each, limit)
+    Best { groups, is_settled } = find_fewest(graph, one_each, limit)
     expect not groups.any(group => model.is_wasteful(design, group))
     expect groups.flatten().sorted() == model.shared_variables(design)
     if is_settled {
@@ -59,7 +59,7 @@ test "it takes no work to keep every lock" (seed: u64) {
   kept: Groups = [[3, 0], [1], [2]]
   graph = Graph.new(design).beyond(design, kept)
   expect find(graph, 3, 0, kept) == :found(kept)
-  expect find_fewest(graph, kept, 0, kept) == Fewest { groups: kept, is_settled: true }
+  expect find_fewest(graph, kept, 0, kept) == Best { groups: kept, is_settled: true }
 }
 
 test "a group loses nothing just when the model says so" (seed: u64, picks: List<u8>) {

@@ -1,8 +1,9 @@
 // The planner's heuristic, which merges locks a pair at a time and then moves variables between
 // them. It's quick on a large design, but can miss the best plan, which the searches look for.
 import parallel
+import ./groups { Groups }
 import ./layout { Layout, max_cost_ratio }
-import ./lossless { Groups, extends }
+import ./lossless { extends }
 
 // A round makes one in this many of the merges that are still needed. So the last ones, which cost
 // the most, are chosen one at a time, and a large design takes few rounds.
@@ -38,9 +39,12 @@ pub fn merge_and_move(edit layout: Layout, budget: Int) -> Groups {
     .map(lock => layout.locks[lock].variables.keys())
     .filter(group => not group.is_empty())
   merge_to_fit(edit layout, budget)
+  spec fitting = layout.in_use
   improve(edit layout, groups)
   improve(edit layout, groups.flatten().map(variable => List.filled(1, variable)))
   merge_free(edit layout)
+  prove fitting.has_all(layout.in_use)
+  prove layout.in_use.size <= fitting.size
   layout.all_groups()
 }
 

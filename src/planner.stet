@@ -4,9 +4,10 @@ part proofs/planner
 import ./cheapest
 import ./conflicts { Graph, are_free, is_graph_beyond, is_graph_of }
 import ./design { Design, Mode }
+import ./groups { Best, Groups }
 import ./layout { Layout }
 import ./lossless {
-  Groups, are_lossless, are_started, extends, has_no_solution, holds_up, is_each_free_alone,
+  Answer, are_lossless, are_started, extends, has_no_solution, holds_up, is_each_free_alone,
   is_searchable, is_solution, keeps,
 }
 import ./merging
@@ -28,6 +29,11 @@ pub type Doubt =
 pub data Planned { plan: Plan, doubt: Doubt? }
 
 data Choice { groups: Groups, doubt: Doubt? }
+
+// The doubt only applies if the search wasn't settled.
+fn Choice.of(take best: Best, doubt: Doubt) -> Choice {
+  Choice { groups: best.groups, doubt: if best.is_settled { none } else { doubt } }
+}
 
 // Every plan that keeps these locks and meets the budget holds up some routines that don't
 // conflict, and that those locks left free. That's only of plans that give each variable one lock,
@@ -127,6 +133,7 @@ spec fn is_honest(graph: Graph, kept: [List<Size>], choice: Choice, budget: Budg
       or (budget is some(limit) and limit > 1 and has_no_solution(graph, kept, limit)))
 }
 
+// Each way out of this function is one kind of plan, with the only doubt that it can have.
 fn choose(
   design: Design,
   graph: Graph,
@@ -141,28 +148,48 @@ fn choose(
   var layout = Layout.new(design, graph, overlaps, kept)
   merging.merge_free(edit layout)
   merged = layout.all_groups()
+
+  // If the free merges meet the budget, it costs nothing.
   limit = budget else merged.size
   if merged.size <= limit { return choose_fewest(graph, kept, merged, work) }
 
-  var fitted = Choice { groups: merging.merge_and_move(edit layout, limit), doubt: :spare_locks }
-  if not lossless.loses_nothing(graph, fitted.groups) {
-    match lossless.find(graph, limit, work, kept) {
-      :found(better) => fitted.groups = better
-      :impossible => {
-        found = cheapest.find(design, graph, overlaps, limit, fitted.groups, kept)
-        doubt: Doubt? = if found.is_settled { none } else { :excess_loss }
-        return Choice { groups: found.groups, doubt }
-      }
-      :cut_short => fitted.doubt = :needless_loss
-    }
+  // Merges and moves meet the budget. If they lose something, a search asks whether any plan has
+  // to.
+  fitted = merging.merge_and_move(edit layout, limit)
+  answer: Answer = if lossless.loses_nothing(graph, fitted) {
+    :found(fitted)
+  } else {
+    lossless.find(graph, limit, work, kept)
   }
 
-  // A plan that adds no lock has none to spare.
-  if fitted.doubt == :spare_locks and fitted.groups.size == kept.size { fitted.doubt = none }
+  match answer {
+    // The budget forces a loss, so what's left is to make it small.
+    :impossible =>
+      Choice.of(cheapest.find(design, graph, overlaps, limit, fitted, kept), :excess_loss)
 
-  // Every budget that has room for the plan with no budget gets that plan.
-  unlimited = choose_fewest(graph, kept, merged, work)
-  if unlimited.groups.size <= limit { unlimited } else { fitted }
+    // These groups lose nothing. They're only known to be the fewest if they add no lock.
+    :found(groups) => fewest_within(limit, graph, kept, merged, work)
+      else Choice.of(Best { groups, is_settled: groups.size == kept.size }, :spare_locks)
+
+    // The loss may be needless.
+    :cut_short => fewest_within(limit, graph, kept, merged, work)
+      else Choice { groups: fitted, doubt: :needless_loss }
+  }
+}
+
+// Returns the plan with no budget if it fits, since every budget that has room for it gets it.
+fn fewest_within(
+  budget: Budget,
+  graph: Graph,
+  kept: [List<Size>],
+  merged: Groups,
+  work: Int,
+) -> Choice? {
+  proved require is_searchable(graph, kept) and extends(merged, kept)
+  claim if result is some(choice) { is_honest(graph, kept, choice, budget) }
+
+  fewest = choose_fewest(graph, kept, merged, work)
+  if fewest.groups.size <= budget { fewest } else { none }
 }
 
 // The plan with no budget, which starts from what the free merges left.
@@ -171,8 +198,7 @@ fn choose_fewest(graph: Graph, kept: [List<Size>], merged: Groups, work: Int) ->
   claim result.groups.size <= merged.size and is_honest(graph, kept, result, none)
 
   if not lossless.loses_nothing(graph, merged) { panic("every merge so far was free") }
-  found = lossless.find_fewest(graph, merged, work, kept)
-  Choice { groups: found.groups, doubt: if found.is_settled { none } else { :spare_locks } }
+  Choice.of(lossless.find_fewest(graph, merged, work, kept), :spare_locks)
 }
 
 // Sorts new locks from the quietest to the busiest. Any order avoids deadlock, and with this one
