@@ -3,8 +3,8 @@
 import ./conflicts { Graph }
 import ./design { Design }
 import ./groups { Best, Groups }
+import ./kept { extends }
 import ./layout { Layout, max_cost_ratio }
-import ./lossless { extends }
 import ./overlap { Overlaps }
 
 // With more variables to place, the work would run out among the choices for the last few.

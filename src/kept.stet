@@ -1,15 +1,33 @@
-// Works out which of a controller's locks a new plan keeps, and what that plan's locks are called.
+// The locks that a new plan has to keep: which they are, what it means to keep them, and what the
+// plan's locks are then called.
 import big { Nat }
 import ./conflicts { Graph, is_contested, is_graph_of }
 import ./design { Design }
-import ./groups { Groups }
+import ./groups { Groups, are_disjoint, are_started, lock_in }
 import ./locking { Locking }
-import ./lossless { keeps }
 import ./plan { Plan }
-import ./planner { can_keep }
 
 // For each lock that isn't retired, its number in the file, and its variables that need a lock.
 pub data Kept { numbers: List<Size>, groups: Groups }
+
+// Each kept lock has some variables, which all need a lock and are in no other.
+pub spec fn can_keep(graph: Graph, kept: [List<Size>]) -> Bool {
+  are_started(graph.needs, kept) and are_disjoint(kept)
+}
+
+// The kept locks come first, in their order, and each still has its variables.
+pub spec fn extends(groups: [List<Size>], kept: [List<Size>]) -> Bool {
+  kept.size <= groups.size and every at, group in kept {
+    every variable in group { groups[at].has(variable) }
+  }
+}
+
+// The kept locks have the first numbers, in their order, and each still guards its variables.
+pub spec fn keeps(lock_of: [Size?], kept: [List<Size>]) -> Bool {
+  every lock, group in kept {
+    every variable in group { lock_in(lock_of, variable) == lock }
+  }
+}
 
 // The file's lock for this variable, if the variable still needs one.
 spec fn old_lock(design: Design, locking: Locking, at: Int) -> Size? {

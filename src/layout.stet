@@ -2,7 +2,7 @@
 import ./conflicts { Graph, Members }
 import ./design { Design }
 import ./groups { Groups }
-import ./lossless { extends }
+import ./kept { extends }
 import ./overlap { Overlaps }
 
 // A change has to cost less than this part of staying, so that rounding can't pass for a gain.

@@ -5,14 +5,8 @@ part proofs/lossless
 
 import bitset { BitSet }
 import ./conflicts { Graph }
-import ./groups { Best, Groups }
-
-// The kept locks come first, in their order, and each still has its variables.
-pub spec fn extends(groups: [List<Size>], kept: [List<Size>]) -> Bool {
-  kept.size <= groups.size and every at, group in kept {
-    every variable in group { groups[at].has(variable) }
-  }
-}
+import ./groups { Best, Groups, are_started, lock_in, needs_lock }
+import ./kept { extends, keeps }
 
 pub type Answer = found(Groups) | impossible | cut_short
 
@@ -61,13 +55,6 @@ pub spec fn is_solution(graph: Graph, lock_of: [Size?], budget: Int) -> Bool {
     }
 }
 
-// The kept locks have the first numbers, in their order, and each still guards its variables.
-pub spec fn keeps(lock_of: [Size?], kept: [List<Size>]) -> Bool {
-  every lock, group in kept {
-    every variable in group { lock_in(lock_of, variable) == lock }
-  }
-}
-
 pub spec fn has_no_solution(graph: Graph, kept: [List<Size>], budget: Int) -> Bool {
   every lock_of: List<Size?> {
     not (is_solution(graph, lock_of, budget) and keeps(lock_of, kept))
@@ -76,7 +63,7 @@ pub spec fn has_no_solution(graph: Graph, kept: [List<Size>], budget: Int) -> Bo
 
 // What a search needs of its graph and of the kept locks, which `Graph.beyond` makes free.
 pub spec fn is_searchable(graph: Graph, kept: [List<Size>]) -> Bool {
-  is_each_free_alone(graph) and are_started(graph, kept) and are_lossless(graph, kept)
+  is_each_free_alone(graph) and are_started(graph.needs, kept) and are_lossless(graph, kept)
 }
 
 // The routines that take a lock, and those that its writers could safely overlap. The lock loses
@@ -232,7 +219,7 @@ spec fn are_alike(graph: Graph, first: Int, second: Int) -> Bool {
 
 // Sorts the variables that need a lock, and have no kept one, into kinds by their footprints.
 fn kinds_of(graph: Graph, kept: [List<Size>]) -> Groups {
-  claim are_started(graph, result)
+  claim are_started(graph.needs, result)
   claim every kind in result {
     every variable in kind { are_alike(graph, variable, kind[0]) }
   }
@@ -243,7 +230,7 @@ fn kinds_of(graph: Graph, kept: [List<Size>]) -> Groups {
   for variable, footprint in rivalry.footprints {
     invariant every key, kind in kinds {
       kind.size > 0 and every member in kind {
-        needs_lock(graph, member) and rivalry.footprints[member].key() == key
+        needs_lock(graph.needs, member) and rivalry.footprints[member].key() == key
       }
     }
 
@@ -288,7 +275,7 @@ fn Kinds.find(self, budget: Int, edit work_left: Int) -> Answer {
   claim if result is :impossible { has_no_solution(@graph, @kept, budget) }
 
   placed = List.filled_by(@kept.size, at => List<Size>.filled(1, at))
-  prove every at in 0..@kept.size { needs_lock(@firsts, at) } by {
+  prove every at in 0..@kept.size { needs_lock(@firsts.needs, at) } by {
     prove is_user(@graph, @kept[at][0], @graph.needs[@kept[at][0]][0].use.routine)
   }
 
@@ -363,7 +350,7 @@ pub fn find_fewest(
 // in a group of its own.
 fn place_all(graph: Graph, placed: Groups, budget: Int, edit work_left: Int) -> Answer {
   require budget >= placed.size
-  proved require are_started(graph, placed) and are_lossless(graph, placed)
+  proved require are_started(graph.needs, placed) and are_lossless(graph, placed)
   claim if result is :found(groups) {
     groups.size <= budget and are_lossless(graph, groups) and extends(groups, placed)
   }
@@ -385,21 +372,6 @@ fn place_all(graph: Graph, placed: Groups, budget: Int, edit work_left: Int) -> 
   answer = search.place_rest(rivalry, budget)
   work_left = search.work_left
   answer
-}
-
-spec fn needs_lock(graph: Graph, variable: Int) -> Bool {
-  0 <= variable < graph.needs.size and not graph.needs[variable].is_empty()
-}
-
-pub spec fn are_started(graph: Graph, groups: [List<Size>]) -> Bool {
-  every group in groups {
-    group.size > 0 and every variable in group { needs_lock(graph, variable) }
-  }
-}
-
-// The lock that a solution gives a variable, or -1.
-spec fn lock_in(lock_of: [Size?], variable: Int) -> Int {
-  if lock_of.get(variable) is some(some(lock)) { lock } else { -1 }
 }
 
 spec fn lock_of_group(lock_of: [Size?], group: [Size]) -> Int {
@@ -431,8 +403,8 @@ proof fn has_room(
   groups: [List<Size>],
   variable: Int,
 ) {
-  require completes(graph, lock_of, budget, groups), are_started(graph, groups)
-  require needs_lock(graph, variable)
+  require completes(graph, lock_of, budget, groups), are_started(graph.needs, groups)
+  require needs_lock(graph.needs, variable)
   require every group in groups { lock_of_group(lock_of, group) != lock_in(lock_of, variable) }
   claim groups.size < budget
 
@@ -443,9 +415,9 @@ proof fn has_room(
 // Tries the hardest variable in each group that it can join, and then in a new one.
 fn Search.place_rest(edit self, rivalry: Rivalry, budget: Int) -> Answer {
   proved require @groups.size <= budget
-  proved require are_started(rivalry.graph, @groups) and are_lossless(rivalry.graph, @groups)
+  proved require are_started(rivalry.graph.needs, @groups) and are_lossless(rivalry.graph, @groups)
   proved require every variable: Int {
-    if @waiting.has(variable) { needs_lock(rivalry.graph, variable) }
+    if @waiting.has(variable) { needs_lock(rivalry.graph.needs, variable) }
   }
 
   claim if result is :found(groups) {

@@ -2,8 +2,8 @@
 // them. It's quick on a large design, but can miss the best plan, which the searches look for.
 import parallel
 import ./groups { Groups }
+import ./kept { extends }
 import ./layout { Layout, max_cost_ratio }
-import ./lossless { extends }
 
 // A round makes one in this many of the merges that are still needed. So the last ones, which cost
 // the most, are chosen one at a time, and a large design takes few rounds.

@@ -4,11 +4,11 @@ part proofs/planner
 import ./cheapest
 import ./conflicts { Graph, are_free, is_graph_beyond, is_graph_of }
 import ./design { Design, Mode }
-import ./groups { Best, Groups }
+import ./groups { Best, Groups, are_disjoint }
+import ./kept { can_keep, extends, keeps }
 import ./layout { Layout }
 import ./lossless {
-  Answer, are_lossless, are_started, extends, has_no_solution, holds_up, is_each_free_alone,
-  is_searchable, is_solution, keeps,
+  Answer, are_lossless, has_no_solution, holds_up, is_each_free_alone, is_searchable, is_solution,
 }
 import ./merging
 import ./overlap { Overlaps }
@@ -52,19 +52,6 @@ pub spec fn is_loss_forced(design: Design, kept: [List<Size>], budget: Int) -> B
 pub spec fn has_no_spare_lock(design: Design, kept: [List<Size>], plan: Plan) -> Bool {
   every budget: Size {
     is_within(plan, budget) or is_loss_forced(design, kept, budget)
-  }
-}
-
-// Each kept lock has some variables, which all need a lock and are in no other.
-pub spec fn can_keep(graph: Graph, kept: [List<Size>]) -> Bool {
-  are_started(graph, kept) and are_disjoint(kept)
-}
-
-spec fn are_disjoint(groups: [List<Size>]) -> Bool {
-  every i, first in groups {
-    every j, second in groups {
-      every variable in first { i == j or not second.has(variable) }
-    }
   }
 }
 

@@ -10,7 +10,7 @@ proof fn one_key_is_one_set(a: BitSet, b: BitSet) {
 spec fn stands_for(firsts: Graph, graph: Graph, kept: [List<Size>], members: [List<Size>]) -> Bool {
   firsts.needs.size == members.size
     and kept.is_prefix_of(members)
-    and are_started(graph, members)
+    and are_started(graph.needs, members)
     and (every at, group in kept {
       every routine: Int {
         is_user(firsts, at, routine)
