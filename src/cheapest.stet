@@ -1,11 +1,10 @@
 // Searches for the plan that loses least to a budget. Merges and moves go a step at a time, and can
 // stop far from it. This tries every grouping that could do better, until its work runs out.
-import ./conflicts { Graph }
-import ./design { Design }
 import ./groups { Best, Groups }
 import ./kept { extends }
 import ./layout { Layout, max_cost_ratio }
 import ./overlap { Overlaps }
+import ./problem { Problem }
 
 // With more variables to place, the work would run out among the choices for the last few.
 const max_variables = 40
@@ -17,49 +16,38 @@ const max_work = 25_000_000
 type Search {
   layout: Layout,
   budget: Int,
-  routine_count: Size,
   variables: List<Size>,  // those with no kept lock, in the order that they're placed
   best: Groups,
   to_beat: F64,
   work_left: Int,
   is_cut_short: Bool = false,
 }
-  claim @best.size <= @budget and extends(@best, @layout.kept)
+  claim @best.size <= @budget and extends(@best, @layout.problem.kept)
 
 // Returns groups that lose less than the known ones, or else those. If it's settled, no groups
 // within the budget lose less, rounding aside.
 pub fn find(
-  design: Design,
-  graph: Graph,
+  problem: Problem,
   overlaps: Overlaps,
   budget: Int,
   take known: Groups,
-  kept: [List<Size>] = [],
   work: Int = max_work,
 ) -> Best {
   require known.size <= budget
-  proved require extends(known, kept)
-  claim result.groups.size <= budget and extends(result.groups, kept)
+  proved require extends(known, problem.kept)
+  claim result.groups.size <= budget and extends(result.groups, problem.kept)
   claim if budget == 1 { result.is_settled }
 
   // One lock leaves nothing to choose.
   if budget == 1 { return Best { groups: known, is_settled: true } }
 
-  fixed = Set.of(kept.flatten())
-  variables = known.flatten().filter(variable => not fixed.has(variable))
+  to_place = Set.of(problem.variables_to_place())
+  variables = known.flatten().filter(variable => to_place.has(variable))
   if variables.size > max_variables { return Best { groups: known, is_settled: false } }
 
-  layout = Layout.new(design, graph, overlaps, kept)
+  layout = Layout.new(problem, overlaps)
   to_beat = loss_of(layout, known) * max_cost_ratio
-  var search = Search {
-    layout,
-    budget,
-    routine_count: design.routines.size,
-    variables,
-    best: known,
-    to_beat,
-    work_left: work,
-  }
+  var search = Search { layout, budget, variables, best: known, to_beat, work_left: work }
 
   search.place_from(0, [], 0.0)
   Best { groups: search.best, is_settled: not search.is_cut_short }
@@ -85,8 +73,8 @@ fn loss_of(take layout: Layout, groups: Groups) -> F64 {
 // Tries the next variable in each kept lock, in each that's been added so far, and then in its own.
 // A loss never shrinks as variables are added, so a choice is dropped once it has lost too much.
 fn Search.place_from(edit self, next: Size, added: [Size], lost: F64) {
-  require @layout.kept.size + added.size <= @budget
-  claim @budget == old @budget and @layout.kept == old @layout.kept
+  require @layout.problem.kept.size + added.size <= @budget
+  claim @budget == old @budget and @layout.problem.kept == old @layout.problem.kept
 
   if lost >= @to_beat { return }
   variable = @variables.get(next) else {
@@ -102,7 +90,7 @@ fn Search.place_from(edit self, next: Size, added: [Size], lost: F64) {
 
   locks = @layout.kept_locks() + added
   members = @layout.locks[variable].members
-  @work_left -= (members.users.count() + locks.size) * @routine_count
+  @work_left -= (members.users.count() + locks.size) * @layout.problem.free.size
   prices = @layout.prices(members)
   for lock in locks {
     cost = prices.cost(@layout.locks[lock], @to_beat - lost) else continue

@@ -1,4 +1,5 @@
 import ./model
+import ./problem { problem_of }
 
 test "it finds the way to add to kept locks that loses least" (seed: u64, extra: Bool) {
   design = model.random_design(seed, 12, 8)
@@ -9,8 +10,7 @@ test "it finds the way to add to kept locks that loses least" (seed: u64, extra:
   var known = copy kept
   known[0].append(model.shared_variables(design).filter(each => not kept.flatten().has(each)))
   budget = kept.size + Int(extra)
-  Best { groups, is_settled } =
-    find(design, Graph.new(design), Overlaps.new(design), budget, known, kept)
+  Best { groups, is_settled } = find(problem_of(design, kept), Overlaps.new(design), budget, known)
 
   expect is_settled
   model.expect_extension(design, groups, kept)
@@ -21,11 +21,11 @@ test "it finds the way to add to kept locks that loses least" (seed: u64, extra:
 
 test "whatever the work, a search that's settled has found the least loss" (seed: u64) {
   design = model.busy_design(seed, 8, 6)
-  graph = Graph.new(design)
+  problem = problem_of(design)
   overlaps = Overlaps.new(design)
   least = model.least_loss(design, 2)
   for work in 0..1000 by 40 {
-    found = find(design, graph, overlaps, 2, [model.shared_variables(design)], work: work)
+    found = find(problem, overlaps, 2, [model.shared_variables(design)], work)
     lost = model.lost_share(design, model.plan_of(design, found.groups))
     expect not found.is_settled or lost < least + 1e-6
   }

@@ -53,29 +53,6 @@ pub spec fn are_independent(design: Design, a: Int, b: Int) -> Bool {
   are_concurrent(design.routines, a, b) and not are_in_conflict(design, a, b)
 }
 
-// A routine has to lock one of these variables for a use in this mode.
-spec fn must_lock(design: Design, group: [Size], routine: Int, mode: Mode) -> Bool {
-  any at in group {
-    at < design.variables.size and any use in design.variables[at].uses {
-      use.routine == routine
-        and use.mode == mode
-        and is_contested(design.routines, design.variables[at], use)
-    }
-  }
-}
-
-// One lock for these variables would keep two routines apart.
-spec fn separates(design: Design, group: [Size], a: Int, b: Int) -> Bool {
-  (must_lock(design, group, a, :write) and must_lock(design, group, b, :write))
-    or (must_lock(design, group, a, :write) and must_lock(design, group, b, :read))
-    or (must_lock(design, group, a, :read) and must_lock(design, group, b, :write))
-}
-
-// Two routines are independent, and none of the kept locks holds them up already.
-pub spec fn are_free(design: Design, kept: [List<Size>], a: Int, b: Int) -> Bool {
-  are_independent(design, a, b) and every group in kept { not separates(design, group, a, b) }
-}
-
 // The needs are just the variable's contested uses.
 pub spec fn are_needs_of(routines: [Routine], variable: Variable, needs: [Need]) -> Bool {
   (every need in needs {
@@ -96,18 +73,6 @@ pub spec fn is_graph_of(design: Design, graph: Graph) -> Bool {
     })
     and every a, others in graph.independent {
       every b: Int { others.has(b) == are_independent(design, a, b) }
-    }
-}
-
-// The same, except that it only calls two routines independent if the kept locks leave them free.
-pub spec fn is_graph_beyond(design: Design, kept: [List<Size>], graph: Graph) -> Bool {
-  graph.needs.size == design.variables.size
-    and graph.independent.size == design.routines.size
-    and (every at, variable in design.variables {
-      are_needs_of(design.routines, variable, graph.needs[at])
-    })
-    and every a, others in graph.independent {
-      every b: Int { others.has(b) == are_free(design, kept, a, b) }
     }
 }
 
@@ -179,7 +144,7 @@ pub fn Members.rivals_of(self, routine: Size) -> read BitSet {
 }
 
 // Marks each two routines that have to lock a variable, if either of them writes it.
-fn mark_rivals(edit rivals: [BitSet], needs: [Need]) {
+pub fn mark_rivals(edit rivals: [BitSet], needs: [Need]) {
   claim every a, others in rivals {
     every b: Int {
       others.has(b) == ((old rivals)[a].has(b) or are_rivals(needs, a, b))
@@ -200,7 +165,7 @@ fn mark_rivals(edit rivals: [BitSet], needs: [Need]) {
   }
 }
 
-spec fn are_rivals(needs: [Need], a: Int, b: Int) -> Bool {
+pub spec fn are_rivals(needs: [Need], a: Int, b: Int) -> Bool {
   any x in needs {
     any y in needs {
       x.use.routine == a and y.use.routine == b and (x.use.mode == :write or y.use.mode == :write)
@@ -272,52 +237,3 @@ pub fn Graph.new(design: Design) -> Graph {
 
   Graph { needs, conflicting, independent }
 }
-
-// Leaves out the parallelism that the kept locks have lost already, so that to a search it costs
-// nothing to hold up the same two routines again.
-pub fn Graph.beyond(self, design: Design, kept: [List<Size>]) -> Graph {
-  proved require is_graph_of(design, self)
-  claim is_graph_beyond(design, kept, result)
-
-  var held_up = List.filled(design.routines.size, BitSet.new())
-  for at, group in kept {
-    invariant held_up.size == design.routines.size and every a, others in held_up {
-      every b: Int {
-        others.has(b) == any done in 0..at { separates(design, kept[done], a, b) }
-      }
-    }
-
-    needs = @needs_of(group)
-    prove every a: Int {
-      every mode: Mode {
-        must_lock(design, group, a, mode)
-          == any need in needs { need.use.routine == a and need.use.mode == mode }
-      }
-    }
-
-    prove every a: Int {
-      every b: Int { separates(design, group, a, b) == are_rivals(needs, a, b) }
-    }
-
-    mark_rivals(edit held_up, needs)
-  }
-
-  var independent = copy @independent
-  for routine, others in held_up { independent[routine].remove_all(others) }
-  Graph { ..self, independent }
-}
-
-pub fn Graph.needs_of(self, variables: [Size]) -> List<Need> {
-  claim every variable in variables {
-    variable < @needs.size and every need in @needs[variable] { result.has(need) }
-  }
-
-  claim every need in result {
-    any variable in variables { @needs[variable].has(need) }
-  }
-
-  variables.flat_map(variable => copy @needs[variable])
-}
-
-// The routines that would take one lock for all of these variables.
-pub fn Graph.members_of(self, variables: [Size]) -> Members { Members.of(@needs_of(variables)) }

@@ -1,8 +1,8 @@
 // The locks that a new plan has to keep: which they are, what it means to keep them, and what the
 // plan's locks are then called.
 import big { Nat }
-import ./conflicts { Graph, is_contested, is_graph_of }
-import ./design { Design }
+import ./conflicts { Graph, are_independent, is_contested, is_graph_of }
+import ./design { Design, Mode }
 import ./groups { Groups, are_disjoint, are_started, lock_in }
 import ./locking { Locking }
 import ./plan { Plan }
@@ -27,6 +27,29 @@ pub spec fn keeps(lock_of: [Size?], kept: [List<Size>]) -> Bool {
   every lock, group in kept {
     every variable in group { lock_in(lock_of, variable) == lock }
   }
+}
+
+// A routine has to lock one of these variables for a use in this mode.
+pub spec fn must_lock(design: Design, group: [Size], routine: Int, mode: Mode) -> Bool {
+  any at in group {
+    at < design.variables.size and any use in design.variables[at].uses {
+      use.routine == routine
+        and use.mode == mode
+        and is_contested(design.routines, design.variables[at], use)
+    }
+  }
+}
+
+// One lock for these variables would keep two routines apart.
+pub spec fn separates(design: Design, group: [Size], a: Int, b: Int) -> Bool {
+  (must_lock(design, group, a, :write) and must_lock(design, group, b, :write))
+    or (must_lock(design, group, a, :write) and must_lock(design, group, b, :read))
+    or (must_lock(design, group, a, :read) and must_lock(design, group, b, :write))
+}
+
+// Two routines are independent, and none of the kept locks holds them up already.
+pub spec fn are_free(design: Design, kept: [List<Size>], a: Int, b: Int) -> Bool {
+  are_independent(design, a, b) and every group in kept { not separates(design, group, a, b) }
 }
 
 // The file's lock for this variable, if the variable still needs one.

@@ -1,9 +1,9 @@
 // A draft of which variables share a lock, which can quickly price a change to itself.
-import ./conflicts { Graph, Members }
-import ./design { Design }
+import ./conflicts { Members }
 import ./groups { Groups }
 import ./kept { extends }
 import ./overlap { Overlaps }
+import ./problem { Problem }
 
 // A change has to cost less than this part of staying, so that rounding can't pass for a gain.
 pub const max_cost_ratio = 0.999_999
@@ -22,10 +22,9 @@ pub type Lock {
 // numbered after the variables. Their own variables count among their members, but aren't in
 // `variables` or `lock_of`, so no change can move them.
 pub type Layout {
-  graph: read Graph,
+  pub readonly problem: read Problem,
   overlaps: read Overlaps,
   held: List<Set<Size>>,  // for each routine, its locks
-  pub readonly kept: Groups,
   pub readonly locks: List<Lock>,
   pub readonly lock_of: List<Size?>,       // for each variable
   pub readonly in_use: Set<Size> = Set(),  // the new locks that have variables
@@ -45,49 +44,39 @@ pub data Offer { lock: Size, cost: F64 }
 
 // Gives each variable that needs a lock, and has no kept one, a lock of its own. That loses no more
 // parallelism.
-pub fn Layout.new(
-  design: Design,
-  graph: Graph,
-  overlaps: Overlaps,
-  kept: [List<Size>] = [],
-) -> Layout {
-  claim result.kept == kept
+pub fn Layout.new(problem: Problem, overlaps: Overlaps) -> Layout {
+  claim identical(result.problem, problem)
 
   var layout = Layout {
-    graph,
+    problem,
     overlaps,
-    held: List.filled(design.routines.size, Set()),
-    kept: copy kept,
-    locks: List.filled(design.variables.size + kept.size, Lock {}),
-    lock_of: List.filled(design.variables.size, none),
+    held: List.filled(problem.free.size, Set()),
+    locks: List.filled(problem.needs.size + problem.kept.size, Lock {}),
+    lock_of: List.filled(problem.needs.size, none),
   }
 
   for at, lock in layout.kept_locks() {
-    for variable in kept[at] { layout.add_members(variable, lock) }
+    for variable in problem.kept[at] { layout.add_members(variable, lock) }
   }
 
-  fixed = Set.of(kept.flatten())
-  for variable, needs in graph.needs {
-    if not needs.is_empty() and not fixed.has(variable) { layout.place(variable, variable) }
-  }
-
+  for variable in problem.variables_to_place() { layout.place(variable, variable) }
   layout
 }
 
 pub fn Layout.is_kept(self, lock: Size) -> Bool { lock >= @lock_of.size }
 
 pub fn Layout.kept_locks(self) -> List<Size> {
-  List.filled_by(@kept.size, at => @lock_of.size + at)
+  List.filled_by(@problem.kept.size, at => @lock_of.size + at)
 }
 
-pub fn Layout.lock_count(self) -> Int { @kept.size + @in_use.size }
+pub fn Layout.lock_count(self) -> Int { @problem.kept.size + @in_use.size }
 
 // Returns all the variables of each kept lock, and then of each of these new ones.
 pub fn Layout.groups(self, added: [Size]) -> Groups {
-  claim result.size == @kept.size + added.size and extends(result, @kept)
+  claim result.size == @problem.kept.size + added.size and extends(result, @problem.kept)
 
   joined = @kept_locks().map(lock => @locks[lock].variables.keys())
-  List.filled_by(@kept.size, at => @kept[at] + joined[at])
+  List.filled_by(@problem.kept.size, at => @problem.kept[at] + joined[at])
     + added.map(lock => @locks[lock].variables.keys())
 }
 
@@ -107,7 +96,7 @@ pub fn Layout.place(edit self, variable: Size, lock: Size) {
 }
 
 fn Layout.add_members(edit self, variable: Size, lock: Size) {
-  for need in @graph.needs[variable] {
+  for need in @problem.needs[variable] {
     @locks[lock].members.add(need.use.routine, need.use.mode)
     @held[need.use.routine].add(lock)
     edit tally = @locks[lock].tallies.get_or_insert(need.use.routine, Tally {})
@@ -124,7 +113,7 @@ pub fn Layout.lift(edit self, variable: Size) {
   @locks[lock].variables.swap_remove(variable)
   if @locks[lock].variables.is_empty() { @in_use.swap_remove(lock) }
 
-  for need in @graph.needs[variable] {
+  for need in @problem.needs[variable] {
     routine = need.use.routine
     edit tally = @locks[lock].tallies.get(routine) else panic("`place` counted this use")
     tally.uses -= 1
@@ -149,15 +138,13 @@ pub fn Layout.merge(edit self, from: Size, into: Size) {
   }
 }
 
-pub fn Layout.members_of(self, variables: [Size]) -> Members { @graph.members_of(variables) }
-
 // Works out, once, what it would cost for any routine to share a lock with this group. Each of the
 // group's writers must already be kept apart from its users, by a lock or because they conflict.
 pub fn Layout.prices(self, group: Members) -> Prices {
   var with_writers = List.filled(@held.size, 0.0), with_readers = List.filled(@held.size, 0.0)
   for routine in group.users.iter() {
     // A pair that some lock already keeps apart has nothing more to lose.
-    var free = copy @graph.independent[routine]
+    var free = copy @problem.free[routine]
     for lock in @held[routine] { free.remove_all(@locks[lock].members.rivals_of(routine)) }
 
     edit prices = if group.writers.has(routine) { with_writers } else { with_readers }

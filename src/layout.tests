@@ -1,10 +1,12 @@
+import ./design { Design }
 import ./model
+import ./problem { problem_of }
 import ./plan { Plan }
 
 fn expect_true_prices(design: Design, merges: [(u8, u8)]) {
-  graph = Graph.new(design)
+  problem = problem_of(design)
   overlaps = Overlaps.new(design)
-  var layout = Layout.new(design, graph, overlaps), paid = 0.0
+  var layout = Layout.new(problem, overlaps), paid = 0.0
   for (first, second) in merges {
     locks = layout.in_use.keys()
     if locks.size < 2 { break }
@@ -27,9 +29,9 @@ test "a merge costs just what it was priced at" (seed: u64, merges: List<(u8, u8
 test "so does a merge into a kept lock, which keeps its variables" (seed: u64, picks: List<u8>) {
   design = model.random_design(seed, 7, 8)
   kept = model.random_kept(seed, design)
-  graph = Graph.new(design)
+  problem = problem_of(design, kept)
   overlaps = Overlaps.new(design)
-  var layout = Layout.new(design, graph, overlaps, kept)
+  var layout = Layout.new(problem, overlaps)
   var paid = model.lost_overlap(design, model.plan_of(design, kept))
   for pick in picks {
     from = layout.in_use.keys().first() else break

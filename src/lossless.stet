@@ -4,100 +4,102 @@
 part proofs/lossless
 
 import bitset { BitSet }
-import ./conflicts { Graph }
 import ./groups { Best, Groups, are_started, lock_in, needs_lock }
 import ./kept { extends, keeps }
+import ./problem { Problem }
 
 pub type Answer = found(Groups) | impossible | cut_short
 
 // About a third of a second. It also keeps the recursion to some 5,000 levels.
 pub const max_work = 25_000_000
 
-spec fn is_user(graph: Graph, variable: Int, routine: Int) -> Bool {
-  0 <= variable < graph.needs.size
-    and any need in graph.needs[variable] { need.use.routine == routine }
+spec fn is_user(problem: Problem, variable: Int, routine: Int) -> Bool {
+  0 <= variable < problem.needs.size
+    and any need in problem.needs[variable] { need.use.routine == routine }
 }
 
-spec fn is_bystander(graph: Graph, variable: Int, routine: Int) -> Bool {
-  0 <= variable < graph.needs.size and any need in graph.needs[variable] {
+spec fn is_bystander(problem: Problem, variable: Int, routine: Int) -> Bool {
+  0 <= variable < problem.needs.size and any need in problem.needs[variable] {
     need.use.mode == :write
-      and need.use.routine < graph.independent.size
-      and graph.independent[need.use.routine].has(routine)
+      and need.use.routine < problem.free.size
+      and problem.free[need.use.routine].has(routine)
   }
 }
 
 // If these two variables shared a lock, a writer of the first would hold up a user of the second
 // for no reason.
-pub spec fn holds_up(graph: Graph, first: Int, second: Int) -> Bool {
+pub spec fn holds_up(problem: Problem, first: Int, second: Int) -> Bool {
   first != second and any routine: Int {
-    is_bystander(graph, first, routine) and is_user(graph, second, routine)
+    is_bystander(problem, first, routine) and is_user(problem, second, routine)
   }
 }
 
-pub spec fn are_lossless(graph: Graph, groups: [List<Size>]) -> Bool {
+pub spec fn are_lossless(problem: Problem, groups: [List<Size>]) -> Bool {
   every group in groups {
     every first in group {
-      every second in group { not holds_up(graph, first, second) }
+      every second in group { not holds_up(problem, first, second) }
     }
   }
 }
 
 // Each variable that needs a lock has one within the budget, and shares it for free.
-pub spec fn is_solution(graph: Graph, lock_of: [Size?], budget: Int) -> Bool {
-  lock_of.size == graph.needs.size
-    and (every variable, needs in graph.needs {
+pub spec fn is_solution(problem: Problem, lock_of: [Size?], budget: Int) -> Bool {
+  lock_of.size == problem.needs.size
+    and (every variable, needs in problem.needs {
       needs.is_empty() or (lock_of[variable] is some(lock) and lock < budget)
     })
     and every first in 0..lock_of.size {
       every second in 0..lock_of.size {
-        if holds_up(graph, first, second) { lock_of[first] != lock_of[second] }
+        if holds_up(problem, first, second) { lock_of[first] != lock_of[second] }
       }
     }
 }
 
-pub spec fn has_no_solution(graph: Graph, kept: [List<Size>], budget: Int) -> Bool {
+pub spec fn has_no_solution(problem: Problem, budget: Int) -> Bool {
   every lock_of: List<Size?> {
-    not (is_solution(graph, lock_of, budget) and keeps(lock_of, kept))
+    not (is_solution(problem, lock_of, budget) and keeps(lock_of, problem.kept))
   }
 }
 
-// What a search needs of its graph and of the kept locks, which `Graph.beyond` makes free.
-pub spec fn is_searchable(graph: Graph, kept: [List<Size>]) -> Bool {
-  is_each_free_alone(graph) and are_started(graph.needs, kept) and are_lossless(graph, kept)
+// No variable loses anything by itself, and nor does any kept lock. `Problem.new` sees to that.
+pub spec fn is_searchable(problem: Problem) -> Bool {
+  is_each_free_alone(problem)
+    and are_started(problem.needs, problem.kept)
+    and are_lossless(problem, problem.kept)
 }
 
 // The routines that take a lock, and those that its writers could safely overlap. The lock loses
 // parallelism if a routine is in both.
 data Footprint { users: BitSet = BitSet.new(), bystanders: BitSet = BitSet.new() }
 
-fn Footprint.add(edit self, graph: Graph, variable: Size) {
+fn Footprint.add(edit self, problem: Problem, variable: Size) {
   claim every routine: Int {
-    @users.has(routine) == ((old @users).has(routine) or is_user(graph, variable, routine))
+    @users.has(routine) == ((old @users).has(routine) or is_user(problem, variable, routine))
   }
 
   claim every routine: Int {
     @bystanders.has(routine)
-      == ((old @bystanders).has(routine) or is_bystander(graph, variable, routine))
+      == ((old @bystanders).has(routine) or is_bystander(problem, variable, routine))
   }
 
-  for need in graph.needs[variable] {
+  for need in problem.needs[variable] {
     @users.add(need.use.routine)
-    if need.use.mode == :write { @bystanders.add_all(graph.independent[need.use.routine]) }
+    if need.use.mode == :write { @bystanders.add_all(problem.free[need.use.routine]) }
   }
 }
 
-fn Footprint.of(graph: Graph, group: [Size]) -> Footprint {
+fn Footprint.of(problem: Problem, group: [Size]) -> Footprint {
   claim every routine: Int {
-    result.users.has(routine) == any variable in group { is_user(graph, variable, routine) }
+    result.users.has(routine) == any variable in group { is_user(problem, variable, routine) }
   }
 
   claim every routine: Int {
     result.bystanders.has(routine)
-      == any variable in group { is_bystander(graph, variable, routine) }
+      == any variable in group { is_bystander(problem, variable, routine) }
   }
 
   var footprint = Footprint {}
-  for variable in group { footprint.add(graph, variable) }
+  for variable in group { footprint.add(problem, variable) }
   footprint
 }
 
@@ -107,11 +109,11 @@ fn Footprint.clashes_with(self, other: Footprint) -> Bool {
 
 fn Footprint.key(self) -> (List<u64>, List<u64>) { (copy @users.key(), copy @bystanders.key()) }
 
-pub fn loses_nothing(graph: Graph, groups: [List<Size>]) -> Bool {
-  claim if result { are_lossless(graph, groups) }
+pub fn loses_nothing(problem: Problem, groups: [List<Size>]) -> Bool {
+  claim if result { are_lossless(problem, groups) }
 
   for group in groups {
-    footprint = Footprint.of(graph, group)
+    footprint = Footprint.of(problem, group)
     if footprint.bystanders.has_any(footprint.users) { return false }
   }
 
@@ -119,27 +121,28 @@ pub fn loses_nothing(graph: Graph, groups: [List<Size>]) -> Bool {
 }
 
 // Tells which variables can share a lock for free.
-type Rivalry { graph: read Graph, footprints: List<Footprint> }
-  claim @footprints.size == @graph.needs.size
+type Rivalry { problem: read Problem, footprints: List<Footprint> }
+  claim @footprints.size == @problem.needs.size
   claim every variable, footprint in @footprints {
     every routine: Int {
-      footprint.users.has(routine) == is_user(@graph, variable, routine)
-        and footprint.bystanders.has(routine) == is_bystander(@graph, variable, routine)
+      footprint.users.has(routine) == is_user(@problem, variable, routine)
+        and footprint.bystanders.has(routine) == is_bystander(@problem, variable, routine)
     }
   }
 
-fn Rivalry.new(graph: Graph) -> Rivalry {
-  claim identical(result.graph, graph)
+fn Rivalry.new(problem: Problem) -> Rivalry {
+  claim identical(result.problem, problem)
 
   var footprints = List<Footprint>()
-  for variable in 0..graph.needs.size { footprints.push(Footprint.of(graph, [variable])) }
-  Rivalry { graph, footprints }
+  for variable in 0..problem.needs.size { footprints.push(Footprint.of(problem, [variable])) }
+  Rivalry { problem, footprints }
 }
 
 // Returns the variables that can't share a lock with this one for free.
 fn Rivalry.rivals_of(self, variable: Size) -> BitSet {
   claim every other: Int {
-    result.has(other) == (holds_up(@graph, variable, other) or holds_up(@graph, other, variable))
+    result.has(other)
+      == (holds_up(@problem, variable, other) or holds_up(@problem, other, variable))
   }
 
   own = @footprints[variable]
@@ -147,7 +150,8 @@ fn Rivalry.rivals_of(self, variable: Size) -> BitSet {
   for at, other in @footprints {
     invariant every done: Int {
       rivals.has(done)
-        == (done < at and (holds_up(@graph, variable, done) or holds_up(@graph, done, variable)))
+        == (done < at
+          and (holds_up(@problem, variable, done) or holds_up(@problem, done, variable)))
     }
 
     if own.clashes_with(other) and at != variable { rivals.add(at) }
@@ -202,45 +206,42 @@ type Search {
 }
 
 // No variable loses anything by having a lock to itself.
-pub spec fn is_each_free_alone(graph: Graph) -> Bool {
-  every variable in 0..graph.needs.size {
+pub spec fn is_each_free_alone(problem: Problem) -> Bool {
+  every variable in 0..problem.needs.size {
     every routine: Int {
-      not (is_bystander(graph, variable, routine) and is_user(graph, variable, routine))
+      not (is_bystander(problem, variable, routine) and is_user(problem, variable, routine))
     }
   }
 }
 
-spec fn are_alike(graph: Graph, first: Int, second: Int) -> Bool {
+spec fn are_alike(problem: Problem, first: Int, second: Int) -> Bool {
   every routine: Int {
-    is_user(graph, first, routine) == is_user(graph, second, routine)
-      and is_bystander(graph, first, routine) == is_bystander(graph, second, routine)
+    is_user(problem, first, routine) == is_user(problem, second, routine)
+      and is_bystander(problem, first, routine) == is_bystander(problem, second, routine)
   }
 }
 
 // Sorts the variables that need a lock, and have no kept one, into kinds by their footprints.
-fn kinds_of(graph: Graph, kept: [List<Size>]) -> Groups {
-  claim are_started(graph.needs, result)
+fn kinds_of(problem: Problem) -> Groups {
+  claim are_started(problem.needs, result)
   claim every kind in result {
-    every variable in kind { are_alike(graph, variable, kind[0]) }
+    every variable in kind { are_alike(problem, variable, kind[0]) }
   }
 
-  rivalry = Rivalry.new(graph)
-  fixed = Set.of(kept.flatten())
+  rivalry = Rivalry.new(problem)
   var kinds = Map<(List<u64>, List<u64>), List<Size>>()
-  for variable, footprint in rivalry.footprints {
+  for variable in problem.variables_to_place() {
     invariant every key, kind in kinds {
       kind.size > 0 and every member in kind {
-        needs_lock(graph.needs, member) and rivalry.footprints[member].key() == key
+        needs_lock(problem.needs, member) and rivalry.footprints[member].key() == key
       }
     }
 
-    if not graph.needs[variable].is_empty() and not fixed.has(variable) {
-      kinds.get_or_insert(footprint.key(), []).push(variable)
-    }
+    kinds.get_or_insert(rivalry.footprints[variable].key(), []).push(variable)
   }
 
   prove every _, kind in kinds {
-    every variable in kind { are_alike(graph, variable, kind[0]) }
+    every variable in kind { are_alike(problem, variable, kind[0]) }
   } by {
     one_key_is_one_set(rivalry.footprints[variable].users, rivalry.footprints[kind[0]].users)
     one_key_is_one_set(
@@ -253,40 +254,43 @@ fn kinds_of(graph: Graph, kept: [List<Size>]) -> Groups {
 }
 
 // Variables of one kind can go wherever the first of them does, so only that one is searched for.
-// Each kept lock comes ahead of those, as one variable that has all of its needs.
-type Kinds { graph: read Graph, kept: Groups, members: Groups, firsts: Graph }
-  claim is_searchable(@graph, @kept) and stands_for(@firsts, @graph, @kept, @members)
+// In `firsts`, each kept lock comes ahead of those, as one variable that has all of its needs.
+type Kinds { problem: read Problem, members: Groups, firsts: Problem }
+  claim is_searchable(@problem) and stands_for(@firsts, @problem, @members)
 
-fn Kinds.new(graph: Graph, kept: [List<Size>]) -> Kinds {
-  proved require is_searchable(graph, kept)
-  claim identical(result.graph, graph) and result.kept == kept
+fn Kinds.new(problem: Problem) -> Kinds {
+  proved require is_searchable(problem)
+  claim identical(result.problem, problem)
 
-  kinds = kinds_of(graph, kept)
-  needs = kept.map(group => graph.needs_of(group)) + kinds.map(kind => copy graph.needs[kind[0]])
-  Kinds { graph, kept: copy kept, members: kept + kinds, firsts: Graph { ..graph, needs } }
+  kept = problem.kept
+  kinds = kinds_of(problem)
+  needs =
+    kept.map(group => problem.needs_of(group)) + kinds.map(kind => copy problem.needs[kind[0]])
+  alone = List.filled_by(kept.size, at => List<Size>.filled(1, at))
+  Kinds { problem, members: kept + kinds, firsts: Problem { ..problem, needs, kept: alone } }
 }
 
 fn Kinds.find(self, budget: Int, edit work_left: Int) -> Answer {
-  require budget >= @kept.size
+  require budget >= @problem.kept.size
   claim if result is :found(groups) {
-    groups.size <= budget and are_lossless(@graph, groups) and extends(groups, @kept)
+    groups.size <= budget and are_lossless(@problem, groups) and extends(groups, @problem.kept)
   }
 
-  claim if result is :impossible { has_no_solution(@graph, @kept, budget) }
+  claim if result is :impossible { has_no_solution(@problem, budget) }
 
-  placed = List.filled_by(@kept.size, at => List<Size>.filled(1, at))
-  prove every at in 0..@kept.size { needs_lock(@firsts.needs, at) } by {
-    prove is_user(@graph, @kept[at][0], @graph.needs[@kept[at][0]][0].use.routine)
+  prove every at in 0..@problem.kept.size { needs_lock(@firsts.needs, at) } by {
+    spec first = @problem.kept[at][0]
+    prove is_user(@problem, first, @problem.needs[first][0].use.routine)
   }
 
-  match place_all(@firsts, placed, budget, edit work_left) {
+  match place_all(@firsts, budget, edit work_left) {
     :found(groups) => :found(groups.map(group => group.flat_map(kind => copy @members[kind])))
     :impossible => {
       prove every lock_of: List<Size?> {
-        not (is_solution(@graph, lock_of, budget) and keeps(lock_of, @kept))
+        not (is_solution(@problem, lock_of, budget) and keeps(lock_of, @problem.kept))
       } by {
-        if is_solution(@graph, lock_of, budget) and keeps(lock_of, @kept) {
-          firsts_keep_a_solution(@firsts, @graph, @kept, @members, lock_of, budget)
+        if is_solution(@problem, lock_of, budget) and keeps(lock_of, @problem.kept) {
+          firsts_keep_a_solution(@firsts, @problem, @members, lock_of, budget)
         }
       }
 
@@ -296,21 +300,16 @@ fn Kinds.find(self, budget: Int, edit work_left: Int) -> Answer {
   }
 }
 
-pub fn find(
-  graph: Graph,
-  budget: Int,
-  take work: Int = max_work,
-  kept: [List<Size>] = [],
-) -> Answer {
-  require budget >= kept.size
-  proved require is_searchable(graph, kept)
+pub fn find(problem: Problem, budget: Int, take work: Int = max_work) -> Answer {
+  require budget >= problem.kept.size
+  proved require is_searchable(problem)
   claim if result is :found(groups) {
-    groups.size <= budget and are_lossless(graph, groups) and extends(groups, kept)
+    groups.size <= budget and are_lossless(problem, groups) and extends(groups, problem.kept)
   }
 
-  claim if result is :impossible { has_no_solution(graph, kept, budget) }
+  claim if result is :impossible { has_no_solution(problem, budget) }
 
-  Kinds.new(graph, kept).find(budget, edit work)
+  Kinds.new(problem).find(budget, edit work)
 }
 
 // The searches for the fewest locks share three times the work of one, which is under a second and
@@ -320,22 +319,19 @@ fn work_for_fewest(work: Int, routine_count: Size) -> Int { 3 * work * 640 / (64
 
 // Starts from groups that lose nothing, and asks for one lock fewer until that can't be done. If
 // it's settled, any fewer groups would lose something.
-pub fn find_fewest(
-  graph: Graph,
-  take known: Groups,
-  work: Int = max_work,
-  kept: [List<Size>] = [],
-) -> Best {
-  proved require is_searchable(graph, kept) and are_lossless(graph, known) and extends(known, kept)
-  claim result.groups.size <= known.size and are_lossless(graph, result.groups)
-  claim extends(result.groups, kept)
-  claim if result.is_settled and result.groups.size > kept.size {
-    has_no_solution(graph, kept, result.groups.size - 1)
+pub fn find_fewest(problem: Problem, take known: Groups, work: Int = max_work) -> Best {
+  proved require is_searchable(problem)
+    and are_lossless(problem, known)
+    and extends(known, problem.kept)
+  claim result.groups.size <= known.size and are_lossless(problem, result.groups)
+  claim extends(result.groups, problem.kept)
+  claim if result.is_settled and result.groups.size > problem.kept.size {
+    has_no_solution(problem, result.groups.size - 1)
   }
 
-  kinds = Kinds.new(graph, kept)
-  var groups = known, work_left = work_for_fewest(work, graph.independent.size)
-  while groups.size > kept.size {
+  kinds = Kinds.new(problem)
+  var groups = known, work_left = work_for_fewest(work, problem.free.size)
+  while groups.size > problem.kept.size {
     match kinds.find(groups.size - 1, edit work_left) {
       :found(fewer) => groups = fewer
       :impossible => break
@@ -346,29 +342,29 @@ pub fn find_fewest(
   Best { groups, is_settled: true }
 }
 
-// A unit of work is comparing one variable with another. `placed` has each of the first variables
-// in a group of its own.
-fn place_all(graph: Graph, placed: Groups, budget: Int, edit work_left: Int) -> Answer {
-  require budget >= placed.size
-  proved require are_started(graph.needs, placed) and are_lossless(graph, placed)
+// A unit of work is comparing one variable with another. The kept locks have to be the first
+// variables, one in each.
+fn place_all(problem: Problem, budget: Int, edit work_left: Int) -> Answer {
+  require budget >= problem.kept.size
+  proved require are_started(problem.needs, problem.kept) and are_lossless(problem, problem.kept)
   claim if result is :found(groups) {
-    groups.size <= budget and are_lossless(graph, groups) and extends(groups, placed)
+    groups.size <= budget and are_lossless(problem, groups) and extends(groups, problem.kept)
   }
 
-  claim if result is :impossible { has_no_solution(graph, placed, budget) }
+  claim if result is :impossible { has_no_solution(problem, budget) }
 
   var waiting = BitSet.new()
-  for variable in placed.size..graph.needs.size {
-    if not graph.needs[variable].is_empty() { waiting.add(variable) }
+  for variable in problem.kept.size..problem.needs.size {
+    if not problem.needs[variable].is_empty() { waiting.add(variable) }
   }
 
-  ranking_work = placed.size * waiting.count()
+  ranking_work = problem.kept.size * waiting.count()
   if work_left < ranking_work { return :cut_short }
   work_left -= ranking_work
 
-  rivalry = Rivalry.new(graph)
-  ranking = Ranking.new(rivalry.footprints, placed.size)
-  var search = Search { work_left, ranking, waiting, groups: placed }
+  rivalry = Rivalry.new(problem)
+  ranking = Ranking.new(rivalry.footprints, problem.kept.size)
+  var search = Search { work_left, ranking, waiting, groups: problem.kept }
   answer = search.place_rest(rivalry, budget)
   work_left = search.work_left
   answer
@@ -391,20 +387,20 @@ spec fn agrees(lock_of: [Size?], groups: [List<Size>]) -> Bool {
     }
 }
 
-spec fn completes(graph: Graph, lock_of: [Size?], budget: Int, groups: [List<Size>]) -> Bool {
-  is_solution(graph, lock_of, budget) and agrees(lock_of, groups)
+spec fn completes(problem: Problem, lock_of: [Size?], budget: Int, groups: [List<Size>]) -> Bool {
+  is_solution(problem, lock_of, budget) and agrees(lock_of, groups)
 }
 
 // A solution that gives a variable a lock that no group has must have had one to spare.
 proof fn has_room(
-  graph: Graph,
+  problem: Problem,
   lock_of: [Size?],
   budget: Int,
   groups: [List<Size>],
   variable: Int,
 ) {
-  require completes(graph, lock_of, budget, groups), are_started(graph.needs, groups)
-  require needs_lock(graph.needs, variable)
+  require completes(problem, lock_of, budget, groups), are_started(problem.needs, groups)
+  require needs_lock(problem.needs, variable)
   require every group in groups { lock_of_group(lock_of, group) != lock_in(lock_of, variable) }
   claim groups.size < budget
 
@@ -415,19 +411,22 @@ proof fn has_room(
 // Tries the hardest variable in each group that it can join, and then in a new one.
 fn Search.place_rest(edit self, rivalry: Rivalry, budget: Int) -> Answer {
   proved require @groups.size <= budget
-  proved require are_started(rivalry.graph.needs, @groups) and are_lossless(rivalry.graph, @groups)
+  proved require are_started(rivalry.problem.needs, @groups)
+    and are_lossless(rivalry.problem, @groups)
   proved require every variable: Int {
-    if @waiting.has(variable) { needs_lock(rivalry.graph.needs, variable) }
+    if @waiting.has(variable) { needs_lock(rivalry.problem.needs, variable) }
   }
 
   claim if result is :found(groups) {
-    groups.size <= budget and are_lossless(rivalry.graph, groups) and extends(groups, old @groups)
+    groups.size <= budget and are_lossless(rivalry.problem, groups) and extends(groups, old @groups)
   }
 
   claim if result is :impossible {
     @groups == old @groups
       and (every variable: Int { @waiting.has(variable) == (old @waiting).has(variable) })
-      and every lock_of: List<Size?> { not completes(rivalry.graph, lock_of, budget, old @groups) }
+      and every lock_of: List<Size?> {
+        not completes(rivalry.problem, lock_of, budget, old @groups)
+      }
   }
 
   variable = @waiting.list().max_by(other => @ranking.scores[other]) else return :found(@groups)
@@ -443,7 +442,7 @@ fn Search.place_rest(edit self, rivalry: Rivalry, budget: Int) -> Answer {
     }
 
     invariant every lock_of: List<Size?> {
-      if completes(rivalry.graph, lock_of, budget, @groups) {
+      if completes(rivalry.problem, lock_of, budget, @groups) {
         every tried in 0..lock {
           lock_of_group(lock_of, @groups[tried]) != lock_in(lock_of, variable)
         }
@@ -460,9 +459,9 @@ fn Search.place_rest(edit self, rivalry: Rivalry, budget: Int) -> Answer {
   }
 
   prove every lock_of: List<Size?> {
-    if completes(rivalry.graph, lock_of, budget, @groups) { @groups.size < budget }
+    if completes(rivalry.problem, lock_of, budget, @groups) { @groups.size < budget }
   } by {
-    has_room(rivalry.graph, lock_of, budget, @groups, variable)
+    has_room(rivalry.problem, lock_of, budget, @groups, variable)
   }
 
   if @groups.size < budget {

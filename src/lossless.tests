@@ -1,12 +1,13 @@
 import ./design { Design, Use, Variable }
 import ./model
+import ./problem { problem_of }
 
 fn expect_fewest(design: Design) {
-  graph = Graph.new(design)
+  problem = problem_of(design)
   fewest = model.fewest_locks(design)
-  if fewest > 0 { expect find(graph, fewest - 1) == :impossible }
+  if fewest > 0 { expect find(problem, fewest - 1) == :impossible }
 
-  :found(groups) = find(graph, fewest) else panic("{fewest} locks are enough")
+  :found(groups) = find(problem, fewest) else panic("{fewest} locks are enough")
   expect groups.size == fewest and not groups.any(group => model.is_wasteful(design, group))
   expect groups.flatten().sorted() == model.shared_variables(design)
 }
@@ -17,11 +18,11 @@ test "it finds the fewest locks that lose nothing, and no fewer" (seed: u64) {
 
 test "it works down to the fewest locks, or says that it ran out of work" (seed: u64, work: u8) {
   design = model.busy_design(seed, 6, 9)
-  graph = Graph.new(design)
+  problem = problem_of(design)
   fewest = model.fewest_locks(design)
   one_each = model.shared_variables(design).map(variable => List.filled(1, variable))
   for limit in [Int(work), max_work] {
-    Best { groups, is_settled } = find_fewest(graph, one_each, limit)
+    Best { groups, is_settled } = find_fewest(problem, one_each, limit)
     expect not groups.any(group => model.is_wasteful(design, group))
     expect groups.flatten().sorted() == model.shared_variables(design)
     if is_settled {
@@ -40,13 +41,13 @@ test "it adds the fewest locks to kept ones, and holds up no pair that they don'
   }
 
   kept = model.random_kept(seed, design)
-  graph = Graph.new(design).beyond(design, kept)
+  problem = problem_of(design, kept)
   fewest = model.fewest_locks(design, kept)
-  if fewest > kept.size { expect find(graph, fewest - 1, kept: kept) == :impossible }
+  if fewest > kept.size { expect find(problem, fewest - 1) == :impossible }
 
-  :found(within) = find(graph, fewest, kept: kept) else panic("{fewest} locks are enough")
+  :found(within) = find(problem, fewest) else panic("{fewest} locks are enough")
   others = model.shared_variables(design).filter(variable => not kept.flatten().has(variable))
-  least = find_fewest(graph, kept + others.map(variable => List.filled(1, variable)), kept: kept)
+  least = find_fewest(problem, kept + others.map(variable => List.filled(1, variable)))
   expect least.is_settled
   for groups in [within, least.groups] {
     model.expect_extension(design, groups, kept)
@@ -57,15 +58,15 @@ test "it adds the fewest locks to kept ones, and holds up no pair that they don'
 test "it takes no work to keep every lock" (seed: u64) {
   design = model.busy_design(seed, 6, 4)
   kept: Groups = [[3, 0], [1], [2]]
-  graph = Graph.new(design).beyond(design, kept)
-  expect find(graph, 3, 0, kept) == :found(kept)
-  expect find_fewest(graph, kept, 0, kept) == Best { groups: kept, is_settled: true }
+  problem = problem_of(design, kept)
+  expect find(problem, 3, 0) == :found(kept)
+  expect find_fewest(problem, kept, 0) == Best { groups: kept, is_settled: true }
 }
 
 test "a group loses nothing just when the model says so" (seed: u64, picks: List<u8>) {
   design = model.random_design(seed, 7, 9)
   group = picks.first_items(3).map(pick => Size(pick % 9))
-  expect loses_nothing(Graph.new(design), [[], group]) == not model.is_wasteful(design, group)
+  expect loses_nothing(problem_of(design), [[], group]) == not model.is_wasteful(design, group)
 }
 
 // Adds variables that bring no new choice: copies of those that it has, and constants.
@@ -87,8 +88,8 @@ test "variables that bring no new choice don't use up the search's work" (
   larger = padded(design, picks)
   fewest = model.fewest_locks(design)
   for budget in max(fewest - 1, 0)..=fewest {
-    answer = find(Graph.new(design), budget, work)
-    match find(Graph.new(larger), budget, work) {
+    answer = find(problem_of(design), budget, work)
+    match find(problem_of(larger), budget, work) {
       :found(groups) => {
         expect answer is :found(_) and groups.size == fewest
         expect not groups.any(group => model.is_wasteful(larger, group))

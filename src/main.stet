@@ -12,7 +12,7 @@ import ./locking { Locking }
 import ./overlap { Overlaps }
 import ./parser { Mistake }
 import ./plan {
-  Hold, LockList, Plan, guards_every_conflict, is_lossless, is_within, locks_only_shared_variables,
+  Hold, LockList, Plan, guards_every_conflict, is_within, locks_only_shared_variables,
   takes_only_needed_locks,
 }
 import ./planner
@@ -212,7 +212,7 @@ fn run(options: Options) {
   // that, or else it owns up.
   claim before report.describe(described, _, shown, _, _, _) {
     every Kept.new(_, _, _) returned kept {
-      is_lossless(described, kept.groups, shown.plan)
+      planner.is_lossless(described, kept.groups, shown.plan)
         or (options.budget is some(limit)
           and (shown.doubt == :needless_loss
             or planner.is_loss_forced(described, kept.groups, limit)))

@@ -30,8 +30,8 @@ pub fn merge_free(edit layout: Layout) {
 // Meets the budget by the merges and moves that look cheapest, which may not be the best. The free
 // merges have to have been made.
 pub fn merge_and_move(edit layout: Layout, budget: Int) -> Groups {
-  require budget >= max(layout.kept.size, 1)
-  claim result.size <= budget and extends(result, old layout.kept)
+  require budget >= max(layout.problem.kept.size, 1)
+  claim result.size <= budget and extends(result, old layout.problem.kept)
 
   // Variables that merged for free move together first, since one of them often gains nothing by
   // moving without the others.
@@ -102,7 +102,7 @@ fn move_if_cheaper(edit layout: Layout, group: [Size]) -> Bool {
   if not layout.is_kept(home) and layout.locks[home].variables.size == group.size { return false }
 
   for variable in group { layout.lift(variable) }
-  prices = layout.prices(layout.members_of(group))
+  prices = layout.prices(layout.problem.members_of(group))
   staying = prices.cost(layout.locks[home], any_cost) else panic("a cost is finite")
   target = if staying == 0.0 {
     home

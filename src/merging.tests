@@ -1,15 +1,15 @@
-import ./conflicts { Graph }
 import ./design { Design }
 import ./model
+import ./problem { problem_of }
 import ./overlap { Overlaps }
 import ./plan { Plan }
 
 // A large design has to make do with this plan, but in a small one the searches would hide its
 // faults.
 pub fn merged_and_moved(design: Design, budget: Int) -> Plan {
-  graph = Graph.new(design)
+  problem = problem_of(design)
   overlaps = Overlaps.new(design)
-  var layout = Layout.new(design, graph, overlaps)
+  var layout = Layout.new(problem, overlaps)
   merge_free(edit layout)
   model.plan_of(design, merge_and_move(edit layout, budget))
 }

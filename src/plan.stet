@@ -1,6 +1,6 @@
 // Turns a choice of lock for each variable into the list of locks that each routine takes. The
 // spec's rules are proved here for every such choice, so the code that chooses can't break them.
-import ./conflicts { Need, are_free, find_needs, is_conflict, is_contested }
+import ./conflicts { Need, find_needs, is_conflict, is_contested }
 import ./design { Design, Mode, Use, Variable }
 
 pub data Hold { lock: Size, mode: Mode }
@@ -96,16 +96,6 @@ pub spec fn takes_only_needed_locks(design: Design, plan: Plan) -> Bool {
             and is_contested(design.routines, variable, use)
         }
       }
-    }
-  }
-}
-
-// No lock keeps apart two routines that could safely run together, unless the kept locks would with
-// just their own variables.
-pub spec fn is_lossless(design: Design, kept: [List<Size>], plan: Plan) -> Bool {
-  every a, first in plan.lists {
-    every b, second in plan.lists {
-      if are_free(design, kept, a, b) { not exclude_each_other(first, second) }
     }
   }
 }

@@ -2,10 +2,10 @@
 part proofs/planner
 
 import ./cheapest
-import ./conflicts { Graph, are_free, is_graph_beyond, is_graph_of }
+import ./conflicts { Graph, is_graph_of }
 import ./design { Design, Mode }
 import ./groups { Best, Groups, are_disjoint }
-import ./kept { can_keep, extends, keeps }
+import ./kept { are_free, can_keep, extends, keeps }
 import ./layout { Layout }
 import ./lossless {
   Answer, are_lossless, has_no_solution, holds_up, is_each_free_alone, is_searchable, is_solution,
@@ -13,9 +13,10 @@ import ./lossless {
 import ./merging
 import ./overlap { Overlaps }
 import ./plan {
-  Hold, Plan, guards_every_conflict, is_lossless, is_within, locks_only_shared_variables,
+  Hold, Plan, exclude_each_other, guards_every_conflict, is_within, locks_only_shared_variables,
   takes_only_needed_locks,
 }
+import ./problem { Problem, is_problem_of }
 
 // The most locks that a plan may have.
 pub type Budget = Int where it >= 1, "has to be at least 1"
@@ -33,6 +34,16 @@ data Choice { groups: Groups, doubt: Doubt? }
 // The doubt only applies if the search wasn't settled.
 fn Choice.of(take best: Best, doubt: Doubt) -> Choice {
   Choice { groups: best.groups, doubt: if best.is_settled { none } else { doubt } }
+}
+
+// No lock keeps apart two routines that could safely run together, unless the kept locks would with
+// just their own variables.
+pub spec fn is_lossless(design: Design, kept: [List<Size>], plan: Plan) -> Bool {
+  every a, first in plan.lists {
+    every b, second in plan.lists {
+      if are_free(design, kept, a, b) { not exclude_each_other(first, second) }
+    }
+  }
 }
 
 // Every plan that keeps these locks and meets the budget holds up some routines that don't
@@ -89,112 +100,98 @@ pub fn make_plan(
     budget is some(limit) and limit > 1 and is_loss_forced(design, kept, limit)
   }
 
-  beyond = graph.beyond(design, kept)
-  proof kept_locks_lose_nothing_more(design, kept, beyond)
-  Choice { groups, doubt } = choose(design, beyond, overlaps, kept, budget, work)
-  ranked = groups[..kept.size] + quietest_first(design, graph, groups[kept.size..])
+  problem = Problem.new(design, graph, kept)
+  proof kept_locks_lose_nothing_more(design, kept, problem)
+  Choice { groups, doubt } = choose(problem, overlaps, budget, work)
+  ranked = groups[..kept.size] + quietest_first(design, problem, groups[kept.size..])
   plan = Plan.new(design, numbered(design.variables.size, ranked, kept))
-  prove if are_lossless(beyond, groups) { is_lossless(design, kept, plan) } by {
-    lossless_groups_make_a_lossless_plan(design, kept, beyond, ranked, plan)
+  prove if are_lossless(problem, groups) { is_lossless(design, kept, plan) } by {
+    lossless_groups_make_a_lossless_plan(design, kept, problem, ranked, plan)
   }
 
   prove every limit: Size {
-    if has_no_solution(beyond, kept, limit) { is_loss_forced(design, kept, limit) }
+    if has_no_solution(problem, limit) { is_loss_forced(design, kept, limit) }
   } by {
-    if has_no_solution(beyond, kept, limit) { no_solution_forces_loss(design, kept, beyond, limit) }
+    if has_no_solution(problem, limit) { no_solution_forces_loss(design, kept, problem, limit) }
   }
 
   Planned { plan, doubt }
 }
 
 // What `make_plan` claims, in terms of variables and not of routines.
-spec fn is_honest(graph: Graph, kept: [List<Size>], choice: Choice, budget: Budget?) -> Bool {
-  extends(choice.groups, kept)
+spec fn is_honest(problem: Problem, choice: Choice, budget: Budget?) -> Bool {
+  extends(choice.groups, problem.kept)
     and (budget is not some(limit) or choice.groups.size <= limit)
-    and (are_lossless(graph, choice.groups)
+    and (are_lossless(problem, choice.groups)
       or (budget is some(limit)
-        and (choice.doubt == :needless_loss or has_no_solution(graph, kept, limit))))
+        and (choice.doubt == :needless_loss or has_no_solution(problem, limit))))
     and (choice.doubt is some(:needless_loss | :spare_locks)
-      or every fewer in 0..choice.groups.size { has_no_solution(graph, kept, fewer) })
+      or every fewer in 0..choice.groups.size { has_no_solution(problem, fewer) })
     and (choice.doubt != :excess_loss
-      or (budget is some(limit) and limit > 1 and has_no_solution(graph, kept, limit)))
+      or (budget is some(limit) and limit > 1 and has_no_solution(problem, limit)))
 }
 
 // Each way out of this function is one kind of plan, with the only doubt that it can have.
-fn choose(
-  design: Design,
-  graph: Graph,
-  overlaps: Overlaps,
-  kept: [List<Size>],
-  budget: Budget?,
-  work: Int,
-) -> Choice {
-  proved require is_searchable(graph, kept) and (budget is not some(limit) or kept.size <= limit)
-  claim is_honest(graph, kept, result, budget)
+fn choose(problem: Problem, overlaps: Overlaps, budget: Budget?, work: Int) -> Choice {
+  proved require is_searchable(problem)
+    and (budget is not some(limit) or problem.kept.size <= limit)
+  claim is_honest(problem, result, budget)
 
-  var layout = Layout.new(design, graph, overlaps, kept)
+  var layout = Layout.new(problem, overlaps)
   merging.merge_free(edit layout)
   merged = layout.all_groups()
 
   // If the free merges meet the budget, it costs nothing.
   limit = budget else merged.size
-  if merged.size <= limit { return choose_fewest(graph, kept, merged, work) }
+  if merged.size <= limit { return choose_fewest(problem, merged, work) }
 
-  // Merges and moves meet the budget. If they lose something, a search asks whether any plan has
-  // to.
+  // Merges and moves meet the budget. If they lose something, a search asks whether that's forced.
   fitted = merging.merge_and_move(edit layout, limit)
-  answer: Answer = if lossless.loses_nothing(graph, fitted) {
+  answer: Answer = if lossless.loses_nothing(problem, fitted) {
     :found(fitted)
   } else {
-    lossless.find(graph, limit, work, kept)
+    lossless.find(problem, limit, work)
   }
 
   match answer {
     // The budget forces a loss, so what's left is to make it small.
-    :impossible =>
-      Choice.of(cheapest.find(design, graph, overlaps, limit, fitted, kept), :excess_loss)
+    :impossible => Choice.of(cheapest.find(problem, overlaps, limit, fitted), :excess_loss)
 
     // These groups lose nothing. They're only known to be the fewest if they add no lock.
-    :found(groups) => fewest_within(limit, graph, kept, merged, work)
-      else Choice.of(Best { groups, is_settled: groups.size == kept.size }, :spare_locks)
+    :found(groups) => fewest_within(limit, problem, merged, work)
+      else Choice.of(Best { groups, is_settled: groups.size == problem.kept.size }, :spare_locks)
 
     // The loss may be needless.
-    :cut_short => fewest_within(limit, graph, kept, merged, work)
+    :cut_short => fewest_within(limit, problem, merged, work)
       else Choice { groups: fitted, doubt: :needless_loss }
   }
 }
 
 // Returns the plan with no budget if it fits, since every budget that has room for it gets it.
-fn fewest_within(
-  budget: Budget,
-  graph: Graph,
-  kept: [List<Size>],
-  merged: Groups,
-  work: Int,
-) -> Choice? {
-  proved require is_searchable(graph, kept) and extends(merged, kept)
-  claim if result is some(choice) { is_honest(graph, kept, choice, budget) }
+fn fewest_within(budget: Budget, problem: Problem, merged: Groups, work: Int) -> Choice? {
+  proved require is_searchable(problem) and extends(merged, problem.kept)
+  claim if result is some(choice) { is_honest(problem, choice, budget) }
 
-  fewest = choose_fewest(graph, kept, merged, work)
+  fewest = choose_fewest(problem, merged, work)
   if fewest.groups.size <= budget { fewest } else { none }
 }
 
 // The plan with no budget, which starts from what the free merges left.
-fn choose_fewest(graph: Graph, kept: [List<Size>], merged: Groups, work: Int) -> Choice {
-  proved require is_searchable(graph, kept) and extends(merged, kept)
-  claim result.groups.size <= merged.size and is_honest(graph, kept, result, none)
+fn choose_fewest(problem: Problem, merged: Groups, work: Int) -> Choice {
+  proved require is_searchable(problem) and extends(merged, problem.kept)
+  claim result.groups.size <= merged.size and is_honest(problem, result, none)
 
-  if not lossless.loses_nothing(graph, merged) { panic("every merge so far was free") }
-  Choice.of(lossless.find_fewest(graph, merged, work, kept), :spare_locks)
+  if not lossless.loses_nothing(problem, merged) { panic("every merge so far was free") }
+  Choice.of(lossless.find_fewest(problem, merged, work), :spare_locks)
 }
 
 // Sorts new locks from the quietest to the busiest. Any order avoids deadlock, and with this one
 // a routine never holds a busy lock while it waits for a quieter one.
-fn quietest_first(design: Design, graph: Graph, groups: [List<Size>]) -> Groups {
+fn quietest_first(design: Design, problem: Problem, groups: [List<Size>]) -> Groups {
   claim result.size == groups.size and every group in result { groups.has(group) }
 
   loads = design.routines.map(routine => overlap.load(routine))
-  totals = groups.map(group => graph.members_of(group).users.list().sum(user => loads[user]))
+  totals = groups.map(group => problem.members_of(group).users.list().sum(user => loads[user]))
   order = List<Size>.filled_by(groups.size, at => at).sorted_by(at => totals[at])
   order.map(at => copy groups[at])
 }

@@ -89,7 +89,7 @@ test "a search that runs out of work says so, and the budget is still met" {
 test "a budget whose own search is cut short still gets the plan that no budget gets" {
   design = parser.parse(model.misleading)
   graph = Graph.new(design)
-  expect lossless.find(graph, 2, 10) == :cut_short
+  expect lossless.find(Problem.new(design, graph, []), 2, 10) == :cut_short
 
   result = make_plan(design, graph, Overlaps.new(design), 2, work: 10)
   expect result.doubt is none and result.plan.lock_of == planned(design).lock_of

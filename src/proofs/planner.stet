@@ -6,32 +6,33 @@ proof fn freedom_is_mutual(design: Design, kept: [List<Size>], a: Int, b: Int) {
 }
 
 // A routine that has to lock a variable, in this mode.
-spec fn has_need(graph: Graph, variable: Int, routine: Int, mode: Mode) -> Bool {
-  0 <= variable < graph.needs.size
-    and any need in graph.needs[variable] { need.use.routine == routine and need.use.mode == mode }
+spec fn has_need(problem: Problem, variable: Int, routine: Int, mode: Mode) -> Bool {
+  0 <= variable < problem.needs.size and any need in problem.needs[variable] {
+    need.use.routine == routine and need.use.mode == mode
+  }
 }
 
 // A writer of a variable is never independent of its other users.
 proof fn rivals_are_not_independent(
   design: Design,
   kept: [List<Size>],
-  graph: Graph,
+  problem: Problem,
   at: Int,
   a: Int,
   b: Int,
   mode: Mode,
 ) {
-  require is_graph_beyond(design, kept, graph),
-    has_need(graph, at, a, :write),
-    has_need(graph, at, b, mode)
+  require is_problem_of(design, kept, problem),
+    has_need(problem, at, a, :write),
+    has_need(problem, at, b, mode)
   claim not are_free(design, kept, a, b)
 }
 
-proof fn kept_locks_lose_nothing_more(design: Design, kept: [List<Size>], graph: Graph) {
-  require is_graph_beyond(design, kept, graph)
-  claim is_each_free_alone(graph) and are_lossless(graph, kept)
+proof fn kept_locks_lose_nothing_more(design: Design, kept: [List<Size>], problem: Problem) {
+  require is_problem_of(design, kept, problem)
+  claim is_each_free_alone(problem) and are_lossless(problem, kept)
 
-  prove every variable, needs in graph.needs {
+  prove every variable, needs in problem.needs {
     every x in needs {
       every y in needs {
         if x.use.mode == :write { not are_free(design, kept, x.use.routine, y.use.routine) }
@@ -39,7 +40,7 @@ proof fn kept_locks_lose_nothing_more(design: Design, kept: [List<Size>], graph:
     }
   } by {
     rivals_are_not_independent(
-      design, kept, graph, variable, x.use.routine, y.use.routine, y.use.mode,
+      design, kept, problem, variable, x.use.routine, y.use.routine, y.use.mode,
     )
   }
 }
@@ -47,42 +48,42 @@ proof fn kept_locks_lose_nothing_more(design: Design, kept: [List<Size>], graph:
 proof fn hold_has_a_need(
   design: Design,
   kept: [List<Size>],
-  graph: Graph,
+  problem: Problem,
   groups: [List<Size>],
   plan: Plan,
   routine: Int,
   hold: Hold,
 ) {
-  require is_graph_beyond(design, kept, graph),
+  require is_problem_of(design, kept, problem),
     takes_only_needed_locks(design, plan),
     follows(plan.lock_of, groups)
   require 0 <= routine < plan.lists.size, plan.lists[routine].holds.has(hold)
   claim hold.lock < groups.size
-    and any at in groups[hold.lock] { has_need(graph, at, routine, hold.mode) }
+    and any at in groups[hold.lock] { has_need(problem, at, routine, hold.mode) }
 }
 
 proof fn group_holds_up_nobody(
   design: Design,
   kept: [List<Size>],
-  graph: Graph,
+  problem: Problem,
   group: [Size],
   a: Int,
   b: Int,
   mode: Mode,
 ) {
-  require is_graph_beyond(design, kept, graph)
+  require is_problem_of(design, kept, problem)
   require every first in group {
-    every second in group { not holds_up(graph, first, second) }
+    every second in group { not holds_up(problem, first, second) }
   }
 
-  require any at in group { has_need(graph, at, a, :write) }
-  require any at in group { has_need(graph, at, b, mode) }
+  require any at in group { has_need(problem, at, a, :write) }
+  require any at in group { has_need(problem, at, b, mode) }
   claim not are_free(design, kept, a, b)
 
-  if group.first_where(at => has_need(graph, at, a, :write)) is some(first)
-      and group.first_where(at => has_need(graph, at, b, mode)) is some(second) {
+  if group.first_where(at => has_need(problem, at, a, :write)) is some(first)
+      and group.first_where(at => has_need(problem, at, b, mode)) is some(second) {
     if first == second {
-      rivals_are_not_independent(design, kept, graph, first, a, b, mode)
+      rivals_are_not_independent(design, kept, problem, first, a, b, mode)
     }
   }
 }
@@ -90,11 +91,11 @@ proof fn group_holds_up_nobody(
 proof fn lossless_groups_make_a_lossless_plan(
   design: Design,
   kept: [List<Size>],
-  graph: Graph,
+  problem: Problem,
   groups: [List<Size>],
   plan: Plan,
 ) {
-  require is_graph_beyond(design, kept, graph), are_lossless(graph, groups)
+  require is_problem_of(design, kept, problem), are_lossless(problem, groups)
   require takes_only_needed_locks(design, plan), follows(plan.lock_of, groups)
   claim is_lossless(design, kept, plan)
 
@@ -109,22 +110,27 @@ proof fn lossless_groups_make_a_lossless_plan(
       }
     }
   } by {
-    hold_has_a_need(design, kept, graph, groups, plan, a, x)
-    hold_has_a_need(design, kept, graph, groups, plan, b, y)
-    group_holds_up_nobody(design, kept, graph, groups[x.lock], a, b, y.mode)
+    hold_has_a_need(design, kept, problem, groups, plan, a, x)
+    hold_has_a_need(design, kept, problem, groups, plan, b, y)
+    group_holds_up_nobody(design, kept, problem, groups[x.lock], a, b, y.mode)
     freedom_is_mutual(design, kept, a, b)
   }
 }
 
-proof fn no_solution_forces_loss(design: Design, kept: [List<Size>], graph: Graph, budget: Int) {
-  require is_graph_beyond(design, kept, graph), has_no_solution(graph, kept, budget)
+proof fn no_solution_forces_loss(
+  design: Design,
+  kept: [List<Size>],
+  problem: Problem,
+  budget: Int,
+) {
+  require is_problem_of(design, kept, problem), has_no_solution(problem, budget)
   claim is_loss_forced(design, kept, budget)
 
   prove every plan: Plan {
     if guards_every_conflict(design, plan)
         and is_within(plan, budget)
         and is_lossless(design, kept, plan) {
-      is_solution(graph, plan.lock_of, budget)
+      is_solution(problem, plan.lock_of, budget)
     }
   }
 }
