@@ -1,14 +1,12 @@
 // The locks that a new plan has to keep: which they are, what it means to keep them, and what the
-// plan's locks are then called.
+// plan's locks are then called. `kept` is always a list of groups, one for each of the file's locks
+// that isn't retired, with those of its variables that still need a lock.
 import big { Nat }
 import ./conflicts { Graph, are_independent, is_contested, is_graph_of }
 import ./design { Design, Mode }
 import ./groups { Groups, are_disjoint, are_started, lock_in }
 import ./locking { Locking }
 import ./plan { Plan }
-
-// For each lock that isn't retired, its number in the file, and its variables that need a lock.
-pub data Kept { numbers: List<Size>, groups: Groups }
 
 // Each kept lock has some variables, which all need a lock and are in no other.
 pub spec fn can_keep(graph: Graph, kept: [List<Size>]) -> Bool {
@@ -77,22 +75,27 @@ pub spec fn honors(design: Design, locking: Locking, plan: Plan, names: [Text]) 
 }
 
 // The groups are just the file's locks that still have a variable to guard, in the file's order.
-pub spec fn is_kept_from(design: Design, locking: Locking, kept: Kept) -> Bool {
-  kept.numbers.size == kept.groups.size
-    and (every j in 0..kept.numbers.size {
-      every i in 0..j { kept.numbers[i] < kept.numbers[j] }
-    })
-    and (every lock, group in kept.groups {
-      group.size > 0 and every at in group { old_lock(design, locking, at) == kept.numbers[lock] }
+pub spec fn is_kept_from(design: Design, locking: Locking, kept: [List<Size>]) -> Bool {
+  (every group in kept { group.size > 0 })
+    and (every i, first in kept {
+      every j, second in kept {
+        every a in first {
+          every b in second {
+            old_lock(design, locking, a) is some(was)
+              and old_lock(design, locking, b) is some(other_was)
+              and (i < j) == (was < other_was)
+          }
+        }
+      }
     })
     and every at in 0..design.variables.size {
-      old_lock(design, locking, at) is none or any group in kept.groups { group.has(at) }
+      old_lock(design, locking, at) is none or any group in kept { group.has(at) }
     }
 }
 
-pub fn Kept.new(design: Design, graph: Graph, locking: Locking) -> Kept {
+pub fn find_kept(design: Design, graph: Graph, locking: Locking) -> Groups {
   proved require is_graph_of(design, graph)
-  claim is_kept_from(design, locking, result) and can_keep(graph, result.groups)
+  claim is_kept_from(design, locking, result) and can_keep(graph, result)
 
   var guarded = List.filled(locking.locks.size, List<Size>())
   for at, variable in design.variables {
@@ -110,31 +113,22 @@ pub fn Kept.new(design: Design, graph: Graph, locking: Locking) -> Kept {
     }
   }
 
-  var kept = Kept { numbers: [], groups: [] }
-  for lock, group in guarded {
-    invariant kept.numbers.size == kept.groups.size and every at, number in kept.numbers {
-      number < lock and kept.groups[at] == guarded[number] and kept.groups[at].size > 0
-    }
-
-    invariant every done in 0..lock { guarded[done].is_empty() or kept.numbers.has(done) }
-
-    if group.is_empty() { continue }
-    kept.numbers.push(lock)
-    kept.groups.push(group)
-  }
-
-  kept
+  guarded.filter(group => not group.is_empty())
 }
 
 // Names the locks of a plan that keeps these.
-pub fn Kept.lock_names(self, locking: Locking, plan: Plan) -> List<Text> {
-  claim every design: Design {
-    if is_kept_from(design, locking, self) and keeps(plan.lock_of, @groups) {
-      honors(design, locking, plan, result)
-    }
+pub fn name_locks(design: Design, locking: Locking, kept: [List<Size>], plan: Plan) -> List<Text> {
+  claim if is_kept_from(design, locking, kept) and keeps(plan.lock_of, kept) {
+    honors(design, locking, plan, result)
   }
 
-  @numbers.map(lock => locking.locks[lock]) + new_names(locking, plan.lock_count() - @numbers.size)
+  old_names = kept.map(group => {
+    variable = design.variables[group[0]].name
+    lock = locking.lock_of.get(variable) else panic("a kept lock's variables are in the file")
+    locking.locks[lock]
+  })
+
+  old_names + new_names(locking, plan.lock_count() - kept.size)
 }
 
 // Retired locks count too, so that no new lock is taken for one of those.

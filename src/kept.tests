@@ -1,4 +1,5 @@
 import ./locking as reader
+import ./model
 import ./parser
 
 fn names_after(locks: List<Text>) -> List<Text> { new_names(Locking { locks }, 2) }
@@ -22,6 +23,7 @@ test "a lock keeps the variables that need one, and is retired if it has none" {
     Routines, with the locks to take from left to right
     """)
 
-  kept = Kept.new(design, Graph.new(design), locking)
-  expect kept == Kept { numbers: [1, 2], groups: [[1, 3], [2]] }
+  kept = find_kept(design, Graph.new(design), locking)
+  expect kept == [[1, 3], [2]]
+  expect name_locks(design, locking, kept, model.plan_of(design, kept)) == ["second", "first"]
 }

@@ -7,7 +7,7 @@ import ./changes
 import ./conflicts { Graph }
 import ./dangers
 import ./design { Design, Span }
-import ./kept { Kept, honors, is_kept_from }
+import ./kept { find_kept, honors, is_kept_from, name_locks }
 import ./locking { Locking }
 import ./overlap { Overlaps }
 import ./parser { Mistake }
@@ -193,7 +193,7 @@ fn run(options: Options) {
   }
 
   // The locks that are kept are those of the file that was read, or none if there's no file.
-  claim before Kept.new(_, _, existing) {
+  claim before find_kept(_, _, existing) {
     if options.keep is none {
       existing.lock_of.is_empty()
     } else {
@@ -203,7 +203,7 @@ fn run(options: Options) {
 
   // Each of those that's still needed has its name, its place in the order and its variables.
   claim before report.describe(described, _, shown, _, names, _) {
-    any Kept.new(_, _, existing) returned kept {
+    any find_kept(_, _, existing) returned kept {
       is_kept_from(described, existing, kept) and honors(described, existing, shown.plan, names)
     }
   }
@@ -211,19 +211,18 @@ fn run(options: Options) {
   // Beyond what they hold up, it only holds up routines that don't conflict if the budget forces
   // that, or else it owns up.
   claim before report.describe(described, _, shown, _, _, _) {
-    every Kept.new(_, _, _) returned kept {
-      planner.is_lossless(described, kept.groups, shown.plan)
+    every find_kept(_, _, _) returned kept {
+      planner.is_lossless(described, kept, shown.plan)
         or (options.budget is some(limit)
-          and (shown.doubt == :needless_loss
-            or planner.is_loss_forced(described, kept.groups, limit)))
+          and (shown.doubt == :needless_loss or planner.is_loss_forced(described, kept, limit)))
     }
   }
 
   // It has no more locks than it needs, or else it owns up.
   claim before report.describe(described, _, shown, _, _, _) {
-    every Kept.new(_, _, _) returned kept {
+    every find_kept(_, _, _) returned kept {
       shown.doubt is some(:needless_loss | :spare_locks)
-        or planner.has_no_spare_lock(described, kept.groups, shown.plan)
+        or planner.has_no_spare_lock(described, kept, shown.plan)
     }
   }
 
@@ -256,12 +255,12 @@ fn run(options: Options) {
   design = read_design(options.file)
   existing = read_locking(options.keep)
   graph = Graph.new(design)
-  kept = Kept.new(design, graph, existing)
-  check_budget(options.budget, kept.groups.size)
+  kept = find_kept(design, graph, existing)
+  check_budget(options.budget, kept.size)
 
   overlaps = Overlaps.new(design)
-  planned = planner.make_plan(design, graph, overlaps, options.budget, kept: kept.groups)
-  names = kept.lock_names(existing, planned.plan)
+  planned = planner.make_plan(design, graph, overlaps, options.budget, kept: kept)
+  names = name_locks(design, existing, kept, planned.plan)
   losses = overlaps.losses(graph, planned.plan)
   print(report.describe(design, graph, planned, losses, names, options.keep is not none))
   if options.keep is not none {
