@@ -29,7 +29,7 @@ pub fn find(design: Design, graph: Graph, locking: Locking) -> Dangers {
   proved require has_conflicts_of(design, graph)
   claim result.is_empty() == is_safe(design, locking)
 
-  lists = design.routines.map(routine => copy locking.list_of(routine.name))
+  lists = locking.lists_for(design)
   var out_of_order = List<Size>()
   for at, routine in design.routines {
     invariant out_of_order.is_empty() == every done in 0..at {

@@ -50,8 +50,9 @@ pub spec fn are_free(design: Design, kept: [List<Size>], a: Int, b: Int) -> Bool
   are_independent(design, a, b) and every group in kept { not separates(design, group, a, b) }
 }
 
-// The file's lock for this variable, if the variable still needs one.
-spec fn old_lock(design: Design, locking: Locking, at: Int) -> Size? {
+// The file's lock for this variable, if there's a file and the variable still needs a lock.
+spec fn old_lock(design: Design, existing: Locking?, at: Int) -> Size? {
+  locking = existing else return none
   variable = design.variables.get(at) else return none
   if not any use in variable.uses { is_contested(design.routines, variable, use) } { return none }
   locking.lock_of.get(variable.name)
@@ -59,14 +60,15 @@ spec fn old_lock(design: Design, locking: Locking, at: Int) -> Size? {
 
 // Each variable that still needs its lock has one of the same name. Two of them share a lock just
 // if they did before, and otherwise their locks are in the same order.
-pub spec fn honors(design: Design, locking: Locking, plan: Plan, names: [Text]) -> Bool {
+pub spec fn honors(design: Design, existing: Locking?, plan: Plan, names: [Text]) -> Bool {
   every a in 0..design.variables.size {
-    if old_lock(design, locking, a) is some(was) {
+    if old_lock(design, existing, a) is some(was) {
       plan.lock_of.get(a) is some(some(now))
         and now < names.size
+        and existing is some(locking)
         and locking.locks.get(was) == names[now]
         and every b in 0..design.variables.size {
-          if old_lock(design, locking, b) is some(other_was) {
+          if old_lock(design, existing, b) is some(other_was) {
             plan.lock_of.get(b) is some(some(other_now)) and (now < other_now) == (was < other_was)
           }
         }
@@ -75,36 +77,37 @@ pub spec fn honors(design: Design, locking: Locking, plan: Plan, names: [Text]) 
 }
 
 // The groups are just the file's locks that still have a variable to guard, in the file's order.
-pub spec fn is_kept_from(design: Design, locking: Locking, kept: [List<Size>]) -> Bool {
+pub spec fn is_kept_from(design: Design, existing: Locking?, kept: [List<Size>]) -> Bool {
   (every group in kept { group.size > 0 })
     and (every i, first in kept {
       every j, second in kept {
         every a in first {
           every b in second {
-            old_lock(design, locking, a) is some(was)
-              and old_lock(design, locking, b) is some(other_was)
+            old_lock(design, existing, a) is some(was)
+              and old_lock(design, existing, b) is some(other_was)
               and (i < j) == (was < other_was)
           }
         }
       }
     })
     and every at in 0..design.variables.size {
-      old_lock(design, locking, at) is none or any group in kept { group.has(at) }
+      old_lock(design, existing, at) is none or any group in kept { group.has(at) }
     }
 }
 
-pub fn find_kept(design: Design, graph: Graph, locking: Locking) -> Groups {
+pub fn find_kept(design: Design, graph: Graph, existing: Locking?) -> Groups {
   proved require is_graph_of(design, graph)
-  claim is_kept_from(design, locking, result) and can_keep(graph, result)
+  claim is_kept_from(design, existing, result) and can_keep(graph, result)
 
+  locking = existing else return []
   var guarded = List.filled(locking.locks.size, List<Size>())
   for at, variable in design.variables {
     invariant every lock, group in guarded {
-      every each in group { old_lock(design, locking, each) == lock }
+      every each in group { old_lock(design, existing, each) == lock }
     }
 
     invariant every done in 0..at {
-      old_lock(design, locking, done) is not some(lock)
+      old_lock(design, existing, done) is not some(lock)
         or (lock < guarded.size and guarded[lock].has(done))
     }
 
@@ -117,24 +120,30 @@ pub fn find_kept(design: Design, graph: Graph, locking: Locking) -> Groups {
 }
 
 // Names the locks of a plan that keeps these.
-pub fn name_locks(design: Design, locking: Locking, kept: [List<Size>], plan: Plan) -> List<Text> {
-  claim if is_kept_from(design, locking, kept) and keeps(plan.lock_of, kept) {
-    honors(design, locking, plan, result)
+pub fn name_locks(
+  design: Design,
+  existing: Locking?,
+  kept: [List<Size>],
+  plan: Plan,
+) -> List<Text> {
+  claim if is_kept_from(design, existing, kept) and keeps(plan.lock_of, kept) {
+    honors(design, existing, plan, result)
   }
 
-  old_names = kept.map(group => {
+  locking = existing else return new_names([], plan.lock_count())
+  kept_names = kept.map(group => {
     variable = design.variables[group[0]].name
     lock = locking.lock_of.get(variable) else panic("a kept lock's variables are in the file")
     locking.locks[lock]
   })
 
-  old_names + new_names(locking, plan.lock_count() - kept.size)
+  kept_names + new_names(locking.locks, plan.lock_count() - kept.size)
 }
 
 // Retired locks count too, so that no new lock is taken for one of those.
-pub fn new_names(locking: Locking, count: Size) -> List<Text> {
+pub fn new_names(old_names: [Text], count: Size) -> List<Text> {
   var highest = Nat.zero()
-  for name in locking.locks {
+  for name in old_names {
     digits = name.strip_prefix("L") else continue
     number = Nat.parse_decimal(digits, max_digits: digits.size) else continue
     if number.compare(highest) > 0 { highest = number }

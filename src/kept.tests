@@ -2,7 +2,7 @@ import ./locking as reader
 import ./model
 import ./parser
 
-fn names_after(locks: List<Text>) -> List<Text> { new_names(Locking { locks }, 2) }
+fn names_after(locks: List<Text>) -> List<Text> { new_names(locks, 2) }
 
 test "new locks are numbered on from the highest L number" {
   expect names_after([]) == ["L1", "L2"]

@@ -1,5 +1,5 @@
 // Reads the locking that a controller already has, from a saved report or a file that's like one.
-import ./design { Mode }
+import ./design { Design, Mode }
 import ./headings { Heading, is_heading }
 import ./parser { Mistake }
 import ./plan { Hold }
@@ -14,6 +14,11 @@ pub data Locking {
 // A routine that's left out has no locks.
 pub fn Locking.list_of(self, routine: Str) -> [Hold] {
   if @lists.get(routine) is some(list) { list } else { [] }
+}
+
+// Returns the list of each of the design's routines, as the file has it.
+pub fn Locking.lists_for(self, design: Design) -> List<List<Hold>> {
+  design.routines.map(routine => copy @list_of(routine.name))
 }
 
 pub fn Locking.variables_by_lock(self) -> List<List<Text>> {

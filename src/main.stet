@@ -77,9 +77,8 @@ fn read_design(file: cli.FileOrDash) -> Design {
   parser.parse(text) catch mistake { fail stop_at(file, mistake) }
 }
 
-// With no file, there's nothing to keep.
-fn read_locking(keep: cli.FileOrDash?) -> Locking {
-  file = keep else return Locking {}
+fn read_locking(keep: cli.FileOrDash?) -> Locking? {
+  file = try keep
   text = read_text(file)
   locking.parse(text) catch mistake { fail stop_at(file, mistake) }
 }
@@ -164,7 +163,7 @@ fn compare(design: Design, planned: trial.Outcome, existing: Locking?, length: S
 
   var trials: List<(Str, trial.Outcome?)> = [("this plan", planned)]
   if existing is some(file) {
-    lists = design.routines.map(routine => copy file.list_of(routine.name))
+    lists = file.lists_for(design)
     trials.push(("your locks", trial.run_as_written(design, lists, length, trial.keep_busy)))
   }
 
@@ -194,11 +193,10 @@ fn run(options: Options) {
 
   // The locks that are kept are those of the file that was read, or none if there's no file.
   claim before find_kept(_, _, existing) {
-    if options.keep is none {
-      existing.lock_of.is_empty()
-    } else {
-      any locking.parse(_) returned parsed { identical(parsed, existing) }
-    }
+    (existing is none) == (options.keep is none)
+      and if existing is some(file) {
+        any locking.parse(_) returned parsed { identical(parsed, file) }
+      }
   }
 
   // Each of those that's still needed has its name, its place in the order and its variables.
@@ -262,10 +260,10 @@ fn run(options: Options) {
   planned = planner.make_plan(design, graph, overlaps, options.budget, kept: kept)
   names = name_locks(design, existing, kept, planned.plan)
   losses = overlaps.losses(graph, planned.plan)
-  print(report.describe(design, graph, planned, losses, names, options.keep is not none))
-  if options.keep is not none {
-    print(changes.describe_dangers(design, dangers.find(design, graph, existing)))
-    print(changes.describe(design, existing, planned.plan, names))
+  print(report.describe(design, graph, planned, losses, names, existing))
+  if existing is some(file) {
+    print(changes.describe_dangers(design, dangers.find(design, graph, file)))
+    print(changes.describe(design, file, planned.plan, names))
   }
 
   if options.no_trial { return }
@@ -273,9 +271,7 @@ fn run(options: Options) {
   check_trial(design, options.trial)
   check_open_files(design.threads.size)
   outcome = try_plan(design, planned.plan, names, options.trial)
-  if options.compare {
-    compare(design, outcome, if options.keep is none { none } else { existing }, options.trial)
-  }
+  if options.compare { compare(design, outcome, existing, options.trial) }
 }
 
 fn main() -> u8 {

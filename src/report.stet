@@ -2,6 +2,7 @@
 import ./conflicts { Graph, Need }
 import ./design { Design, Mode, Use, Variable }
 import ./headings { Heading }
+import ./locking { Locking }
 import ./overlap { Loss }
 import ./plan { Hold, Plan }
 import ./planner { Doubt, Planned }
@@ -17,10 +18,10 @@ pub fn describe(
   planned: Planned,
   losses: [Loss],
   lock_names: [Text],
-  is_keeping: Bool = false,
+  existing: Locking? = none,
 ) -> Text {
   plan = planned.plan
-  costs_heading: Heading = if is_keeping { :sharing_costs } else { :budget_costs }
+  costs_heading: Heading = if existing is none { :budget_costs } else { :sharing_costs }
   summary(design, plan, losses)
     + notice(planned.doubt)
     + section(:conflicts, conflicts(design, graph))

@@ -1,5 +1,4 @@
 import ./kept
-import ./locking { Locking }
 import ./model
 import ./overlap { Overlaps }
 import ./parser
@@ -9,7 +8,7 @@ fn report_on(design: Design, budget: planner.Budget) -> Text {
   graph = Graph.new(design)
   overlaps = Overlaps.new(design)
   planned = planner.make_plan(design, graph, overlaps, budget)
-  names = kept.new_names(Locking {}, planned.plan.lock_count())
+  names = kept.new_names([], planned.plan.lock_count())
   describe(design, graph, planned, overlaps.losses(graph, planned.plan), names)
 }
 

@@ -165,7 +165,7 @@ test "in any order of threads, a trial of any lists ends" (seed: u8, is_sorted: 
   design = model.random_design(u64(seed), 6, 6)
   locking = drawn_locking.draw(u64(seed), design)
   var rng = random.new(u64(seed))
-  var lists = design.routines.map(routine => copy locking.list_of(routine.name))
+  var lists = locking.lists_for(design)
   for edit list in lists {
     if is_sorted { list.sort_by(hold => -hold.lock) } else { rng.shuffle(edit list) }
   }
