@@ -5,8 +5,35 @@ import ../plan { Hold, LockList, Plan }
 import ../trial
 import ../trial_report
 import ./output { Stop, print }
+import ./planning { NamedPlan }
+import ./refusals { check_open_files, check_trial }
 
-pub fn try_plan(design: Design, plan: Plan, lock_names: [Text], length: Span) -> trial.Outcome {
+pub fn run_trials(
+  design: Design,
+  existing: Locking?,
+  named: NamedPlan,
+  length: Span,
+  is_comparing: Bool,
+) {
+  // It tries this plan, under its own names.
+  claim before try_plan(tried_design, plan, names, _) {
+    identical(tried_design, design) and identical(plan, named.plan) and names == named.lock_names
+  }
+
+  // What's compared with it is this file, in a trial that's as long.
+  claim before compare(compared, _, file, compared_length) {
+    identical(file, existing) and any try_plan(tried, _, _, time) returned _ {
+      identical(tried, compared) and time == compared_length
+    }
+  }
+
+  check_trial(design, length)
+  check_open_files(design.threads.size)
+  outcome = try_plan(design, named.plan, named.lock_names, length)
+  if is_comparing { compare(design, outcome, existing, length) }
+}
+
+fn try_plan(design: Design, plan: Plan, lock_names: [Text], length: Span) -> trial.Outcome {
   claim before trial.run(tried_design, lists, _, _) {
     identical(tried_design, design) and lists == plan.lists
   }
@@ -34,7 +61,7 @@ spec fn are_as_written(design: Design, file: Locking, lists: [List<Hold>]) -> Bo
   }
 }
 
-pub fn compare(design: Design, planned: trial.Outcome, existing: Locking?, length: Span) {
+fn compare(design: Design, planned: trial.Outcome, existing: Locking?, length: Span) {
   // With a file, the second row is what came of a trial of its lists. No other row has that name.
   claim before trial_report.compare(_, rows, _) {
     (every at, row in rows {
