@@ -1,5 +1,5 @@
 import ./model
-import ./problem { problem_of }
+import ./setup { problem_of }
 
 test "it finds the way to add to kept locks that loses least" (seed: u64, extra: Bool) {
   design = model.random_design(seed, 12, 8)

@@ -1,7 +1,7 @@
 import ./design { Design }
 import ./model
-import ./problem { problem_of }
 import ./plan { Plan }
+import ./setup { problem_of }
 
 fn expect_true_prices(design: Design, merges: [(u8, u8)]) {
   problem = problem_of(design)

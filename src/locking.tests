@@ -1,11 +1,9 @@
 import random
-import ./conflicts { Graph }
 import ./design { Design, Span }
 import ./drawn
 import ./drawn_locking
-import ./overlap { Overlaps }
 import ./planner
-import ./report
+import ./setup { plan_for, report_on }
 import ./trial
 import ./trial_report
 
@@ -40,12 +38,10 @@ test "a file is read whatever its order, spacing and other lines" {
 
 test "a report is read back as the plan that it gives" (seed: u64, budget: planner.Budget?) {
   design = drawn.draw(seed).design
-  graph = Graph.new(design)
-  overlaps = Overlaps.new(design)
-  planned = planner.make_plan(design, graph, overlaps, budget)
+  planned = plan_for(design, budget)
   plan = planned.plan
   names = List.filled_by(plan.lock_count(), at => "L{at + 1}")
-  locking = parse(report.describe(design, graph, planned, overlaps.losses(graph, plan), names))
+  locking = parse(report_on(design, planned))
 
   expect locking.locks == names
   expect design.variables.map(variable => locking.lock_of.get(variable.name)) == plan.lock_of

@@ -1,6 +1,6 @@
 import ./design { Design, Use, Variable }
 import ./model
-import ./problem { problem_of }
+import ./setup { problem_of }
 
 fn expect_fewest(design: Design) {
   problem = problem_of(design)

@@ -1,13 +1,13 @@
 import ./design { Design }
 import ./model
-import ./problem { problem_of }
 import ./overlap { Overlaps }
 import ./plan { Plan }
+import ./setup { problem_of }
 
 // A large design has to make do with this plan, but in a small one the searches would hide its
 // faults.
-pub fn merged_and_moved(design: Design, budget: Int) -> Plan {
-  problem = problem_of(design)
+pub fn merged_and_moved(design: Design, budget: Int, kept: [List<Size>] = []) -> Plan {
+  problem = problem_of(design, kept)
   overlaps = Overlaps.new(design)
   var layout = Layout.new(problem, overlaps)
   merge_free(edit layout)

@@ -2,9 +2,41 @@ import ./design { Variable }
 import ./merging { merged_and_moved }
 import ./model
 import ./parser
+import ./setup { plan_for, problem_of }
 
-fn planned(design: Design, budget: Budget? = none) -> Plan {
-  make_plan(design, Graph.new(design), Overlaps.new(design), budget).plan
+// Makes a plan, and checks what has to hold of every plan.
+fn planned(
+  design: Design,
+  budget: Budget? = none,
+  kept: [List<Size>] = [],
+  work: Int = lossless.max_work,
+) -> Planned {
+  result = plan_for(design, budget, kept, work)
+  plan = result.plan
+  model.expect_sound(design, plan)
+  expect plan.lock_count() <= (budget else design.variables.size)
+  expect Set.of(plan.lock_of.filter_map(lock => lock)).size == plan.lock_count()
+  for lock, group in kept { expect group.all(variable => plan.lock_of[variable] == lock) }
+
+  // New locks are numbered from the quietest to the busiest.
+  loads = lock_loads(design, plan)
+  for lock in kept.size + 1..loads.size { expect loads[lock - 1] < loads[lock] + 1e-9 }
+  result
+}
+
+fn lock_loads(design: Design, plan: Plan) -> List<F64> {
+  var loads = List.filled(plan.lock_count(), 0.0)
+  for at, routine in design.routines {
+    load = routine.callers.sum(caller => F64(routine.takes.micros()) / F64(caller.period.micros()))
+    for hold in plan.lists[at].holds { loads[hold.lock] += load }
+  }
+
+  loads
+}
+
+// Runs the test both without kept locks and with some.
+fn none_or_some_kept(seed: u64, design: Design) -> Groups {
+  if each(false, true) { model.random_kept(seed, design) } else { [] }
 }
 
 test "variables that are always used together share a lock, and unrelated ones don't" {
@@ -18,13 +50,12 @@ test "variables that are always used together share a lock, and unrelated ones d
       calls b every 1s
     """)
 
-  expect planned(design).lock_of == [1, 1, 0]
+  expect planned(design).plan.lock_of == [1, 1, 0]
 }
 
 test "with no budget, nothing is lost, and any further merge would lose something" (seed: u64) {
   design = model.random_design(seed, 7, 8)
-  plan = planned(design)
-  model.expect_sound(design, plan)
+  plan = planned(design).plan
   expect model.lost_share(design, plan) == 0.0
 
   for from in 0..plan.lock_count() {
@@ -36,11 +67,10 @@ test "with no budget, nothing is lost, and any further merge would lose somethin
 }
 
 fn expect_fewest(design: Design) {
-  plan = planned(design)
-  model.expect_sound(design, plan)
+  plan = planned(design).plan
   expect plan.lock_count() == model.fewest_locks(design) and model.lost_share(design, plan) == 0.0
   for budget in max(plan.lock_count(), 1)..=design.variables.size {
-    expect planned(design, budget).lock_of == plan.lock_of
+    expect planned(design, budget).plan.lock_of == plan.lock_of
   }
 }
 
@@ -52,20 +82,15 @@ test "a plan has the fewest locks that lose nothing, whatever budget allows them
 test "a budget is met, and costs nothing unless it forces a merge" (seed: u64, extra: u8) {
   design = model.random_design(seed, 8, 12)
   budget: Budget = 1 + Int(extra) % 6
-  plan = planned(design, budget)
-  model.expect_sound(design, plan)
-  expect plan.lock_count() <= budget
-  expect Set.of(plan.lock_of.filter_map(lock => lock)).size == plan.lock_count()
-  if planned(design).lock_count() <= budget { expect model.lost_share(design, plan) == 0.0 }
+  plan = planned(design, budget).plan
+  if planned(design).plan.lock_count() <= budget { expect model.lost_share(design, plan) == 0.0 }
 }
 
 test "a budget costs something only if no plan that meets it loses nothing" (seed: u64) {
   design = model.random_design(seed, 8, 10)
   fewest = model.fewest_locks(design)
   for budget in max(fewest - 1, 1)..=fewest + 1 {
-    plan = planned(design, budget)
-    model.expect_sound(design, plan)
-    expect plan.lock_count() <= budget
+    plan = planned(design, budget).plan
     expect (model.lost_share(design, plan) > 0.0) == (budget < fewest)
   }
 }
@@ -74,25 +99,21 @@ test "a merge that's free doesn't hide a plan that loses nothing" {
   design = parser.parse(model.misleading)
   expect merged_and_moved(design, 3).lock_count() == 3
 
-  plan = planned(design, each(none, 2, 3))
-  model.expect_sound(design, plan)
+  plan = planned(design, each(none, 2, 3)).plan
   expect plan.lock_count() == 2 and model.lost_share(design, plan) == 0.0
 }
 
 test "a search that runs out of work says so, and the budget is still met" {
   design = parser.parse(model.misleading)
-  result = make_plan(design, Graph.new(design), Overlaps.new(design), 2, work: 3)
-  model.expect_sound(design, result.plan)
-  expect result.doubt == :needless_loss and result.plan.lock_count() <= 2
+  expect planned(design, 2, work: 3).doubt == :needless_loss
 }
 
 test "a budget whose own search is cut short still gets the plan that no budget gets" {
   design = parser.parse(model.misleading)
-  graph = Graph.new(design)
-  expect lossless.find(Problem.new(design, graph, []), 2, 10) == :cut_short
+  expect lossless.find(problem_of(design), 2, 10) == :cut_short
 
-  result = make_plan(design, graph, Overlaps.new(design), 2, work: 10)
-  expect result.doubt is none and result.plan.lock_of == planned(design).lock_of
+  result = planned(design, 2, work: 10)
+  expect result.doubt is none and result.plan.lock_of == planned(design).plan.lock_of
 }
 
 // With little work, either search may be cut short while the other isn't.
@@ -101,24 +122,23 @@ test "whatever the work, a plan's doubts are true, and a roomy budget changes no
   work: u8,
 ) {
   design = model.busy_design(seed, 6, 10)
-  graph = Graph.new(design)
-  overlaps = Overlaps.new(design)
-  fewest = model.fewest_locks(design)
-  unlimited = make_plan(design, graph, overlaps, none, work)
-  expect unlimited.plan.lock_count() <= merged_and_moved(design, 10).lock_count()
+  kept = none_or_some_kept(seed, design)
+  fewest = model.fewest_locks(design, kept)
+  unlimited = planned(design, none, kept, work)
+  expect unlimited.plan.lock_count() <= merged_and_moved(design, 10, kept).lock_count()
 
-  for budget in 1..=10 {
-    Planned { plan, doubt } = make_plan(design, graph, overlaps, budget, work)
-    model.expect_sound(design, plan)
-    expect plan.lock_count() <= budget
+  for budget in max(kept.size, 1)..=10 {
+    Planned { plan, doubt } = planned(design, budget, kept, work)
     if budget >= unlimited.plan.lock_count() {
       expect plan.lock_of == unlimited.plan.lock_of and doubt == unlimited.doubt
     }
 
-    if model.lost_share(design, plan) == 0.0 {
-      expect doubt == :spare_locks or (doubt is none and plan.lock_count() == fewest)
-    } else {
+    if model.loses_more(design, kept, plan) {
       expect doubt == :needless_loss or (doubt is none and budget < fewest)
+    } else if doubt == :spare_locks {
+      expect plan.lock_count() > kept.size
+    } else {
+      expect doubt is none and plan.lock_count() == fewest
     }
   }
 }
@@ -137,23 +157,14 @@ test "the routines that are called least give up their parallelism first" {
       calls steady every 10ms
     """)
 
-  expect planned(design, 2).lock_of == [1, 0, 0]
+  expect planned(design, 2).plan.lock_of == [1, 0, 0]
 }
 
-fn lock_loads(design: Design, plan: Plan) -> List<F64> {
-  var loads = List.filled(plan.lock_count(), 0.0)
-  for at, routine in design.routines {
-    load = routine.callers.sum(caller => F64(routine.takes.micros()) / F64(caller.period.micros()))
-    for hold in plan.lists[at].holds { loads[hold.lock] += load }
-  }
-
-  loads
-}
-
-test "locks are numbered from the quietest to the busiest" (seed: u64, budget: Budget?) {
-  design = model.random_design(seed, 8, 10)
-  loads = lock_loads(design, planned(design, budget))
-  for lock in 1..loads.size { expect loads[lock - 1] < loads[lock] + 1e-9 }
+test "any budget gets a sound plan, numbered from the quietest lock to the busiest" (
+  seed: u64,
+  budget: Budget?,
+) {
+  _ = planned(model.random_design(seed, 8, 10), budget)
 }
 
 // Two locks have to keep apart either b and e, or else a and f, which overlap 50 times less.
@@ -189,13 +200,12 @@ test "a small design doesn't give up a busy pair of routines to spare a quiet on
       calls d every 50ms
     """)
 
-  expect (model.lost_share(design, planned(design, 2)) - 1.0 / 51.0).abs() < 1e-9
+  expect (model.lost_share(design, planned(design, 2).plan) - 1.0 / 51.0).abs() < 1e-9
 }
 
 fn expect_least_loss(design: Design, budget: Budget) {
-  Planned { plan, doubt } = make_plan(design, Graph.new(design), Overlaps.new(design), budget)
-  model.expect_sound(design, plan)
-  expect doubt is none and plan.lock_count() <= budget
+  Planned { plan, doubt } = planned(design, budget)
+  expect doubt is none
   expect model.lost_share(design, plan) < model.least_loss(design, budget) + 1e-9
 }
 
@@ -210,40 +220,30 @@ test "so does the plan of one with fewer variables and more routines" {
 
 test "a dozen routines and ten variables leave no doubt, whatever the budget" (seed: u64) {
   design = model.busy_design(seed, 12, 10)
-  kept: Groups = if each(false, true) { model.random_kept(seed, design) } else { [] }
-  for budget in max(kept.size, 1)..=10 { expect keeping(design, kept, budget).doubt is none }
+  kept = none_or_some_kept(seed, design)
+  for budget in max(kept.size, 1)..=10 { expect planned(design, budget, kept).doubt is none }
 }
 
-test "no one variable would be better off in another lock" {
-  design = model.random_design(u64(each(0..10)), 16, 16)
-  plan = if each(false, true) { planned(design, 3) } else { merged_and_moved(design, 3) }
-  lost = model.lost_share(design, plan)
-  for variable in 0..16 {
-    for lock in 0..plan.lock_count() {
-      var moved = copy plan.lock_of
-      moved[variable] = lock
-      expect model.lost_share(design, Plan.new(design, moved)) > lost - 1e-6
+test "no variable that's placed would be better off in another lock, even with no search" {
+  seed = u64(each(0..10))
+  design = model.random_design(seed, 16, 16)
+  kept = none_or_some_kept(seed, design)
+  plans = [
+    planned(design, 3, kept).plan,
+    planned(design, 3, kept, work: 0).plan,
+    merged_and_moved(design, 3, kept),
+  ]
+  for plan in plans {
+    lost = model.lost_share(design, plan)
+    for variable in 0..16 {
+      if kept.flatten().has(variable) { continue }
+      for lock in 0..plan.lock_count() {
+        var moved = copy plan.lock_of
+        moved[variable] = lock
+        expect model.lost_share(design, Plan.new(design, moved)) > lost - 1e-6
+      }
     }
   }
-}
-
-// Checks what has to hold of every plan that keeps locks.
-fn keeping(
-  design: Design,
-  kept: Groups,
-  budget: Budget?,
-  work: Int = lossless.max_work,
-) -> Planned {
-  result = make_plan(design, Graph.new(design), Overlaps.new(design), budget, work, kept)
-  plan = result.plan
-  model.expect_sound(design, plan)
-  expect plan.lock_count() <= (budget else design.variables.size)
-  expect Set.of(plan.lock_of.filter_map(lock => lock)).size == plan.lock_count()
-  for lock, group in kept { expect group.all(variable => plan.lock_of[variable] == lock) }
-
-  loads = lock_loads(design, plan)
-  for lock in kept.size + 1..loads.size { expect loads[lock - 1] < loads[lock] + 1e-9 }
-  result
 }
 
 test "a plan adds the fewest locks to the kept ones, or else loses the least" (seed: u64) {
@@ -255,33 +255,17 @@ test "a plan adds the fewest locks to the kept ones, or else loses the least" (s
 
   kept = model.random_kept(seed, design)
   fewest = model.fewest_locks(design, kept)
-  unlimited = keeping(design, kept, none)
+  unlimited = planned(design, kept: kept)
   expect unlimited.doubt is none and unlimited.plan.lock_count() == fewest
   expect not model.loses_more(design, kept, unlimited.plan)
 
   for budget in max(kept.size, 1)..=fewest + 1 {
-    Planned { plan, doubt } = keeping(design, kept, budget)
+    Planned { plan, doubt } = planned(design, budget, kept)
     expect doubt is none
     if budget >= fewest {
       expect plan.lock_of == unlimited.plan.lock_of
     } else if budget <= 3 {
       expect model.lost_share(design, plan) < model.least_loss(design, budget, kept) + 1e-6
-    }
-  }
-}
-
-test "whatever the work, the doubts of a plan that keeps locks are true" (seed: u64, work: u8) {
-  design = model.busy_design(seed, 6, 10)
-  kept = model.random_kept(seed, design)
-  fewest = model.fewest_locks(design, kept)
-  for budget in max(kept.size, 1)..=10 {
-    Planned { plan, doubt } = keeping(design, kept, budget, work)
-    if model.loses_more(design, kept, plan) {
-      expect doubt == :needless_loss or (doubt is none and budget < fewest)
-    } else if doubt == :spare_locks {
-      expect plan.lock_count() > kept.size
-    } else {
-      expect doubt is none and plan.lock_count() == fewest
     }
   }
 }
@@ -303,25 +287,9 @@ test "a plan of any size loses the least, or else it owns up" (seed: u64, is_kee
     least = model.least_loss(small, budget, kept)
     for copies in [0, 14, 50] {
       design = with_copies(small, copies)
-      Planned { plan, doubt } = keeping(design, kept, budget)
+      Planned { plan, doubt } = planned(design, budget, kept)
       expect doubt is not none or model.lost_share(design, plan) < least + 1e-6
       if budget == 1 or copies == 0 { expect doubt is none }
-    }
-  }
-}
-
-test "no variable that's added would be better off in another lock, even with no search" {
-  seed = u64(each(0..10))
-  design = model.random_design(seed, 16, 16)
-  kept = model.random_kept(seed, design)
-  plan = keeping(design, kept, 3, work: 0).plan
-  lost = model.lost_share(design, plan)
-  for variable in 0..16 {
-    if kept.flatten().has(variable) { continue }
-    for lock in 0..plan.lock_count() {
-      var moved = copy plan.lock_of
-      moved[variable] = lock
-      expect model.lost_share(design, Plan.new(design, moved)) > lost - 1e-6
     }
   }
 }
@@ -347,6 +315,6 @@ test "a new lock may hold up a pair that a kept lock does" {
       calls d every 1ms
     """)
 
-  expect keeping(design, [[0, 2]], none).plan.lock_of == [0, 1, 0, 1]
-  expect keeping(design, [[0], [2]], none).plan.lock_count() == 4
+  expect planned(design, kept: [[0, 2]]).plan.lock_of == [0, 1, 0, 1]
+  expect planned(design, kept: [[0], [2]]).plan.lock_count() == 4
 }

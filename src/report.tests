@@ -1,27 +1,16 @@
-import ./kept
 import ./model
-import ./overlap { Overlaps }
 import ./parser
 import ./printed
-
-fn report_on(design: Design, budget: planner.Budget) -> Text {
-  graph = Graph.new(design)
-  overlaps = Overlaps.new(design)
-  planned = planner.make_plan(design, graph, overlaps, budget)
-  names = kept.new_names([], planned.plan.lock_count())
-  describe(design, graph, planned, overlaps.losses(graph, planned.plan), names)
-}
+import ./setup { plan_for, report_on }
 
 test "the report is true of a design that loses many pairs to its budget" (seed: u64) {
   design = model.random_design(seed, 12, 10)
-  _ = printed.expect_true_report(design, report_on(design, 2))
+  _ = printed.expect_true_report(design, report_on(design, plan_for(design, 2)))
 }
 
 test "the third line says when fewer locks may do" {
   design = parser.parse(model.misleading)
-  graph = Graph.new(design)
-  planned = planner.make_plan(design, graph, Overlaps.new(design), none, work: 1)
-  expect describe(design, graph, planned, [], ["L1", "L2", "L3"]).lines()[1..4] == [
+  expect report_on(design, plan_for(design, work: 1)).lines()[1..4] == [
     "The plan has 3 locks, and loses no parallelism.",
     "The search was cut short, so fewer locks may also lose nothing.",
     "",
@@ -36,7 +25,7 @@ fn conflicts_in(report: Str) -> List<Str> {
 // A reader takes a routine's name to mean that routine, and anything else to mean the line's own.
 fn expect_clear_conflicts(design: Design) {
   names = design.routines.map(routine => routine.name)
-  for line in conflicts_in(report_on(design, 2)) {
+  for line in conflicts_in(report_on(design, plan_for(design, 2))) {
     (name, some(entries)) = line.trim().cut_text(": ") else panic("not a list: {line}")
     own = names.find_where(each => each == name) else panic("not a routine: {name}")
     understood =
@@ -50,7 +39,7 @@ test "the conflicts are clear when a routine is named with one of the list's own
   seed: u64,
 ) {
   design = model.random_design(seed, 7, 8)
-  for line in conflicts_in(report_on(design, 2)) {
+  for line in conflicts_in(report_on(design, plan_for(design, 2))) {
     for word in line.split_in(ascii_set(" ,:()")) {
       if word.is_empty() or design.routines.any(routine => routine.name == word) { continue }
       var renamed = copy design

@@ -1,19 +1,17 @@
 import random
 import sim
-import ./conflicts { Graph }
 import ./design { Caller }
 import ./drawn_locking
 import ./model
-import ./overlap { Overlaps }
 import ./parser
 import ./planner
 import ./schedule { Call }
+import ./setup { plan_for }
 
 fn sleep_for(time: Duration) { _ = Timer.sleep(time) }
 
 fn try_plan(design: Design, budget: planner.Budget?, length: Span) -> Outcome {
-  plan = planner.make_plan(design, Graph.new(design), Overlaps.new(design), budget).plan
-  run(design, plan.lists, length, sleep_for)
+  run(design, plan_for(design, budget).plan.lists, length, sleep_for)
 }
 
 // Each thread makes one call in the trial's only microsecond, so all four calls begin together.
