@@ -2,6 +2,7 @@ import random
 import ./design { Design, Span }
 import ./drawn
 import ./drawn_locking
+import ./parser { complaint }
 import ./planner
 import ./setup { plan_for, report_on }
 import ./trial
@@ -152,11 +153,6 @@ test "a bare carriage return ends a comment" {
   expect parse(with_routine("# new\rb: write L1")).list_of("b") == [Hold { lock: 0, mode: :write }]
 }
 
-fn complaint(text: Str) -> Text {
-  _ = parse(text) catch mistake { return "{mistake.line}: {mistake.message}" }
-  "accepted"
-}
-
 // These two put a line of their own at line 3, and at line 6.
 fn with_lock(line: Str) -> Text { "{locks_heading}\nL1 guards x\n{line}\n\n{routines_heading}" }
 
@@ -165,46 +161,49 @@ fn with_routine(line: Str) -> Text {
 }
 
 test "nothing may be listed twice" {
-  expect complaint(with_lock("L1 guards y")) == "3: there's already a lock named `L1`"
-  expect complaint(with_lock("L2 guards y x")) == "3: the variable `x` is already listed"
-  expect complaint(with_lock("L2 guards y y")) == "3: the variable `y` is already listed"
-  expect complaint(with_routine("a: NOT PLANNED")) == "6: the routine `a` is already listed"
-  expect complaint(with_routine("b: read L1, write L1")) == "6: the routine takes `L1` twice"
+  expect complaint(parse, with_lock("L1 guards y")) == "3: there's already a lock named `L1`"
+  expect complaint(parse, with_lock("L2 guards y x")) == "3: the variable `x` is already listed"
+  expect complaint(parse, with_lock("L2 guards y y")) == "3: the variable `y` is already listed"
+  expect complaint(parse, with_routine("a: NOT PLANNED")) == "6: the routine `a` is already listed"
+  expect complaint(parse, with_routine("b: read L1, write L1")) == "6: the routine takes `L1` twice"
 
   heading = each(locks_heading, routines_heading)
-  expect complaint(with_routine(heading)) == "6: there's already a heading `{heading}`"
-  expect complaint(with_routine("\n{heading}")) == "7: there's already a heading `{heading}`"
+  expect complaint(parse, with_routine(heading)) == "6: there's already a heading `{heading}`"
+  expect complaint(parse, with_routine("\n{heading}")) == "7: there's already a heading `{heading}`"
 }
 
 test "only the Routines heading is required, and a lock that's taken has to be listed" {
-  expect complaint(routines_heading) == "accepted"
-  expect complaint(each("", "\n\n{locks_heading}\nL1 guards x", "{routines_heading}:"))
+  expect complaint(parse, routines_heading) == "accepted"
+  expect complaint(parse, each("", "\n\n{locks_heading}\nL1 guards x", "{routines_heading}:"))
     == "1: there's no heading `{routines_heading}`"
 
-  expect complaint(with_routine("b: read L1, write l1")) == "6: there's no lock named `l1`"
-  expect complaint("{routines_heading}\na: read L1") == "2: there's no lock named `L1`"
+  expect complaint(parse, with_routine("b: read L1, write l1")) == "6: there's no lock named `l1`"
+  expect complaint(parse, "{routines_heading}\na: read L1") == "2: there's no lock named `L1`"
 }
 
 test "a line with only a comment is counted, but is neither a heading nor blank" {
-  expect complaint("# {routines_heading}") == "1: there's no heading `{routines_heading}`"
-  expect complaint(with_lock("# spare\nL1 guards y")) == "4: there's already a lock named `L1`"
-  expect complaint(with_lock("# spare\n{locks_heading} # again"))
+  expect complaint(parse, "# {routines_heading}") == "1: there's no heading `{routines_heading}`"
+  expect complaint(parse, with_lock("# spare\nL1 guards y"))
+    == "4: there's already a lock named `L1`"
+  expect complaint(parse, with_lock("# spare\n{locks_heading} # again"))
     == "4: there's already a heading `{locks_heading}`"
-  expect complaint("{locks_heading}\n#\n{routines_heading}").starts_with("3: expected")
-  expect complaint("{locks_heading}\n\n#\n{routines_heading}") == "accepted"
+  expect complaint(parse, "{locks_heading}\n#\n{routines_heading}").starts_with("3: expected")
+  expect complaint(parse, "{locks_heading}\n\n#\n{routines_heading}") == "accepted"
 }
 
 test "any other line among the locks is a mistake" {
   for line in ["L2", "L2 guards", "L2 holds y", "a: read L1", "L2 guards # y", "L1: it reads x"] {
-    expect complaint(with_lock(line)).starts_with("3: expected `LOCK guards VARIABLE...`")
-    expect complaint(with_lock("\n{line}")).starts_with("4: expected `LOCK guards VARIABLE...`")
+    expect complaint(parse, with_lock(line)).starts_with("3: expected `LOCK guards VARIABLE...`")
+    expect complaint(parse, with_lock("\n{line}"))
+      .starts_with("4: expected `LOCK guards VARIABLE...`")
   }
 
   for line in ["L-2 guards y", "L2 guards y[1]", "L2 guards y // z", "L2 guards calls"] {
-    expect complaint(with_lock(line)).starts_with("3: `")
+    expect complaint(parse, with_lock(line)).starts_with("3: `")
   }
 
-  expect complaint("{locks_heading}\nL1 guards x\n{routines_heading}").starts_with("3: expected")
+  expect complaint(parse, "{locks_heading}\nL1 guards x\n{routines_heading}")
+    .starts_with("3: expected")
 }
 
 test "any other line among the routines is a mistake" {
@@ -228,11 +227,11 @@ test "any other line among the routines is a mistake" {
   ]
 
   for line in shapes {
-    expect complaint(with_routine(line)).starts_with("6: expected `ROUTINE: ")
-    expect complaint(with_routine("\n{line}")).starts_with("7: expected `ROUTINE: ")
+    expect complaint(parse, with_routine(line)).starts_with("6: expected `ROUTINE: ")
+    expect complaint(parse, with_routine("\n{line}")).starts_with("7: expected `ROUTINE: ")
   }
 
   for line in [": read L1", "b.c: read L1", "thread: no locks", "b:: it reads x"] {
-    expect complaint(with_routine(line)).starts_with("6: `")
+    expect complaint(parse, with_routine(line)).starts_with("6: `")
   }
 }

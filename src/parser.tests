@@ -1,6 +1,12 @@
 import random
 import ./drawn
 
+// Returns the mistake that a parser finds in a text, with its line. locking.tests uses this too.
+pub fn complaint<T>(read: fn(Str) -> T fails Mistake, text: Str) -> Text {
+  _ = read(text) catch mistake { return "{mistake.line}: {mistake.message}" }
+  "accepted"
+}
+
 test "a description is read whatever its order, spacing and comments" {
   design = parse("""
     thread north, south  # two threads that do the same
@@ -41,28 +47,27 @@ test "what's read from a description is just what it says" (seed: u64) {
   expect parse("\u{feff}{description.text()}\n") == description.design
 }
 
-fn complaint(text: Str) -> Text {
-  _ = parse(text) catch mistake { return "{mistake.line}: {mistake.message}" }
-  "accepted"
-}
-
 test "each mistake is reported with its line" {
-  expect complaint("# nothing") == "1: no routines are described"
-  expect complaint("routine a\n\nwrite x")
+  expect complaint(parse, "# nothing") == "1: no routines are described"
+  expect complaint(parse, "routine a\n\nwrite x")
     == "3: expected routine, reads, writes, takes, thread or calls, not `write`"
-  expect complaint("routine a b") == "1: expected `routine NAME`"
-  expect complaint("routine a\nroutine a") == "2: there's already a routine named `a`"
-  expect complaint("routine a\nreads") == "2: expected `reads VARIABLE...`"
-  expect complaint("routine a\nreads x[1]")
+  expect complaint(parse, "routine a b") == "1: expected `routine NAME`"
+  expect complaint(parse, "routine a\nroutine a") == "2: there's already a routine named `a`"
+  expect complaint(parse, "routine a\nreads") == "2: expected `reads VARIABLE...`"
+  expect complaint(parse, "routine a\nreads x[1]")
     == "2: `x[1]` isn't a name: use only A to Z, a to z, digits and _"
-  expect complaint("routine a\nthread t\nwrites x") == "3: `writes` belongs under a `routine` line"
-  expect complaint("routine a\ntakes 1 ms") == "2: expected `takes TIME`, as in `takes 20us`"
-  expect complaint("routine a\ntakes 1s\ntakes 2s") == "3: this routine already has a `takes` line"
-  expect complaint("thread") == "1: expected `thread NAME...`"
-  expect complaint("thread t u t") == "1: there's already a thread named `t`"
-  expect complaint("routine a\ncalls a every 1s") == "2: `calls` belongs under a `thread` line"
-  expect complaint("thread t\ncalls a 1s") == "2: expected `calls ROUTINE every TIME`"
-  expect complaint("thread t\ncalls b every 1s\nroutine a") == "2: there's no routine named `b`"
+  expect complaint(parse, "routine a\nthread t\nwrites x")
+    == "3: `writes` belongs under a `routine` line"
+  expect complaint(parse, "routine a\ntakes 1 ms") == "2: expected `takes TIME`, as in `takes 20us`"
+  expect complaint(parse, "routine a\ntakes 1s\ntakes 2s")
+    == "3: this routine already has a `takes` line"
+  expect complaint(parse, "thread") == "1: expected `thread NAME...`"
+  expect complaint(parse, "thread t u t") == "1: there's already a thread named `t`"
+  expect complaint(parse, "routine a\ncalls a every 1s")
+    == "2: `calls` belongs under a `thread` line"
+  expect complaint(parse, "thread t\ncalls a 1s") == "2: expected `calls ROUTINE every TIME`"
+  expect complaint(parse, "thread t\ncalls b every 1s\nroutine a")
+    == "2: there's no routine named `b`"
 }
 
 // Each of these is wrong under any heading.
@@ -92,17 +97,17 @@ test "a mistake anywhere in a description is reported with its line" (seed: u64,
   for bad_line in bad_lines {
     var spoiled = copy lines
     spoiled.insert(at, bad_line)
-    expect complaint(spoiled.join("\n")).cut(':').0 == "{at + 1}"
+    expect complaint(parse, spoiled.join("\n")).cut(':').0 == "{at + 1}"
   }
 }
 
 test "a call to a missing routine is only reported if no line has another mistake" {
-  expect complaint("thread t\ncalls a every 1s\nroutine a b") == "3: expected `routine NAME`"
+  expect complaint(parse, "thread t\ncalls a every 1s\nroutine a b") == "3: expected `routine NAME`"
 }
 
 test "a time has to be positive and have a unit" {
   word = each("0s", "-1s", "20", "900ns", "soon", "99999999999y")
-  expect complaint("routine a\ntakes {word}")
+  expect complaint(parse, "routine a\ntakes {word}")
     == "2: `{word}` isn't a time of 1us or more, such as 20us, 1.5ms or 2s"
 }
 
@@ -110,7 +115,7 @@ test "a damaged description is read or refused, without a panic" (position: u8, 
   var input = copy "routine a\nreads x y\nwrites z\ntakes 5us\nthread t u\ncalls a every 1s".bytes
   at = Int(position) % input.size
   if new_byte is some(byte) { input[at] = byte } else { input.truncate(at) }
-  _ = complaint(input.utf8_lossy())
+  _ = complaint(parse, input.utf8_lossy())
 }
 
 fn not_a_name(line: Int, word: Str) -> Text {
@@ -118,29 +123,33 @@ fn not_a_name(line: Int, word: Str) -> Text {
 }
 
 test "a second statement on a line isn't read as more names" {
-  expect complaint("routine a\nreads timing_plan, writes phase") == not_a_name(2, "writes")
-  expect complaint("routine a\nwrites phase takes 20us") == not_a_name(2, "takes")
-  expect complaint("routine a\nthread outputs calls a every 2ms") == not_a_name(2, "calls")
+  expect complaint(parse, "routine a\nreads timing_plan, writes phase") == not_a_name(2, "writes")
+  expect complaint(parse, "routine a\nwrites phase takes 20us") == not_a_name(2, "takes")
+  expect complaint(parse, "routine a\nthread outputs calls a every 2ms") == not_a_name(2, "calls")
 }
 
 test "a line of the wrong shape is reported for that, even if it has a second statement" {
-  expect complaint("routine a reads x") == "1: expected `routine NAME`"
-  expect complaint("routine a\ntakes 1s writes x") == "2: expected `takes TIME`, as in `takes 20us`"
-  expect complaint("thread t\ncalls a every 1s thread u")
+  expect complaint(parse, "routine a reads x") == "1: expected `routine NAME`"
+  expect complaint(parse, "routine a\ntakes 1s writes x")
+    == "2: expected `takes TIME`, as in `takes 20us`"
+  expect complaint(parse, "thread t\ncalls a every 1s thread u")
     == "2: expected `calls ROUTINE every TIME`"
-  expect complaint("thread t\nreads x writes y") == "2: `reads` belongs under a `routine` line"
+  expect complaint(parse, "thread t\nreads x writes y")
+    == "2: `reads` belongs under a `routine` line"
 }
 
 test "of the wrong words on a line, the first is reported" {
-  expect complaint("routine a\nwrites x takes 1.5ms") == not_a_name(2, "takes")
-  expect complaint("thread t\ncalls thread every soon") == not_a_name(2, "thread")
-  expect complaint("routine a\nreads x[1] writes y")
+  expect complaint(parse, "routine a\nwrites x takes 1.5ms") == not_a_name(2, "takes")
+  expect complaint(parse, "thread t\ncalls thread every soon") == not_a_name(2, "thread")
+  expect complaint(parse, "routine a\nreads x[1] writes y")
     == "2: `x[1]` isn't a name: use only A to Z, a to z, digits and _"
-  expect complaint("thread t\nthread t calls a every 1s") == "2: there's already a thread named `t`"
+  expect complaint(parse, "thread t\nthread t calls a every 1s")
+    == "2: there's already a thread named `t`"
 }
 
 test "a call to a badly spelled routine is reported as a call to a missing one" {
-  expect complaint("routine a\nthread t\ncalls a.b every 1s") == "3: there's no routine named `a.b`"
+  expect complaint(parse, "routine a\nthread t\ncalls a.b every 1s")
+    == "3: there's no routine named `a.b`"
 }
 
 // The lines of a correct description, in which no two things have the same name.
@@ -171,12 +180,12 @@ fn random_lines(seed: u64) -> List<Text> {
 
 test "any two statements that are run together are reported with their line" (seed: u64) {
   lines = random_lines(seed)
-  expect complaint(lines.join("\n")) == "accepted"
+  expect complaint(parse, lines.join("\n")) == "accepted"
 
   for at in 1..lines.size {
     for gap in [" ", ",", ", ", "\t", "\r"] {
       text = lines[..at].join("\n") + gap + lines[at..].join("\n")
-      expect complaint(text).cut(':').0 == "{at}"
+      expect complaint(parse, text).cut(':').0 == "{at}"
     }
   }
 }
@@ -209,11 +218,13 @@ fn descriptions_naming(name: Str) -> List<(Int, Text)> {
 
 test "the six words that begin a statement are never names, but words like them are" {
   word = each("routine", "reads", "writes", "takes", "thread", "calls")
-  for (line, text) in descriptions_naming(word) { expect complaint(text) == not_a_name(line, word) }
+  for (line, text) in descriptions_naming(word) {
+    expect complaint(parse, text) == not_a_name(line, word)
+  }
 
   capitalized = word[..1].upper_ascii() + word[1..]
   names: List<Text> = [capitalized, "{word}1", "my_{word}", word[..word.size - 1], "every"]
   for name in names {
-    for (_, text) in descriptions_naming(name) { expect complaint(text) == "accepted" }
+    for (_, text) in descriptions_naming(name) { expect complaint(parse, text) == "accepted" }
   }
 }

@@ -123,9 +123,8 @@ fn expect_routines(design: Design, plan: Plan, lock_names: [Text], lines: [Str])
       expect rest[0] == "  {routine.name}: NOT PLANNED, since no thread calls it"
       expect reasons.is_empty()
     } else {
-      holds =
-        plan.lists[at].holds.map(hold => "{hold.mode.name} {lock_names[hold.lock]}").join(", ")
-      expect rest[0] == "  {routine.name}: {if holds.is_empty() { "no locks" } else { holds[..] }}"
+      list = drawn_locking.list_text(plan.lists[at].holds, lock_names)
+      expect rest[0] == "  {routine.name}: {list}"
       expect_reasons(design, plan, lock_names, at, reasons)
     }
 
