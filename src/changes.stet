@@ -11,7 +11,7 @@ pub fn describe_dangers(design: Design, dangers: Dangers) -> Text {
   var out = ""
   for collision in dangers.collisions {
     first = design.routines[collision.first].name
-    second = report.rival_name(design, collision.first, collision.second)
+    second = report.name_beside(design, collision.first, collision.second)
     variables = collision.variables.map(at => design.variables[at].name[..])
     out.add("  {first} and {second} can collide on {variables.join(", ")}\n")
   }

@@ -3,7 +3,7 @@ import bitset { BitSet }
 import ./design { Design, Mode, Routine, Use, Variable }
 
 // A use of a variable that has to be locked, and one of the uses that it conflicts with.
-pub data Need { use: Use, rival: Use }
+pub data Need { use: Use, other_use: Use }
 
 // The routines that use some variables or hold a lock. Every writer is also a user.
 pub data Members { writers: BitSet = BitSet.new(), users: BitSet = BitSet.new() }
@@ -27,7 +27,7 @@ pub spec fn is_conflict(routines: [Routine], a: Use, b: Use) -> Bool {
 
 // This use of the variable conflicts with one of its uses, which may be the same one.
 pub spec fn is_contested(routines: [Routine], variable: Variable, use: Use) -> Bool {
-  any rival in variable.uses { is_conflict(routines, use, rival) }
+  any other in variable.uses { is_conflict(routines, use, other) }
 }
 
 pub spec fn are_concurrent(routines: [Routine], a: Int, b: Int) -> Bool {
@@ -100,19 +100,19 @@ pub fn find_needs(routines: [Routine], variable: Variable) -> List<Need> {
 
   claim every need in result {
     variable.uses.has(need.use)
-      and variable.uses.has(need.rival)
-      and is_conflict(routines, need.use, need.rival)
+      and variable.uses.has(need.other_use)
+      and is_conflict(routines, need.use, need.other_use)
   }
 
   writes = variable.uses.filter(use => use.mode == :write)
   var needs = List<Need>()
   for use in variable.uses {
     candidates = if use.mode == :write { variable.uses[..] } else { writes[..] }
-    rival = candidates.first_where(other => {
+    other_use = candidates.first_where(other => {
       can_run_together(routines[use.routine], routines[other.routine])
     })
 
-    if rival is some(found) { needs.push(Need { use, rival: found }) }
+    if other_use is some(found) { needs.push(Need { use, other_use: found }) }
   }
 
   needs
@@ -138,34 +138,34 @@ pub fn Members.add(edit self, routine: Size, mode: Mode) {
   if mode == :write { @writers.add(routine) }
 }
 
-// Returns the members that can't overlap this routine, which has to be a member too.
-pub fn Members.rivals_of(self, routine: Size) -> read BitSet {
+// Returns the members that are shut out while this one has the lock.
+pub fn Members.excluded_by(self, routine: Size) -> read BitSet {
   if @writers.has(routine) { @users } else { @writers }
 }
 
 // Marks each two routines that have to lock a variable, if either of them writes it.
-pub fn mark_rivals(edit rivals: [BitSet], needs: [Need]) {
-  claim every a, others in rivals {
+pub fn mark_excluded(edit excluded: [BitSet], needs: [Need]) {
+  claim every a, others in excluded {
     every b: Int {
-      others.has(b) == ((old rivals)[a].has(b) or are_rivals(needs, a, b))
+      others.has(b) == ((old excluded)[a].has(b) or are_excluded(needs, a, b))
     }
   }
 
   members = Members.of(needs)
   users = members.users.list()
   for at, routine in users {
-    invariant every a, others in rivals {
+    invariant every a, others in excluded {
       every b: Int {
         others.has(b)
-          == ((old rivals)[a].has(b) or (users[..at].has(a) and are_rivals(needs, a, b)))
+          == ((old excluded)[a].has(b) or (users[..at].has(a) and are_excluded(needs, a, b)))
       }
     }
 
-    rivals[routine].add_all(members.rivals_of(routine))
+    excluded[routine].add_all(members.excluded_by(routine))
   }
 }
 
-pub spec fn are_rivals(needs: [Need], a: Int, b: Int) -> Bool {
+pub spec fn are_excluded(needs: [Need], a: Int, b: Int) -> Bool {
   any x in needs {
     any y in needs {
       x.use.routine == a and y.use.routine == b and (x.use.mode == :write or y.use.mode == :write)
@@ -173,12 +173,16 @@ pub spec fn are_rivals(needs: [Need], a: Int, b: Int) -> Bool {
   }
 }
 
-proof fn concurrent_rivals_conflict(routines: [Routine], variable: Variable, needs: [Need]) {
+proof fn concurrent_exclusions_are_conflicts(
+  routines: [Routine],
+  variable: Variable,
+  needs: [Need],
+) {
   require are_needs_of(routines, variable, needs)
   claim every a: Int {
     every b: Int {
       conflict_on(routines, variable, a, b)
-        == (are_concurrent(routines, a, b) and are_rivals(needs, a, b))
+        == (are_concurrent(routines, a, b) and are_excluded(needs, a, b))
     }
   }
 }
@@ -215,8 +219,8 @@ pub fn Graph.new(design: Design) -> Graph {
       }
     }
 
-    proof concurrent_rivals_conflict(design.routines, design.variables[at], variable_needs)
-    mark_rivals(edit conflicting, variable_needs)
+    proof concurrent_exclusions_are_conflicts(design.routines, design.variables[at], variable_needs)
+    mark_excluded(edit conflicting, variable_needs)
   }
 
   var independent = List<BitSet>()

@@ -80,10 +80,10 @@ fn unguarded_pairs(graph: Graph, lists: [List<Hold>], lock_count: Size) -> List<
       invariant every b: Int {
         unguarded.has(b)
           == (graph.conflicting[first].has(b)
-            and every done in 0..at { not holders[list[done].lock].rivals_of(first).has(b) })
+            and every done in 0..at { not holders[list[done].lock].excluded_by(first).has(b) })
       }
 
-      unguarded.remove_all(holders[hold.lock].rivals_of(first))
+      unguarded.remove_all(holders[hold.lock].excluded_by(first))
     }
 
     prove every b: Int { unguarded.has(b) == is_unguarded(graph, lists, first, b) }

@@ -145,7 +145,7 @@ pub fn Layout.prices(self, group: Members) -> Prices {
   for routine in group.users.iter() {
     // A pair that some lock already keeps apart has nothing more to lose.
     var free = copy @problem.free[routine]
-    for lock in @held[routine] { free.remove_all(@locks[lock].members.rivals_of(routine)) }
+    for lock in @held[routine] { free.remove_all(@locks[lock].members.excluded_by(routine)) }
 
     edit prices = if group.writers.has(routine) { with_writers } else { with_readers }
     add_where(edit prices, @overlaps.rows[routine], free.key())

@@ -120,8 +120,8 @@ pub fn loses_nothing(problem: Problem, groups: [List<Size>]) -> Bool {
   true
 }
 
-// Tells which variables can share a lock for free.
-type Rivalry { problem: read Problem, footprints: List<Footprint> }
+// Tells which variables clash, which means that they can't share a lock for free.
+type Clashes { problem: read Problem, footprints: List<Footprint> }
   claim @footprints.size == @problem.needs.size
   claim every variable, footprint in @footprints {
     every routine: Int {
@@ -130,34 +130,33 @@ type Rivalry { problem: read Problem, footprints: List<Footprint> }
     }
   }
 
-fn Rivalry.new(problem: Problem) -> Rivalry {
+fn Clashes.new(problem: Problem) -> Clashes {
   claim identical(result.problem, problem)
 
   var footprints = List<Footprint>()
   for variable in 0..problem.needs.size { footprints.push(Footprint.of(problem, [variable])) }
-  Rivalry { problem, footprints }
+  Clashes { problem, footprints }
 }
 
-// Returns the variables that can't share a lock with this one for free.
-fn Rivalry.rivals_of(self, variable: Size) -> BitSet {
+fn Clashes.clashing_with(self, variable: Size) -> BitSet {
   claim every other: Int {
     result.has(other)
       == (holds_up(@problem, variable, other) or holds_up(@problem, other, variable))
   }
 
   own = @footprints[variable]
-  var rivals = BitSet.new()
+  var clashing = BitSet.new()
   for at, other in @footprints {
     invariant every done: Int {
-      rivals.has(done)
+      clashing.has(done)
         == (done < at
           and (holds_up(@problem, variable, done) or holds_up(@problem, done, variable)))
     }
 
-    if own.clashes_with(other) and at != variable { rivals.add(at) }
+    if own.clashes_with(other) and at != variable { clashing.add(at) }
   }
 
-  rivals
+  clashing
 }
 
 // Chooses the variable to place next. That decides how soon the search ends, but not its answer.
@@ -174,12 +173,12 @@ fn Ranking.new(footprints: [Footprint], kept_count: Size) -> Ranking {
   scores = footprints.map(footprint => Int(footprint.bystanders.count()))
   var ranking = Ranking { barred: List.filled(footprints.size, BitSet.new()), scores }
   for lock in 0..kept_count {
-    var rivals = BitSet.new()
+    var clashing = BitSet.new()
     for at in kept_count..footprints.size {
-      if footprints[lock].clashes_with(footprints[at]) { rivals.add(at) }
+      if footprints[lock].clashes_with(footprints[at]) { clashing.add(at) }
     }
 
-    _ = ranking.bar(lock, rivals)
+    _ = ranking.bar(lock, clashing)
   }
 
   ranking
@@ -228,25 +227,25 @@ fn kinds_of(problem: Problem) -> Groups {
     every variable in kind { are_alike(problem, variable, kind[0]) }
   }
 
-  rivalry = Rivalry.new(problem)
+  clashes = Clashes.new(problem)
   var kinds = Map<(List<u64>, List<u64>), List<Size>>()
   for variable in problem.variables_to_place() {
     invariant every key, kind in kinds {
       kind.size > 0 and every member in kind {
-        needs_lock(problem.needs, member) and rivalry.footprints[member].key() == key
+        needs_lock(problem.needs, member) and clashes.footprints[member].key() == key
       }
     }
 
-    kinds.get_or_insert(rivalry.footprints[variable].key(), []).push(variable)
+    kinds.get_or_insert(clashes.footprints[variable].key(), []).push(variable)
   }
 
   prove every _, kind in kinds {
     every variable in kind { are_alike(problem, variable, kind[0]) }
   } by {
-    one_key_is_one_set(rivalry.footprints[variable].users, rivalry.footprints[kind[0]].users)
+    one_key_is_one_set(clashes.footprints[variable].users, clashes.footprints[kind[0]].users)
     one_key_is_one_set(
-      rivalry.footprints[variable].bystanders,
-      rivalry.footprints[kind[0]].bystanders,
+      clashes.footprints[variable].bystanders,
+      clashes.footprints[kind[0]].bystanders,
     )
   }
 
@@ -362,10 +361,10 @@ fn place_all(problem: Problem, budget: Int, edit work_left: Int) -> Answer {
   if work_left < ranking_work { return :cut_short }
   work_left -= ranking_work
 
-  rivalry = Rivalry.new(problem)
-  ranking = Ranking.new(rivalry.footprints, problem.kept.size)
+  clashes = Clashes.new(problem)
+  ranking = Ranking.new(clashes.footprints, problem.kept.size)
   var search = Search { work_left, ranking, waiting, groups: problem.kept }
-  answer = search.place_rest(rivalry, budget)
+  answer = search.place_rest(clashes, budget)
   work_left = search.work_left
   answer
 }
@@ -409,32 +408,32 @@ proof fn has_room(
 }
 
 // Tries the hardest variable in each group that it can join, and then in a new one.
-fn Search.place_rest(edit self, rivalry: Rivalry, budget: Int) -> Answer {
+fn Search.place_rest(edit self, clashes: Clashes, budget: Int) -> Answer {
   proved require @groups.size <= budget
-  proved require are_started(rivalry.problem.needs, @groups)
-    and are_lossless(rivalry.problem, @groups)
+  proved require are_started(clashes.problem.needs, @groups)
+    and are_lossless(clashes.problem, @groups)
   proved require every variable: Int {
-    if @waiting.has(variable) { needs_lock(rivalry.problem.needs, variable) }
+    if @waiting.has(variable) { needs_lock(clashes.problem.needs, variable) }
   }
 
   claim if result is :found(groups) {
-    groups.size <= budget and are_lossless(rivalry.problem, groups) and extends(groups, old @groups)
+    groups.size <= budget and are_lossless(clashes.problem, groups) and extends(groups, old @groups)
   }
 
   claim if result is :impossible {
     @groups == old @groups
       and (every variable: Int { @waiting.has(variable) == (old @waiting).has(variable) })
       and every lock_of: List<Size?> {
-        not completes(rivalry.problem, lock_of, budget, old @groups)
+        not completes(clashes.problem, lock_of, budget, old @groups)
       }
   }
 
   variable = @waiting.list().max_by(other => @ranking.scores[other]) else return :found(@groups)
-  if @work_left < rivalry.footprints.size { return :cut_short }
-  @work_left -= rivalry.footprints.size
+  if @work_left < clashes.footprints.size { return :cut_short }
+  @work_left -= clashes.footprints.size
 
   @waiting.remove(variable)
-  rivals = rivalry.rivals_of(variable)
+  clashing = clashes.clashing_with(variable)
   for lock in 0..@groups.size {
     invariant @groups == old @groups
     invariant every other: Int {
@@ -442,33 +441,33 @@ fn Search.place_rest(edit self, rivalry: Rivalry, budget: Int) -> Answer {
     }
 
     invariant every lock_of: List<Size?> {
-      if completes(rivalry.problem, lock_of, budget, @groups) {
+      if completes(clashes.problem, lock_of, budget, @groups) {
         every tried in 0..lock {
           lock_of_group(lock_of, @groups[tried]) != lock_in(lock_of, variable)
         }
       }
     }
 
-    if @groups[lock].any(other => rivals.has(other)) { continue }
+    if @groups[lock].any(other => clashing.has(other)) { continue }
     @groups[lock].push(variable)
-    barred = @ranking.bar(lock, rivals)
-    answer = @place_rest(rivalry, budget)
+    barred = @ranking.bar(lock, clashing)
+    answer = @place_rest(clashes, budget)
     if answer is not :impossible { return answer }
     @ranking.unbar(lock, barred)
     _ = @groups[lock].pop()
   }
 
   prove every lock_of: List<Size?> {
-    if completes(rivalry.problem, lock_of, budget, @groups) { @groups.size < budget }
+    if completes(clashes.problem, lock_of, budget, @groups) { @groups.size < budget }
   } by {
-    has_room(rivalry.problem, lock_of, budget, @groups, variable)
+    has_room(clashes.problem, lock_of, budget, @groups, variable)
   }
 
   if @groups.size < budget {
     lock = @groups.size
     @groups.push([variable])
-    barred = @ranking.bar(lock, rivals)
-    answer = @place_rest(rivalry, budget)
+    barred = @ranking.bar(lock, clashing)
+    answer = @place_rest(clashes, budget)
     if answer is not :impossible { return answer }
     @ranking.unbar(lock, barred)
     _ = @groups.pop()

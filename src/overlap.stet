@@ -48,8 +48,8 @@ pub fn Overlaps.losses(self, graph: Graph, plan: Plan) -> List<Loss> {
   for first, list in plan.lists {
     var free = copy graph.independent[first]
     for hold in list.holds {
-      rivals = holders[hold.lock].rivals_of(first)
-      for second in rivals.iter_from(first + 1) {
+      excluded = holders[hold.lock].excluded_by(first)
+      for second in excluded.iter_from(first + 1) {
         // `safe` has each pair in both orders.
         if free.remove(second) {
           losses.push(Loss {

@@ -149,17 +149,17 @@ fn expect_reasons(design: Design, plan: Plan, lock_names: [Text], routine: Size,
 }
 
 fn true_reasons(design: Design, variable: Variable, use: Use, lock: Str) -> List<Text> {
-  rivals =
+  other_uses =
     variable.uses.filter(other => model.conflict_on(design, variable, use.routine, other.routine))
-  if rivals.is_empty() {
+  if other_uses.is_empty() {
     expect use.mode == :read
     return ["    it reads {variable.name} with no lock, since only its own thread writes that"]
   }
 
   start = "    {lock}: it {use.mode.name}s {variable.name}"
-  rivals.map(rival => {
-    if rival.routine == use.routine { return "{start}, and more than one thread calls it" }
-    "{start}, which {design.routines[rival.routine].name} {rival.mode.name}s on another thread"
+  other_uses.map(other => {
+    if other.routine == use.routine { return "{start}, and more than one thread calls it" }
+    "{start}, which {design.routines[other.routine].name} {other.mode.name}s on another thread"
   })
 }
 

@@ -1,7 +1,7 @@
 // What's left for the planner to decide once the kept locks are in place. Its heuristic and its
 // searches all work on this.
 import bitset { BitSet }
-import ./conflicts { Graph, Members, Need, are_needs_of, are_rivals, is_graph_of, mark_rivals }
+import ./conflicts { Graph, Members, Need, are_needs_of, are_excluded, is_graph_of, mark_excluded }
 import ./design { Design, Mode }
 import ./groups { Groups, needs_lock }
 import ./kept { are_free, must_lock, separates }
@@ -48,10 +48,10 @@ pub fn Problem.new(design: Design, graph: Graph, kept: [List<Size>]) -> Problem 
     }
 
     prove every a: Int {
-      every b: Int { separates(design, group, a, b) == are_rivals(needs, a, b) }
+      every b: Int { separates(design, group, a, b) == are_excluded(needs, a, b) }
     }
 
-    mark_rivals(edit held_up, needs)
+    mark_excluded(edit held_up, needs)
   }
 
   for routine, others in held_up { problem.free[routine].remove_all(others) }

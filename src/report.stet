@@ -66,15 +66,16 @@ fn conflicts(design: Design, graph: Graph) -> Text {
   var out = ""
   for at, routine in design.routines {
     if graph.conflicting[at].is_empty() { continue }
-    others = graph.conflicting[at].iter().map(other => rival_name(design, at, other))
+    others = graph.conflicting[at].iter().map(other => name_beside(design, at, other))
     out.add("  {routine.name}: {others.join(", ")}\n")
   }
 
   out
 }
 
-pub fn rival_name(design: Design, routine: Size, rival: Size) -> Str {
-  if rival == routine { "(itself)" } else { design.routines[rival].name }
+// What another routine is called on a line that's about this one.
+pub fn name_beside(design: Design, routine: Size, other: Size) -> Str {
+  if other == routine { "(itself)" } else { design.routines[other].name }
 }
 
 fn locks(design: Design, plan: Plan, lock_names: [Text]) -> Text {
@@ -159,8 +160,8 @@ pub fn lock_list(holds: [Hold], lock_names: [Text]) -> Text {
 }
 
 fn why_locked(design: Design, need: Need) -> Text {
-  if need.rival.routine == need.use.routine { return "and more than one thread calls it" }
-  "which {design.routines[need.rival.routine].name} {verb(need.rival.mode)} on another thread"
+  if need.other_use.routine == need.use.routine { return "and more than one thread calls it" }
+  "which {design.routines[need.other_use.routine].name} {verb(need.other_use.mode)} on another thread"
 }
 
 table verb(mode: Mode) -> Str {

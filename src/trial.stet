@@ -207,15 +207,15 @@ fn Outcome.make_call(
     if lock_wait is some(time) { wait = (wait else 0s) + time }
   }
 
-  met = use_variables(routine, hazards.rivals[routine], work)
+  met = use_variables(routine, hazards.sharers[routine], work)
   for hold in reverse holds { Locks.release(hold.lock, hold.mode) }
   @collisions += hazards.collisions(routine, met)
   @routines[routine].record(wait)
 }
 
-// Does a routine's work, and returns the rivals that were at work when it began.
-fn use_variables(routine: Size, rivals: BitSet, work: fn()) -> List<Size> {
-  met = Watch.enter(routine, rivals)
+// Does a routine's work, and returns the sharers that were at work when it began.
+fn use_variables(routine: Size, sharers: BitSet, work: fn()) -> List<Size> {
+  met = Watch.enter(routine, sharers)
   work()
   Watch.leave(routine)
   met

@@ -15,9 +15,9 @@ pub port type Watcher { calls: Map<Size, Size> = Map() }
 
 pub fn Watcher.new() -> Watcher { Watcher {} }
 
-// Returns those of the routine's rivals that already have a call under way.
-pub fn Watcher.enter(edit self, routine: Size, rivals: BitSet) -> List<Size> {
-  met = @calls.filter_map((other, _) => if rivals.has(other) { other } else { none })
+// Returns those of the routine's sharers that already have a call under way.
+pub fn Watcher.enter(edit self, routine: Size, sharers: BitSet) -> List<Size> {
+  met = @calls.filter_map((other, _) => if sharers.has(other) { other } else { none })
   @calls.get_or_insert(routine, 0) += 1
   met
 }
@@ -28,27 +28,28 @@ pub fn Watcher.leave(edit self, routine: Size) {
   if count == 0 { @calls.swap_remove(routine) }
 }
 
-// A routine's rivals are those that share a variable with it, where either of the two writes it.
-pub type Hazards { pub readonly rivals: List<BitSet>, reaches: List<Reach> }
+// A routine's sharers are those that have a variable in common with it, which either of them
+// writes.
+pub type Hazards { pub readonly sharers: List<BitSet>, reaches: List<Reach> }
 
 pub fn Hazards.new(design: Design) -> Hazards {
-  var rivals = List.filled(design.routines.size, BitSet.new())
+  var sharers = List.filled(design.routines.size, BitSet.new())
   for variable in design.variables {
     users = BitSet.of(variable.uses.map(use => use.routine))
     writers = BitSet.of(variable.uses.filter(use => use.mode == :write).map(use => use.routine))
     for use in variable.uses {
-      rivals[use.routine].add_all(if use.mode == :write { users } else { writers })
+      sharers[use.routine].add_all(if use.mode == :write { users } else { writers })
     }
   }
 
-  Hazards { rivals, reaches: reaches_of(design) }
+  Hazards { sharers, reaches: reaches_of(design) }
 }
 
-// On how many of its variables a call collided, if it met these rivals.
+// On how many of its variables a call collided, if it met these sharers.
 pub fn Hazards.collisions(self, routine: Size, met: [Size]) -> Size {
   var variables = BitSet.new()
-  for rival in met {
-    variables.add_all(@reaches[routine].contested_with(@reaches[rival]))
+  for sharer in met {
+    variables.add_all(@reaches[routine].contested_with(@reaches[sharer]))
   }
 
   variables.count()

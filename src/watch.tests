@@ -10,11 +10,11 @@ test "only a use that overlaps a write collides" (first: Mode, second: Mode) {
   })
 
   with Watch = Watcher.new() {
-    expect Watch.enter(0, hazards.rivals[0]).is_empty()
-    met = Watch.enter(1, hazards.rivals[1])
+    expect Watch.enter(0, hazards.sharers[0]).is_empty()
+    met = Watch.enter(1, hazards.sharers[1])
     expect hazards.collisions(1, met) == Int(first == :write or second == :write)
     Watch.leave(0)
     Watch.leave(1)
-    expect Watch.enter(2, hazards.rivals[2]).is_empty()
+    expect Watch.enter(2, hazards.sharers[2]).is_empty()
   }
 }

@@ -12,8 +12,8 @@ spec fn has_need(problem: Problem, variable: Int, routine: Int, mode: Mode) -> B
   }
 }
 
-// A writer of a variable is never independent of its other users.
-proof fn rivals_are_not_independent(
+// A variable's writer and any of its users either conflict or can't run together.
+proof fn a_writer_is_never_free_of_a_user(
   design: Design,
   kept: [List<Size>],
   problem: Problem,
@@ -39,7 +39,7 @@ proof fn kept_locks_lose_nothing_more(design: Design, kept: [List<Size>], proble
       }
     }
   } by {
-    rivals_are_not_independent(
+    a_writer_is_never_free_of_a_user(
       design, kept, problem, variable, x.use.routine, y.use.routine, y.use.mode,
     )
   }
@@ -83,7 +83,7 @@ proof fn group_holds_up_nobody(
   if group.first_where(at => has_need(problem, at, a, :write)) is some(first)
       and group.first_where(at => has_need(problem, at, b, mode)) is some(second) {
     if first == second {
-      rivals_are_not_independent(design, kept, problem, first, a, b, mode)
+      a_writer_is_never_free_of_a_user(design, kept, problem, first, a, b, mode)
     }
   }
 }
