@@ -9,10 +9,10 @@ pub fn describe_dangers(design: Design, dangers: Dangers) -> Text {
   claim result.is_empty() == dangers.is_empty()
 
   var out = ""
-  for collision in dangers.collisions {
-    first = design.routines[collision.first].name
-    second = report.name_beside(design, collision.first, collision.second)
-    variables = collision.variables.map(at => design.variables[at].name[..])
+  for pair in dangers.unguarded {
+    first = design.routines[pair.first].name
+    second = report.name_beside(design, pair.first, pair.second)
+    variables = pair.variables.map(at => design.variables[at].name[..])
     out.add("  {first} and {second} can collide on {variables.join(", ")}\n")
   }
 

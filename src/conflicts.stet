@@ -138,7 +138,7 @@ pub fn Members.add(edit self, routine: Size, mode: Mode) {
   if mode == :write { @writers.add(routine) }
 }
 
-// Returns the members that are shut out while this one has the lock.
+// Returns the members that can't overlap this routine, which has to be a member too.
 pub fn Members.excluded_by(self, routine: Size) -> read BitSet {
   if @writers.has(routine) { @users } else { @writers }
 }

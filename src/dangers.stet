@@ -6,9 +6,9 @@ import ./plan { Hold, are_in_order, share_a_write_lock }
 import ./reach { reaches_of }
 
 // Two routines that nothing keeps apart, and all that they conflict on. They may be one routine.
-pub data Collision { first: Size, second: Size, variables: List<Size> }
+pub data UnguardedPair { first: Size, second: Size, variables: List<Size> }
 
-pub data Dangers { collisions: List<Collision>, out_of_order: List<Size> }
+pub data Dangers { unguarded: List<UnguardedPair>, out_of_order: List<Size> }
 
 // Under the file's lists, two routines that conflict can't overlap, and every routine that's called
 // takes its locks in the one order, which is what rules out a deadlock.
@@ -23,7 +23,7 @@ pub spec fn is_safe(design: Design, locking: Locking) -> Bool {
   }
 }
 
-pub fn Dangers.is_empty(self) -> Bool { @collisions.is_empty() and @out_of_order.is_empty() }
+pub fn Dangers.is_empty(self) -> Bool { @unguarded.is_empty() and @out_of_order.is_empty() }
 
 pub fn find(design: Design, graph: Graph, locking: Locking) -> Dangers {
   proved require has_conflicts_of(design, graph)
@@ -40,11 +40,11 @@ pub fn find(design: Design, graph: Graph, locking: Locking) -> Dangers {
   }
 
   reaches = reaches_of(design)
-  collisions = unguarded_pairs(graph, lists, locking.locks.size).map(((first, second)) => {
-    Collision { first, second, variables: reaches[first].contested_with(reaches[second]).list() }
+  unguarded = unguarded_pairs(graph, lists, locking.locks.size).map(((first, second)) => {
+    UnguardedPair { first, second, variables: reaches[first].hazards_with(reaches[second]).list() }
   })
 
-  Dangers { collisions, out_of_order }
+  Dangers { unguarded, out_of_order }
 }
 
 fn is_in_order(holds: [Hold]) -> Bool {

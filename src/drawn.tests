@@ -42,9 +42,9 @@ pub fn draw(seed: u64) -> Drawn {
       next += 1
     } else {
       count = min(unused_thread_names.size, [1, 1, 1, 2, 3][writer.rng.below(5)])
-      heading = unused_thread_names.split_off(unused_thread_names.size - count)
-      writer.add_threads(threads.size, heading, edit routines)
-      threads.append(heading)
+      thread_names = unused_thread_names.split_off(unused_thread_names.size - count)
+      writer.add_threads(threads.size, thread_names, edit routines)
+      threads.append(thread_names)
     }
   }
 
@@ -91,14 +91,16 @@ fn Writer.add_routine(edit self, at: Size, edit routine: Routine, edit variables
 }
 
 // The calls may be to routines that come later, and to one routine more than once.
-fn Writer.add_threads(edit self, first: Size, heading: List<Text>, edit routines: [Routine]) {
+fn Writer.add_threads(edit self, first: Size, thread_names: List<Text>, edit routines: [Routine]) {
   keyword: List<Text> = ["thread"]
-  @add_line(keyword + heading)
+  @add_line(keyword + thread_names)
   for _ in 0..@rng.below(6) {
     edit routine = routines[@rng.below(routines.size)]
     (word, period) = times[@rng.below(times.size)]
     @add_line(["calls", routine.name, "every", word])
-    for thread in first..first + heading.size { routine.callers.push(Caller { thread, period }) }
+    for thread in first..first + thread_names.size {
+      routine.callers.push(Caller { thread, period })
+    }
   }
 }
 

@@ -31,8 +31,8 @@ data Line { number: Int, words: List<Str> }
 
 pub fn parse(text: Str) -> Locking {
   lines = lines_of(text)
-  lock_lines = section(lines, :locks)
-  routine_lines = section(lines, :routines)
+  lock_lines = lines_under(lines, :locks)
+  routine_lines = lines_under(lines, :routines)
 
   var locking = Locking {}, numbers = Map<Text, Size>()
   for line in lock_lines else [] { locking.add_lock(line, edit numbers) }
@@ -61,7 +61,7 @@ fn lines_of(text: Str) -> List<Line> {
 
 // Returns a section's lines, other than blank ones, if the file has its heading. Only a blank line
 // and then another heading can end it early.
-fn section(lines: [Line], heading: Heading) -> List<Line>? {
+fn lines_under(lines: [Line], heading: Heading) -> List<Line>? {
   title = parser.words_of(heading.title)
   start = 1 + try lines.find_where(line => line.words == title)
   rest = lines[start..]

@@ -15,7 +15,7 @@ type Keyword = routine | reads | writes | takes | thread | calls
 // A `calls` line. It may name a routine that comes later, so it's looked up at the end.
 data Call { line: Int, routine: Text, threads: List<Size>, period: Span }
 
-// The heading that the next line belongs to.
+// What the next line belongs to. A `routine` or `thread` line is the opener of a block.
 type Block = start | routine(Size) | threads(List<Size>)
 
 type Parser {
@@ -66,10 +66,10 @@ spec fn has_no_keyword(design: Design) -> Bool {
 }
 
 // The `routine` or `thread` line that's in force after these lines.
-spec fn last_heading(lines: [Words]) -> [Str] {
+spec fn last_opener(lines: [Words]) -> [Str] {
   words = lines.last() else return []
   if words.size > 0 and (words[0] == "routine" or words[0] == "thread") { return words }
-  last_heading(lines[..lines.size - 1])
+  last_opener(lines[..lines.size - 1])
 }
 
 spec fn lists_use(routines: [Routine], uses: [Use], routine: [u8], is_write: Bool) -> Bool {
@@ -94,19 +94,19 @@ spec fn has_call(design: Design, thread: [u8], name: [u8]) -> Bool {
   }
 }
 
-// The design has each read, write and call that this line lists under this heading.
-spec fn has_line(design: Design, heading: [Str], words: [Str]) -> Bool {
+// The design has each read, write and call that this line lists in the block with this opener.
+spec fn has_line(design: Design, opener: [Str], words: [Str]) -> Bool {
   if words.size < 2 { return true }
   if words[0] == "reads" or words[0] == "writes" {
-    return heading.size == 2
-      and heading[0] == "routine"
-      and every at in 1..words.size { has_use(design, heading[1], words[at], words[0] == "writes") }
+    return opener.size == 2
+      and opener[0] == "routine"
+      and every at in 1..words.size { has_use(design, opener[1], words[at], words[0] == "writes") }
   }
 
   words[0] != "calls"
-    or (heading.size > 1
-      and heading[0] == "thread"
-      and every at in 1..heading.size { has_call(design, heading[at], words[1]) })
+    or (opener.size > 1
+      and opener[0] == "thread"
+      and every at in 1..opener.size { has_call(design, opener[at], words[1]) })
 }
 
 pub fn parse(text: Str) -> Design {
@@ -131,7 +131,7 @@ fn read_lines(lines: [Words]) -> Design {
 
   // No read, write or call is lost, or given to the wrong routine or thread.
   claim if succeeds {
-    every at, words in lines { has_line(result, last_heading(lines[..at]), words) }
+    every at, words in lines { has_line(result, last_opener(lines[..at]), words) }
   }
 
   // Nor is one name taken for two variables or two routines, whose conflicts would then be missed.
@@ -142,8 +142,8 @@ fn read_lines(lines: [Words]) -> Design {
 
   var parser = Parser {}
   for at, words in lines {
-    invariant parser.is_under(last_heading(lines[..at]))
-    invariant every done in 0..at { parser.has_line(last_heading(lines[..done]), lines[done]) }
+    invariant parser.is_under(last_opener(lines[..at]))
+    invariant every done in 0..at { parser.has_line(last_opener(lines[..done]), lines[done]) }
     invariant every done in 0..at {
       lines[done].is_empty() or is_one_statement(lines[done][0], lines[done][1..])
     }
@@ -273,9 +273,9 @@ fn Parser.finish(take self) -> Design {
   }
 
   claim if succeeds {
-    every heading: List<Str> {
+    every opener: List<Str> {
       every words: List<Str> {
-        if (old self).has_line(heading, words) { has_line(result, heading, words) }
+        if (old self).has_line(opener, words) { has_line(result, opener, words) }
       }
     }
   }

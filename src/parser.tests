@@ -70,7 +70,7 @@ test "each mistake is reported with its line" {
     == "2: there's no routine named `b`"
 }
 
-// Each of these is wrong under any heading.
+// Each of these is wrong wherever it stands.
 const bad_lines: List<Text> = [
   "write a",
   "Routine b",

@@ -17,11 +17,12 @@ pub fn reaches_of(design: Design) -> List<Reach> {
   reaches
 }
 
-// The variables that both routines use, and that either of them writes.
-pub fn Reach.contested_with(self, other: Reach) -> BitSet {
-  var contested = copy @written
-  contested.add_all(other.written)
-  contested.retain_all(@used)
-  contested.retain_all(other.used)
-  contested
+// The variables that both routines use, and that either of them writes. These are only conflicts if
+// the two can run together, which this doesn't consider.
+pub fn Reach.hazards_with(self, other: Reach) -> BitSet {
+  var hazards = copy @written
+  hazards.add_all(other.written)
+  hazards.retain_all(@used)
+  hazards.retain_all(other.used)
+  hazards
 }

@@ -6,7 +6,7 @@ import ./schedule
 import ./trial { Outcome, Waits }
 
 pub fn describe(design: Design, outcome: Outcome, length: Span, lock_names: [Text]) -> Text {
-  var routines: List<List<Text>> = [heading("routine", "calls")]
+  var routines: List<List<Text>> = [column_names("routine", "calls")]
   for at, waits in outcome.routines {
     routine = design.routines[at]
     if not routine.callers.is_empty() { routines.push(row(routine.name, waits)) }
@@ -14,7 +14,7 @@ pub fn describe(design: Design, outcome: Outcome, length: Span, lock_names: [Tex
 
   routines.push(row("(all)", outcome.all_calls()))
 
-  var locks: List<List<Text>> = [heading("lock", "requests")]
+  var locks: List<List<Text>> = [column_names("lock", "requests")]
   for at, waits in outcome.locks { locks.push(row(lock_names[at], waits)) }
 
   var out = "\n{trial_title(design.threads.size, length)}\n{aligned(routines)}"
@@ -35,7 +35,7 @@ pub fn describe(design: Design, outcome: Outcome, length: Span, lock_names: [Tex
 // Sets whole trials side by side, each under the name of the locking that it tried. One that
 // deadlocked has no outcome.
 pub fn compare(design: Design, trials: [(Str, Outcome?)], length: Span) -> Text {
-  var rows: List<List<Text>> = [heading("locking", "calls") + ["missed", "collisions"]]
+  var rows: List<List<Text>> = [column_names("locking", "calls") + ["missed", "collisions"]]
   var notes = ""
   for (name, tried) in trials {
     if tried is some(outcome) {
@@ -56,7 +56,7 @@ fn missed_calls(design: Design, outcome: Outcome, length: Span) -> Int {
   schedule.total_calls(design, length) - outcome.all_calls().count
 }
 
-fn heading(subject: Str, counted: Str) -> List<Text> {
+fn column_names(subject: Str, counted: Str) -> List<Text> {
   [subject, counted, "waited", "total wait", "longest"]
 }
 

@@ -49,7 +49,7 @@ pub fn Hazards.new(design: Design) -> Hazards {
 pub fn Hazards.collisions(self, routine: Size, met: [Size]) -> Size {
   var variables = BitSet.new()
   for sharer in met {
-    variables.add_all(@reaches[routine].contested_with(@reaches[sharer]))
+    variables.add_all(@reaches[routine].hazards_with(@reaches[sharer]))
   }
 
   variables.count()

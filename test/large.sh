@@ -24,9 +24,9 @@ routines() {
 # Routines have several callers or none, some threads share a line, and one makes most of the calls.
 { routines; awk 'BEGIN {
   srand(3)
-  count = split("t0;t1;t2;t3;t4;t5 t6;t7, t8;t9 t10 t11;t12 t13 t14 t15", headings, ";")
+  count = split("t0;t1;t2;t3;t4;t5 t6;t7, t8;t9 t10 t11;t12 t13 t14 t15", openers, ";")
   for (h = 1; h <= count; h++) {
-    print "thread", headings[h]
+    print "thread", openers[h]
     for (k = 0; k < (h == 1 ? 2000 : 100); k++) {
       print "calls r" int(rand() * 2000), "every", (100 + int(rand() * 900)) "ms"
     }

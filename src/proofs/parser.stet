@@ -17,18 +17,18 @@ spec fn Parser.has_call(self, thread: [u8], routine: [u8]) -> Bool {
   }
 }
 
-spec fn Parser.has_line(self, heading: [Str], words: [Str]) -> Bool {
+spec fn Parser.has_line(self, opener: [Str], words: [Str]) -> Bool {
   if words.size < 2 { return true }
   if words[0] == "reads" or words[0] == "writes" {
-    return heading.size == 2
-      and heading[0] == "routine"
-      and every at in 1..words.size { @has_use(heading[1], words[at], words[0] == "writes") }
+    return opener.size == 2
+      and opener[0] == "routine"
+      and every at in 1..words.size { @has_use(opener[1], words[at], words[0] == "writes") }
   }
 
   words[0] != "calls"
-    or (heading.size > 1
-      and heading[0] == "thread"
-      and every at in 1..heading.size { @has_call(heading[at], words[1]) })
+    or (opener.size > 1
+      and opener[0] == "thread"
+      and every at in 1..opener.size { @has_call(opener[at], words[1]) })
 }
 
 spec fn Parser.is_in_routine(self, name: [u8]) -> Bool {
@@ -41,10 +41,10 @@ spec fn Parser.is_in_threads(self, names: [Str]) -> Bool {
     and every name in names { @lists_thread(threads, name) }
 }
 
-spec fn Parser.is_under(self, heading: [Str]) -> Bool {
-  if heading.size == 0 { return @block is :start }
-  if heading[0] == "routine" { return heading.size == 2 and @is_in_routine(heading[1]) }
-  heading[0] == "thread" and @is_in_threads(heading[1..])
+spec fn Parser.is_under(self, opener: [Str]) -> Bool {
+  if opener.size == 0 { return @block is :start }
+  if opener[0] == "routine" { return opener.size == 2 and @is_in_routine(opener[1]) }
+  opener[0] == "thread" and @is_in_threads(opener[1..])
 }
 
 spec fn Parser.has_same_block(self, before: Parser) -> Bool { @block == before.block }
