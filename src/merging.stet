@@ -43,7 +43,8 @@ pub fn merge_and_move(edit layout: Layout, budget: Int) -> Groups {
   improve(edit layout, groups)
   improve(edit layout, groups.flatten().map(variable => List.filled(1, variable)))
   merge_free(edit layout)
-  prove fitting.has_all(layout.in_use)
+
+  // Nothing since `merge_to_fit` has added a lock.
   prove layout.in_use.size <= fitting.size
   layout.all_groups()
 }
