@@ -63,9 +63,12 @@ pub fn Problem.variables_to_place(self) -> List<Size> {
   claim every variable in result { needs_lock(@needs, variable) }
 
   fixed = Set.of(@kept.flatten())
-  List<Size>
-    .filled_by(@needs.size, variable => variable)
-    .filter(variable => not @needs[variable].is_empty() and not fixed.has(variable))
+  var variables = List<Size>()
+  for variable, needs in @needs {
+    if not needs.is_empty() and not fixed.has(variable) { variables.push(variable) }
+  }
+
+  variables
 }
 
 pub fn Problem.needs_of(self, variables: [Size]) -> List<Need> {
