@@ -29,6 +29,8 @@
 ## Other rules
 
 ### Reading a description
+- Lines end in LF or CR LF. A CR alone ends a comment, and otherwise counts as a space.
+- Only the six exact words are refused as names, and a comment may say anything.
 - Only the first mistake is reported. A routine may be called before it's described, and a thread
   may have several `calls` lines for one routine. So a call to a missing routine is found last, and
   a mistake on a later line is reported ahead of it.
@@ -37,36 +39,63 @@
   `x[1]`, and `writes x takes 1.5ms` for `takes`.
 
 ### The plan
-- The reads and writes of a routine that no thread calls don't count.
-- A routine that writes any of a lock's variables takes it for writing. Writers never share a lock
-  in read mode, even where their variables differ.
+- The reads and writes of a routine that no thread calls don't count. A read on the only thread that
+  writes the variable takes no lock, and the report says so.
+- A plan gives each variable one lock. A routine that writes any of a lock's variables takes it for
+  writing, so writers never share a lock, even where their variables differ.
+- Any budget that has room for the plan with no budget gives that same plan.
 - New locks are numbered from the quietest to the busiest. The same description, budget and kept
   locks always give the same plan.
-- Only the ten pairs that lose most are named. The rest are added up.
+- Lost parallelism is an estimate. A thread is in a routine for `takes / every` of its time, and two
+  calls on different threads overlap for the product of those shares. The report gives the part of
+  all harmless overlap that the locks forbid. It names the ten pairs that lose most, and adds up the
+  rest.
+- With a budget of 16, planning 2,000 routines that each use 8 of 3,000 variables takes two or three
+  seconds. Time and memory grow with about the square of the design's size.
 
 ### The searches
 - Each search has a fixed limit on its work, and not on the time. Variables with no lock don't count
-  toward it, and each kept lock counts as one variable.
-- The search for a plan that loses nothing counts variables that are used alike as one. With over
-  5,000 that differ, it can rule such a plan out, but is cut short before it finds one.
-- The search for the fewest locks has three times that limit, and less as the routines grow in
-  number. It starts from the plan that merging free pairs of locks gives, and keeps that plan unless
-  it finds a smaller one. If it's cut short, a budget below its plan's size may still get a plan that
-  loses nothing. That report also says that fewer locks may lose nothing, unless all its locks are
-  kept.
-- The search for the plan that loses least only runs once a loss is known to be forced, and not with
-  over 40 locked variables that aren't kept. If it's cut short or has too many variables, the report
-  says that another plan may lose less, even if none does, unless the budget is 1. "Rounding" is a
+  toward it, and each kept lock counts as one variable. A report has at most one line that begins
+  `The search was cut short, so`.
+- `a plan that loses nothing may still fit` means that the plan loses something, and the search for
+  one that doesn't was cut short. That search counts variables that are used alike as one. With over
+  5,000 that differ, it can rule a plan out, but is cut short before it finds one.
+- `fewer locks may also lose nothing` means that the plan loses nothing, and the search for the
+  fewest locks was cut short, as it may be with over a hundred variables. That search has three
+  times the other's limit, and less as the routines grow in number, so it adds about a second at
+  most. It starts from the plan that merging free pairs of locks gives, and keeps that unless it
+  finds a smaller one. A budget below that size may still get a plan that loses nothing, which has
+  this line too unless all its locks are kept.
+- `another plan may lose less` means that a loss is known to be forced, and the search for the least
+  was cut short, or wasn't tried because over 40 variables need a lock and have no kept one. The
+  line appears even if no plan does lose less, and the plan may be worse than a smaller budget's. A
+  budget of 1 never gets it, and nor do a dozen routines and ten variables. "Rounding" is a
   millionth of the loss.
 
 ### Kept locks
+- A lock that's left with no variable that needs one is retired. Under `retire` is each variable
+  that the file gives it, with the reason that it needs none. Any variable with no kept lock joins a
+  kept lock or a new one.
 - Kept locks "already hold up" the pairs that they'd keep apart under today's description if they
   guarded just the variables that they keep. The file's routine lists don't count. In a "cut short"
-  line, "loses nothing" means nothing beyond those pairs.
-- An `L` number is that of a listed lock, even a retired one, whose name is `L` and digits. It may
-  be of any size, and `L007` counts as 7. A retired lock doesn't count toward the budget.
+  line, "loses nothing" means nothing beyond those pairs. But the loss that's reported counts every
+  pair, under `What sharing locks costs`.
+- New locks come last, and are numbered on from the file's highest `L` number. That's the number of
+  any listed lock, even a retired one, whose name is `L` and digits. It may be of any size, and
+  `L007` counts as 7. A retired lock doesn't count toward the budget.
+- The dangers are the pairs that can collide, and then the routines that are out of order. The
+  section is left out if there are none, and doesn't change the exit code. Only routines that are
+  described and called are judged. Any other that has locks in the file is `not checked` under
+  `What to change`.
 
 ### Reading a `--keep` file
+- Only the Locks and Routines sections count, and only the second is required. Each goes on past
+  blank lines, and ends only at the file's end, or at a blank line followed by any heading that a
+  report can have. Lines before the first heading, or under the other headings, are skipped.
+- Indentation, commas, comments, line ends and names are as in a description. Reasons are skipped,
+  and a routine that's left out or `NOT PLANNED` has no locks. Any other line in the two sections is
+  a mistake. So is a heading, lock, variable or routine that's listed twice, and a routine that
+  takes an unlisted lock, or one lock twice.
 - Only one mistake is reported. A repeated heading is found first, then the lines of the Locks
   section, then those of the Routines section, and a missing Routines heading last. The description
   is read first, so its mistake also comes ahead of a file that can't be read.
@@ -83,16 +112,27 @@
   retired.
 
 ### The trial
-- A trial that's refused for a long call names the first such routine in the description, with its
-  time and the trial's. Too many threads is reported ahead of that.
-- A trial that's refused for open files says how many it needs, and the limit. Those that are open
-  already count, as do three that the runtime may or may not open in time to matter. So a trial that
-  might just have fitted is refused. One thread needs no more files.
-- A call uses all of its variables for the whole of its `takes`. It counts one collision for each
-  variable on which it conflicts with any call that's under way as it begins.
+- A trial is refused, after the plan is printed, for the first of these that applies:
+  - It has more than 256 threads.
+  - A routine that's called takes longer than the trial. The message names the first such routine in
+    the description, with its time and the trial's.
+  - The hard limit on open files is too low. The message gives the limit and the number needed.
+- A trial needs two open files for each thread after the first, so `ulimit -n 256` allows about 125
+  threads. Those that are open already count, as do three that the runtime may or may not open in
+  time to matter. So a trial that might just have fitted is refused. One thread needs no more files.
+- A call holds its locks for about its `takes`, however many variables it uses, and uses them all
+  for that whole time. It counts one collision for each variable on which it conflicts with any call
+  that's under way as it begins.
 - Each call falls at a random time in its period, which is the same in every run. After the first,
   only whole periods count, so `every 600ms` is called once in a trial of 1s.
 - A thread that falls behind starts no call later than 100ms after the trial's end, and the report
-  counts the calls that it missed.
-- A deadlock under `your locks` is noticed once no thread can go on, so threads that aren't caught
-  in it first make the rest of their calls. A long wait is never taken for a deadlock.
+  counts the calls that it missed. A call that has begun still finishes, so calls that queue for a
+  lock can overrun a trial: ten threads that each hold one for 1s can take 10s.
+- In the comparison's row `your locks`, each routine takes its locks just as the file lists them,
+  even those that the plan retires. If they deadlock, the row has dashes, and a line below the table
+  says so. Neither that nor a collision in the row changes the exit code.
+- A deadlock is noticed once no thread can go on, so threads that aren't caught in it first make the
+  rest of their calls. A long wait is never taken for a deadlock.
+
+### Exiting
+- The exit code is 141 if the output's reader goes away, as `head` does.

@@ -3,7 +3,7 @@ import ./drawn_locking
 import ./locking { Locking }
 import ./model
 
-// The dangers as README.md defines them, worked out for one pair of routines at a time.
+// The dangers that README.md and NOTES.md call for, worked out one pair of routines at a time.
 fn expected_dangers(design: Design, locking: Locking) -> List<Text> {
   lists = design.routines.map(routine => copy locking.lists.get(routine.name) else [])
   var lines = List<Text>()

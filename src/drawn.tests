@@ -1,5 +1,5 @@
-// Draws a description in any of the ways that README.md allows, along with the design that it
-// means.
+// Draws a description in any of the ways that README.md and NOTES.md allow, along with the design
+// that it means.
 import random { Rng }
 import ./design { Caller, Design, Mode, Routine, Span, Use, Variable }
 

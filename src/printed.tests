@@ -193,8 +193,8 @@ fn expect_costs(design: Design, plan: Plan, lock_names: [Text], lines: [Str]) {
   expect is_percent(shown else "", unnamed.values().sum(pair => pair.2))
 }
 
-// The lines that README.md calls for under "What to change". `kept` has the names of the file's
-// locks that still guard something.
+// The lines that README.md and NOTES.md call for under "What to change". `kept` has the names of
+// the file's locks that still guard something.
 pub fn expected_changes(
   design: Design,
   file: Locking,
